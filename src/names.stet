@@ -1,0 +1,41 @@
+// Which part of a file's name stays the same as the file goes through a pipeline.
+
+// Endings that are added after a file's own extension, to pack it or to mark its progress.
+const wrappers: List<Text> = [
+  "gz", "bz2", "xz", "zst", "zip", "gpg", "pgp", "enc", "tmp", "part", "partial", "ready",
+  "working", "processing", "done", "ok", "retry", "err", "failed", "bak",
+]
+
+// Endings that are an extension wherever they stand, as csv is in a.csv.checked.
+const formats: List<Text> = [
+  "csv", "tsv", "txt", "xml", "json", "jsonl", "dat", "edi", "pdf", "xlsx", "parquet", "tar", "jpg",
+  "png", "tif", "wav", "eml",
+]
+
+// Returns the name without its extensions. Two files with the same stem may be the same item.
+// Other dotted parts are kept, so that orders.eu.csv and orders.us.csv stay apart.
+pub fn stem(name: Str) -> Str {
+  unwrapped = without_endings(name, wrappers)
+  (base, some(ending)) = unwrapped.cut_last('.') else return unwrapped
+  if base.is_empty() or not is_extension(ending) { return unwrapped }
+  without_endings(base, formats)
+}
+
+// A number or an id after a dot, as in batch.0042 or job.9f3a77c1, tells files apart.
+fn is_extension(ending: Str) -> Bool {
+  letters = ending.bytes.count(byte => byte.is_letter())
+  digits = ending.bytes.count(byte => byte.is_digit())
+  letters > 0 and letters + digits == ending.size and ending.size <= if digits > 0 { 4 } else { 10 }
+}
+
+fn without_endings(name: Str, endings: [Text]) -> Str {
+  var rest: Str = name
+  loop {
+    (base, some(ending)) = rest.cut_last('.') else return rest
+    if base.is_empty() or not endings.any(known => ending.equals_no_case_ascii(known)) {
+      return rest
+    }
+
+    rest = base
+  }
+}
