@@ -1,0 +1,22 @@
+// What one look at a folder finds. Here and everywhere else, a point in time is the Duration since
+// the monitor started, on a clock that can't be set back.
+import system { FileTime }
+
+// A folder isn't read in an instant, so each file was there at some time from `started` to `ended`.
+// `skipped` counts the subfolders and hidden files.
+pub data Listing {
+  files: Map<Text, FileFacts>,
+  skipped: Size = 0,
+  started: Duration,
+  ended: Duration,
+}
+
+pub type Reading = listed(Listing) | unreadable(reason: Text)
+
+pub data FileFacts { size: Int, inode: Int, modified: FileTime }
+
+// A file that's written in place keeps its inode, and some network disks renumber files that
+// haven't changed. So only a change of both shows that another file has taken the name.
+pub fn FileFacts.is_replaced_by(self, later: FileFacts) -> Bool {
+  @inode != later.inode and @modified != later.modified
+}

@@ -1,0 +1,24 @@
+// Readings for tests to feed to the monitor.
+import system { FileTime }
+import ./readings { FileFacts, Listing, Reading }
+
+pub fn file_numbered(number: Int) -> FileFacts {
+  FileFacts { size: 100, inode: number, modified: FileTime.from_seconds(number) }
+}
+
+pub fn listing_of(at: Duration, take files: Map<Text, FileFacts>) -> Reading {
+  :listed(Listing { files, started: at, ended: at })
+}
+
+// `names` has spaces between the names. Each name always stands for the same file.
+pub fn listed(at: Duration, names: Str) -> Reading {
+  listing_of(at, Map.of(names.words().list(), name => (copy name, file_numbered(hash(name)))))
+}
+
+fn hash(name: Str) -> Int {
+  var total = 0
+  for byte in name.bytes { total = (total * 257 + byte) % 1_000_000_007 }
+  total
+}
+
+pub fn denied() -> Reading { :unreadable("permission denied") }

@@ -1,0 +1,93 @@
+import system { FileTime }
+import ./samples { denied, file_numbered, listed, listing_of }
+
+fn stage_after(seen: [Reading]) -> Stage {
+  var stage = Stage.new(2s)
+  for reading in seen { _ = stage.observe(reading) }
+  stage
+}
+
+fn Stage.counts(self) -> (Int, Int, Int) { (@found_at_start, @arrivals, @departures) }
+
+test "files that are there at the start aren't arrivals, and wait from when they're seen" {
+  stage = stage_after([listed(0s, "a b"), listed(2s, "a c"), listed(4s, "a c")])
+  expect stage.counts() == (2, 1, 1)
+  expect stage.files["a"].arrival == :at_start and stage.files["a"].wait() == 4s
+  expect stage.files["c"].arrival == :watched and stage.files["c"].wait() == 2s
+}
+
+test "a folder that's first read late starts then" {
+  stage = stage_after([denied(), listed(60s, "a")])
+  expect stage.counts() == (1, 0, 0)
+  expect stage.files["a"].arrival == :at_start and stage.files["a"].wait() == 0s
+}
+
+test "an unreadable folder keeps its files, and what changed meanwhile is marked" {
+  var stage = stage_after([listed(0s, "a b"), listed(2s, "a b"), denied()])
+  expect stage.counts() == (2, 0, 0) and stage.files["a"].wait() == 2s
+
+  changes = stage.observe(listed(6s, "a c"))
+  expect stage.problem is none and stage.files["a"].wait() == 6s
+  expect stage.files["c"].arrival == :after_gap
+  expect changes.left.map(departure => (departure.name, departure.is_watched)) == [("b", false)]
+}
+
+test "a pause in the scans is a gap too" {
+  expect stage_after([listed(0s, ""), listed(14s, "a")]).files["a"].arrival == :watched
+  expect stage_after([listed(0s, ""), listed(15s, "a")]).files["a"].arrival == :after_gap
+}
+
+test "the time that a slow reading takes isn't added to a wait" {
+  files: Map<Text, FileFacts> = Map.of_pairs([("a", file_numbered(1))])
+  stage = stage_after([
+    :listed(Listing { files, started: 0s, ended: 3s }),
+    :listed(Listing { files, started: 4s, ended: 9s }),
+  ])
+  expect stage.files["a"].wait() == 1s
+}
+
+test "a new file under an old name starts a new wait" {
+  stage = stage_after([
+    listing_of(0s, Map.of_pairs([("daily.csv", file_numbered(1))])),
+    listing_of(2s, Map.of_pairs([("daily.csv", file_numbered(2))])),
+  ])
+  expect stage.counts() == (1, 1, 1) and stage.files["daily.csv"].wait() == 0s
+}
+
+test "a file that's written to, or only renumbered, goes on waiting" {
+  later = each(
+    FileFacts { size: 900, inode: 1, modified: FileTime.from_seconds(99) },
+    FileFacts { ..file_numbered(1), inode: 7 },
+  )
+  stage = stage_after([
+    listing_of(0s, Map.of_pairs([("a", file_numbered(1))])),
+    listing_of(2s, Map.of_pairs([("a", later)])),
+  ])
+  expect stage.counts() == (1, 0, 0) and stage.files["a"].wait() == 2s
+}
+
+type Slot = Int where 0 <= it < 3
+type Event = create(Slot) | remove(Slot) | scan | failed_scan | pause
+
+// The model is the real folder, which knows when each file really came.
+test "no wait is overstated, and a watched one is nearly exact" (events: List<Event>) {
+  var stage = Stage.new(2s), born = Map<Text, Duration>(), now = 0s
+  for event in events {
+    now += 1s
+    match event {
+      :create(slot) => born["f{slot}"] = now
+      :remove(slot) => { born.swap_remove("f{slot}") }
+      :pause => now += 60s
+      :failed_scan => { _ = stage.observe(denied()) }
+      :scan => {
+        files = Map.of_pairs(born.map((name, at) => (copy name, file_numbered(at.seconds()))))
+        _ = stage.observe(listing_of(now, files))
+        expect stage.files.keys().sorted() == born.keys().sorted()
+        for name, stay in stage.files {
+          expect stay.wait() <= now - born[name]
+          if stay.arrival is :watched { expect now - born[name] - stay.wait() <= 14s }
+        }
+      }
+    }
+  }
+}
