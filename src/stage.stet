@@ -1,5 +1,6 @@
 // One folder, as repeated readings have shown it: which files are there, and since when.
 import ./readings { FileFacts, Listing, Reading }
+import ./stuck { Norm, Verdict }
 
 // How the monitor came to know of a file.
 pub type Arrival =
@@ -17,11 +18,19 @@ pub fn Stay.wait(self) -> Duration { max(@last_seen - @first_seen, 0s) }
 // `is_watched` is false if the file left during a gap in the readings.
 pub data Departure { name: Text, stay: Stay, noticed: Duration, is_watched: Bool }
 
+// Estimates the whole wait of a file that was seen both to arrive and to leave. On average it was
+// there for half an interval before it was first seen, and half after it was last seen.
+pub fn Departure.timed_wait(self, interval: Duration) -> Duration? {
+  if @is_watched and @stay.arrival is :watched { @stay.wait() + interval } else { none }
+}
+
 // What one reading changed. `arrived` includes the files that the first reading finds.
 pub data Changes { arrived: List<Text> = [], left: List<Departure> = [] }
 
 pub type Stage {
   pub readonly interval: Duration,  // the time from one scan to the next
+  pub readonly limit: Duration?,    // the operator's limit on a wait
+  pub readonly norm: Norm = Norm.new(),
   pub readonly files: Map<Text, Stay> = Map(),
   pub readonly skipped: Size = 0,
   pub readonly read_at: Duration? = none,  // when the last good reading started
@@ -34,7 +43,9 @@ pub type Stage {
   claim @files.size == @found_at_start + @arrivals - @departures
   claim if @read_at is none { @files.size == 0 }
 
-pub fn Stage.new(interval: Duration) -> Stage { Stage { interval } }
+pub fn Stage.new(interval: Duration, limit: Duration? = none) -> Stage { Stage { interval, limit } }
+
+pub fn Stage.judge(self, stay: Stay) -> Verdict { stuck.judge(stay.wait(), @limit, @norm) }
 
 // True if a reading that ends at `now` would follow on from the last one without a gap.
 pub fn Stage.is_watched(self, now: Duration) -> Bool {
@@ -89,6 +100,7 @@ fn Stage.apply(edit self, listing: Listing) -> Changes {
   left = remove_missing(edit @files, listing, is_watched)
   arrived = add_listed(edit @files, listing, arrival)
 
+  @norm.learn(left.filter_map(departure => departure.timed_wait(@interval)))
   @departures += left.size
   if arrival is :at_start { @found_at_start += arrived.size } else { @arrivals += arrived.size }
   @skipped = listing.skipped

@@ -66,6 +66,27 @@ test "a file that's written to, or only renumbered, goes on waiting" {
   expect stage.counts() == (1, 0, 0) and stage.files["a"].wait() == 2s
 }
 
+test "only a file that was seen to arrive and to leave teaches the typical wait" {
+  stage = stage_after([
+    listed(0s, "old"),
+    listed(2s, "old timed lost"),
+    listed(4s, "timed lost"),
+    listed(6s, "lost"),
+    denied(),
+    listed(10s, "late"),
+    listed(12s, ""),
+  ])
+  expect stage.departures == 4 and stage.norm.recent == [4s]
+}
+
+test "a file from the start is stuck only once it has been seen to pass the limit" {
+  var stage = Stage.new(2s, limit: 5s)
+  for reading in [listed(0s, "a"), listed(4s, "a"), denied()] { _ = stage.observe(reading) }
+  expect stage.judge(stage.files["a"]) == :fine
+  _ = stage.observe(listed(8s, "a"))
+  expect stage.judge(stage.files["a"]) == :over_limit
+}
+
 type Slot = Int where 0 <= it < 3
 type Event = create(Slot) | remove(Slot) | scan | failed_scan | pause
 
