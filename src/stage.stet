@@ -1,4 +1,5 @@
 // One folder, as repeated readings have shown it: which files are there, and since when.
+import ./history { Flow, History }
 import ./readings { FileFacts, Listing, Reading }
 import ./stuck { Norm, Verdict }
 
@@ -31,6 +32,7 @@ pub type Stage {
   pub readonly interval: Duration,  // the time from one scan to the next
   pub readonly limit: Duration?,    // the operator's limit on a wait
   pub readonly norm: Norm = Norm.new(),
+  pub readonly history: History,
   pub readonly files: Map<Text, Stay> = Map(),
   pub readonly skipped: Size = 0,
   pub readonly read_at: Duration? = none,  // when the last good reading started
@@ -43,7 +45,11 @@ pub type Stage {
   claim @files.size == @found_at_start + @arrivals - @departures
   claim if @read_at is none { @files.size == 0 }
 
-pub fn Stage.new(interval: Duration, limit: Duration? = none) -> Stage { Stage { interval, limit } }
+pub fn Stage.new(interval: Duration, limit: Duration? = none) -> Stage {
+  require interval > 0s
+
+  Stage { interval, limit, history: History.new(interval) }
+}
 
 pub fn Stage.judge(self, stay: Stay) -> Verdict { stuck.judge(stay.wait(), @limit, @norm) }
 
@@ -100,6 +106,15 @@ fn Stage.apply(edit self, listing: Listing) -> Changes {
   left = remove_missing(edit @files, listing, is_watched)
   arrived = add_listed(edit @files, listing, arrival)
 
+  // What piled up during a gap is counted in the totals, but would show as a false burst in the
+  // rates.
+  flow = if is_watched and @read_at is some(before) {
+    Flow { time: listing.started - before, arrivals: arrived.size, departures: left.size }
+  } else {
+    Flow {}
+  }
+
+  @history.record(listing.ended, @files.size, flow)
   @norm.learn(left.filter_map(departure => departure.timed_wait(@interval)))
   @departures += left.size
   if arrival is :at_start { @found_at_start += arrived.size } else { @arrivals += arrived.size }

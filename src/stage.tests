@@ -87,6 +87,12 @@ test "a file from the start is stuck only once it has been seen to pass the limi
   expect stage.judge(stage.files["a"]) == :over_limit
 }
 
+test "the files found at the start, or after a gap, don't raise the rates" {
+  stage = stage_after([listed(0s, "a b"), listed(6s, "a b c"), denied(), listed(30s, "x y z")])
+  expect stage.history.rates(30s) == history.Rates { arrivals: 10.0, departures: 0.0 }
+  expect stage.history.backlogs(30s, 10) == [3, none, none, 3]
+}
+
 type Slot = Int where 0 <= it < 3
 type Event = create(Slot) | remove(Slot) | scan | failed_scan | pause
 
