@@ -1,0 +1,125 @@
+// Follows files from stage to stage. A journey only goes forward, and may skip stages, since a file
+// can pass through one between two scans.
+import ./names
+import ./pairing { Candidate }
+import ./stage { Departure }
+
+// A file that's in no folder may be with a worker, and turn up later. Its journey is forgotten only
+// when it's both older than `min_memory` and not among the latest `min_remembered`.
+const min_remembered = 10_000
+const min_memory = 10m
+
+const max_names_in_doubt = 3
+
+pub type JourneyId = distinct Int
+
+// A file in a stage. While it's still there, the Stage has its wait.
+pub data Step { stage: Size, name: Text, departure: Departure? = none }
+
+// Files that a journey may belong with. `names` has the first few of the `count`.
+pub data Doubt { names: List<Text>, count: Size }
+
+pub data Journey { steps: List<Step>, maybe_from: Doubt? = none, maybe_to: Doubt? = none }
+
+pub fn Journey.last_step(self) -> read Step { @steps[@steps.size - 1] }
+
+// When the file was last noticed to leave, if it's now in no folder.
+fn Journey.ended_at(self) -> Duration? {
+  if @steps.any(step => step.departure is none) { return none }
+  @steps.filter_map(step => step.departure?.noticed).max()
+}
+
+pub type Journeys {
+  by_id: Map<JourneyId, Journey> = Map(),
+  by_stem: Map<Text, List<JourneyId>> = Map(),
+  by_place: Map<(Size, Text), JourneyId> = Map(),  // for each file that's in a stage now
+  started: Int = 0,
+}
+
+pub fn Journeys.new() -> Journeys { Journeys {} }
+
+pub fn Journeys.get(self, id: JourneyId) -> read Journey? { @by_id.get(id) }
+
+pub fn Journeys.id_at(self, stage: Size, name: Str) -> JourneyId? {
+  @by_place.get((stage, copy name))
+}
+
+// Starts a journey for a file that isn't known to have been anywhere else.
+pub fn Journeys.begin(edit self, stage: Size, name: Str, maybe_from: Doubt? = none) {
+  id = JourneyId(@started)
+  @started += 1
+  @by_id[id] = Journey { steps: [Step { stage, name }], maybe_from }
+  @by_stem.get_or_insert(names.stem(name), []).push(id)
+  @by_place[(stage, copy name)] = id
+}
+
+pub fn Journeys.leave(edit self, stage: Size, departure: Departure) {
+  id = @by_place.swap_remove((stage, departure.name)) else panic("every file has a journey")
+  for edit step in @by_id[id].steps {
+    if step.stage == stage { step.departure = departure }
+  }
+}
+
+// Continues or starts a journey for each file that one scan found to be new in the stage.
+pub fn Journeys.arrive(edit self, stage: Size, arrived: [Text]) {
+  var groups = Map<Text, List<Text>>()
+  for name in arrived { groups.get_or_insert(names.stem(name), []).push(name) }
+  for stem, group in groups { @arrive_with_stem(stage, stem, group) }
+}
+
+fn Journeys.arrive_with_stem(edit self, stage: Size, stem: Str, arrived: [Text]) {
+  ids = @open_before(stage, stem)
+  candidates = ids.map(id => {
+    last = @by_id[id].last_step()
+    Candidate { name: last.name, has_left: last.departure is not none }
+  })
+
+  paired = pairing.pair_up(arrived, candidates)
+  maybe_from = doubt_about(paired.doubtful.map(at => copy candidates[at].name))
+  var unpaired = List<Text>()
+  for at, name in arrived {
+    if paired.sources[at] is some(source) {
+      @by_id[ids[source]].steps.push(Step { stage, name })
+      @by_place[(stage, name)] = ids[source]
+    } else {
+      @begin(stage, name, maybe_from)
+      unpaired.push(name)
+    }
+  }
+
+  // A departed file's trail ends at the doubt. If it stayed open, it would cast the same doubt on
+  // every later file of that name.
+  maybe_to = doubt_about(unpaired)
+  for at in paired.doubtful {
+    if candidates[at].has_left { @by_id[ids[at]].maybe_to = maybe_to }
+  }
+}
+
+// The journeys that a file with this stem could continue in this stage.
+fn Journeys.open_before(self, stage: Size, stem: Str) -> List<JourneyId> {
+  ids = @by_stem.get(stem) else return []
+  ids.filter(id => @by_id[id].maybe_to is none and @by_id[id].last_step().stage < stage)
+}
+
+fn doubt_about(files: [Text]) -> Doubt? {
+  if files.is_empty() { return none }
+  Doubt { names: copy files.first_items(max_names_in_doubt), count: files.size }
+}
+
+pub fn Journeys.forget_old(edit self, now: Duration, keep: Size = min_remembered) {
+  var ended = @by_id.filter_map((id, journey) => journey.ended_at().map(at => (at, id)))
+  if ended.size <= keep { return }
+  ended.sort_by_int(((at, _)) => at.micros())
+
+  var stems = Set<Text>()
+  for (at, id) in ended[..ended.size - keep] {
+    if now - at <= min_memory { break }
+    stems.add(names.stem(@by_id[id].last_step().name))
+    @by_id.swap_remove(id)
+  }
+
+  for stem in stems {
+    @by_stem[stem].retain(id => @by_id.has(id))
+    if @by_stem[stem].is_empty() { @by_stem.swap_remove(stem) }
+  }
+}

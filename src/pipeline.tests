@@ -1,0 +1,119 @@
+import ./journeys { Doubt, Journey }
+import ./names
+import ./samples { denied, listed }
+
+// Each scan is written as "a b | c | ?", where ? is a folder that can't be read.
+fn Pipeline.play(edit self, scans: [Str]) {
+  for scan in scans {
+    now = 2s * @scans
+    @observe(now, scan.split('|').map(names => {
+      if names.trim() == "?" { some(denied()) } else { some(listed(now, names)) }
+    }))
+  }
+}
+
+fn after_scans(scans: [Str]) -> Pipeline {
+  var pipeline = Pipeline.new(List.filled(3, Stage.new(2s)))
+  pipeline.play(scans)
+  pipeline
+}
+
+fn Pipeline.journey(self, stage: Size, name: Str) -> Journey {
+  id = @journeys.id_at(stage, name) else panic("{name} isn't there")
+  @journeys.get(id) else panic("{name} has no journey")
+}
+
+fn Pipeline.route(self, stage: Size, name: Str) -> Text {
+  @journey(stage, name).steps.map(step => "{step.stage}:{step.name}").join(" ")
+}
+
+test "a file is followed through changes of extension" {
+  pipeline = after_scans(["||", "a.csv b.csv||", "b.csv|a.json|", "b.csv||a.json.gz"])
+  expect pipeline.route(2, "a.json.gz") == "0:a.csv 1:a.json 2:a.json.gz"
+  expect pipeline.route(0, "b.csv") == "0:b.csv"
+}
+
+test "it may skip a stage, or spend a while in no folder" {
+  expect after_scans(["a.csv||", "||", "||", "||a.pdf"]).route(2, "a.pdf") == "0:a.csv 2:a.pdf"
+}
+
+test "it may arrive before the original is removed" {
+  var pipeline = after_scans(["a.csv||", "a.csv|a.json|"])
+  expect pipeline.route(0, "a.csv") == "0:a.csv 1:a.json"
+  pipeline.play(["|a.json|"])
+  expect pipeline.journey(1, "a.json").steps.map(step => step.departure is none) == [false, true]
+}
+
+test "it's followed out of a folder that can't be read, which still lists it" {
+  pipeline = after_scans(["a.csv||", "?|a.json|"])
+  expect pipeline.route(1, "a.json") == "0:a.csv 1:a.json"
+  expect pipeline.stages[0].files.has("a.csv")
+}
+
+test "namesakes that are there at the start aren't joined" {
+  expect after_scans(["a.csv|a.csv|"]).route(1, "a.csv") == "1:a.csv"
+}
+
+test "a name that's used again starts a new journey" {
+  pipeline = after_scans(["a.csv||", "|a.csv|", "||a.csv", "a.csv||", "|a.csv|"])
+  expect pipeline.route(1, "a.csv") == "0:a.csv 1:a.csv"
+}
+
+test "an ambiguous name is reported on both sides, and doesn't spoil the next file" {
+  var pipeline = after_scans(["a.csv a.xml||"])
+  source = pipeline.journeys.id_at(0, "a.xml") else panic("it's there")
+  pipeline.play(["|a.json|"])
+  expect pipeline.route(1, "a.json") == "1:a.json"
+  expect pipeline.journey(1, "a.json").maybe_from == Doubt { names: ["a.csv", "a.xml"], count: 2 }
+  expect pipeline.journeys.get(source)?.maybe_to == Doubt { names: ["a.json"], count: 1 }
+
+  pipeline.play(["a.csv||", "|a.json|"])
+  expect pipeline.route(1, "a.json") == "0:a.csv 1:a.json"
+}
+
+test "only old journeys of files that have gone are forgotten" {
+  var pipeline = after_scans(["a b c||"])
+  ids = ["a", "b", "c"].filter_map(name => pipeline.journeys.id_at(0, name))
+  pipeline.play(["b c||", "c||"])
+  pipeline.journeys.forget_old(5m, keep: 1)
+  expect ids.all(id => pipeline.journeys.get(id) is not none)
+  pipeline.journeys.forget_old(1h, keep: 1)
+  expect ids.map(id => pipeline.journeys.get(id) is not none) == [false, true, true]
+
+  pipeline.play(["c|a b|"])
+  expect pipeline.route(1, "a") == "1:a" and pipeline.route(1, "b") == "0:b 1:b"
+}
+
+table Name | file: Str {
+  a_csv    | "a.csv"
+  a_xml    | "a.xml"
+  a        | "a"
+  b_csv    | "b.csv"
+}
+
+type Folder = Set<Name>?
+
+fn written(folder: Folder) -> Text {
+  if folder is some(files) { files.map(name => name.file).join(" ") } else { "?" }
+}
+
+test "every file has a journey that includes it, keeps one stem and goes forward" (
+  scans: List<(Folder, Folder, Folder)>,
+) {
+  var pipeline = after_scans([])
+  for (first, second, third) in scans {
+    pipeline.play(["{written(first)}|{written(second)}|{written(third)}"])
+    pipeline.journeys.forget_old(24h, keep: 2)
+    for at, stage in pipeline.stages {
+      for name, _ in stage.files {
+        steps = pipeline.journey(at, name).steps
+        expect steps.any(step => step.stage == at and step.name == name and step.departure is none)
+        for order, step in steps {
+          expect names.stem(step.name) == names.stem(name)
+          expect order == 0 or steps[order - 1].stage < step.stage
+          expect step.departure is not none or pipeline.stages[step.stage].files.has(step.name)
+        }
+      }
+    }
+  }
+}
