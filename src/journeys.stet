@@ -2,7 +2,7 @@
 // can pass through one between two scans.
 import ./names
 import ./pairing { Candidate }
-import ./stage { Departure }
+import ./stage { Departure, Rename }
 
 // A file that's in no folder may be with a worker, and turn up later. Its journey is forgotten only
 // when it's both older than `min_memory` and not among the latest `min_remembered`.
@@ -57,6 +57,14 @@ pub fn Journeys.leave(edit self, stage: Size, departure: Departure) {
   id = @by_place.swap_remove((stage, departure.name)) else panic("every file has a journey")
   for edit step in @by_id[id].steps {
     if step.stage == stage { step.departure = departure }
+  }
+}
+
+pub fn Journeys.rename(edit self, stage: Size, rename: Rename) {
+  id = @by_place.swap_remove((stage, rename.from)) else panic("every file has a journey")
+  @by_place[(stage, rename.to)] = id
+  for edit step in @by_id[id].steps {
+    if step.stage == stage { step.name = rename.to }
   }
 }
 

@@ -26,6 +26,10 @@ pub fn Pipeline.observe(edit self, now: Duration, scan: [Reading?]) {
 
   // In pipeline order, a file's departure is known by the time that its arrival is paired.
   for at, answer in scan {
+    if answer is some(:listed(listing)) {
+      for rename in @stages[at].follow_renames(listing) { @journeys.rename(at, rename) }
+    }
+
     if answer is some(reading) {
       is_first = @stages[at].read_at is none
       changes = @stages[at].observe(reading)

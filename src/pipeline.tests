@@ -1,6 +1,6 @@
 import ./journeys { Doubt, Journey }
 import ./names
-import ./samples { denied, listed }
+import ./samples { denied, file_numbered, listed, listing_of }
 
 // Each scan is written as "a b | c | ?", where ? is a folder that can't be read.
 fn Pipeline.play(edit self, scans: [Str]) {
@@ -69,6 +69,31 @@ test "an ambiguous name is reported on both sides, and doesn't spoil the next fi
 
   pipeline.play(["a.csv||", "|a.json|"])
   expect pipeline.route(1, "a.json") == "0:a.csv 1:a.json"
+}
+
+// Scans a first stage that holds one file, with this inode, and two empty stages.
+fn Pipeline.play_file(edit self, name: Str, inode: Int) {
+  now = 2s * @scans
+  files = Map.of_pairs([(copy name, file_numbered(inode))])
+  @observe(now, [listing_of(now, files), listed(now, ""), listed(now, "")])
+}
+
+test "a file whose extension changes where it is goes on waiting" {
+  var pipeline = after_scans(["||"])
+  pipeline.play_file("a.csv.part", 1)
+  pipeline.play_file("a.csv", 1)
+  expect pipeline.stages[0].files["a.csv"].wait() == 2s
+  expect (pipeline.stages[0].arrivals, pipeline.stages[0].departures) == (1, 0)
+  pipeline.play(["|a.json|"])
+  expect pipeline.route(1, "a.json") == "0:a.csv 1:a.json"
+}
+
+test "another file with the same stem, or the same inode, isn't a rename" {
+  var pipeline = after_scans(["||"])
+  pipeline.play_file("a.csv", 1)
+  pipeline.play_file("a.xml", 2)
+  pipeline.play_file("b.xml", 2)
+  expect (pipeline.stages[0].arrivals, pipeline.stages[0].departures) == (3, 2)
 }
 
 test "only old journeys of files that have gone are forgotten" {

@@ -1,5 +1,6 @@
 // One folder, as repeated readings have shown it: which files are there, and since when.
 import ./history { Flow, History }
+import ./names
 import ./readings { FileFacts, Listing, Reading }
 import ./stuck { Norm, Verdict }
 
@@ -56,6 +57,39 @@ pub fn Stage.judge(self, stay: Stay) -> Verdict { stuck.judge(stay.wait(), @limi
 // True if a reading that ends at `now` would follow on from the last one without a gap.
 pub fn Stage.is_watched(self, now: Duration) -> Bool {
   @problem is none and @read_at is some(before) and now - before <= @interval * 2 + 10s
+}
+
+pub data Rename { from: Text, to: Text }
+
+// Workers often mark a file by its extension, as in a.csv.working. That's still one wait, so call
+// this before `observe`, which would otherwise see one file leave and another arrive.
+pub fn Stage.follow_renames(edit self, listing: Listing) -> List<Rename> {
+  // Only names change. Every wait is one that was already under way.
+  claim identical(self, Stage { ..old self, files: @files })
+  claim every _, stay in @files { (old @files).values().has(stay) }
+
+  var done = List<Rename>()
+  for rename in possible_renames(@files, listing) {
+    if not @files.has(rename.to) and @files.swap_remove(rename.from) is some(stay) {
+      @files[rename.to] = stay
+      done.push(rename)
+    }
+  }
+
+  done
+}
+
+// Finds the listed files that have the inode and the stem of one that's no longer listed.
+fn possible_renames(files: Map<Text, Stay>, listing: Listing) -> List<Rename> {
+  var vanished = Map<Int, Text>()
+  for name, stay in files {
+    if not listing.files.has(name) { vanished[stay.facts.inode] = name }
+  }
+
+  listing.files.filter_map((to, facts) => {
+    from = try vanished.get(facts.inode)
+    if names.stem(from) == names.stem(to) { Rename { from, to } } else { none }
+  })
 }
 
 pub fn Stage.observe(edit self, reading: Reading) -> Changes {
