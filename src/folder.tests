@@ -1,0 +1,50 @@
+import system { FakeDisk }
+
+with Fs, Disk, FileInfo, FileControl = FakeDisk.new()
+
+fn Folder.summary(edit self) -> Text {
+  match @read(Clock.monotonic()) {
+    :listed(listing) => "{listing.files.keys().join(" ")}, {listing.skipped} skipped"
+    :unreadable(reason) => reason
+  }
+}
+
+test "files are listed, and hidden files and subfolders are only counted" {
+  for name in ["b.csv", "a.csv", ".keep", "old/c.csv"] { Fs.files["in/{name}"] = [] }
+  var folder = Folder.new("in")
+  expect folder.summary() == "a.csv b.csv, 2 skipped"
+}
+
+test "a folder that can't be listed says why" {
+  var folder = Folder.new("in")
+  expect folder.summary() == "no such folder"
+
+  Fs.files["in"] = []
+  expect folder.summary() == "not a folder"
+
+  Fs.files.clear()
+  Fs.files["in/a.csv"] = []
+  Fs.denied = ["in"]
+  expect folder.summary() == "permission denied"
+
+  Fs.list_with_stat.answer_next(:failed(:too_many))
+  expect folder.summary() == "error: too many"
+}
+
+test "a folder that's removed while it's listed isn't empty" {
+  Fs.list_with_stat.answer_next(:ok([]))
+  var folder = Folder.new("in")
+  expect folder.summary() == "no such folder"
+}
+
+test "an empty folder on another disk isn't the same folder emptied" {
+  io.make_folders("in")
+  var folder = Folder { path: "in", device: -1 }
+  expect folder.summary() == "its disk has gone"
+  expect folder.summary() == "its disk has gone"
+
+  Fs.files["in/a.csv"] = []
+  expect folder.summary() == "a.csv, 0 skipped"
+  io.remove("in/a.csv")
+  expect folder.summary() == ", 0 skipped"
+}
