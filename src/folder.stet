@@ -1,4 +1,5 @@
 // Reads a watched folder. It only lists names and their details, and never opens a file.
+import cores
 import io
 import ./readings { FileFacts, Listing, Reading }
 
@@ -12,13 +13,21 @@ pub fn Folder.read(edit self, start: MonotonicTime) -> Reading {
   // No failure is passed off as a listing.
   claim if result is :listed(_) { io.list returned _ and io.stat returned some(_) }
 
+  path = @path
   started = Clock.monotonic() - start
-  entries = io.list(@path) catch e { return unreadable(e) }
+
+  // On a network disk that has hung, an ordinary call would freeze the screen too.
+  (entries, found) = cores.without_blocking(() => (io.list(path), io.stat(path))) catch e {
+    return :unreadable(match e {
+      io.Error(error) => explain(error)
+      cores.Interrupted(_) => "interrupted"
+    })
+  }
+
   ended = Clock.monotonic() - start
 
   // A folder that's removed while it's listed looks empty, and so does the mount point of a disk
   // that has been unmounted.
-  found = io.stat(@path) catch e { return unreadable(e) }
   device = found?.device else return :unreadable("no such folder")
   files = files_among(entries)
   if files.is_empty() and @device is some(before) and before != device {
@@ -43,12 +52,12 @@ fn files_among(entries: [io.Entry]) -> Map<Text, FileFacts> {
   files
 }
 
-fn unreadable(error: io.Error) -> Reading {
-  :unreadable(match error.reason {
+fn explain(error: io.Error) -> Text {
+  match error.reason {
     :missing => "no such folder"
     :not_folder => "not a folder"
     :denied => "permission denied"
     :busy => "no answer"
     else => "error: {error.reason.name.replace("_", " ")}"
-  })
+  }
 }

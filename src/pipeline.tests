@@ -1,20 +1,10 @@
 import ./journeys { Doubt, Journey }
 import ./names
-import ./samples { denied, file_numbered, listed, listing_of }
-
-// Each scan is written as "a b | c | ?", where ? is a folder that can't be read.
-fn Pipeline.play(edit self, scans: [Str]) {
-  for scan in scans {
-    now = 2s * @scans
-    @observe(now, scan.split('|').map(names => {
-      if names.trim() == "?" { some(denied()) } else { some(listed(now, names)) }
-    }))
-  }
-}
+import ./samples { file_numbered, listed, listing_of, play }
 
 fn after_scans(scans: [Str]) -> Pipeline {
   var pipeline = Pipeline.new(List.filled(3, Stage.new(2s)))
-  pipeline.play(scans)
+  play(edit pipeline, scans)
   pipeline
 }
 
@@ -40,7 +30,7 @@ test "it may skip a stage, or spend a while in no folder" {
 test "it may arrive before the original is removed" {
   var pipeline = after_scans(["a.csv||", "a.csv|a.json|"])
   expect pipeline.route(0, "a.csv") == "0:a.csv 1:a.json"
-  pipeline.play(["|a.json|"])
+  play(edit pipeline, ["|a.json|"])
   expect pipeline.journey(1, "a.json").steps.map(step => step.departure is none) == [false, true]
 }
 
@@ -62,12 +52,12 @@ test "a name that's used again starts a new journey" {
 test "an ambiguous name is reported on both sides, and doesn't spoil the next file" {
   var pipeline = after_scans(["a.csv a.xml||"])
   source = pipeline.journeys.id_at(0, "a.xml") else panic("it's there")
-  pipeline.play(["|a.json|"])
+  play(edit pipeline, ["|a.json|"])
   expect pipeline.route(1, "a.json") == "1:a.json"
   expect pipeline.journey(1, "a.json").maybe_from == Doubt { names: ["a.csv", "a.xml"], count: 2 }
   expect pipeline.journeys.get(source)?.maybe_to == Doubt { names: ["a.json"], count: 1 }
 
-  pipeline.play(["a.csv||", "|a.json|"])
+  play(edit pipeline, ["a.csv||", "|a.json|"])
   expect pipeline.route(1, "a.json") == "0:a.csv 1:a.json"
 }
 
@@ -84,7 +74,7 @@ test "a file whose extension changes where it is goes on waiting" {
   pipeline.play_file("a.csv", 1)
   expect pipeline.stages[0].files["a.csv"].wait() == 2s
   expect (pipeline.stages[0].arrivals, pipeline.stages[0].departures) == (1, 0)
-  pipeline.play(["|a.json|"])
+  play(edit pipeline, ["|a.json|"])
   expect pipeline.route(1, "a.json") == "0:a.csv 1:a.json"
 }
 
@@ -99,13 +89,13 @@ test "another file with the same stem, or the same inode, isn't a rename" {
 test "only old journeys of files that have gone are forgotten" {
   var pipeline = after_scans(["a b c||"])
   ids = ["a", "b", "c"].filter_map(name => pipeline.journeys.id_at(0, name))
-  pipeline.play(["b c||", "c||"])
+  play(edit pipeline, ["b c||", "c||"])
   pipeline.journeys.forget_old(5m, keep: 1)
   expect ids.all(id => pipeline.journeys.get(id) is not none)
   pipeline.journeys.forget_old(1h, keep: 1)
   expect ids.map(id => pipeline.journeys.get(id) is not none) == [false, true, true]
 
-  pipeline.play(["c|a b|"])
+  play(edit pipeline, ["c|a b|"])
   expect pipeline.route(1, "a") == "1:a" and pipeline.route(1, "b") == "0:b 1:b"
 }
 
@@ -127,7 +117,7 @@ test "every file has a journey that includes it, keeps one stem and goes forward
 ) {
   var pipeline = after_scans([])
   for (first, second, third) in scans {
-    pipeline.play(["{written(first)}|{written(second)}|{written(third)}"])
+    play(edit pipeline, ["{written(first)}|{written(second)}|{written(third)}"])
     pipeline.journeys.forget_old(24h, keep: 2)
     for at, stage in pipeline.stages {
       for name, _ in stage.files {

@@ -1,5 +1,6 @@
 // Readings for tests to feed to the monitor.
 import system { FileTime }
+import ./pipeline { Pipeline }
 import ./readings { FileFacts, Listing, Reading }
 
 pub fn file_numbered(number: Int) -> FileFacts {
@@ -22,3 +23,13 @@ fn hash(name: Str) -> Int {
 }
 
 pub fn denied() -> Reading { :unreadable("permission denied") }
+
+// Plays scans that are 2s apart. Each is written as "a b | c | ?", where ? can't be read.
+pub fn play(edit known: Pipeline, scans: [Str]) {
+  for scan in scans {
+    now = 2s * known.scans
+    known.observe(now, scan.split('|').map(names => {
+      if names.trim() == "?" { some(denied()) } else { some(listed(now, names)) }
+    }))
+  }
+}

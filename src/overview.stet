@@ -1,0 +1,115 @@
+// The first screen, which has a column for each stage.
+import extra/term_ui as ui
+import extra/tui { Style }
+import ./app { App }
+import ./report { Summary }
+import ./stage { Stage }
+import ./stuck
+import ./styles
+import ./wording
+
+const min_column_width = 20
+
+// If the columns don't all fit, it shows the page of them that has the selected one.
+pub fn show(app: App, now: Duration) {
+  ui.with_size((width, _) => {
+    count = app.titles.size
+    per_page = min(max(width / min_column_width, 1), count)
+    first = min(app.stage / per_page * per_page, count - per_page)
+    ui.row(height: :fill, () => for at in first..first + per_page { stage_column(app, at, now) })
+    if per_page < count {
+      ui.label(
+        "stages {first + 1} to {first + per_page} of {count}",
+        style: styles.muted,
+        align: :right,
+      )
+    }
+  })
+}
+
+fn stage_column(app: App, at: Size, now: Duration) {
+  stage = app.report.pipeline.stages[at]
+  summary = app.report.summaries[at]
+  is_selected = at == app.stage
+  title = "{if is_selected { "▶ " } else { "" }}{at + 1} {app.titles[at]}"
+  border_style = if is_selected { Style { ..styles.accent, bold: true } } else { styles.muted }
+  ui.panel(title, width: :fill, height: :fill, border_style: border_style, () => {
+    status(stage, summary, now)
+    if stage.read_at is some(read_at) {
+      figures(stage, summary, now)
+      if wording.trouble(stage, now) is none {
+        ui.label("longest waiting", style: styles.muted)
+      } else {
+        ui.label("as of {wording.span(now - read_at)} ago", style: styles.doubt)
+      }
+
+      ui.component("files {at}", () => longest_waiting(stage, summary))
+    }
+  })
+}
+
+// Always three rows, so that the columns' figures line up.
+fn status(stage: Stage, summary: Summary, now: Duration) {
+  ui.column(height: :fixed(3), () => {
+    if wording.trouble(stage, now) is some(trouble) {
+      ui.label("CAN'T READ", style: styles.doubt)
+      ui.label(trouble, style: styles.doubt)
+      if summary.stuck > 0 {
+        ui.label(stuck_reasons(summary).join(", "), style: styles.alarm)
+      }
+    } else if summary.stuck > 0 {
+      ui.label("{summary.stuck.with_commas()} STUCK", style: styles.alarm)
+      for reason in stuck_reasons(summary) { ui.label(reason, style: Style { color: :red }) }
+    } else if stage.norm.unusual_above() is none {
+      ui.label("learning {stage.norm.recent.size}/{stuck.min_samples}", style: styles.muted)
+    } else {
+      ui.label("normal", style: styles.calm)
+    }
+  })
+}
+
+fn stuck_reasons(summary: Summary) -> List<Text> {
+  counts = [(summary.over_limit, "over limit"), (summary.unusual, "unusual")]
+  counts.filter(((count, _)) => count > 0).map(((count, why)) => "{count.with_commas()} {why}")
+}
+
+fn figures(stage: Stage, summary: Summary, now: Duration) {
+  rates = stage.history.rates(now)
+  backlog = stage.files.size.with_commas()
+  if wording.trouble(stage, now) is none {
+    figure("backlog", backlog, styles.strong)
+  } else {
+    figure("backlog", "was {backlog}", styles.doubt)
+  }
+
+  figure("arrived", stage.arrivals.with_commas())
+  figure("  per min", rates.map(rate => rate.arrivals.to_fixed(1)) else "?", styles.muted)
+  figure("departed", stage.departures.with_commas())
+  figure("  per min", rates.map(rate => rate.departures.to_fixed(1)) else "?", styles.muted)
+  figure("typical", wording.typical(stage))
+  figure(
+    "oldest",
+    summary.by_wait.first().map(at => wording.wait(stage.files.value_at(at))) else "-",
+  )
+  figure("limit", stage.limit.map(wording.span) else "none")
+}
+
+fn longest_waiting(stage: Stage, summary: Summary) {
+  ui.with_size(
+    (_, rows) => for at in summary.by_wait.first_items(rows) {
+      stay = stage.files.value_at(at)
+      style = styles.of_verdict(stage.judge(stay))
+      ui.row(gap: 1, () => {
+        ui.label(stage.files.key_at(at), style: style, width: :fill)
+        ui.label(wording.wait(stay), style: style, width: :fit)
+      })
+    }
+  )
+}
+
+fn figure(name: Str, value: Str, style: Style = styles.plain) {
+  ui.row(gap: 1, () => {
+    ui.label(name, style: styles.muted, width: :fill)
+    ui.label(value, style: style, width: :fit)
+  })
+}

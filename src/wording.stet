@@ -1,0 +1,48 @@
+// How times and verdicts are put to the operator.
+import ./stage { Stage, Stay }
+import ./stuck { Verdict }
+
+// Two units at most, and always rounded down, so that "at least" stays true.
+pub fn span(time: Duration) -> Text {
+  seconds = time.seconds()
+  tenths = time.ms() % 1000 / 100
+  if seconds < 10 and tenths > 0 { return "{seconds}.{tenths}s" }
+  if seconds < 60 { return "{seconds}s" }
+  if seconds < 3600 { return two_units(seconds / 60, "m", seconds % 60, "s") }
+  if seconds < 86_400 {
+    return two_units(seconds / 3600, "h", seconds / 60 % 60, "m")
+  }
+
+  two_units(seconds / 86_400, "d", seconds / 3600 % 24, "h")
+}
+
+fn two_units(large: Int, large_unit: Str, small: Int, small_unit: Str) -> Text {
+  if small == 0 {
+    "{large}{large_unit}"
+  } else {
+    "{large}{large_unit}{small.zero_pad(2)}{small_unit}"
+  }
+}
+
+// The wait of a file that's still in its stage. It's marked as a minimum if the file's arrival
+// wasn't seen.
+pub fn wait(stay: Stay) -> Text {
+  if stay.arrival is :watched { span(stay.wait()) } else { "≥{span(stay.wait())}" }
+}
+
+pub table reason(verdict: Verdict) -> Str {
+  :fine       => ""
+  :over_limit => "over limit"
+  :unusual    => "unusual"
+  :both       => "over limit, unusual"
+}
+
+pub fn typical(stage: Stage) -> Text {
+  if stage.norm.typical is some(median) { "~{span(median)}" } else { "unknown" }
+}
+
+// Why the stage's figures are out of date, if they are.
+pub fn trouble(stage: Stage, now: Duration) -> Text? {
+  if stage.problem is some(problem) { return problem }
+  if stage.is_watched(now) { none } else { "no answer yet" }
+}

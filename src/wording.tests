@@ -1,0 +1,25 @@
+import ./samples { denied, listed }
+
+test "times are short, and rounded down" {
+  expect [0s, 99ms, 2590ms, 59999ms].map(span) == ["0s", "0s", "2.5s", "59s"]
+  expect [60s, 65s, 3599s, 3660s, 24h, 49h].map(span)
+    == ["1m", "1m05s", "59m59s", "1h01m", "1d", "2d01h"]
+}
+
+test "a wait whose start wasn't seen is a minimum" {
+  var stage = Stage.new(2s)
+  for reading in [listed(0s, "old"), listed(2s, "old new"), denied(), listed(6s, "old new late")] {
+    _ = stage.observe(reading)
+  }
+
+  expect stage.files.map((_, stay) => wait(stay)) == ["≥6s", "4s", "≥0s"]
+}
+
+test "a stage is in trouble if it can't be read, or hasn't been lately" {
+  var stage = Stage.new(2s)
+  expect trouble(stage, 0s) == "no answer yet"
+  _ = stage.observe(listed(0s, ""))
+  expect trouble(stage, 2s) is none and trouble(stage, 15s) == "no answer yet"
+  _ = stage.observe(denied())
+  expect trouble(stage, 2s) == "permission denied"
+}
