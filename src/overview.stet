@@ -2,6 +2,7 @@
 import extra/term_ui as ui
 import extra/tui { Style }
 import ./app { App }
+import ./graph
 import ./report { Summary }
 import ./stage { Stage }
 import ./stuck
@@ -12,11 +13,17 @@ const min_column_width = 20
 
 // If the columns don't all fit, it shows the page of them that has the selected one.
 pub fn show(app: App, now: Duration) {
-  ui.with_size((width, _) => {
+  ui.with_size((width, height) => {
+    graph_rows = (height / 7).clamp(1, 6)
     count = app.titles.size
     per_page = min(max(width / min_column_width, 1), count)
     first = min(app.stage / per_page * per_page, count - per_page)
-    ui.row(height: :fill, () => for at in first..first + per_page { stage_column(app, at, now) })
+    ui.row(
+      height: :fill,
+      () => for at in first..first + per_page {
+        ui.component("stage {at}", () => stage_column(app, at, now, graph_rows))
+      },
+    )
     if per_page < count {
       ui.label(
         "stages {first + 1} to {first + per_page} of {count}",
@@ -27,7 +34,7 @@ pub fn show(app: App, now: Duration) {
   })
 }
 
-fn stage_column(app: App, at: Size, now: Duration) {
+fn stage_column(app: App, at: Size, now: Duration, graph_rows: Size) {
   stage = app.report.pipeline.stages[at]
   summary = app.report.summaries[at]
   is_selected = at == app.stage
@@ -37,13 +44,14 @@ fn stage_column(app: App, at: Size, now: Duration) {
     status(stage, summary, now)
     if stage.read_at is some(read_at) {
       figures(stage, summary, now)
+      graph.show(stage.history, app.report.pipeline.scanned_at, graph_rows)
       if wording.trouble(stage, now) is none {
         ui.label("longest waiting", style: styles.muted)
       } else {
         ui.label("as of {wording.span(now - read_at)} ago", style: styles.doubt)
       }
 
-      ui.component("files {at}", () => longest_waiting(stage, summary))
+      longest_waiting(stage, summary)
     }
   })
 }

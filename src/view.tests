@@ -64,6 +64,11 @@ test "an unreadable folder shows what it last had" {
   expect screen.contains("│as of 4s ago │") and screen.contains("│a ≥2s│")
 }
 
+test "a column's graph shows its backlog, and a gap where it couldn't be read" {
+  var rig = Rig.new(List.filled(5, "a||") + List.filled(5, "?||") + ["a b||"])
+  expect rig.press("").contains("▃?▆││ ...││ ...│\n│4m ago peak 2││")
+}
+
 test "a narrow terminal shows the columns around the selected one" {
   var rig = Rig.new(["||"], size: (45, 24))
   expect rig.press("").contains("stages 1 to 2 of 3")
