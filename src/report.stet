@@ -18,6 +18,26 @@ pub fn Report.new(take pipeline: Pipeline) -> Report {
 
 pub fn Report.stuck_count(self) -> Int { @summaries.sum(summary => summary.stuck) }
 
+pub table Order | is_descending: Bool {
+  wait          | true
+  name          | false
+  size          | true
+}
+
+// Returns positions in that stage's files. Ties go to the longer wait, and then by name.
+pub fn Report.files_in_order(self, stage: Size, order: Order, is_reversed: Bool) -> List<Size> {
+  files = @pipeline.stages[stage].files
+  var rows = copy @summaries[stage].by_wait
+  match order {
+    :wait => {}
+    :name => rows.sort_by(at => files.key_at(at)[..])
+    :size => rows.sort_by_int(at => -files.value_at(at).facts.size)
+  }
+
+  if is_reversed { rows.reverse() }
+  rows
+}
+
 fn summarize(stage: Stage) -> Summary {
   var by_wait: List<Size> = List.filled_by(stage.files.size, at => at)
   by_wait.sort_by(at => (stage.files.value_at(at).first_seen, stage.files.key_at(at)[..]))

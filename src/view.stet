@@ -2,6 +2,7 @@
 import extra/term_ui as ui
 import extra/tui { Run }
 import ./app { App }
+import ./file_list
 import ./overview
 import ./styles
 import ./wording
@@ -14,7 +15,10 @@ pub fn show(edit app: App, now: Duration) {
     ui.column(height: :fill, () => ui.label("Reading the folders…", style: styles.muted))
   } else {
     header(app, now)
-    overview.show(app, now)
+    match app.screen {
+      :overview => overview.show(app, now)
+      :files => file_list.show(edit app, now)
+    }
   }
 
   keys(edit app)
@@ -44,6 +48,22 @@ fn header(app: App, now: Duration) {
 
 fn keys(edit app: App) {
   if ui.is_pressed(:left) { app.select_stage(app.stage - 1) }
-  if ui.is_pressed(:right) { app.select_stage(app.stage + 1) }
+  if ui.is_pressed(:right, help: "next stage") { app.select_stage(app.stage + 1) }
+  for at, digit in "123456789".char_list() {
+    if at < app.titles.size and ui.is_pressed(:char(digit)) {
+      app.select_stage(at)
+      app.open_stage()
+    }
+  }
+
+  match app.screen {
+    :overview => if ui.is_pressed(:enter, help: "open") { app.open_stage() }
+    :files => {
+      if ui.is_pressed(:char('s'), help: "sort") { app.sort_by_next() }
+      if ui.is_pressed(:char('r'), help: "reverse") { app.reverse_order() }
+      if ui.is_pressed(:escape, help: "back") { app.go_back() }
+    }
+  }
+
   if ui.is_pressed(:char('q'), help: "quit") { ui.quit() }
 }

@@ -1,7 +1,8 @@
 // A Session runs the view with no terminal.
 import ./pipeline { Pipeline }
 import ./report { Report }
-import ./samples { play }
+import ./readings { FileFacts }
+import ./samples { file_numbered, listing_of, play }
 import ./stage { Stage }
 
 type Rig { known: Pipeline, app: App, session: ui.Session }
@@ -33,6 +34,8 @@ fn Rig.press(edit self, keys: Str) -> Text {
 }
 
 const right = "\x1b[C"
+const down = "\x1b[B"
+const escape = "\x1b"
 
 test "each stage has a column with its figures" {
   var rig = Rig.new(["old.csv||", "old.csv a.csv||", "old.csv a.csv||", "old.csv|a.json|"])
@@ -74,4 +77,53 @@ test "a narrow terminal shows the columns around the selected one" {
   expect rig.press("").contains("stages 1 to 2 of 3")
   screen = rig.press(right.repeat(5))
   expect screen.contains("stages 2 to 3 of 3") and screen.contains("▶ 3 outbox")
+}
+
+fn Rig.listed(self) -> Text {
+  @app.rows.map(at => copy @app.selected_stage().files.key_at(at)).join(" ")
+}
+
+test "Enter or a number opens a stage, which lists its files and its rules" {
+  var rig = Rig.new(["|old|"] + List.filled(5, "|old new|"))
+  screen = rig.press(each("{right}\r", "2"))
+  expect screen.contains("2 waiting: 1 at the start, 1 arrived, 0 departed")
+  expect screen.contains("until 10 files have been timed here (0 so far)")
+  expect screen.contains("Your limit is 9s")
+  expect screen.contains("old ≥10s 100 B over limit") and screen.contains("new 8s 100 B │")
+  expect rig.press(escape).contains("▶ 2 convert")
+}
+
+test "an open stage says that it can't be read" {
+  var rig = Rig.new(["a||", "?||"])
+  expect rig.press("1").contains("CAN'T READ: permission denied. This is how it was 2s ago.")
+}
+
+test "files are sorted by wait, name or size, either way round" {
+  var rig = Rig.new(["c||", "c a||"])
+  files = Map.of([("a", 5), ("b", 9), ("c", 1)], ((name, size)) => {
+    (
+      copy name,
+      FileFacts { ..rig.known.stages[0].files.get(name)?.facts else file_numbered(1), size },
+    )
+  })
+
+  rig.known.observe(4s, [listing_of(4s, files), none, none])
+  rig.app.update(Frozen.of(Report.new(rig.known)))
+
+  expect rig.press("1").contains("wait ▼") and rig.listed() == "c a b"
+  expect rig.press("r").contains("wait ▲") and rig.listed() == "b a c"
+  expect rig.press("s").contains("name ▲") and rig.listed() == "a b c"
+  expect rig.press("s").contains("size ▼") and rig.listed() == "b a c"
+  expect rig.press("s").contains("wait ▼")
+}
+
+test "the selection stays on its file as others come and go" {
+  var rig = Rig.new(["a b c||"])
+  _ = rig.press("1{down}")
+  rig.scan(["b c d||"])
+  expect rig.app.selected_file() == "b"
+  rig.scan(["d||"])
+  expect rig.app.selected_file() == "d"
+  rig.scan(["||"])
+  expect rig.app.selected_file() is none
 }

@@ -1,4 +1,4 @@
-// How times and verdicts are put to the operator.
+// How times, sizes and verdicts are put to the operator.
 import ./stage { Stage, Stay }
 import ./stuck { Verdict }
 
@@ -24,6 +24,16 @@ fn two_units(large: Int, large_unit: Str, small: Int, small_unit: Str) -> Text {
   }
 }
 
+pub fn bytes(size: Int) -> Text {
+  var amount = size
+  for unit in ["B", "kB", "MB", "GB", "TB"] {
+    if amount < 10_000 { return "{amount} {unit}" }
+    amount /= 1000
+  }
+
+  "{amount} PB"
+}
+
 // The wait of a file that's still in its stage. It's marked as a minimum if the file's arrival
 // wasn't seen.
 pub fn wait(stay: Stay) -> Text {
@@ -39,6 +49,18 @@ pub table reason(verdict: Verdict) -> Str {
 
 pub fn typical(stage: Stage) -> Text {
   if stage.norm.typical is some(median) { "~{span(median)}" } else { "unknown" }
+}
+
+pub fn unusual_rule(stage: Stage) -> Text {
+  timed = stage.norm.recent.size
+  (some(above), some(quartile)) = (stage.norm.unusual_above(), stage.norm.upper_quartile)
+    else return "Nothing is unusual until {stuck.min_samples} files have been timed here ({timed} so far)."
+
+  "Over {span(above)} is unusual: 3 in 4 of the last {timed} files left within ~{span(quartile)}."
+}
+
+pub fn limit_rule(stage: Stage) -> Text {
+  if stage.limit is some(limit) { "Your limit is {span(limit)}." } else { "You've set no limit." }
 }
 
 // Why the stage's figures are out of date, if they are.

@@ -6,6 +6,11 @@ test "times are short, and rounded down" {
     == ["1m", "1m05s", "59m59s", "1h01m", "1d", "2d01h"]
 }
 
+test "sizes fit in eight columns" {
+  sizes = [0, 9999, 10_000, 25_000_000, Int.max_value()]
+  expect sizes.map(bytes) == ["0 B", "9999 B", "10 kB", "25 MB", "9223 PB"]
+}
+
 test "a wait whose start wasn't seen is a minimum" {
   var stage = Stage.new(2s)
   for reading in [listed(0s, "old"), listed(2s, "old new"), denied(), listed(6s, "old new late")] {
