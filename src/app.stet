@@ -1,8 +1,9 @@
 // The state of the interface, and what the operator can do to it.
+import ./journeys { JourneyId }
 import ./report { Order, Report }
 import ./stage { Stage }
 
-pub type Screen = overview | files
+pub type Screen = overview | files | journey(JourneyId)
 
 // The view is given a copy of this for each event, so whatever grows with the backlog is Frozen.
 pub type App {
@@ -72,7 +73,36 @@ pub fn App.reverse_order(edit self) {
   @open_stage()
 }
 
+// Opens the next stuck file below the selection, or in a later stage, and wraps around at the end.
+pub fn App.jump_to_stuck(edit self) {
+  count = @titles.size
+  for offset in 0..=count {
+    at = (@stage + offset) % count
+    if @report.summaries[at].stuck == 0 { continue }
+
+    stage = @report.pipeline.stages[at]
+    rows = @report.files_in_order(at, @order, @is_reversed)
+    from = if offset == 0 and @screen is not :overview { @row + 1 } else { 0 }
+    found = rows[from..].find_where(file => stage.judge(stage.files.value_at(file)).is_stuck)
+    if found is some(below) {
+      (@screen, @stage, @rows, @row) = (:files, at, Frozen.of(rows), from + below)
+      return
+    }
+  }
+}
+
+pub fn App.open_journey(edit self) {
+  name = @selected_file() else return
+  id = @report.pipeline.journeys.id_at(@stage, name) else panic("every file has a journey")
+  @screen = :journey(id)
+}
+
 pub fn App.go_back(edit self) {
+  if @screen is :journey(_) {
+    @screen = :files
+    return
+  }
+
   @screen = :overview
   @rows = Frozen.of([])
 }

@@ -18,7 +18,7 @@ pub fn show(edit app: App, now: Duration) {
 
 fn summary(stage: Stage, now: Duration) {
   if wording.trouble(stage, now) is some(trouble) {
-    age = stage.read_at.map(at => " This is how it was {wording.span(now - at)} ago.") else ""
+    age = stage.read_at.map(at => " This is how it was {wording.ago(at, now)}.") else ""
     ui.text("CAN'T READ: {trouble}.{age}", style: styles.doubt)
   }
 

@@ -48,7 +48,7 @@ fn stage_column(app: App, at: Size, now: Duration, graph_rows: Size) {
       if wording.trouble(stage, now) is none {
         ui.label("longest waiting", style: styles.muted)
       } else {
-        ui.label("as of {wording.span(now - read_at)} ago", style: styles.doubt)
+        ui.label("as of {wording.ago(read_at, now)}", style: styles.doubt)
       }
 
       longest_waiting(stage, summary)

@@ -3,6 +3,7 @@ import extra/term_ui as ui
 import extra/tui { Run }
 import ./app { App }
 import ./file_list
+import ./journey_page
 import ./overview
 import ./styles
 import ./wording
@@ -18,6 +19,7 @@ pub fn show(edit app: App, now: Duration) {
     match app.screen {
       :overview => overview.show(app, now)
       :files => file_list.show(edit app, now)
+      :journey(id) => journey_page.show(app, id, now)
     }
   }
 
@@ -38,17 +40,16 @@ fn header(app: App, now: Duration) {
     runs.push(Run { text: "  {unread} unreadable", style: styles.doubt })
   }
 
-  whole_seconds = (now - pipeline.scanned_at).round_down(1s)
   pace = "  watched for {wording.span(now.round_down(1s))}"
     + " · scans every {wording.span(pipeline.stages[0].interval)}"
-    + ", last {wording.span(whole_seconds)} ago"
+    + ", last {wording.ago(pipeline.scanned_at, now)}"
   runs.push(Run { text: pace, style: styles.muted })
   ui.styled_text(runs, wraps: false)
 }
 
 fn keys(edit app: App) {
   if ui.is_pressed(:left) { app.select_stage(app.stage - 1) }
-  if ui.is_pressed(:right, help: "next stage") { app.select_stage(app.stage + 1) }
+  if ui.is_pressed(:right, help: "stage") { app.select_stage(app.stage + 1) }
   for at, digit in "123456789".char_list() {
     if at < app.titles.size and ui.is_pressed(:char(digit)) {
       app.select_stage(at)
@@ -59,11 +60,15 @@ fn keys(edit app: App) {
   match app.screen {
     :overview => if ui.is_pressed(:enter, help: "open") { app.open_stage() }
     :files => {
+      if ui.is_pressed(:enter, help: "journey") { app.open_journey() }
       if ui.is_pressed(:char('s'), help: "sort") { app.sort_by_next() }
       if ui.is_pressed(:char('r'), help: "reverse") { app.reverse_order() }
       if ui.is_pressed(:escape, help: "back") { app.go_back() }
     }
+    :journey(_) => if ui.is_pressed(:escape, help: "back") { app.go_back() }
   }
 
+  stuck_help = if app.report.stuck_count() > 0 { "next stuck" } else { "(none stuck)" }
+  if ui.is_pressed(:char('n'), help: stuck_help) { app.jump_to_stuck() }
   if ui.is_pressed(:char('q'), help: "quit") { ui.quit() }
 }

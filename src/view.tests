@@ -47,7 +47,7 @@ test "each stage has a column with its figures" {
   expect screen.contains("│typical ~4s││typical unknown││")
   expect screen.contains("│oldest ≥6s││oldest 0s││oldest -│")
   expect screen.contains("│old.csv ≥6s││a.json 0s││")
-  expect not screen.lower_ascii().contains("stuck")
+  expect screen.starts_with("spoolmon watched for 6s") and not screen.contains("STUCK")
 }
 
 test "a column says why its files are stuck" {
@@ -126,4 +126,110 @@ test "the selection stays on its file as others come and go" {
   expect rig.app.selected_file() == "d"
   rig.scan(["||"])
   expect rig.app.selected_file() is none
+}
+
+fn Rig.jumps(edit self, count: Int) -> Text {
+  var visited = List<Text>()
+  for _ in 0..count {
+    _ = @press("n")
+    visited.push(@app.selected_file() else "-")
+  }
+
+  visited.join(" ")
+}
+
+test "n visits each stuck file in turn, in the order that they're listed" {
+  var rig = Rig.new(List.filled(6, "a c||e") + ["a b c|d|e f"])
+  expect rig.jumps(4) == "a c e a"
+  _ = rig.press("sr")
+  expect rig.jumps(3) == "a e c"
+  _ = rig.press("2")
+  expect rig.jumps(1) == "e"
+}
+
+test "n comes back to a lone stuck file, and says so if there's none" {
+  var rig = Rig.new(["a||"])
+  expect rig.press("n").contains("none stuck") and rig.app.screen == :overview
+  rig.scan(List.filled(5, "a||"))
+  expect rig.jumps(2) == "a a"
+}
+
+test "a journey follows its file, and says what was missed" {
+  var rig = Rig.new(["a.csv||", "a.csv||"])
+  screen = rig.press("1\r")
+  expect screen.contains("Already here when the folder was first read, 2s ago.")
+  expect screen.contains("Still here, after at least 2s.")
+  expect screen.contains("3 outbox: not seen here yet")
+
+  rig.scan(["||a.json", "||a.json", "||"])
+  expect rig.press("").lines()[2..11].map(line => line.trim_prefix("│").trim_suffix("│").trim())
+    == [
+      "● 1 inbox: a.csv",
+      "Already here when the folder was first read, 8s ago.",
+      "Left 4s ago, after at least 2s.",
+      "│",
+      "○ 2 convert: not seen here",
+      "│",
+      "● 3 outbox: a.json",
+      "Arrived 4s ago.",
+      "Left 0s ago, after about 4s.",
+    ]
+  _ = rig.press(escape)
+  expect rig.app.screen == :files
+}
+
+test "a journey says when the folder couldn't be read" {
+  var rig = Rig.new(["||", "?||", "a||", "a||", "?||"])
+  screen = rig.press("1\r")
+  expect screen.contains("Arrived during a gap in the scans, which ended 4s ago.")
+  expect screen.contains("Last seen 2s ago, after at least 2s. Can't read the folder")
+  rig.scan(["||"])
+  expect rig.press("").contains("Left after at least 2s, during a gap in the scans")
+}
+
+test "a journey gives each reason that its file is stuck" {
+  var rig = Rig.new(["||", "a b c d e f g h i j||"] + List.filled(5, "slow||"))
+  screen = rig.press("n\r")
+  expect screen.contains("STUCK, unusual. Over 6s is unusual") and not screen.contains("limit")
+  rig.scan(["slow||"])
+  expect rig.press("").contains("STUCK, over limit. Your limit is 9s.")
+}
+
+test "a journey names the files that it may belong with" {
+  var rig = Rig.new(["a.csv a.dat a.txt a.xml||"])
+  _ = rig.press("1\r")
+  rig.scan(["|a.json|"])
+  expect rig.press("").contains("It may have become a.json.")
+  expect rig.press("2\r").contains("It may come from a.csv or a.dat or a.txt or 1 more.")
+}
+
+table Scene  | scan: Str {
+  empty      | "||"
+  early      | "a.csv a.xml b||"
+  middle     | "b|a.json c|"
+  late       | "|c|a.json b"
+  unreadable | "?|?|a.json"
+}
+
+type Move = key(u8) | scan(Scene) | resize(u8, u8)
+
+test "no keys, scans or window sizes break the screen" (moves: List<Move>) {
+  var rig = Rig.new([])
+  _ = rig.press("")
+  for move in moves {
+    match move {
+      :key(choice) => {
+        events = rig.session.active_events()
+        if not events.is_empty() { rig.session.send_event(events[choice % events.size]) }
+      }
+      :scan(scene) => rig.scan(List.filled(3, scene.scan))
+      :resize(columns, rows) => rig.session.resize((columns / 2 + 1, rows / 8 + 1))
+    }
+
+    _ = rig.press("")
+    if rig.app.screen is not :overview {
+      expect rig.app.rows.size == rig.app.selected_stage().files.size
+      expect (rig.app.selected_file() is none) == rig.app.rows.is_empty()
+    }
+  }
 }

@@ -24,6 +24,8 @@ fn two_units(large: Int, large_unit: Str, small: Int, small_unit: Str) -> Text {
   }
 }
 
+pub fn ago(then: Duration, now: Duration) -> Text { "{span((now - then).round_down(1s))} ago" }
+
 pub fn bytes(size: Int) -> Text {
   var amount = size
   for unit in ["B", "kB", "MB", "GB", "TB"] {

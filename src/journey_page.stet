@@ -1,0 +1,105 @@
+// One file's journey so far, with what the monitor saw and what it missed.
+import extra/term_ui as ui
+import ./app { App }
+import ./journeys { Doubt, Journey, JourneyId, Step }
+import ./stage { Departure, Stage, Stay }
+import ./styles
+import ./wording
+
+pub fn show(app: App, id: JourneyId, now: Duration) {
+  ui.panel("Journey", height: :fill, padding: (1, 0), () => ui.scroll("journey", () => {
+    if app.report.pipeline.journeys.get(id) is some(journey) {
+      story(app, journey, now)
+    } else {
+      ui.text("This file left a while ago, and its journey is no longer kept.")
+    }
+  }))
+}
+
+fn story(app: App, journey: Journey, now: Duration) {
+  if journey.maybe_from is some(doubt) {
+    ui.text("? Ambiguous name. It may come from {listed(doubt)}.", style: styles.doubt)
+  }
+
+  for at, title in app.titles {
+    heading = "{at + 1} {title}"
+    if journey.steps.first_where(step => step.stage == at) is some(step) {
+      visit(heading, app.report.pipeline.stages[at], step, now)
+    } else if at < journey.last_step().stage {
+      ui.label("○ {heading}: not seen here", style: styles.muted)
+    } else if journey.maybe_to is some(doubt) {
+      ui.text("? Ambiguous name. It may have become {listed(doubt)}.", style: styles.doubt)
+      break
+    } else {
+      ui.label("○ {heading}: not seen here yet", style: styles.muted)
+    }
+
+    if at < app.titles.size - 1 { ui.label("│", style: styles.muted) }
+  }
+}
+
+fn listed(doubt: Doubt) -> Text {
+  more = doubt.count - doubt.names.size
+  doubt.names.join(" or ") + if more > 0 { " or {more.with_commas()} more" } else { "" }
+}
+
+fn visit(heading: Str, stage: Stage, step: Step, now: Duration) {
+  ui.text(
+    "● {heading}: {step.name}",
+    style: if step.departure is none { styles.strong } else { styles.plain },
+  )
+  ui.column(padding: (4, 0), () => {
+    stay = step.departure?.stay else stage.files[step.name]
+    ui.text(arrival(stay, now))
+    if step.departure is some(departure) {
+      ui.text(leaving(departure, stage, now))
+    } else {
+      waiting(stay, stage, now)
+    }
+  })
+}
+
+fn arrival(stay: Stay, now: Duration) -> Text {
+  ago = wording.ago(stay.first_seen, now)
+  match stay.arrival {
+    :watched => "Arrived {ago}."
+    :at_start => "Already here when the folder was first read, {ago}."
+    :after_gap => "Arrived during a gap in the scans, which ended {ago}."
+  }
+}
+
+fn leaving(departure: Departure, stage: Stage, now: Duration) -> Text {
+  waited = if departure.timed_wait(stage.interval) is some(wait) {
+    "about {wording.span(wait)}"
+  } else {
+    "at least {wording.span(departure.stay.wait())}"
+  }
+
+  ago = wording.ago(departure.noticed, now)
+  if departure.is_watched { return "Left {ago}, after {waited}." }
+  "Left after {waited}, during a gap in the scans, which ended {ago}."
+}
+
+fn waiting(stay: Stay, stage: Stage, now: Duration) {
+  waited = "{if stay.arrival is :watched { "" } else { "at least " }}{wording.span(stay.wait())}"
+  if wording.trouble(stage, now) is some(trouble) {
+    ui.text(
+      "Last seen {wording.ago(stay.last_seen, now)}, after {waited}. Can't read the folder: {trouble}.",
+      style: styles.doubt,
+    )
+  } else {
+    ui.text(
+      "Still here, after {waited}. Typical wait: {wording.typical(stage)}.",
+      style: styles.accent,
+    )
+  }
+
+  verdict = stage.judge(stay)
+  if verdict.is_over_limit {
+    ui.text("STUCK, over limit. {wording.limit_rule(stage)}", style: styles.alarm)
+  }
+
+  if verdict.is_unusual {
+    ui.text("STUCK, unusual. {wording.unusual_rule(stage)}", style: styles.alarm)
+  }
+}
