@@ -1,4 +1,5 @@
 // spoolmon FOLDER...
+// spoolmon --demo
 //
 // Shows files moving through a pipeline's spool folders until the operator quits.
 import cli
@@ -8,6 +9,7 @@ import tasks
 import terminal
 import extra/term_ui as ui
 import ./app { App }
+import ./demo { Demo, Post }
 import ./pipeline { Pipeline }
 import ./report { Report }
 import ./scanner
@@ -21,15 +23,18 @@ claim never uses files except [io.list, io.stat]
 // Watches files move through a pipeline's spool folders. Give the folders in order.
 data Options {
   folders: List<cli.File>,
-  every: Interval = 2s,  // the time between scans
-  limits: List<Limit>,   // call a longer wait stuck: 10m, or for one stage inbox=90s or 3=none
-} where not folders.is_empty(), "give the pipeline's folders"
+  demo: Bool,           // watch a pretend pipeline that jams now and then
+  every: Interval?,     // the time between scans (default: 2s, or 500ms in the demo)
+  limits: List<Limit>,  // call a longer wait stuck: 10m, or for one stage inbox=90s or 3=none
+} where demo == folders.is_empty(), "give either the pipeline's folders or --demo"
 
 Options is cli.Cli {
   folders as "FOLDER", every as "--every TIME", limits as "--limit LIMIT"
 }
 
 type Interval = Duration where it >= 100ms, "must be 100ms or more"
+
+const usual_interval = 2s
 
 // How long the program has to finish after a signal such as SIGTERM.
 const time_to_stop = 5s
@@ -59,6 +64,27 @@ fn watch(folders: [Path], interval: Duration, empty: Pipeline, start: MonotonicT
   )
 }
 
+fn watch_demo(interval: Duration, empty: Pipeline, start: MonotonicTime) {
+  var known = copy empty, pretend = Demo.new(u64(Random.below(1 << 32)))
+  loop {
+    now = Clock.monotonic() - start
+    known.observe(now, pretend.scan(now))
+    Reports.publish(Frozen.of(Report.new(known, pretend.narration())))
+    if tasks.sleep(interval) is not :woke { return }
+  }
+}
+
+// Returns the stages' titles, and the limits that apply to them.
+fn stages_asked_for(options: Options) -> (List<Text>, List<Limit>) {
+  if not options.demo {
+    return (setup.titles_of(options.folders.map(folder => "{folder}")), options.limits)
+  }
+
+  titles = Post.all.map(post => "{post}")
+  if not options.limits.is_empty() { return (titles, options.limits) }
+  (titles, [Limit { stage: "{demo.limited_post}", longest: demo.limit }])
+}
+
 // Takes over the terminal, runs the view until it ends, and then puts the terminal back.
 fn run_on_screen(edit app: App, changed: tasks.Notify, start: MonotonicTime) -> ui.Ending {
   options = ui.Options { redraw_on: changed, uses_mouse: false, uses_alt: false }
@@ -78,12 +104,13 @@ fn run_on_screen(edit app: App, changed: tasks.Notify, start: MonotonicTime) -> 
 fn main() -> u8 {
   options = cli.read<Options>("spoolmon") catch e { return cli.report(e) }
   folders = options.folders.map(folder => folder.path())
-  titles = setup.titles_of(options.folders.map(folder => "{folder}"))
-  limits = setup.limits_of(titles, options.limits) catch unknown {
+  interval = options.every else if options.demo { demo.interval } else { usual_interval }
+  (titles, asked) = stages_asked_for(options)
+  limits = setup.limits_of(titles, asked) catch unknown {
     return cli.report(cli.invalid("spoolmon", "--limit: there's no stage {unknown.name}"))
   }
 
-  empty = Pipeline.new(limits.map(limit => Stage.new(options.every, limit)))
+  empty = Pipeline.new(limits.map(limit => Stage.new(interval, limit)))
   report = Frozen.of(Report.new(empty))
   changed = tasks.Notify.new()
   start = Clock.monotonic()
@@ -91,7 +118,11 @@ fn main() -> u8 {
   ending = with Reports = Latest { report, changed } {
     tasks.cancel_when(
       () => run_on_screen(edit app, changed, start),
-      () => watch(folders, options.every, empty, start),
+      () => if options.demo {
+        watch_demo(interval, empty, start)
+      } else {
+        watch(folders, interval, empty, start)
+      },
     )
   } catch e {
     return io.report(1, "spoolmon: can't use the terminal: {e}")

@@ -49,10 +49,26 @@ test "a folder that hangs keeps its files, while the others and the keys go on" 
   })
 }
 
+test "the demo jams, and n and Enter explain a stuck file" with scenarios {
+  scenarios.run(main, autostart: false, () => {
+    monitor = start_command("--demo --every 1s", has_terminal: true)
+    expect shows(monitor, "4 outbox")
+    scenarios.wait(57s)
+    expect shows(monitor, "demo: convert is jammed")
+
+    monitor.type_text("n\r")
+    expect shows(monitor, "STUCK, over limit. Your limit is 30s.")
+    monitor.signal(:term)
+    _ = monitor.wait_for_exit(1s)
+    expect monitor.terminal_output().contains("\x1b[?1049l")  // The shell's screen is back.
+  })
+}
+
 test "a mistake on the command line is refused" with scenarios {
   scenarios.run(main, autostart: false, () => {
     for (arguments, message) in [
-      ("", "give the pipeline's folders"),
+      ("", "either the pipeline's folders or --demo"),
+      ("in --demo", "either the pipeline's folders or --demo"),
       ("in --limit out=5m", "there's no stage out"),
       ("in --limit soon", "must be like 10m"),
       ("in --every 0s", "100ms or more"),

@@ -10,10 +10,14 @@ pub data Summary {
   unusual: Int,
 }
 
-pub type Report { pub readonly pipeline: Pipeline, pub readonly summaries: List<Summary> }
+pub type Report {
+  pub readonly pipeline: Pipeline,
+  pub readonly summaries: List<Summary>,
+  pub readonly narration: Text?,  // what the demo is really doing
+}
 
-pub fn Report.new(take pipeline: Pipeline) -> Report {
-  Report { summaries: pipeline.stages.map(summarize), pipeline }
+pub fn Report.new(take pipeline: Pipeline, take narration: Text? = none) -> Report {
+  Report { summaries: pipeline.stages.map(summarize), pipeline, narration }
 }
 
 pub fn Report.stuck_count(self) -> Int { @summaries.sum(summary => summary.stuck) }

@@ -45,6 +45,7 @@ fn header(app: App, now: Duration) {
     + ", last {wording.ago(pipeline.scanned_at, now)}"
   runs.push(Run { text: pace, style: styles.muted })
   ui.styled_text(runs, wraps: false)
+  if app.report.narration is some(story) { ui.label("demo: {story}", style: styles.accent) }
 }
 
 fn keys(edit app: App) {
