@@ -17,6 +17,7 @@ pub type App {
   // row.
   pub readonly rows: Frozen<List<Size>> = Frozen.of([]),
   pub readonly row: Size = 0,
+  pub readonly is_showing_help: Bool = false,
 }
 
 pub fn App.new(take titles: List<Text>, take first: Frozen<Report>) -> App {
@@ -106,3 +107,5 @@ pub fn App.go_back(edit self) {
   @screen = :overview
   @rows = Frozen.of([])
 }
+
+pub fn App.toggle_help(edit self) { @is_showing_help = not @is_showing_help }

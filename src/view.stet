@@ -3,6 +3,7 @@ import extra/term_ui as ui
 import extra/tui { Run }
 import ./app { App }
 import ./file_list
+import ./help
 import ./journey_page
 import ./overview
 import ./styles
@@ -24,7 +25,8 @@ pub fn show(edit app: App, now: Duration) {
   }
 
   keys(edit app)
-  ui.key_help()
+  help.key_line(app)
+  if app.is_showing_help { help.dialog(edit app) }
 }
 
 fn header(app: App, now: Duration) {
@@ -50,7 +52,7 @@ fn header(app: App, now: Duration) {
 
 fn keys(edit app: App) {
   if ui.is_pressed(:left) { app.select_stage(app.stage - 1) }
-  if ui.is_pressed(:right, help: "stage") { app.select_stage(app.stage + 1) }
+  if ui.is_pressed(:right) { app.select_stage(app.stage + 1) }
   for at, digit in "123456789".char_list() {
     if at < app.titles.size and ui.is_pressed(:char(digit)) {
       app.select_stage(at)
@@ -59,17 +61,17 @@ fn keys(edit app: App) {
   }
 
   match app.screen {
-    :overview => if ui.is_pressed(:enter, help: "open") { app.open_stage() }
+    :overview => if ui.is_pressed(:enter) { app.open_stage() }
     :files => {
-      if ui.is_pressed(:enter, help: "journey") { app.open_journey() }
-      if ui.is_pressed(:char('s'), help: "sort") { app.sort_by_next() }
-      if ui.is_pressed(:char('r'), help: "reverse") { app.reverse_order() }
-      if ui.is_pressed(:escape, help: "back") { app.go_back() }
+      if ui.is_pressed(:enter) { app.open_journey() }
+      if ui.is_pressed(:char('s')) { app.sort_by_next() }
+      if ui.is_pressed(:char('r')) { app.reverse_order() }
+      if ui.is_pressed(:escape) { app.go_back() }
     }
-    :journey(_) => if ui.is_pressed(:escape, help: "back") { app.go_back() }
+    :journey(_) => if ui.is_pressed(:escape) { app.go_back() }
   }
 
-  stuck_help = if app.report.stuck_count() > 0 { "next stuck" } else { "(none stuck)" }
-  if ui.is_pressed(:char('n'), help: stuck_help) { app.jump_to_stuck() }
-  if ui.is_pressed(:char('q'), help: "quit") { ui.quit() }
+  if ui.is_pressed(:char('n')) { app.jump_to_stuck() }
+  if ui.is_pressed(:char('?')) { app.toggle_help() }
+  if ui.is_pressed(:char('q')) { ui.quit() }
 }

@@ -203,6 +203,14 @@ test "a journey names the files that it may belong with" {
   expect rig.press("2\r").contains("It may come from a.csv or a.dat or a.txt or 1 more.")
 }
 
+test "the keys for each screen are listed, and ? explains the marks" {
+  var rig = Rig.new(["a||"])
+  expect rig.press("").ends_with("←→ stage enter open n (none stuck) ? help q quit")
+  expect rig.press("1").ends_with("s sort r reverse esc back n (none stuck) ? help q quit")
+  expect rig.press("?").contains("≥5m At least that long. The file's arrival wasn't seen.")
+  expect not rig.press(escape).contains("At least that long") and rig.app.screen == :files
+}
+
 table Scene  | scan: Str {
   empty      | "||"
   early      | "a.csv a.xml b||"
