@@ -52,7 +52,14 @@ pub fn Stage.new(interval: Duration, limit: Duration? = none) -> Stage {
   Stage { interval, limit, history: History.new(interval) }
 }
 
-pub fn Stage.judge(self, stay: Stay) -> Verdict { stuck.judge(stay.wait(), @limit, @norm) }
+pub fn Stage.judge(self, stay: Stay) -> Verdict {
+  // The operator's limit is passed only by time that was observed.
+  claim if result.is_over_limit {
+    @limit is some(limit) and (limit < 0s or stay.last_seen - stay.first_seen > limit)
+  }
+
+  stuck.judge(stay.wait(), @limit, @norm)
+}
 
 // True if a reading that ends at `now` would follow on from the last one without a gap.
 pub fn Stage.is_watched(self, now: Duration) -> Bool {
@@ -116,6 +123,11 @@ pub fn Stage.observe(edit self, reading: Reading) -> Changes {
             and (stay.arrival is :watched) == (old self).is_watched(listing.ended)
         }
     }
+  }
+
+  // No file from the first reading, or from the one after a failure, passes for a timed arrival.
+  claim if (old @read_at) is none or (old @problem) is not none {
+    every name, stay in @files { stay.arrival is not :watched or (old @files).has(name) }
   }
 
   match reading {
