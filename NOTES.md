@@ -17,3 +17,27 @@
 5. The counts add up: a stage's backlog is what was there at the start, plus arrivals, less
    departures.
 6. A journey isn't a guess. If a name could belong to several files, I'm told so.
+
+## Other rules
+- More than two intervals and ten seconds between readings is a gap, as after Ctrl-Z. A folder with
+  no reading for that long shows as unreadable, so a very slow one needs a longer `--every`.
+- What comes or goes during a gap counts in the totals, but not in the rates or the typical wait.
+- A file in an unreadable folder stays stuck if it was, but its wait doesn't grow.
+- An empty folder on another disk than before counts as unreadable, since that's how an unmounted
+  disk looks. It's believed again once it has a file.
+- A folder that's missing at the start isn't an error. Its first reading counts as its start.
+- A name holds a new file when both its inode and its modification time have changed. If a file is
+  deleted and remade between two readings with the same inode, it looks like one that was written
+  to, and its wait goes on. That's the one exception to rule 4: telling them apart means opening it.
+- A file whose extension changes within a stage goes on waiting, and isn't a new arrival.
+- Links, pipes and sockets count as files. A link isn't followed.
+- A jam's waits count towards the norm once its files leave. So if they're over a quarter of the
+  last 200, the bar for "unusual" stays high until they've aged out. The operator's limit doesn't
+  move.
+- A journey only goes forward. A file that's sent back to an earlier stage starts a new one.
+- Files that are there at the start aren't joined to namesakes in earlier stages.
+- The journey of a file that's in no folder is kept for ten minutes, and after that while it's among
+  the latest 10,000.
+- Rates cover the last 150 intervals, and each bar of a graph is the peak of five.
+- Nothing is saved, so each run learns afresh.
+- Any `--limit` replaces the demo's own 30s limit on convert.
