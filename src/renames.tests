@@ -1,0 +1,196 @@
+// Workers change a folder at any moment, even while it's being read. These tests compare the
+// monitor with a model that knows which file is which.
+import file_details
+import io
+import system { At, FakeDisk, FileTime, FolderEntry }
+import tasks
+import ./folder { Folder }
+import ./journeys { JourneyId }
+import ./pipeline { Pipeline }
+import ./stage { Arrival, Stage }
+
+with Fs, Disk, FileInfo, FileControl = FakeDisk.new()
+
+type Move { from: Path, to: Path }
+
+fn Move.make(self) {
+  if Fs.rename(:path(@from), :path(@to)) is not :done { panic("can't move {@from}") }
+}
+
+// What a worker does during each of the monitor's next calls on the disk, if anything.
+type Plan { turns: List<Move?> }
+
+shared port Worker = Plan { has_turn, take_turn }
+
+fn Plan.has_turn(self) -> Bool { not @turns.is_empty() }
+
+fn Plan.take_turn(edit self) -> Move? {
+  if @has_turn() { @turns.remove(0) } else { none }
+}
+
+fn let_worker_act() {
+  if Worker.take_turn() is some(move) { move.make() }
+}
+
+// A real disk gives out a folder's names a few at a time, so a list may or may not have a name that
+// goes or comes meanwhile. Each name is looked up later still.
+type BusyDisk { lists_old_names: Bool, lists_new_names: Bool }
+
+BusyDisk is Fs {
+  fn list(self, at: At) -> Fs.list {
+    :ok(before) = Fs.list(at) else panic("the folder is there")
+    let_worker_act()
+    :ok(after) = Fs.list(at) else panic("the folder is there")
+    kept = before.filter(name => after.has(name) or @lists_old_names)
+    added = after.filter(name => not before.has(name) and @lists_new_names)
+    :ok((kept + added).sorted())
+  }
+
+  fn stat_path(self, at: At) -> Fs.stat_path {
+    let_worker_act()
+    Fs.stat_path(at)
+  }
+
+  fn list_with_stat(self, at: At) -> Fs.list_with_stat {
+    :ok(names) = @list(at) else panic("the folder is there")
+    :ok(names.filter_map(name => {
+      if @stat_path(:path("work/{name}")) is :ok(stat) { FolderEntry { name, stat } } else { none }
+    }))
+  }
+
+  forward begin, read, write, prefetch, mkdir, mkdir_above, rename, remove
+}
+
+// The folder `work`, and a monitor on it. Files are numbered from 0, and a file's size is its
+// number, so that it can be recognized under any name.
+type Rig {
+  start: MonotonicTime,
+  folder: Folder = Folder.new("work"),
+  known: Pipeline = Pipeline.new([Stage.new(2s)]),
+  made: Int = 0,
+  present: Map<Text, Int> = Map(),
+}
+
+fn Rig.new() -> Rig {
+  for path in ["work", "elsewhere"] { Fs.folders[path] = true }
+  Rig { start: Clock.monotonic() }
+}
+
+// These three change the model at once, and return the move that does the same on the disk.
+fn Rig.add(edit self, name: Str) -> Move {
+  from: Path = "elsewhere/{@made}"
+  io.save(from, List.filled(@made, u8(0)), durable: false)
+  time = FileTime.from_seconds(@made)
+  file_details.set_times(from, modified: time, accessed: time)
+  @present[name] = @made
+  @made += 1
+  Move { from, to: "work/{name}" }
+}
+
+fn Rig.remove(edit self, name: Str) -> Move {
+  number = @present.swap_remove(name) else panic("{name} isn't there")
+  Move { from: "work/{name}", to: "elsewhere/{number}" }
+}
+
+fn Rig.rename(edit self, from: Str, to: Str) -> Move {
+  @present[to] = @present.swap_remove(from) else panic("{from} isn't there")
+  Move { from: "work/{from}", to: "work/{to}" }
+}
+
+// Any turns that the reading leaves are taken straight after it.
+fn Rig.scan(edit self, take turns: List<Move?>, disk: BusyDisk) {
+  with Worker = Plan { turns }, Fs = disk {
+    reading = @folder.read(@start)
+    @known.observe(Clock.monotonic() - @start, [reading])
+    while Worker.has_turn() { let_worker_act() }
+  }
+
+  _ = tasks.sleep(2s)
+}
+
+// All that a file has to keep for as long as it's in the folder.
+data Wait { first_seen: Duration, arrival: Arrival, journey: JourneyId? }
+
+// What the monitor shows, by each file's number.
+fn Rig.waits(self) -> Map<Int, Wait> {
+  var waits = Map<Int, Wait>()
+  for name, stay in @known.stages[0].files {
+    if waits.has(stay.facts.size) { panic("{name} is counted twice") }
+    journey = @known.journeys.id_at(0, name)
+    waits[stay.facts.size] = Wait { first_seen: stay.first_seen, arrival: stay.arrival, journey }
+  }
+
+  waits
+}
+
+type Slot = Int where 0 <= it < 4
+type Delay = Int where 0 <= it < 6
+type Action = add | remove(Slot) | rename(Slot)
+
+// What happens before a reading, and then during it, each after a delay of so many calls.
+data Round { before: List<Action>, during: List<(Delay, Action)>, disk: BusyDisk }
+
+// Does nothing to a file that's `busy`, and makes the one that it acts on busy.
+fn Rig.act(edit self, action: Action, edit busy: Set<Int>) -> Move? {
+  free = @present.filter_map((name, number) => if busy.has(number) { none } else { copy name })
+  match action {
+    :add => {
+      busy.add(@made)
+      @add("f{@made}.csv")
+    }
+    :remove(slot) => @remove(try free.get(slot))
+    :rename(slot) => {
+      name = try free.get(slot)
+      busy.add(@present[name])
+      @rename(
+        name,
+        if name.ends_with(".csv") { "{name}.working" } else { name.trim_suffix(".working") },
+      )
+    }
+  }
+}
+
+test "whenever a file is renamed, it's one file with one wait" (rounds: List<Round>) {
+  var rig = Rig.new(), seen = Map<Int, Wait>()
+  for _ in 0..3 { rig.add("f{rig.made}.csv").make() }
+  quiet = Round {
+    before: [],
+    during: [],
+    disk: BusyDisk { lists_old_names: true, lists_new_names: true },
+  }
+
+  for round in rounds + [quiet] {
+    for action in round.before {
+      var busy = Set<Int>()
+      if rig.act(action, edit busy) is some(move) { move.make() }
+    }
+
+    at_start = Set.of(rig.present.values())
+    var turns = List<Move?>(), busy = Set<Int>()
+    for (delay, action) in round.during {
+      turns.grow_by(delay, none)
+      turns.push(rig.act(action, edit busy))
+    }
+
+    rig.scan(turns, round.disk)
+
+    // A file that was there all through the reading is shown, and one that had left isn't.
+    shown = rig.waits()
+    expect rig.present.all((_, number) => shown.has(number) or not at_start.has(number))
+    expect shown.all((number, _) => at_start.has(number) or busy.has(number))
+
+    // Each keeps what it had when it was first shown, and no other file has had that.
+    for number, wait in shown {
+      expect seen.get_or_insert(number, wait) == wait
+      expect seen.count((_, other) => other.journey == wait.journey) == 1
+    }
+
+    // Each is counted once as it comes, and once as it goes.
+    stage = rig.known.stages[0]
+    gone = seen.filter_map((number, wait) => if shown.has(number) { none } else { wait.arrival })
+    expect stage.found_at_start + stage.arrivals == seen.size and stage.departures == gone.size
+    expect stage.norm.recent.size == gone.count(arrival => arrival is :watched)
+  }
+
+  expect rig.known.stages[0].files.keys().sorted() == rig.present.keys().sorted()
+}
