@@ -1,7 +1,12 @@
 // Reads a watched folder. It only lists names and their details, and never opens a file.
 import cores
 import io
+import system { Stat }
+import ./names
 import ./readings { FileFacts, Listing, Reading }
+
+// A busy folder may never hold still, so one reading lists it at most this often.
+const max_looks = 3
 
 // `device` is the disk that the folder was on at its last good reading.
 pub type Folder { path: Path, device: Int? = none }
@@ -11,13 +16,19 @@ pub fn Folder.new(path: Path) -> Folder { Folder { path } }
 // `start` is when the monitor started.
 pub fn Folder.read(edit self, start: MonotonicTime) -> Reading {
   // No failure is passed off as a listing.
-  claim if result is :listed(_) { io.list returned _ and io.stat returned some(_) }
+  claim if result is :listed(_) {
+    io.list_names returned _
+      and io.stat returned some(_)
+      and io.list_names never failed
+      and io.Folder.open_to_read never failed
+      and io.Folder.stat never failed
+  }
 
   path = @path
   started = Clock.monotonic() - start
 
   // On a network disk that has hung, an ordinary call would freeze the screen too.
-  (entries, found) = cores.without_blocking(() => (io.list(path), io.stat(path))) catch e {
+  (entries, found) = cores.without_blocking(() => (entries_in(path), io.stat(path))) catch e {
     return :unreadable(match e {
       io.Error(error) => explain(error)
       cores.Interrupted(_) => "interrupted"
@@ -38,15 +49,51 @@ pub fn Folder.read(edit self, start: MonotonicTime) -> Reading {
   :listed(Listing { skipped: entries.size - files.size, files, started, ended })
 }
 
-fn files_among(entries: [io.Entry]) -> Map<Text, FileFacts> {
+// A file that's renamed while its folder is listed may be found under both names, or under neither.
+// So this lists the names again, and takes another look at each stem whose names have changed.
+// `io.list` won't do, since it hides the names that have gone by the time that it looks them up.
+fn entries_in(path: Path) -> Map<Text, Stat> {
+  var listed = io.list_names(path)
+  var entries = look_up(path, listed)
+  for _ in 1..max_looks {
+    latest = io.list_names(path)
+    if latest == listed and latest.all(name => entries.has(name)) { break }
+
+    still_listed = Set.of(latest)
+    gone = listed.filter(name => not still_listed.has(name))
+    unknown = latest.filter(name => not entries.has(name))
+    unsettled = Set.of((gone + unknown).map(name => copy names.stem(name)))
+    merge(edit entries, look_up(path, latest.filter(name => unsettled.has(names.stem(name)))))
+    listed = latest
+  }
+
+  entries
+}
+
+// Leaves out the names that are no longer there. A link isn't followed.
+fn look_up(path: Path, listed: [Text]) -> Map<Text, Stat> {
+  folder = io.Folder.open_to_read(path)
+  var entries = Map<Text, Stat>()
+  for name in listed {
+    if folder.stat(name) is some(stat) { entries[name] = stat }
+  }
+
+  entries
+}
+
+// A file that's found again goes by its later name. One that isn't stays in this reading, since it
+// may be the later look that missed it. If it has really left, the next reading will show that.
+fn merge(edit entries: Map<Text, Stat>, later: Map<Text, Stat>) {
+  found_again = Set.of(later.map((name, stat) => readings.identity(name, stat.inode)))
+  entries.retain((name, stat) => not found_again.has(readings.identity(name, stat.inode)))
+  for name, stat in later { entries[name] = stat }
+}
+
+fn files_among(entries: Map<Text, Stat>) -> Map<Text, FileFacts> {
   var files = Map<Text, FileFacts>()
-  for entry in entries {
-    if entry.stat.kind is :folder or entry.name.starts_with(".") { continue }
-    files[entry.name] = FileFacts {
-      size: entry.stat.size,
-      inode: entry.stat.inode,
-      modified: entry.stat.modified,
-    }
+  for name, stat in entries {
+    if stat.kind is :folder or name.starts_with(".") { continue }
+    files[name] = FileFacts { size: stat.size, inode: stat.inode, modified: stat.modified }
   }
 
   files

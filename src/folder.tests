@@ -1,3 +1,4 @@
+import file_details
 import system { FakeDisk }
 
 with Fs, Disk, FileInfo, FileControl = FakeDisk.new()
@@ -27,12 +28,41 @@ test "a folder that can't be listed says why" {
   Fs.denied = ["in"]
   expect folder.summary() == "permission denied"
 
-  Fs.list_with_stat.answer_next(:failed(:too_many))
+  Fs.list.answer_next(:failed(:too_many))
   expect folder.summary() == "error: too many"
 }
 
+test "a later look or a lookup that fails spoils the whole reading" {
+  Fs.files["in/a.csv"] = []
+  var folder = Folder.new("in")
+  FileInfo.stat.answer_next(:failed(:denied))
+  expect folder.summary() == "permission denied"
+
+  Fs.list.answer_next(:ok(["a.csv"]))
+  Fs.list.answer_next(:failed(:denied))
+  expect folder.summary() == "permission denied"
+}
+
+test "a file that's renamed again during the second look is found by the third" {
+  Fs.files["in/a.csv.done"] = []
+  Fs.list.answer_next(:ok(["a.csv"]))
+  Fs.list.answer_next(:ok(each(List<Text>(), ["a.csv.working"])))
+  var folder = Folder.new("in")
+  expect folder.summary() == "a.csv.done, 0 skipped"
+}
+
+test "links count as files, and aren't followed" {
+  Fs.files["in/a.csv"] = []
+  file_details.make_hard_link("in/a.csv", "in/a.csv.bak")
+  file_details.make_symlink("nowhere", "in/b")
+  file_details.make_symlink("/tmp", "in/c")
+  file_details.make_symlink("in", "alias")
+  var folder = Folder.new("alias")
+  expect folder.summary() == "a.csv a.csv.bak b c, 0 skipped"
+}
+
 test "a folder that's removed while it's listed isn't empty" {
-  Fs.list_with_stat.answer_next(:ok([]))
+  Fs.list.answer_next(:ok([]))
   var folder = Folder.new("in")
   expect folder.summary() == "no such folder"
 }

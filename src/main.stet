@@ -17,8 +17,8 @@ import ./setup { Limit }
 import ./stage { Stage }
 import ./view
 
-// The whole program can only list a folder and ask which disk it's on. It opens no file.
-claim never uses files except [io.list, io.stat]
+// The whole program can only list a folder and look up details. It opens folders, but no file.
+claim never uses files except [io.list_names, io.stat, io.Folder.open_to_read, io.Folder.stat]
 
 // Watches files move through a pipeline's spool folders. Give the folders in order.
 data Options {

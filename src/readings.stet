@@ -1,6 +1,7 @@
 // What one look at a folder finds. Here and everywhere else, a point in time is the Duration since
 // the monitor started, on a clock that can't be set back.
 import system { FileTime }
+import ./names
 
 // A folder isn't read in an instant, so each file was there at some time from `started` to `ended`.
 // `skipped` counts the subfolders and hidden files.
@@ -14,6 +15,11 @@ pub data Listing {
 pub type Reading = listed(Listing) | unreadable(reason: Text)
 
 pub data FileFacts { size: Int, inode: Int, modified: FileTime }
+
+// What stays the same when a file's extension changes within its folder.
+pub data Identity { stem: Text, inode: Int }
+
+pub fn identity(name: Str, inode: Int) -> Identity { Identity { stem: names.stem(name), inode } }
 
 // A file that's written in place keeps its inode, and some network disks renumber files that
 // haven't changed. So only a change of both shows that another file has taken the name.

@@ -61,6 +61,19 @@ BusyDisk is Fs {
   forward begin, read, write, prefetch, mkdir, mkdir_above, rename, remove
 }
 
+type BusyLookups {}
+
+BusyLookups is FileInfo {
+  fn stat(self, at: At, follow: Bool) -> FileInfo.stat {
+    let_worker_act()
+    FileInfo.stat(at, follow)
+  }
+
+  forward stat_of, id_of, open_parent, read_folder, read_names, read_link_in, disk_space
+  forward get_attribute, read_attributes, check_access, has_writer_in, real_path_of, take_cause
+  forward forget_causes, are_new_files_private
+}
+
 // The folder `work`, and a monitor on it. Files are numbered from 0, and a file's size is its
 // number, so that it can be recognized under any name.
 type Rig {
@@ -99,7 +112,7 @@ fn Rig.rename(edit self, from: Str, to: Str) -> Move {
 
 // Any turns that the reading leaves are taken straight after it.
 fn Rig.scan(edit self, take turns: List<Move?>, disk: BusyDisk) {
-  with Worker = Plan { turns }, Fs = disk {
+  with Worker = Plan { turns }, Fs = disk, FileInfo = BusyLookups {} {
     reading = @folder.read(@start)
     @known.observe(Clock.monotonic() - @start, [reading])
     while Worker.has_turn() { let_worker_act() }
@@ -121,6 +134,25 @@ fn Rig.waits(self) -> Map<Int, Wait> {
   }
 
   waits
+}
+
+test "a file that's claimed at any point of the first reading was there at the start" {
+  var rig = Rig.new()
+  for name in ["a.csv", "b.csv", "c.csv"] { rig.add(name).make() }
+  disk = BusyDisk { lists_old_names: each(false, true), lists_new_names: each(false, true) }
+  delay = each(0..7)
+  var turns: List<Move?> = List.filled(delay, none)
+  turns.push(rig.rename("b.csv", "b.csv.working"))
+  rig.scan(turns, disk)
+  expect rig.waits().size == 3
+
+  // This shows that the worker has a turn at each lookup: b.csv's is the third call.
+  if delay == 2 { expect rig.known.stages[0].files.has("b.csv.working") }
+
+  rig.scan([], disk)
+  stage = rig.known.stages[0]
+  expect (stage.found_at_start, stage.arrivals, stage.departures) == (3, 0, 0)
+  expect stage.files["b.csv.working"].arrival == :at_start
 }
 
 type Slot = Int where 0 <= it < 4
@@ -180,16 +212,14 @@ test "whenever a file is renamed, it's one file with one wait" (rounds: List<Rou
     expect shown.all((number, _) => at_start.has(number) or busy.has(number))
 
     // Each keeps what it had when it was first shown, and no other file has had that.
-    for number, wait in shown {
-      expect seen.get_or_insert(number, wait) == wait
-      expect seen.count((_, other) => other.journey == wait.journey) == 1
-    }
+    for number, wait in shown { expect seen.get_or_insert(number, wait) == wait }
+    expect Set.of(seen.filter_map((_, wait) => wait.journey)).size == seen.size
 
     // Each is counted once as it comes, and once as it goes.
     stage = rig.known.stages[0]
     gone = seen.filter_map((number, wait) => if shown.has(number) { none } else { wait.arrival })
     expect stage.found_at_start + stage.arrivals == seen.size and stage.departures == gone.size
-    expect stage.norm.recent.size == gone.count(arrival => arrival is :watched)
+    expect stage.norm.recent.size == min(gone.count(arrival => arrival is :watched), 200)
   }
 
   expect rig.known.stages[0].files.keys().sorted() == rig.present.keys().sorted()
