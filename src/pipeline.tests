@@ -61,29 +61,52 @@ test "an ambiguous name is reported on both sides, and doesn't spoil the next fi
   expect pipeline.route(1, "a.json") == "0:a.csv 1:a.json"
 }
 
-// Scans a first stage that holds one file, with this inode, and two empty stages.
-fn Pipeline.play_file(edit self, name: Str, inode: Int) {
+// Scans a first stage that holds these files, each with its inode, and two empty stages.
+fn Pipeline.play_files(edit self, held: [(Str, Int)]) {
   now = 2s * @scans
-  files = Map.of_pairs([(copy name, file_numbered(inode))])
+  files = Map.of(held, ((name, inode)) => (copy name, file_numbered(inode)))
   @observe(now, [listing_of(now, files), listed(now, ""), listed(now, "")])
 }
 
+fn Pipeline.counts(self) -> (Int, Int) { (@stages[0].arrivals, @stages[0].departures) }
+
 test "a file whose extension changes where it is goes on waiting" {
   var pipeline = after_scans(["||"])
-  pipeline.play_file("a.csv.part", 1)
-  pipeline.play_file("a.csv", 1)
+  pipeline.play_files([("a.csv.part", 1)])
+  pipeline.play_files([("a.csv", 1)])
   expect pipeline.stages[0].files["a.csv"].wait() == 2s
-  expect (pipeline.stages[0].arrivals, pipeline.stages[0].departures) == (1, 0)
+  expect pipeline.counts() == (1, 0)
   play(edit pipeline, ["|a.json|"])
   expect pipeline.route(1, "a.json") == "0:a.csv 1:a.json"
 }
 
 test "another file with the same stem, or the same inode, isn't a rename" {
   var pipeline = after_scans(["||"])
-  pipeline.play_file("a.csv", 1)
-  pipeline.play_file("a.xml", 2)
-  pipeline.play_file("b.xml", 2)
-  expect (pipeline.stages[0].arrivals, pipeline.stages[0].departures) == (3, 2)
+  pipeline.play_files([("a.csv", 1)])
+  pipeline.play_files([("a.xml", 2)])
+  pipeline.play_files([("b.xml", 2)])
+  expect pipeline.counts() == (3, 2)
+}
+
+test "a renamed file goes on waiting when a new one takes its old name" {
+  var pipeline = after_scans(["||"])
+  pipeline.play_files([("a.csv", 1)])
+  journey = pipeline.journeys.id_at(0, "a.csv")
+  pipeline.play_files([("a.csv", 2), ("a.csv.working", 1)])
+  files = pipeline.stages[0].files
+  expect files["a.csv.working"].wait() == 2s and files["a.csv"].wait() == 0s
+  expect pipeline.counts() == (2, 0) and pipeline.journeys.id_at(0, "a.csv.working") == journey
+}
+
+test "a renamed file goes on waiting when it takes the name of one that has left" {
+  var pipeline = after_scans(["||"])
+  pipeline.play_files([("a.csv.working", 1)])
+  pipeline.play_files([("a.csv", 2), ("a.csv.working", 1)])
+  journey = pipeline.journeys.id_at(0, "a.csv")
+  pipeline.play_files([("a.csv.working", 2)])
+  expect pipeline.stages[0].files["a.csv.working"].wait() == 2s
+  expect pipeline.counts() == (2, 1) and pipeline.journeys.id_at(0, "a.csv.working") == journey
+  expect pipeline.stages[0].norm.recent == [4s]
 }
 
 test "only old journeys of files that have gone are forgotten" {
