@@ -95,6 +95,7 @@ fn Rig.add(edit self, name: Str) -> Move {
   io.save(from, List.filled(@made, u8(0)), durable: false)
   time = FileTime.from_seconds(@made)
   file_details.set_times(from, modified: time, accessed: time)
+  file_details.make_hard_link(from, "elsewhere/{@made}.kept")  // so that its inode is never reused
   @present[name] = @made
   @made += 1
   Move { from, to: "work/{name}" }
@@ -155,36 +156,35 @@ test "a file that's claimed at any point of the first reading was there at the s
   expect stage.files["b.csv.working"].arrival == :at_start
 }
 
-type Slot = Int where 0 <= it < 4
+// There are few names, so that files often take one that another has had.
+type Stem = a | b | c
+
+table Ending | text: Str {
+  csv        | "csv"
+  working    | "csv.working"
+  json       | "json"
+}
+
+type Slot = Int where 0 <= it < 3
 type Delay = Int where 0 <= it < 6
-type Action = add | remove(Slot) | rename(Slot)
+type Action = add(Ending) | remove(Slot) | rename(Slot, Ending)
 
 // What happens before a reading, and then during it, each after a delay of so many calls.
-data Round { before: List<Action>, during: List<(Delay, Action)>, disk: BusyDisk }
+data Round { before: List<(Stem, Action)>, during: List<(Delay, Stem, Action)>, disk: BusyDisk }
 
-// Does nothing to a file that's `busy`, and makes the one that it acts on busy.
-fn Rig.act(edit self, action: Action, edit busy: Set<Int>) -> Move? {
-  free = @present.filter_map((name, number) => if busy.has(number) { none } else { copy name })
+// A slot chooses among the stem's files. A rename replaces any file that's in its way.
+fn Rig.act(edit self, stem: Stem, action: Action) -> Move? {
+  held = Ending.all.map(ending => "{stem}.{ending.text}").filter(name => @present.has(name))
   match action {
-    :add => {
-      busy.add(@made)
-      @add("f{@made}.csv")
-    }
-    :remove(slot) => @remove(try free.get(slot))
-    :rename(slot) => {
-      name = try free.get(slot)
-      busy.add(@present[name])
-      @rename(
-        name,
-        if name.ends_with(".csv") { "{name}.working" } else { name.trim_suffix(".working") },
-      )
-    }
+    :add(ending) => @add("{stem}.{ending.text}")
+    :remove(slot) => @remove(try held.get(slot))
+    :rename(slot, ending) => @rename(try held.get(slot), "{stem}.{ending.text}")
   }
 }
 
 test "whenever a file is renamed, it's one file with one wait" (rounds: List<Round>) {
   var rig = Rig.new(), seen = Map<Int, Wait>()
-  for _ in 0..3 { rig.add("f{rig.made}.csv").make() }
+  for name in ["a.csv", "b.csv", "b.json", "c.csv"] { rig.add(name).make() }
   quiet = Round {
     before: [],
     during: [],
@@ -192,16 +192,18 @@ test "whenever a file is renamed, it's one file with one wait" (rounds: List<Rou
   }
 
   for round in rounds + [quiet] {
-    for action in round.before {
-      var busy = Set<Int>()
-      if rig.act(action, edit busy) is some(move) { move.make() }
+    for (stem, action) in round.before {
+      if rig.act(stem, action) is some(move) { move.make() }
     }
 
-    at_start = Set.of(rig.present.values())
-    var turns = List<Move?>(), busy = Set<Int>()
-    for (delay, action) in round.during {
+    // A stem changes once at most during a reading, which is the limit that README.md gives.
+    (at_start, made_before) = (Set.of(rig.present.values()), rig.made)
+    var turns = List<Move?>(), changed = Set<Stem>()
+    for (delay, stem, action) in round.during {
+      if changed.has(stem) { continue }
+      changed.add(stem)
       turns.grow_by(delay, none)
-      turns.push(rig.act(action, edit busy))
+      turns.push(rig.act(stem, action))
     }
 
     rig.scan(turns, round.disk)
@@ -209,7 +211,7 @@ test "whenever a file is renamed, it's one file with one wait" (rounds: List<Rou
     // A file that was there all through the reading is shown, and one that had left isn't.
     shown = rig.waits()
     expect rig.present.all((_, number) => shown.has(number) or not at_start.has(number))
-    expect shown.all((number, _) => at_start.has(number) or busy.has(number))
+    expect shown.all((number, _) => at_start.has(number) or number >= made_before)
 
     // Each keeps what it had when it was first shown, and no other file has had that.
     for number, wait in shown { expect seen.get_or_insert(number, wait) == wait }
