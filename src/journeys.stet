@@ -2,7 +2,7 @@
 // can pass through one between two scans.
 import ./names
 import ./pairing { Candidate }
-import ./stage { Departure, Rename }
+import ./stage { Departure }
 
 // A file that's in no folder may be with a worker, and turn up later. Its journey is forgotten only
 // when it's both older than `min_memory` and not among the latest `min_remembered`.
@@ -60,11 +60,19 @@ pub fn Journeys.leave(edit self, stage: Size, departure: Departure) {
   }
 }
 
-pub fn Journeys.rename(edit self, stage: Size, rename: Rename) {
-  id = @by_place.swap_remove((stage, rename.from)) else panic("every file has a journey")
-  @by_place[(stage, rename.to)] = id
-  for edit step in @by_id[id].steps {
-    if step.stage == stage { step.name = rename.to }
+// `renamed` has each old name under its new one. One file's new name may be another's old one, so
+// they're all given up before any is taken.
+pub fn Journeys.rename(edit self, stage: Size, renamed: Map<Text, Text>) {
+  var ids = Map<Text, JourneyId>()
+  for to, from in renamed {
+    ids[to] = @by_place.swap_remove((stage, from)) else panic("every file has a journey")
+  }
+
+  for to, id in ids {
+    @by_place[(stage, to)] = id
+    for edit step in @by_id[id].steps {
+      if step.stage == stage { step.name = to }
+    }
   }
 }
 

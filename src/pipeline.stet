@@ -26,10 +26,6 @@ pub fn Pipeline.observe(edit self, now: Duration, scan: [Reading?]) {
 
   // In pipeline order, a file's departure is known by the time that its arrival is paired.
   for at, answer in scan {
-    if answer is some(:listed(listing)) {
-      for rename in @stages[at].follow_renames(listing) { @journeys.rename(at, rename) }
-    }
-
     if answer is some(reading) {
       is_first = @stages[at].read_at is none
       changes = @stages[at].observe(reading)
@@ -44,6 +40,7 @@ pub fn Pipeline.observe(edit self, now: Duration, scan: [Reading?]) {
 
 fn follow(edit trails: Journeys, stage: Size, changes: Changes, is_first: Bool) {
   for departure in changes.left { trails.leave(stage, departure) }
+  trails.rename(stage, changes.renamed)
 
   // Nobody saw the first files move, so a namesake in an earlier stage says nothing about them.
   if is_first {

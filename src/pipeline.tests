@@ -1,5 +1,6 @@
 import ./journeys { Doubt, Journey }
 import ./names
+import ./readings { FileFacts }
 import ./samples { file_numbered, listed, listing_of, play }
 
 fn after_scans(scans: [Str]) -> Pipeline {
@@ -107,6 +108,28 @@ test "a renamed file goes on waiting when it takes the name of one that has left
   expect pipeline.stages[0].files["a.csv.working"].wait() == 2s
   expect pipeline.counts() == (2, 1) and pipeline.journeys.id_at(0, "a.csv.working") == journey
   expect pipeline.stages[0].norm.recent == [4s]
+}
+
+test "a new file that gets a departed one's inode doesn't get its wait, if a name is reused" {
+  var pipeline = after_scans(["||"])
+  pipeline.play_files([("a.csv", 2), ("a.csv.working", 1)])
+  files: Map<Text, FileFacts> = Map.of_pairs([
+    ("a.csv", FileFacts { ..file_numbered(3), inode: 1 }),
+    ("a.csv.working", file_numbered(2)),
+  ])
+  pipeline.observe(4s, [listing_of(4s, files), none, none])
+  stage = pipeline.stages[0]
+  expect stage.files["a.csv"].wait() == 0s and stage.files["a.csv.working"].wait() == 2s
+  expect pipeline.counts() == (3, 1)
+}
+
+test "hard links are files of their own, and each may be renamed" {
+  var pipeline = after_scans(["||"])
+  pipeline.play_files([("a.csv", 1)])
+  pipeline.play_files([("a.csv", 1), ("a.xml", 1), ("b.csv", 1)])
+  pipeline.play_files([("a.csv.working", 1), ("a.xml.working", 1), ("b.csv.working", 1)])
+  expect pipeline.counts() == (3, 0)
+  expect pipeline.stages[0].files.map((_, stay) => stay.wait()) == [4s, 2s, 2s]
 }
 
 test "only old journeys of files that have gone are forgotten" {

@@ -1,7 +1,6 @@
 // One folder, as repeated readings have shown it: which files are there, and since when.
 import ./history { Flow, History }
-import ./names
-import ./readings { FileFacts, Listing, Reading }
+import ./readings { FileFacts, Identity, Listing, Reading }
 import ./stuck { Norm, Verdict }
 
 // How the monitor came to know of a file.
@@ -26,8 +25,13 @@ pub fn Departure.timed_wait(self, interval: Duration) -> Duration? {
   if @is_watched and @stay.arrival is :watched { @stay.wait() + interval } else { none }
 }
 
-// What one reading changed. `arrived` includes the files that the first reading finds.
-pub data Changes { arrived: List<Text> = [], left: List<Departure> = [] }
+// What one reading changed. `arrived` includes the files that the first reading finds, and
+// `renamed` has each renamed file's old name under its new one.
+pub data Changes {
+  arrived: List<Text> = [],
+  left: List<Departure> = [],
+  renamed: Map<Text, Text> = Map(),
+}
 
 pub type Stage {
   pub readonly interval: Duration,  // the time from one scan to the next
@@ -66,49 +70,17 @@ pub fn Stage.is_watched(self, now: Duration) -> Bool {
   @problem is none and @read_at is some(before) and now - before <= @interval * 2 + 10s
 }
 
-pub data Rename { from: Text, to: Text }
-
-// Workers often mark a file by its extension, as in a.csv.working. That's still one wait, so call
-// this before `observe`, which would otherwise see one file leave and another arrive.
-pub fn Stage.follow_renames(edit self, listing: Listing) -> List<Rename> {
-  // Only names change. Every wait is one that was already under way.
-  claim identical(self, Stage { ..old self, files: @files })
-  claim every _, stay in @files { (old @files).values().has(stay) }
-
-  var done = List<Rename>()
-  for rename in possible_renames(@files, listing) {
-    if not @files.has(rename.to) and @files.swap_remove(rename.from) is some(stay) {
-      @files[rename.to] = stay
-      done.push(rename)
-    }
-  }
-
-  done
-}
-
-// Finds the listed files that have the inode and the stem of one that's no longer listed.
-fn possible_renames(files: Map<Text, Stay>, listing: Listing) -> List<Rename> {
-  var vanished = Map<Int, Text>()
-  for name, stay in files {
-    if not listing.files.has(name) { vanished[stay.facts.inode] = name }
-  }
-
-  listing.files.filter_map((to, facts) => {
-    from = try vanished.get(facts.inode)
-    if names.stem(from) == names.stem(to) { Rename { from, to } } else { none }
-  })
-}
-
 pub fn Stage.observe(edit self, reading: Reading) -> Changes {
   // A folder that can't be read keeps its files, their waits and its counts.
   claim if reading is :unreadable(reason) {
     identical(self, Stage { ..old self, problem: reason })
       and result.left.is_empty()
       and result.arrived.is_empty()
+      and result.renamed.is_empty()
   }
 
-  // A file that was there before keeps its start. Any other starts now, and counts as having been
-  // seen to arrive only if the folder was being watched.
+  // A file that was there before keeps its start, even under another name. Any other starts now,
+  // and counts as having been seen to arrive only if the folder was being watched.
   claim if reading is :listed(listing) {
     every name: Text { @files.has(name) == listing.files.has(name) }
   }
@@ -116,7 +88,7 @@ pub fn Stage.observe(edit self, reading: Reading) -> Changes {
   claim if reading is :listed(listing) {
     every name, stay in @files {
       stay.last_seen == listing.started
-        and if (old @files).get(name) is some(before) and is_still_there(name, before, listing) {
+        and if earlier_stay(name, old @files, listing, result.renamed) is some(before) {
           stay.first_seen == before.first_seen and stay.arrival == before.arrival
         } else {
           stay.first_seen == listing.ended
@@ -125,9 +97,15 @@ pub fn Stage.observe(edit self, reading: Reading) -> Changes {
     }
   }
 
+  claim if reading is :listed(listing) {
+    every to, from in result.renamed { may_be_renamed(from, to, old @files, listing) }
+  }
+
   // No file from the first reading, or from the one after a failure, passes for a timed arrival.
   claim if (old @read_at) is none or (old @problem) is not none {
-    every name, stay in @files { stay.arrival is not :watched or (old @files).has(name) }
+    every name, stay in @files {
+      stay.arrival is not :watched or (old @files).has(result.renamed.get(name) else name)
+    }
   }
 
   match reading {
@@ -149,7 +127,11 @@ fn Stage.apply(edit self, listing: Listing) -> Changes {
     :after_gap
   }
 
-  left = remove_missing(edit @files, listing, is_watched)
+  // A renamed file is set aside first, since others may have had its new name or taken its old one.
+  renamed = find_renames(@files, listing)
+  set_aside = remove_renamed(edit @files, renamed)
+  left = remove_missing(edit @files, listing, renamed, is_watched)
+  put_back(edit @files, set_aside)
   arrived = add_listed(edit @files, listing, arrival)
 
   // What piled up during a gap is counted in the totals, but would show as a false burst in the
@@ -167,29 +149,140 @@ fn Stage.apply(edit self, listing: Listing) -> Changes {
   @skipped = listing.skipped
   @read_at = listing.started
   @problem = none
-  Changes { arrived, left }
+  Changes { arrived, left, renamed }
+}
+
+// The file that's now listed under this name, as it was before the listing, unless it's new.
+spec fn earlier_stay(
+  name: Str,
+  files: Map<Text, Stay>,
+  listing: Listing,
+  renamed: Map<Text, Text>,
+) -> Stay? {
+  if renamed.get(name) is some(from) { return files.get(from) }
+  stay = try files.get(name)
+  if is_still_there(name, stay, listing) and not is_old_name(name, renamed) { stay } else { none }
+}
+
+spec fn is_old_name(name: Str, renamed: Map<Text, Text>) -> Bool {
+  any _, from in renamed { from == name }
+}
+
+// No file takes over the wait of one with another stem or inode, or of one that has kept its name.
+spec fn may_be_renamed(from: Str, to: Str, files: Map<Text, Stay>, listing: Listing) -> Bool {
+  files.get(from) is some(before)
+    and listing.files.get(to) is some(facts)
+    and readings.identity(from, before.facts.inode) == readings.identity(to, facts.inode)
+    and listing.files.get(from)?.inode != facts.inode
+}
+
+// Workers often mark a file by its extension, as in a.csv.working, and that's still one wait.
+// Returns each such file's old name under its new one.
+fn find_renames(files: Map<Text, Stay>, listing: Listing) -> Map<Text, Text> {
+  claim every to, from in result { may_be_renamed(from, to, files, listing) }
+
+  var vacated = Map<Identity, Deque<Text>>()  // Only hard links share an identity.
+  for name, stay in files {
+    invariant are_vacated(vacated, files, listing)
+
+    if listing.files.get(name)?.inode != stay.facts.inode {
+      vacated.get_or_insert(readings.identity(name, stay.facts.inode), Deque()).push_back(name)
+    }
+  }
+
+  var renamed = Map<Text, Text>()
+  for to, facts in listing.files {
+    invariant are_vacated(vacated, files, listing)
+    invariant every name, from in renamed { may_be_renamed(from, name, files, listing) }
+
+    if files.get(to)?.facts.inode == facts.inode { continue }
+    edit old_names = vacated.get(readings.identity(to, facts.inode)) else continue
+    from = old_names.pop_front() else continue
+
+    // Where names are used over and over, a new file often gets the inode of one that has left.
+    is_name_reused = files.has(to) or listing.files.has(from)
+    if not is_name_reused or files[from].facts.modified == facts.modified { renamed[to] = from }
+  }
+
+  renamed
+}
+
+spec fn are_vacated(
+  vacated: Map<Identity, Deque<Text>>,
+  files: Map<Text, Stay>,
+  listing: Listing,
+) -> Bool {
+  every identity, old_names in vacated {
+    every name in old_names {
+      files.get(name) is some(stay)
+        and readings.identity(name, stay.facts.inode) == identity
+        and listing.files.get(name)?.inode != identity.inode
+    }
+  }
+}
+
+// Returns the files under their new names.
+fn remove_renamed(edit files: Map<Text, Stay>, renamed: Map<Text, Text>) -> Map<Text, Stay> {
+  claim files.size + result.size == (old files).size
+  claim every name: Text { result.has(name) == renamed.has(name) }
+  claim every to, from in renamed { result.get(to) == (old files).get(from) }
+  claim every name: Text {
+    files.get(name) == if is_old_name(name, renamed) { none } else { (old files).get(name) }
+  }
+
+  var removed = Map<Text, Stay>()
+  for to, from in renamed {
+    invariant files.size + removed.size == (old files).size
+    invariant every name: Text {
+      removed.has(name) == (renamed.has(name) and not _rest.has(name))
+    }
+
+    invariant every name, stay in removed { (old files).get(renamed[name]) == stay }
+    invariant every name, stay in files { (old files).get(name) == stay }
+    invariant every name, _ in removed { not files.has(renamed[name]) }
+    invariant every name, _ in old files { files.has(name) or is_old_name(name, renamed) }
+
+    removed[to] = files.swap_remove(from) else panic("a file has only one new name")
+  }
+
+  removed
+}
+
+fn put_back(edit files: Map<Text, Stay>, set_aside: Map<Text, Stay>) {
+  proved require every name, _ in set_aside { not files.has(name) }
+  claim files.size == (old files).size + set_aside.size
+  claim every name: Text {
+    files.get(name) == (set_aside.get(name) else (old files).get(name))
+  }
+
+  for name, stay in set_aside { files[name] = stay }
 }
 
 fn is_still_there(name: Str, stay: Stay, listing: Listing) -> Bool {
   listing.files.get(name) is some(facts) and not stay.facts.is_replaced_by(facts)
 }
 
+// A file whose name has gone to a renamed one has left too.
 fn remove_missing(
   edit files: Map<Text, Stay>,
   listing: Listing,
+  renamed: Map<Text, Text>,
   is_watched: Bool,
 ) -> List<Departure> {
   claim files.size + result.size == (old files).size
   claim every name: Text {
-    if (old files).get(name) is some(stay) and is_still_there(name, stay, listing) {
+    if (old files).get(name) is some(stay)
+        and is_still_there(name, stay, listing)
+        and not renamed.has(name) {
       files.get(name) == stay
     } else {
       not files.has(name)
     }
   }
 
-  missing = files.filter((name, stay) => not is_still_there(name, stay, listing))
-  files.retain((name, stay) => is_still_there(name, stay, listing))
+  missing =
+    files.filter((name, stay) => not is_still_there(name, stay, listing) or renamed.has(name))
+  files.retain((name, stay) => is_still_there(name, stay, listing) and not renamed.has(name))
   missing.map((name, stay) => Departure { name, stay, noticed: listing.ended, is_watched })
 }
 
