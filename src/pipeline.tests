@@ -2,6 +2,7 @@ import ./journeys { Doubt, Journey }
 import ./names
 import ./readings { FileFacts }
 import ./samples { file_numbered, listed, listing_of, play }
+import ./stuck { Verdict }
 
 fn after_scans(scans: [Str]) -> Pipeline {
   var pipeline = Pipeline.new(List.filled(3, Stage.new(2s)))
@@ -69,6 +70,8 @@ fn Pipeline.play_files(edit self, held: [(Str, Int)]) {
   @observe(now, [listing_of(now, files), listed(now, ""), listed(now, "")])
 }
 
+fn Pipeline.verdict(self, name: Str) -> Verdict { @stages[0].judge(@stages[0].files[name]) }
+
 fn Pipeline.counts(self) -> (Int, Int) { (@stages[0].arrivals, @stages[0].departures) }
 
 test "a file whose extension changes where it is goes on waiting" {
@@ -85,6 +88,7 @@ test "another file with the same stem, or the same inode, isn't a rename" {
   var pipeline = after_scans(["||"])
   pipeline.play_files([("a.csv", 1)])
   pipeline.play_files([("a.xml", 2)])
+  expect pipeline.counts() == (2, 1) and pipeline.stages[0].files["a.xml"].wait() == 0s
   pipeline.play_files([("b.xml", 2)])
   expect pipeline.counts() == (3, 2)
 }
@@ -121,6 +125,30 @@ test "a new file that gets a departed one's inode doesn't get its wait, if a nam
   stage = pipeline.stages[0]
   expect stage.files["a.csv"].wait() == 0s and stage.files["a.csv.working"].wait() == 2s
   expect pipeline.counts() == (3, 1)
+}
+
+test "a new file doesn't get the wait of one that was seen to leave, even with its inode" {
+  var pipeline = after_scans(["||"])
+  for _ in 0..10 { pipeline.play_files([("a.csv", 1)]) }
+  for _ in 0..each(1, 5) {
+    pipeline.play_files([])
+    expect pipeline.stages[0].files.is_empty() and pipeline.counts() == (1, 1)
+  }
+
+  pipeline.play_files([("a.csv.working", 1)])
+  expect pipeline.counts() == (2, 1) and pipeline.stages[0].files["a.csv.working"].wait() == 0s
+  expect pipeline.stages[0].norm.recent == [20s]
+}
+
+test "a file that's renamed while its folder can't be read is stuck throughout" {
+  var pipeline = Pipeline.new(List.filled(3, Stage.new(2s, limit: 3s)))
+  play(edit pipeline, ["||"])
+  for _ in 0..3 { pipeline.play_files([("a.csv", 1)]) }
+  expect pipeline.verdict("a.csv") == :over_limit
+  play(edit pipeline, ["?||", "?||"])
+  expect pipeline.verdict("a.csv") == :over_limit
+  pipeline.play_files([("a.csv.working", 1)])
+  expect pipeline.verdict("a.csv.working") == :over_limit and pipeline.counts() == (1, 0)
 }
 
 test "hard links are files of their own, and each may be renamed" {

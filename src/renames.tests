@@ -156,6 +156,19 @@ test "a file that's claimed at any point of the first reading was there at the s
   expect stage.files["b.csv.working"].arrival == :at_start
 }
 
+test "files that share a stem may be claimed during the same reading" {
+  var rig = Rig.new(), turns = List<Move?>()
+  for name in ["x.aa", "x.ab"] {
+    rig.add(name).make()
+    turns.grow_by(each(0..6), none)
+    turns.push(rig.rename(name, "{name}.working"))
+  }
+
+  disk = BusyDisk { lists_old_names: each(false, true), lists_new_names: each(false, true) }
+  rig.scan(turns, disk)
+  expect rig.waits().size == 2
+}
+
 // There are few names, so that files often take one that another has had.
 type Stem = a | b | c
 
