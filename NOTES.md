@@ -1,11 +1,7 @@
 # Notes
 
 ## Open questions about the spec
-- **Is a subfolder a batch?** The spec speaks only of files, and stages are often nested in one
-  another, so subfolders aren't counted. Nor are names that begin with a dot, which are usually
-  markers or unfinished uploads. An open stage says how many names it leaves out.
-- **Is the last folder a queue or an archive?** It's treated like any other stage. For an archive,
-  turn its limit off, as in `--limit done=none`.
+None.
 
 ## Rules that must always hold
 1. The monitor never moves, alters or locks my files.
@@ -13,12 +9,20 @@
    which.
 3. A folder that can't be read never looks emptied: its files stay, and none counts as having left.
 4. A wait is never overstated. If the monitor didn't see a file arrive, it says "at least", and
-   doesn't learn the stage's typical wait from that file.
+   doesn't learn the stage's typical wait from that file. The one exception is a file that's deleted
+   and remade between two readings with the same inode and stem, as README.md says.
 5. The counts add up: a stage's backlog is what was there at the start, plus arrivals, less
    departures.
 6. A journey isn't a guess. If a name could belong to several files, I'm told so.
+7. A file that only changes its extension within a folder is one file with one wait. README.md gives
+   the limits.
+8. A file that really leaves is counted once, and a new file never inherits the wait of one that was
+   seen to leave.
 
 ## Other rules
+- Hidden files are those whose names begin with a dot. An open stage says how many of those and of
+  subfolders it leaves out.
+- The last folder is a queue like any other. For an archive, use `--limit done=none`.
 - More than two intervals and ten seconds between readings is a gap, as after Ctrl-Z. A folder with
   no reading for that long shows as unreadable, so a very slow one needs a longer `--every`.
 - What comes or goes during a gap counts in the totals, but not in the rates or the typical wait.
@@ -26,11 +30,10 @@
 - An empty folder on another disk than before counts as unreadable, since that's how an unmounted
   disk looks. It's believed again once it has a file.
 - A folder that's missing at the start isn't an error. Its first reading counts as its start.
-- A name holds a new file when both its inode and its modification time have changed. If a file is
-  deleted and remade between two readings with the same inode, it looks like one that was written
-  to, and its wait goes on. That's the one exception to rule 4: telling them apart means opening it.
-- A file whose extension changes within a stage goes on waiting, and isn't a new arrival.
-- Links, pipes and sockets count as files. A link isn't followed.
+- A name holds a new file when both its inode and its modification time have changed.
+- A file that's renamed over another keeps its own wait, and the other counts as having left.
+- A file that leaves during a reading may still be in that reading. It's gone from the next.
+- Links, pipes and sockets count as files. A link isn't followed, and each hard link is a file.
 - A jam's waits count towards the norm once its files leave. So if they're over a quarter of the
   last 200, the bar for "unusual" stays high until they've aged out. The operator's limit doesn't
   move.
