@@ -1,5 +1,6 @@
 // One folder, as repeated readings have shown it: which files are there, and since when.
 import ./history { Flow, History }
+import ./names
 import ./readings { FileFacts, Identity, Listing, Reading }
 import ./stuck { Norm, Verdict }
 
@@ -172,7 +173,8 @@ spec fn is_old_name(name: Str, renamed: Map<Text, Text>) -> Bool {
 spec fn may_be_renamed(from: Str, to: Str, files: Map<Text, Stay>, listing: Listing) -> Bool {
   files.get(from) is some(before)
     and listing.files.get(to) is some(facts)
-    and readings.identity(from, before.facts.inode) == readings.identity(to, facts.inode)
+    and before.facts.inode == facts.inode
+    and names.stem(from) == names.stem(to)
     and listing.files.get(from)?.inode != facts.inode
 }
 
