@@ -2,11 +2,15 @@
 import cores
 import io
 import system { Stat }
+import tasks
 import ./names
 import ./readings { FileFacts, Listing, Reading }
 
 // A busy folder may never hold still, so one reading lists it at most this often.
 const max_looks = 3
+
+// Each lookup gets as long as a listing does. A reading has no limit, since a folder may be large.
+const time_to_answer = 30s
 
 // `device` is the disk that the folder was on at its last good reading.
 pub type Folder { path: Path, device: Int? = none }
@@ -31,7 +35,7 @@ pub fn Folder.read(edit self, start: MonotonicTime) -> Reading {
   (entries, found) = cores.without_blocking(() => (entries_in(path), io.stat(path))) catch e {
     return :unreadable(match e {
       io.Error(error) => explain(error)
-      cores.Interrupted(_) => "interrupted"
+      cores.Interrupted(_) => "no answer"
     })
   }
 
@@ -75,7 +79,8 @@ fn look_up(path: Path, listed: [Text]) -> Map<Text, Stat> {
   folder = io.Folder.open_to_read(path)
   var entries = Map<Text, Stat>()
   for name in listed {
-    if folder.stat(name) is some(stat) { entries[name] = stat }
+    found = tasks.limit_waits(time_to_answer, () => folder.stat(name))
+    if found is some(stat) { entries[name] = stat }
   }
 
   entries

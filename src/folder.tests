@@ -1,5 +1,6 @@
 import file_details
-import system { FakeDisk }
+import sim
+import system { At, FakeDisk }
 
 with Fs, Disk, FileInfo, FileControl = FakeDisk.new()
 
@@ -77,4 +78,25 @@ test "an empty folder on another disk isn't the same folder emptied" {
   expect folder.summary() == "a.csv, 0 skipped"
   io.remove("in/a.csv")
   expect folder.summary() == ", 0 skipped"
+}
+
+type SlowLookups {}
+
+SlowLookups is FileInfo {
+  fn stat(self, at: At, follow: Bool) -> FileInfo.stat {
+    Sim.delay(20_000)
+    FileInfo.stat(at, follow)
+  }
+
+  forward stat_of, id_of, open_parent, read_folder, read_names, read_link_in, disk_space
+  forward get_attribute, read_attributes, check_access, has_writer_in, real_path_of, take_cause
+  forward forget_causes, are_new_files_private
+}
+
+test "a reading may take any time, so long as each lookup answers" {
+  for name in ["a", "b", "c"] { Fs.files["in/{name}"] = [] }
+  var folder = Folder.new("in")
+  start = Clock.monotonic()
+  expect (with FileInfo = SlowLookups {} { folder.summary() }) == "a b c, 0 skipped"
+  expect Clock.monotonic() - start >= 60s
 }

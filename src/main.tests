@@ -1,4 +1,5 @@
 // These tests run the real main on a simulated machine, where waiting takes no time.
+import system { At }
 import extra/tui
 import server/scenarios {
   HostProcess, becomes_true, read_file, remove_file, run_command, set_disk_fault, start_command,
@@ -46,6 +47,62 @@ test "a folder that hangs keeps its files, while the others and the keys go on" 
 
     monitor.type_text("\x03")
     expect monitor.wait_for_exit(1s) == 130
+  })
+}
+
+// The fake disk only stalls a file that's named by its path, so this looks b.csv up that way. Its
+// folder can then still be listed and opened, and the hang comes among the lookups.
+type LookupsByPath {}
+
+LookupsByPath is FileInfo {
+  fn stat(self, at: At, follow: Bool) -> FileInfo.stat {
+    if at is :below(_, name) and name == "b.csv".bytes { _ = Fs.stat_path(:path("in/b.csv")) }
+    FileInfo.stat(at, follow)
+  }
+
+  forward stat_of, id_of, open_parent, read_folder, read_names, read_link_in, disk_space
+  forward get_attribute, read_attributes, check_access, has_writer_in, real_path_of, take_cause
+  forward forget_causes, are_new_files_private
+}
+
+fn main_by_path() -> u8 {
+  with FileInfo = LookupsByPath {} { main() }
+}
+
+test "a lookup that hangs keeps its folder's files, while the others and the keys go on"
+    with scenarios {
+  scenarios.run(main_by_path, autostart: false, () => {
+    for path in ["in/a.csv", "in/b.csv", "out/.keep"] { write_file(path, "") }
+    monitor = start_command("in out", has_terminal: true)
+    expect shows(monitor, "│backlog 2││backlog 0│")
+
+    set_disk_fault(:stalled("in/b.csv"))
+    write_file("out/c.csv", "")
+    expect shows(monitor, "│backlog 2││backlog 1│", within: 4s)
+    expect shows(monitor, "│backlog was 2││backlog 1│", within: 16s)
+
+    monitor.type_text("1")
+    expect shows(monitor, "CAN'T READ: no answer yet.", within: 100ms)
+    expect shows(monitor, "2 waiting: 2 at the start, 0 arrived, 0 departed")
+
+    monitor.type_text("q")
+    expect monitor.wait_for_exit(1s) == 0
+  })
+}
+
+test "a lookup that never answers is given up, and the folder is read again" with scenarios {
+  scenarios.run(main_by_path, autostart: false, () => {
+    for path in ["in/a.csv", "in/b.csv"] { write_file(path, "") }
+    monitor = start_command("in", has_terminal: true)
+    expect shows(monitor, "│backlog 2│")
+
+    set_disk_fault(:stalled("in/b.csv"))
+    scenarios.wait(35s)
+    expect shows(monitor, "│no answer │") and shows(monitor, "│backlog was 2│")
+
+    set_disk_fault(:ok)
+    expect shows(monitor, "│backlog 2│\n│arrived 0│") and shows(monitor, "│departed 0│")
+    expect shows(monitor, "│b.csv ≥3")
   })
 }
 
