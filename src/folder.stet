@@ -28,6 +28,26 @@ pub fn Folder.read(edit self, start: MonotonicTime) -> Reading {
       and io.Folder.stat never failed
   }
 
+  // It lists its own folder, and leaves out no file that was there at every look.
+  claim before io.list_names(folder) { folder == (old self).path }
+  claim before io.Folder.open_to_read(folder) { folder == (old self).path }
+  claim if result is :listed(listing) {
+    every name: Text {
+      if was_always_there(name) and was_always_a_file(name) and not name.starts_with(".") {
+        listing.files.has(name)
+      }
+    }
+  }
+
+  // Each of its files is one that a lookup found, with the details that it found.
+  claim if result is :listed(listing) {
+    every name, facts in listing.files {
+      any io.Folder.stat(_, asked) returned some(stat) {
+        asked == name and is_file_with(name, stat, facts)
+      }
+    }
+  }
+
   path = @path
   started = Clock.monotonic() - start
 
@@ -53,13 +73,50 @@ pub fn Folder.read(edit self, start: MonotonicTime) -> Reading {
   :listed(Listing { skipped: entries.size - files.size, files, started, ended })
 }
 
+// Every list of the folder's names had this one, and no lookup found it gone.
+spec fn was_always_there(name: Str) -> Bool {
+  (every io.list_names(_) returned listed { listed.has(name) }) and was_never_missed(name)
+}
+
+spec fn was_never_missed(name: Str) -> Bool {
+  every io.Folder.stat(_, asked) returned found { asked != name or found is not none }
+}
+
+spec fn was_always_a_file(name: Str) -> Bool {
+  every io.Folder.stat(_, asked) returned found { asked != name or found?.kind != :folder }
+}
+
+spec fn were_looked_up(entries: Map<Text, Stat>) -> Bool {
+  every name, stat in entries {
+    any io.Folder.stat(_, asked) returned found { asked == name and found == stat }
+  }
+}
+
+spec fn is_file_with(name: Str, stat: Stat, facts: FileFacts) -> Bool {
+  stat.kind is not :folder
+    and not name.starts_with(".")
+    and (facts.size, facts.inode, facts.modified) == (stat.size, stat.inode, stat.modified)
+}
+
 // A file that's renamed while its folder is listed may be found under both names, or under neither.
 // So this lists the names again, and takes another look at each stem whose names have changed.
 // `io.list` won't do, since it hides the names that have gone by the time that it looks them up.
 fn entries_in(path: Path) -> Map<Text, Stat> {
+  claim if succeeds { were_looked_up(result) }
+  claim if succeeds {
+    every name: Text {
+      if was_always_there(name) { result.has(name) }
+    }
+  }
+
   var listed = io.list_names(path)
   var entries = look_up(path, listed)
   for _ in 1..max_looks {
+    invariant were_looked_up(entries)
+    invariant every name: Text {
+      if was_always_there(name) { entries.has(name) }
+    }
+
     latest = io.list_names(path)
     if latest == listed and latest.all(name => entries.has(name)) { break }
 
@@ -76,9 +133,25 @@ fn entries_in(path: Path) -> Map<Text, Stat> {
 
 // Leaves out the names that are no longer there. A link isn't followed.
 fn look_up(path: Path, listed: [Text]) -> Map<Text, Stat> {
+  claim if succeeds { were_looked_up(result) }
+  claim if succeeds {
+    every name, _ in result { listed.has(name) }
+  }
+
+  claim if succeeds {
+    every name in listed {
+      if was_never_missed(name) { result.has(name) }
+    }
+  }
+
   folder = io.Folder.open_to_read(path)
   var entries = Map<Text, Stat>()
-  for name in listed {
+  for at, name in listed {
+    invariant were_looked_up(entries)
+    invariant every done in listed[..at] {
+      if was_never_missed(done) { entries.has(done) }
+    }
+
     found = tasks.limit_waits(time_to_answer, () => folder.stat(name))
     if found is some(stat) { entries[name] = stat }
   }
@@ -89,12 +162,26 @@ fn look_up(path: Path, listed: [Text]) -> Map<Text, Stat> {
 // A file that's found again goes by its later name. One that isn't stays in this reading, since it
 // may be the later look that missed it. If it has really left, the next reading will show that.
 fn merge(edit entries: Map<Text, Stat>, later: Map<Text, Stat>) {
+  claim every name, stat in entries { later.get(name) == stat or (old entries).get(name) == stat }
+  claim every name, _ in later { entries.has(name) }
+  claim every name, _ in old entries {
+    entries.has(name) or any other, _ in later { names.stem(other) == names.stem(name) }
+  }
+
   found_again = Set.of(later.map((name, stat) => readings.identity(name, stat.inode)))
   entries.retain((name, stat) => not found_again.has(readings.identity(name, stat.inode)))
   for name, stat in later { entries[name] = stat }
 }
 
 fn files_among(entries: Map<Text, Stat>) -> Map<Text, FileFacts> {
+  claim every name, stat in entries {
+    result.has(name) or stat.kind is :folder or name.starts_with(".")
+  }
+
+  claim every name, facts in result {
+    entries.get(name) is some(stat) and is_file_with(name, stat, facts)
+  }
+
   var files = Map<Text, FileFacts>()
   for name, stat in entries {
     if stat.kind is :folder or name.starts_with(".") { continue }

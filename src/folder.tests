@@ -93,10 +93,13 @@ SlowLookups is FileInfo {
   forward forget_causes, are_new_files_private
 }
 
-test "a reading may take any time, so long as each lookup answers" {
+test "a reading may take any time, so long as each lookup answers, and says how long it took" {
   for name in ["a", "b", "c"] { Fs.files["in/{name}"] = [] }
   var folder = Folder.new("in")
-  start = Clock.monotonic()
-  expect (with FileInfo = SlowLookups {} { folder.summary() }) == "a b c, 0 skipped"
-  expect Clock.monotonic() - start >= 60s
+  reading = with FileInfo = SlowLookups {} { folder.read(Clock.monotonic() - 5s) }
+  :listed(listing) = reading else panic("it can be read")
+  expect listing.files.keys() == ["a", "b", "c"]
+
+  // The folder itself is looked up too.
+  expect (listing.started.seconds(), listing.ended.seconds()) == (5, 85)
 }
