@@ -48,6 +48,11 @@ pub fn Folder.read(edit self, start: MonotonicTime) -> Reading {
     }
   }
 
+  // It's only found to hold nothing at all if the disk said so, in a list with no names.
+  claim if result is :listed(listing) and listing.files.is_empty() and listing.skipped == 0 {
+    any io.list_names(_) returned listed { listed.is_empty() }
+  }
+
   path = @path
   started = Clock.monotonic() - start
 
@@ -55,6 +60,7 @@ pub fn Folder.read(edit self, start: MonotonicTime) -> Reading {
   (entries, found) = cores.without_blocking(() => (entries_in(path), io.stat(path))) catch e {
     return :unreadable(match e {
       io.Error(error) => explain(error)
+      NothingFound(_) => "can't look up files"
       cores.Interrupted(_) => "no answer"
     })
   }
@@ -98,10 +104,17 @@ spec fn is_file_with(name: Str, stat: Stat, facts: FileFacts) -> Bool {
     and (facts.size, facts.inode, facts.modified) == (stat.size, stat.inode, stat.modified)
 }
 
+// A damaged disk may go on listing names, and say of each that it's missing.
+type NothingFound {}
+
 // A file that's renamed while its folder is listed may be found under both names, or under neither.
 // So this lists the names again, and takes another look at each stem whose names have changed.
 // `io.list` won't do, since it hides the names that have gone by the time that it looks them up.
 fn entries_in(path: Path) -> Map<Text, Stat> {
+  claim if succeeds and result.is_empty() {
+    any io.list_names(_) returned listed { listed.is_empty() }
+  }
+
   claim if succeeds { were_looked_up(result) }
   claim if succeeds {
     every name: Text {
@@ -128,6 +141,7 @@ fn entries_in(path: Path) -> Map<Text, Stat> {
     listed = latest
   }
 
+  if entries.is_empty() and not listed.is_empty() { fail NothingFound {} }
   entries
 }
 

@@ -68,6 +68,21 @@ test "a folder that's removed while it's listed isn't empty" {
   expect folder.summary() == "no such folder"
 }
 
+// A damaged disk does this, as may a network disk that answers a listing from its cache.
+test "a folder whose names are listed, though none can be looked up, isn't empty" {
+  io.make_folders("in")
+  for _ in 0..3 { Fs.list.answer_next(:ok(["a.csv", "b.csv"])) }
+  var folder = Folder.new("in")
+  expect folder.summary() == "can't look up files"
+}
+
+test "a folder whose last file leaves before it's looked up is empty" {
+  io.make_folders("in")
+  Fs.list.answer_next(:ok(["a.csv"]))
+  var folder = Folder.new("in")
+  expect folder.summary() == ", 0 skipped"
+}
+
 test "an empty folder on another disk isn't the same folder emptied" {
   io.make_folders("in")
   var folder = Folder { path: "in", device: -1 }
