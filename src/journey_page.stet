@@ -52,7 +52,7 @@ fn visit(heading: Str, stage: Stage, step: Step, now: Duration) {
     stay = step.departure?.stay else stage.files[step.name]
     ui.text(arrival(stay, now))
     if step.departure is some(departure) {
-      ui.text(leaving(departure, stage, now))
+      ui.text(leaving(departure, now))
     } else {
       waiting(stay, stage, now)
     }
@@ -62,14 +62,14 @@ fn visit(heading: Str, stage: Stage, step: Step, now: Duration) {
 fn arrival(stay: Stay, now: Duration) -> Text {
   ago = wording.ago(stay.first_seen, now)
   match stay.arrival {
-    :watched => "Arrived {ago}."
+    :watched(_) => "Arrived {ago}."
     :at_start => "Already here when the folder was first read, {ago}."
     :after_gap => "Arrived during a gap in the scans, which ended {ago}."
   }
 }
 
-fn leaving(departure: Departure, stage: Stage, now: Duration) -> Text {
-  waited = if departure.timed_wait(stage.interval) is some(wait) {
+fn leaving(departure: Departure, now: Duration) -> Text {
+  waited = if departure.timed_wait() is some(wait) {
     "about {wording.span(wait)}"
   } else {
     "at least {wording.span(departure.stay.wait())}"
@@ -81,7 +81,7 @@ fn leaving(departure: Departure, stage: Stage, now: Duration) -> Text {
 }
 
 fn waiting(stay: Stay, stage: Stage, now: Duration) {
-  waited = "{if stay.arrival is :watched { "" } else { "at least " }}{wording.span(stay.wait())}"
+  waited = "{if stay.arrival is :watched(_) { "" } else { "at least " }}{wording.span(stay.wait())}"
   if wording.trouble(stage, now) is some(trouble) {
     ui.text(
       "Last seen {wording.ago(stay.last_seen, now)}, after {waited}. Can't read the folder: {trouble}.",

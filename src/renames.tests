@@ -234,7 +234,7 @@ test "whenever a file is renamed, it's one file with one wait" (rounds: List<Rou
     stage = rig.known.stages[0]
     gone = seen.filter_map((number, wait) => if shown.has(number) { none } else { wait.arrival })
     expect stage.found_at_start + stage.arrivals == seen.size and stage.departures == gone.size
-    expect stage.norm.recent.size == min(gone.count(arrival => arrival is :watched), 200)
+    expect stage.norm.recent.size == min(gone.count(arrival => arrival is :watched(_)), 200)
   }
 
   expect rig.known.stages[0].files.keys().sorted() == rig.present.keys().sorted()

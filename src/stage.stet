@@ -6,8 +6,8 @@ import ./stuck { Norm, Verdict }
 
 // How the monitor came to know of a file.
 pub type Arrival =
-  | watched    // It appeared between two readings that were close together.
-  | at_start   // It was there when the folder was first read.
+  | watched(absent_at: Duration)  // It wasn't in the reading that started then, shortly before.
+  | at_start  // It was there when the folder was first read.
   | after_gap  // It appeared while the folder couldn't be read, or the monitor was held up.
 
 // One file's time in one folder. It was there at `first_seen` or before, and at `last_seen` or
@@ -20,10 +20,29 @@ pub fn Stay.wait(self) -> Duration { max(@last_seen - @first_seen, 0s) }
 // `is_watched` is false if the file left during a gap in the readings.
 pub data Departure { name: Text, stay: Stay, noticed: Duration, is_watched: Bool }
 
-// Estimates the whole wait of a file that was seen both to arrive and to leave. On average it was
-// there for half an interval before it was first seen, and half after it was last seen.
-pub fn Departure.timed_wait(self, interval: Duration) -> Duration? {
-  if @is_watched and @stay.arrival is :watched { @stay.wait() + interval } else { none }
+// Estimates the whole wait of a file that was seen both to arrive and to leave, as halfway between
+// the least and the most that it could be. A slow disk spaces the readings further apart than was
+// asked for, so this goes by their own times.
+pub fn Departure.timed_wait(self) -> Duration? {
+  claim (result is not none) == (@is_watched and @stay.arrival is :watched(_))
+
+  // Whenever it really came and went, the error is at most half of the two times that weren't seen.
+  claim if result is some(estimate) and @stay.arrival is :watched(absent_at) {
+    every came: Duration {
+      every went: Duration {
+        if 0s <= absent_at <= came <= @stay.first_seen
+            and 0s <= @stay.last_seen <= went <= @noticed {
+          error = estimate.micros() - (went.micros() - came.micros())
+          unseen = (@stay.first_seen - absent_at).micros() + (@noticed - @stay.last_seen).micros()
+          -unseen - 2 <= 2 * error <= unseen + 2  // give or take a microsecond
+        }
+      }
+    }
+  }
+
+  if not @is_watched { return none }
+  :watched(absent_at) = @stay.arrival else return none
+  (@stay.last_seen - @stay.first_seen) / 2 + (@noticed - absent_at) / 2
 }
 
 // What one reading changed. `arrived` includes the files that the first reading finds, and
@@ -93,7 +112,8 @@ pub fn Stage.observe(edit self, reading: Reading) -> Changes {
           stay.first_seen == before.first_seen and stay.arrival == before.arrival
         } else {
           stay.first_seen == listing.ended
-            and (stay.arrival is :watched) == (old self).is_watched(listing.ended)
+            and (stay.arrival is :watched(_)) == (old self).is_watched(listing.ended)
+            and if stay.arrival is :watched(absent_at) { old @read_at == absent_at }
         }
     }
   }
@@ -105,7 +125,7 @@ pub fn Stage.observe(edit self, reading: Reading) -> Changes {
   // No file from the first reading, or from the one after a failure, passes for a timed arrival.
   claim if (old @read_at) is none or (old @problem) is not none {
     every name, stay in @files {
-      stay.arrival is not :watched or (old @files).has(result.renamed.get(name) else name)
+      stay.arrival is not :watched(_) or (old @files).has(result.renamed.get(name) else name)
     }
   }
 
@@ -120,12 +140,10 @@ pub fn Stage.observe(edit self, reading: Reading) -> Changes {
 
 fn Stage.apply(edit self, listing: Listing) -> Changes {
   is_watched = @is_watched(listing.ended)
-  arrival: Arrival = if @read_at is none {
-    :at_start
-  } else if is_watched {
-    :watched
-  } else {
-    :after_gap
+  arrival: Arrival = match @read_at {
+    none => :at_start
+    some(before) if is_watched => :watched(before)
+    some(_) => :after_gap
   }
 
   // A renamed file is set aside first, since others may have had its new name or taken its old one.
@@ -144,7 +162,7 @@ fn Stage.apply(edit self, listing: Listing) -> Changes {
   }
 
   @history.record(listing.ended, @files.size, flow)
-  @norm.learn(left.filter_map(departure => departure.timed_wait(@interval)))
+  @norm.learn(left.filter_map(departure => departure.timed_wait()))
   @departures += left.size
   if arrival is :at_start { @found_at_start += arrived.size } else { @arrivals += arrived.size }
   @skipped = listing.skipped

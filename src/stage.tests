@@ -13,7 +13,7 @@ test "files that are there at the start aren't arrivals, and wait from when they
   stage = stage_after([listed(0s, "a b"), listed(2s, "a c"), listed(4s, "a c")])
   expect stage.counts() == (2, 1, 1)
   expect stage.files["a"].arrival == :at_start and stage.files["a"].wait() == 4s
-  expect stage.files["c"].arrival == :watched and stage.files["c"].wait() == 2s
+  expect stage.files["c"].arrival == :watched(0s) and stage.files["c"].wait() == 2s
 }
 
 test "a folder that's first read late starts then" {
@@ -33,7 +33,7 @@ test "an unreadable folder keeps its files, and what changed meanwhile is marked
 }
 
 test "a pause in the scans is a gap too" {
-  expect stage_after([listed(0s, ""), listed(14s, "a")]).files["a"].arrival == :watched
+  expect stage_after([listed(0s, ""), listed(14s, "a")]).files["a"].arrival == :watched(0s)
   expect stage_after([listed(0s, ""), listed(15s, "a")]).files["a"].arrival == :after_gap
 }
 
@@ -79,6 +79,19 @@ test "only a file that was seen to arrive and to leave teaches the typical wait"
   expect stage.departures == 4 and stage.norm.recent == [4s]
 }
 
+// A reading takes 5s here, so they're 6s apart, though 2s was asked for.
+test "slow readings don't shorten the timed waits, and so make an ordinary one look unusual" {
+  var stage = Stage.new(2s)
+  batch = "a b c d e f g h i j"
+  for at, names in ["", batch, batch, "late", "late", "late", "late"] {
+    :listed(listing) = listed(6s * at, names) else panic("it's a listing")
+    _ = stage.observe(:listed(Listing { ..listing, ended: 6s * at + 5s }))
+  }
+
+  expect stage.norm.typical == 12s
+  expect stage.judge(stage.files["late"]) == :fine
+}
+
 test "a file from the start is stuck only once it has been seen to pass the limit" {
   var stage = Stage.new(2s, limit: 5s)
   for reading in [listed(0s, "a"), listed(4s, "a"), denied()] { _ = stage.observe(reading) }
@@ -112,7 +125,7 @@ test "no wait is overstated, and a watched one is nearly exact" (events: List<Ev
         expect stage.files.keys().sorted() == born.keys().sorted()
         for name, stay in stage.files {
           expect stay.wait() <= now - born[name]
-          if stay.arrival is :watched { expect now - born[name] - stay.wait() <= 14s }
+          if stay.arrival is :watched(_) { expect now - born[name] - stay.wait() <= 14s }
         }
       }
     }

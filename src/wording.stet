@@ -39,7 +39,7 @@ pub fn bytes(size: Int) -> Text {
 // The wait of a file that's still in its stage. It's marked as a minimum if the file's arrival
 // wasn't seen.
 pub fn wait(stay: Stay) -> Text {
-  if stay.arrival is :watched { span(stay.wait()) } else { "≥{span(stay.wait())}" }
+  if stay.arrival is :watched(_) { span(stay.wait()) } else { "≥{span(stay.wait())}" }
 }
 
 pub table reason(verdict: Verdict) -> Str {
