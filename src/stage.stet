@@ -69,6 +69,12 @@ pub type Stage {
   // The counts add up.
   claim @files.size == @found_at_start + @arrivals - @departures
   claim if @read_at is none { @files.size == 0 }
+  // Every wait runs up to the last good reading, and no further.
+  claim every _, stay in @files { @read_at == stay.last_seen }
+  // A file only counts as seen to arrive if it was missing two intervals and ten seconds before.
+  claim every _, stay in @files {
+    if stay.arrival is :watched(absent_at) { stay.first_seen - absent_at <= @interval * 2 + 10s }
+  }
 
 pub fn Stage.new(interval: Duration, limit: Duration? = none) -> Stage {
   require interval > 0s
@@ -129,6 +135,34 @@ pub fn Stage.observe(edit self, reading: Reading) -> Changes {
     }
   }
 
+  // The files that leave are just those that didn't stay or get renamed, and each is counted.
+  claim if reading is :listed(listing) {
+    every name, stay in old @files {
+      has_stayed = is_old_name(name, result.renamed)
+        or (is_still_there(name, stay, listing) and not result.renamed.has(name))
+      result.left.any(departure => departure.name == name) == not has_stayed
+    }
+  }
+
+  claim @departures == old @departures + result.left.size
+
+  // A file only counts as seen to leave if the reading before was a good one, and not long ago.
+  claim if reading is :listed(listing) {
+    every departure in result.left {
+      (old @files).get(departure.name) == departure.stay
+        and departure.noticed == listing.ended
+        and departure.is_watched
+          == ((old @problem) is none
+            and departure.noticed - departure.stay.last_seen <= @interval * 2 + 10s)
+    }
+  }
+
+  // The norm learns from each file that was seen both to arrive and to leave, and from no other.
+  claim @norm.recent
+    == stuck.latest(old @norm.recent + result.left.filter_map(departure => departure.timed_wait()))
+
+  claim @limit == old @limit and @interval == old @interval
+
   match reading {
     :listed(listing) => @apply(listing)
     :unreadable(reason) => {
@@ -151,7 +185,11 @@ fn Stage.apply(edit self, listing: Listing) -> Changes {
   set_aside = remove_renamed(edit @files, renamed)
   left = remove_missing(edit @files, listing, renamed, is_watched)
   put_back(edit @files, set_aside)
+  prove every name, _ in @files { listing.files.has(name) }
   arrived = add_listed(edit @files, listing, arrival)
+  prove every name, stay in @files {
+    listing.files.has(name) and stay.last_seen == listing.started
+  }
 
   // What piled up during a gap is counted in the totals, but would show as a false burst in the
   // rates.
@@ -290,6 +328,16 @@ fn remove_missing(
   is_watched: Bool,
 ) -> List<Departure> {
   claim files.size + result.size == (old files).size
+  claim every name, _ in old files {
+    result.any(departure => departure.name == name) == not files.has(name)
+  }
+
+  claim every departure in result {
+    (old files).get(departure.name) == departure.stay
+      and departure.noticed == listing.ended
+      and departure.is_watched == is_watched
+  }
+
   claim every name: Text {
     if (old files).get(name) is some(stay)
         and is_still_there(name, stay, listing)

@@ -11,14 +11,29 @@ pub type Norm {
   pub readonly typical: Duration? = none,         // the median
   pub readonly upper_quartile: Duration? = none,  // three in four waited this long or less
 }
+  claim @recent.size <= 200
+  claim (@typical is none) == @recent.is_empty()
+  claim if @typical is some(median) { is_quantile(median, @recent, quarters: 2) }
   claim (@upper_quartile is none) == (@recent.size < min_samples)
   claim if @upper_quartile is some(quartile) {
     4 * @recent.count(wait => wait <= quartile) >= 3 * @recent.size
   }
+  claim if @upper_quartile is some(quartile) { is_quantile(quartile, @recent, quarters: 3) }
+
+// It's long enough to cover this many quarters of the waits, and no shorter one is.
+spec fn is_quantile(value: Duration, waits: [Duration], quarters: Int) -> Bool {
+  4 * waits.count(wait => wait <= value) >= quarters * waits.size
+    and 4 * waits.count(wait => wait < value) < quarters * waits.size
+}
+
+// The waits that a norm goes by.
+pub spec fn latest(waits: [Duration]) -> [Duration] { waits[max(waits.size - 200, 0)..] }
 
 pub fn Norm.new() -> Norm { Norm {} }
 
 pub fn Norm.learn(edit self, waits: [Duration]) {
+  claim @recent == latest(old @recent + waits)
+
   if waits.is_empty() { return }
   all = @recent + waits
   recent = copy all.last_items(max_samples)
@@ -32,7 +47,7 @@ pub fn Norm.learn(edit self, waits: [Duration]) {
 // Returns the shortest of the waits that this many quarters of them don't exceed.
 fn quantile(waits: [Duration], quarters: Int) -> Duration {
   require waits.size > 0, 1 <= quarters <= 4
-  claim 4 * waits.count(wait => wait <= result) >= quarters * waits.size
+  claim is_quantile(result, waits, quarters)
 
   in_order = waits.sorted()
   in_order[(quarters * waits.size).ceil_div(4) - 1]
