@@ -69,19 +69,14 @@ fn arrival(stay: Stay, now: Duration) -> Text {
 }
 
 fn leaving(departure: Departure, now: Duration) -> Text {
-  waited = if departure.timed_wait() is some(wait) {
-    "about {wording.span(wait)}"
-  } else {
-    "at least {wording.span(departure.stay.wait())}"
-  }
-
+  waited = wording.whole_wait(departure)
   ago = wording.ago(departure.noticed, now)
   if departure.is_watched { return "Left {ago}, after {waited}." }
   "Left after {waited}, during a gap in the scans, which ended {ago}."
 }
 
 fn waiting(stay: Stay, stage: Stage, now: Duration) {
-  waited = "{if stay.arrival is :watched(_) { "" } else { "at least " }}{wording.span(stay.wait())}"
+  waited = wording.wait_in_words(stay)
   if wording.trouble(stage, now) is some(trouble) {
     ui.text(
       "Last seen {wording.ago(stay.last_seen, now)}, after {waited}. Can't read the folder: {trouble}.",

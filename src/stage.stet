@@ -15,7 +15,18 @@ pub type Arrival =
 pub data Stay { facts: FileFacts, arrival: Arrival, first_seen: Duration, last_seen: Duration }
 
 // Only time that was observed counts, so a wait doesn't grow while its folder can't be read.
-pub fn Stay.wait(self) -> Duration { max(@last_seen - @first_seen, 0s) }
+pub fn Stay.wait(self) -> Duration {
+  claim result >= 0s
+
+  // It's never overstated, whenever the file really came.
+  claim every came: Duration {
+    every now: Duration {
+      if came <= @first_seen and @last_seen <= now and came <= now { result <= now - came }
+    }
+  }
+
+  max(@last_seen - @first_seen, 0s)
+}
 
 // `is_watched` is false if the file left during a gap in the readings.
 pub data Departure { name: Text, stay: Stay, noticed: Duration, is_watched: Bool }

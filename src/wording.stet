@@ -1,9 +1,11 @@
 // How times, sizes and verdicts are put to the operator.
-import ./stage { Stage, Stay }
+import ./stage { Departure, Stage, Stay }
 import ./stuck { Verdict }
 
 // Two units at most, and always rounded down, so that "at least" stays true.
 pub fn span(time: Duration) -> Text {
+  claim time < 0s or (result.size > 0 and result[0].is_digit())
+
   seconds = time.seconds()
   tenths = time.ms() % 1000 / 100
   if seconds < 10 and tenths > 0 { return "{seconds}.{tenths}s" }
@@ -39,7 +41,33 @@ pub fn bytes(size: Int) -> Text {
 // The wait of a file that's still in its stage. It's marked as a minimum if the file's arrival
 // wasn't seen.
 pub fn wait(stay: Stay) -> Text {
+  claim result.starts_with("≥") == (stay.arrival is not :watched(_))
+  claim result.ends_with(span(stay.wait()))
+
   if stay.arrival is :watched(_) { span(stay.wait()) } else { "≥{span(stay.wait())}" }
+}
+
+// The same, for a sentence.
+pub fn wait_in_words(stay: Stay) -> Text {
+  claim result.starts_with("at least ") == (stay.arrival is not :watched(_))
+  claim result.ends_with(span(stay.wait()))
+
+  if stay.arrival is :watched(_) { span(stay.wait()) } else { "at least {span(stay.wait())}" }
+}
+
+// The wait of a file that has left. It's a minimum unless both its ends were seen.
+pub fn whole_wait(departure: Departure) -> Text {
+  claim if departure.stay.arrival is not :watched(_) or not departure.is_watched {
+    result == "at least {span(departure.stay.wait())}"
+  } else {
+    result.starts_with("about ")
+  }
+
+  if departure.timed_wait() is some(timed) {
+    "about {span(timed)}"
+  } else {
+    "at least {span(departure.stay.wait())}"
+  }
 }
 
 pub table reason(verdict: Verdict) -> Str {

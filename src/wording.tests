@@ -6,6 +6,31 @@ test "times are short, and rounded down" {
     == ["1m", "1m05s", "59m59s", "1h01m", "1d", "2d01h"]
 }
 
+// Reads a span back, as milliseconds.
+fn read_span(text: Str) -> Int {
+  unit_ms: Map<u8, Int> =
+    Map.of_pairs([('s', 1000), ('m', 60_000), ('h', 3_600_000), ('d', 86_400_000)])
+  var total = 0, number = 0, scale = 1
+  for byte in text.bytes {
+    if byte.to_digit(10) is some(digit) {
+      number = number * 10 + digit
+    } else if byte == '.' {
+      scale = 10
+    } else {
+      total += number * unit_ms[byte] / scale
+      number = 0
+    }
+  }
+
+  total
+}
+
+test "a time is never shown as more than it is, nor as much less" (ms: u32, halvings: u8) {
+  time = Int(ms) >> (halvings % 32)
+  shown = read_span(span(Duration.from_ms(time)))
+  expect shown <= time <= shown + max(shown / 10, 100)
+}
+
 test "sizes fit in eight columns" {
   sizes = [0, 9999, 10_000, 25_000_000, Int.max_value()]
   expect sizes.map(bytes) == ["0 B", "9999 B", "10 kB", "25 MB", "9223 PB"]
