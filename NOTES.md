@@ -30,7 +30,7 @@ None.
 - An empty folder on another disk than before counts as unreadable, since that's how an unmounted
   disk looks. It's believed again once it has a file.
 - A folder that's missing at the start isn't an error. Its first reading counts as its start.
-- A name holds a new file when both its inode and its modification time have changed.
+- A name holds a new file when its inode has changed, and so has its modification time or its size.
 - A file that's renamed over another keeps its own wait, and the other counts as having left.
 - A file that leaves during a reading may still be in that reading. It's gone from the next.
 - Links, pipes and sockets count as files. A link isn't followed, and each hard link is a file.

@@ -22,7 +22,10 @@ pub data Identity { stem: Text, inode: Int }
 pub fn identity(name: Str, inode: Int) -> Identity { Identity { stem: names.stem(name), inode } }
 
 // A file that's written in place keeps its inode, and some network disks renumber files that
-// haven't changed. So only a change of both shows that another file has taken the name.
+// haven't changed. So another file has only taken the name if it has a new inode, and a new time or
+// size.
 pub fn FileFacts.is_replaced_by(self, later: FileFacts) -> Bool {
-  @inode != later.inode and @modified != later.modified
+  claim result == not (@inode == later.inode or later == FileFacts { ..self, inode: later.inode })
+
+  @inode != later.inode and (@modified != later.modified or @size != later.size)
 }

@@ -54,6 +54,15 @@ test "a new file under an old name starts a new wait" {
   expect stage.counts() == (1, 1, 1) and stage.files["daily.csv"].wait() == 0s
 }
 
+test "so does one of another size with the same time, as files from one archive may have" {
+  later = FileFacts { ..file_numbered(1), inode: 2, size: 900 }
+  stage = stage_after([
+    listing_of(0s, Map.of_pairs([("daily.csv", file_numbered(1))])),
+    listing_of(2s, Map.of_pairs([("daily.csv", later)])),
+  ])
+  expect stage.counts() == (1, 1, 1) and stage.files["daily.csv"].wait() == 0s
+}
+
 test "a file that's written to, or only renumbered, goes on waiting" {
   later = each(
     FileFacts { size: 900, inode: 1, modified: FileTime.from_seconds(99) },
