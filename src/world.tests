@@ -1,0 +1,173 @@
+// A pipeline of three folders that knows what really happens to each file, for drawn tests to
+// compare the monitor with. It shares no code with the monitor.
+import system { FileTime }
+import ./readings { FileFacts, Listing, Reading }
+
+// There are few names, so that files often take one that another has had.
+pub type Stem = a | b
+pub type Ending = csv | xml | json
+
+// One file's time in one folder. Each has its own `number`, and `item` is the piece of work, which
+// stays the same from stage to stage. A spent file's output has already been written.
+pub data File {
+  number: Int,
+  item: Int,
+  stem: Stem,
+  facts: FileFacts,
+  came: Duration,
+  is_spent: Bool = false,
+}
+
+// How a file goes on to a later stage.
+pub type Way =
+  | moved      // It's renamed into the other folder, and keeps its inode.
+  | copied     // Its output is written, and it stays until it's removed.
+  | taken_out  // It's with a worker, and in no folder, until it's delivered.
+
+// A Pick chooses among the files that are there.
+pub type Pick = Int where 0 <= it < 12
+
+pub type Action =
+  | create(Stem, Ending, has_old_time: Bool)
+  | claim_or_release(Pick)  // adds or removes .working
+  | write(Pick)
+  | remove(Pick)
+  | pass_on(Pick, Way, Ending?, skips_a_stage: Bool)
+  | deliver(Pick)
+  | pause
+
+// A late reading is taken now, and handed over with the next scan.
+pub type Answer = good | failed | silent | late
+
+// The folders that aren't in `troubles` are read well. A slow reading takes 4s.
+pub type Place = Int where 0 <= it < 3
+pub data Round { actions: List<Action>, troubles: List<(Place, Answer)>, is_slow: Bool }
+
+// What a folder really held at `at`, which was during a reading.
+pub data Look { files: Map<Text, File>, started: Duration, at: Duration, ended: Duration }
+
+pub data Scan { readings: List<Reading?> = [], looks: List<Look?> = [] }
+
+data Parcel { stage: Size, name: Text, file: File }
+
+pub type World {
+  pub readonly now: Duration = 0s,
+  pub readonly went: Map<Int, Duration> = Map(),  // when each file left its folder, by its number
+  folders: List<Map<Text, File>>,
+  with_workers: List<Parcel> = [],
+  late_looks: Map<Int, Look> = Map(),
+  files_made: Int = 0,
+}
+
+pub fn World.new() -> World { World { folders: List.filled(3, Map<Text, File>()) } }
+
+pub fn World.play(edit self, round: Round) -> Scan {
+  for action in round.actions {
+    @now += 1s
+    @act(action)
+  }
+
+  started = @now + 1s
+  @now = started + if round.is_slow { 4s } else { 0s }
+  var scan = Scan {}
+  for stage, files in @folders {
+    answer = round.troubles.first_where(((place, _)) => place == stage)?.1 else :good
+    look = Look { files, started, at: started + (@now - started) / 2, ended: @now }
+    given = @late_looks.swap_remove(stage) else if answer is :good { look } else { none }
+    if given is none and answer is :late { @late_looks[stage] = look }
+    failure: Reading? = if answer is :failed { :unreadable("permission denied") } else { none }
+    scan.readings.push(given.map(reading_of) else failure)
+    scan.looks.push(given)
+  }
+
+  scan
+}
+
+fn reading_of(look: Look) -> Reading {
+  files = Map.of_pairs(look.files.map((name, file) => (copy name, file.facts)))
+  :listed(Listing { files, started: look.started, ended: look.ended })
+}
+
+fn World.act(edit self, action: Action) {
+  match action {
+    :create(stem, ending, has_old_time) => {
+      // Files that are unpacked from one archive may all have the same time.
+      modified = FileTime.from_seconds(if has_old_time { 0 } else { @now.seconds() })
+      facts = FileFacts { size: @files_made, inode: @free_inode(), modified }
+      @put(0, "{stem}.{ending}", File { number: 0, item: @files_made, stem, facts, came: @now })
+    }
+    :claim_or_release(pick) => if @choose(pick) is some(Parcel { stage, name, file }) {
+      new_name: Text = if name.strip_suffix(".working") is some(base) {
+        base
+      } else {
+        "{name}.working"
+      }
+
+      @remove(stage, new_name)
+      @folders[stage].swap_remove(name)
+      @folders[stage][new_name] = file
+    }
+    :write(pick) => if @choose(pick) is some(Parcel { stage, name, .. }) {
+      @folders[stage][name].facts.modified = FileTime.from_seconds(@now.seconds())
+    }
+    :remove(pick) => if @choose(pick) is some(Parcel { stage, name, .. }) { @remove(stage, name) }
+    :pass_on(pick, way, ending, skips_a_stage) => if @choose(pick) is some(source) {
+      @pass_on(source, way, ending, if skips_a_stage { 2 } else { source.stage + 1 })
+    }
+    :deliver(pick) => if not @with_workers.is_empty() {
+      @write_output(@with_workers.remove(pick % @with_workers.size))
+    }
+    :pause => @now += 20s
+  }
+}
+
+fn World.choose(self, pick: Pick) -> Parcel? {
+  var all = List<Parcel>()
+  for stage, files in @folders {
+    for name, file in files { all.push(Parcel { stage, name, file }) }
+  }
+
+  if all.is_empty() { none } else { all[pick % all.size] }
+}
+
+fn World.pass_on(edit self, source: Parcel, way: Way, ending: Ending?, stage: Size) {
+  Parcel { name, file, .. } = source
+  if file.is_spent or source.stage == 2 { return @remove(source.stage, name) }
+
+  output = Parcel { stage, name: ending.map(new => "{file.stem}.{new}") else name, file }
+  if way is :copied {
+    @folders[source.stage][name].is_spent = true
+  } else {
+    @remove(source.stage, name)
+  }
+
+  match way {
+    :moved => @put(stage, output.name, file)
+    :copied => @write_output(output)
+    :taken_out => @with_workers.push(output)
+  }
+}
+
+fn World.write_output(edit self, output: Parcel) {
+  modified = FileTime.from_seconds(@now.seconds())
+  facts = FileFacts { ..output.file.facts, inode: @free_inode(), modified }
+  @put(output.stage, output.name, File { ..output.file, facts })
+}
+
+// It replaces any file that's in its way.
+fn World.put(edit self, stage: Size, name: Str, file: File) {
+  @remove(stage, name)
+  @folders[stage][name] = File { ..file, number: @files_made, came: @now }
+  @files_made += 1
+}
+
+fn World.remove(edit self, stage: Size, name: Str) {
+  if @folders[stage].swap_remove(name) is some(file) { @went[file.number] = @now }
+}
+
+// The lowest one, as on many real disks, so a new file often gets that of one that has just gone.
+fn World.free_inode(self) -> Int {
+  var inode = 1
+  while @folders.any(files => files.any((_, file) => file.facts.inode == inode)) { inode += 1 }
+  inode
+}
