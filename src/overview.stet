@@ -1,6 +1,6 @@
 // The first screen, which has a column for each stage.
 import extra/term_ui as ui
-import extra/tui { Style }
+import extra/tui { Run, Style }
 import ./app { App }
 import ./graph
 import ./report { Summary }
@@ -58,27 +58,65 @@ fn stage_column(app: App, at: Size, now: Duration, graph_rows: Size) {
 
 // Always three rows, so that the columns' figures line up.
 fn status(stage: Stage, summary: Summary, now: Duration) {
-  ui.column(height: :fixed(3), () => {
-    if wording.trouble(stage, now) is some(trouble) {
-      ui.label("CAN'T READ", style: styles.doubt)
-      ui.label(trouble, style: styles.doubt)
-      if summary.stuck > 0 {
-        ui.label(stuck_reasons(summary).join(", "), style: styles.alarm)
+  ui.column(
+    height: :fixed(3),
+    () => for line in status_lines(stage, summary, now) { ui.label(line.text, style: line.style) },
+  )
+}
+
+fn status_lines(stage: Stage, summary: Summary, now: Duration) -> List<Run> {
+  claim 1 <= result.size <= 3
+
+  // A folder that can't be read says so first, and still gives the reasons that its files are
+  // stuck.
+  claim if stage.problem is not none or not stage.is_watched(now) {
+    result[0].text == "CAN'T READ"
+      and if summary.stuck > 0 {
+        result.size == 3 and result[2].text == stuck_reasons(summary).join(", ")
       }
-    } else if summary.stuck > 0 {
-      ui.label("{summary.stuck.with_commas()} STUCK", style: styles.alarm)
-      for reason in stuck_reasons(summary) { ui.label(reason, style: Style { color: :red }) }
-    } else if stage.norm.unusual_above() is none {
-      ui.label("learning {stage.norm.recent.size}/{stuck.min_samples}", style: styles.muted)
-    } else {
-      ui.label("normal", style: styles.calm)
+  } else if summary.stuck > 0 {
+    result[0].text == "{summary.stuck.with_commas()} STUCK"
+      and result[1..].map(line => line.text) == stuck_reasons(summary)
+  } else {
+    result.size == 1 and (result[0].text == "normal" or result[0].text.starts_with("learning"))
+  }
+
+  if wording.trouble(stage, now) is some(trouble) {
+    var lines: List<Run> = [
+      Run { text: "CAN'T READ", style: styles.doubt },
+      Run { text: trouble, style: styles.doubt },
+    ]
+    if summary.stuck > 0 {
+      lines.push(Run { text: stuck_reasons(summary).join(", "), style: styles.alarm })
     }
-  })
+
+    lines
+  } else if summary.stuck > 0 {
+    [Run { text: "{summary.stuck.with_commas()} STUCK", style: styles.alarm }]
+      + stuck_reasons(summary).map(reason => Run { text: reason, style: Style { color: :red } })
+  } else if stage.norm.unusual_above() is none {
+    [Run { text: "learning {stage.norm.recent.size}/{stuck.min_samples}", style: styles.muted }]
+  } else {
+    [Run { text: "normal", style: styles.calm }]
+  }
 }
 
 fn stuck_reasons(summary: Summary) -> List<Text> {
-  counts = [(summary.over_limit, "over limit"), (summary.unusual, "unusual")]
-  counts.filter(((count, _)) => count > 0).map(((count, why)) => "{count.with_commas()} {why}")
+  // Each reason is given with its own count, if that isn't 0.
+  claim result.size
+    == (if summary.over_limit > 0 { 1 } else { 0 }) + (if summary.unusual > 0 { 1 } else { 0 })
+  claim if summary.over_limit > 0 { result[0] == "{summary.over_limit.with_commas()} over limit" }
+  claim if summary.unusual > 0 {
+    result[result.size - 1] == "{summary.unusual.with_commas()} unusual"
+  }
+
+  var reasons = List<Text>()
+  if summary.over_limit > 0 {
+    reasons.push("{summary.over_limit.with_commas()} over limit")
+  }
+
+  if summary.unusual > 0 { reasons.push("{summary.unusual.with_commas()} unusual") }
+  reasons
 }
 
 fn figures(stage: Stage, summary: Summary, now: Duration) {

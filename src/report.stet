@@ -15,12 +15,36 @@ pub type Report {
   pub readonly summaries: List<Summary>,
   pub readonly narration: Text?,  // what the demo is really doing
 }
+  // Each stage's counts are those of its files' verdicts.
+  claim @summaries.size == @pipeline.stages.size
+  claim every at in 0..@summaries.size { sums_up(@summaries[at], @pipeline.stages[at]) }
+
+pub spec fn sums_up(summary: Summary, stage: Stage) -> Bool {
+  summary.stuck == stuck_in(stage)
+    and summary.over_limit == stage.files.count((_, stay) => stage.judge(stay).is_over_limit)
+    and summary.unusual == stage.files.count((_, stay) => stage.judge(stay).is_unusual)
+    and lists_each_file_once(summary.by_wait, stage)
+}
+
+pub spec fn stuck_in(stage: Stage) -> Int {
+  stage.files.count((_, stay) => stage.judge(stay).is_stuck)
+}
+
+pub spec fn lists_each_file_once(rows: [Size], stage: Stage) -> Bool {
+  rows.size == stage.files.size
+    and (every at in rows { at < stage.files.size })
+    and every at in 0..stage.files.size { rows.has(at) }
+}
 
 pub fn Report.new(take pipeline: Pipeline, take narration: Text? = none) -> Report {
   Report { summaries: pipeline.stages.map(summarize), pipeline, narration }
 }
 
-pub fn Report.stuck_count(self) -> Int { @summaries.sum(summary => summary.stuck) }
+pub fn Report.stuck_count(self) -> Int {
+  claim result == @pipeline.stages.sum(stage => stuck_in(stage))
+
+  @summaries.sum(summary => summary.stuck)
+}
 
 pub table Order | is_descending: Bool {
   wait          | true
@@ -30,6 +54,9 @@ pub table Order | is_descending: Bool {
 
 // Returns positions in that stage's files. Ties go to the longer wait, and then by name.
 pub fn Report.files_in_order(self, stage: Size, order: Order, is_reversed: Bool) -> List<Size> {
+  require stage < @pipeline.stages.size
+  claim lists_each_file_once(result, @pipeline.stages[stage])
+
   files = @pipeline.stages[stage].files
   var rows = copy @summaries[stage].by_wait
   match order {
@@ -43,6 +70,11 @@ pub fn Report.files_in_order(self, stage: Size, order: Order, is_reversed: Bool)
 }
 
 fn summarize(stage: Stage) -> Summary {
+  claim sums_up(result, stage)
+
+  // Nothing is stuck without a reason, and no reason is given for a file that isn't.
+  claim max(result.over_limit, result.unusual) <= result.stuck <= result.over_limit + result.unusual
+
   var by_wait: List<Size> = List.filled_by(stage.files.size, at => at)
   by_wait.sort_by(at => (stage.files.value_at(at).first_seen, stage.files.key_at(at)[..]))
   verdicts = stage.files.map((_, stay) => stage.judge(stay))

@@ -94,6 +94,8 @@ pub fn Stage.new(interval: Duration, limit: Duration? = none) -> Stage {
 }
 
 pub fn Stage.judge(self, stay: Stay) -> Verdict {
+  claim result == stuck.judge(stay.wait(), @limit, @norm)
+
   // The operator's limit is passed only by time that was observed.
   claim if result.is_over_limit {
     @limit is some(limit) and (limit < 0s or stay.last_seen - stay.first_seen > limit)

@@ -77,6 +77,12 @@ pub table reason(verdict: Verdict) -> Str {
   :both       => "over limit, unusual"
 }
 
+claim every verdict: Verdict {
+  reason(verdict).starts_with("over limit") == verdict.is_over_limit
+    and reason(verdict).ends_with("unusual") == verdict.is_unusual
+    and reason(verdict).is_empty() == not verdict.is_stuck
+}
+
 pub fn typical(stage: Stage) -> Text {
   if stage.norm.typical is some(median) { "~{span(median)}" } else { "unknown" }
 }
