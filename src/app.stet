@@ -19,6 +19,7 @@ pub type App {
   pub readonly row: Size = 0,
   pub readonly is_showing_help: Bool = false,
 }
+  claim @stage < @titles.size == @report.pipeline.stages.size
 
 pub fn App.new(take titles: List<Text>, take first: Frozen<Report>) -> App {
   require 0 < titles.size == first.pipeline.stages.size
@@ -33,6 +34,8 @@ pub fn App.selected_file(self) -> Text? {
 }
 
 pub fn App.update(edit self, take latest: Frozen<Report>) {
+  require latest.pipeline.stages.size == @titles.size
+
   selected = @selected_file()
   @report = latest
   if @screen is not :overview { @list_files(selected) }
@@ -76,20 +79,29 @@ pub fn App.reverse_order(edit self) {
 
 // Opens the next stuck file below the selection, or in a later stage, and wraps around at the end.
 pub fn App.jump_to_stuck(edit self) {
-  count = @titles.size
-  for offset in 0..=count {
-    at = (@stage + offset) % count
-    if @report.summaries[at].stuck == 0 { continue }
-
-    stage = @report.pipeline.stages[at]
-    rows = @report.files_in_order(at, @order, @is_reversed)
-    from = if offset == 0 and @screen is not :overview { @row + 1 } else { 0 }
-    found = rows[from..].find_where(file => stage.judge(stage.files.value_at(file)).is_stuck)
-    if found is some(below) {
-      (@screen, @stage, @rows, @row) = (:files, at, Frozen.of(rows), from + below)
-      return
-    }
+  // It opens a stuck file if there's one anywhere, and otherwise does nothing.
+  claim if @report.pipeline.stages.all(stage => report.stuck_in(stage) == 0) {
+    identical(self, old self)
+  } else {
+    @screen is :files
+      and @rows == @report.files_in_order(@stage, @order, @is_reversed)
+      and report.is_stuck_at(@selected_stage(), @rows, @row)
   }
+
+  // It's the next one, counting from the row below the selection.
+  claim if @report.next_stuck(old @stage, (old self).next_row(), @order, @is_reversed)
+      is some(next) {
+    @stage == next.stage and @row == next.row
+  }
+
+  claim identical(self, App { ..old self, screen: @screen, stage: @stage, rows: @rows, row: @row })
+
+  found = @report.next_stuck(@stage, @next_row(), @order, @is_reversed) else return
+  (@screen, @stage, @rows, @row) = (:files, found.stage, Frozen.of(found.rows), found.row)
+}
+
+fn App.next_row(self) -> Size {
+  if @screen is :overview { 0 } else { @row + 1 }
 }
 
 pub fn App.open_journey(edit self) {

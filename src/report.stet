@@ -69,6 +69,84 @@ pub fn Report.files_in_order(self, stage: Size, order: Order, is_reversed: Bool)
   rows
 }
 
+// A file, by its row among a stage's files as they're listed.
+pub data Found { stage: Size, rows: List<Size>, row: Size }
+
+// Searches the stage from row `from`, then the later stages, the earlier ones, and its own top.
+pub fn Report.next_stuck(self, stage: Size, from: Size, order: Order, is_reversed: Bool) -> Found? {
+  require stage < @pipeline.stages.size
+  claim (result is none) == @pipeline.stages.all(other => stuck_in(other) == 0)
+  claim if result is some(found) {
+    found.stage < @pipeline.stages.size
+      and found.rows == @files_in_order(found.stage, order, is_reversed)
+      and is_stuck_at(@pipeline.stages[found.stage], found.rows, found.row)
+  }
+
+  // It passes over no stuck file on the way.
+  claim if result is some(found) {
+    own_rows = @files_in_order(stage, order, is_reversed)
+    if found.stage == stage and found.row >= from {
+      is_clear(@pipeline.stages[stage], own_rows, from, found.row)
+    } else {
+      is_clear(@pipeline.stages[stage], own_rows, from, own_rows.size)
+        and is_clear(@pipeline.stages[found.stage], found.rows, 0, found.row)
+        and every at, other in @pipeline.stages {
+          if is_on_the_way(at, stage, found.stage) { stuck_in(other) == 0 }
+        }
+    }
+  }
+
+  if @first_stuck(stage, from, order, is_reversed) is some(below) { return below }
+  has_stuck = @summaries.map(summary => summary.stuck > 0)
+  next =
+    has_stuck[stage + 1..].find(true).map(later => stage + 1 + later) else try has_stuck.find(true)
+  @first_stuck(next, 0, order, is_reversed)
+}
+
+fn Report.first_stuck(self, at: Size, from: Size, order: Order, is_reversed: Bool) -> Found? {
+  require at < @pipeline.stages.size
+  claim if result is some(found) {
+    found.stage == at
+      and found.rows == @files_in_order(at, order, is_reversed)
+      and found.row >= from
+      and stuck_in(@pipeline.stages[at]) > 0
+      and is_stuck_at(@pipeline.stages[at], found.rows, found.row)
+      and is_clear(@pipeline.stages[at], found.rows, from, found.row)
+  } else {
+    rows = @files_in_order(at, order, is_reversed)
+    is_clear(@pipeline.stages[at], rows, from, rows.size)
+      and (from > 0 or stuck_in(@pipeline.stages[at]) == 0)
+  }
+
+  if @summaries[at].stuck == 0 { return none }
+  stage = @pipeline.stages[at]
+  rows = @files_in_order(at, order, is_reversed)
+  for row in from..rows.size {
+    invariant is_clear(stage, rows, from, row)
+
+    if stage.judge(stage.files.value_at(rows[row])).is_stuck {
+      return Found { stage: at, rows, row }
+    }
+  }
+
+  none
+}
+
+pub spec fn is_stuck_at(stage: Stage, rows: [Size], row: Int) -> Bool {
+  rows.get(row) is some(at)
+    and at < stage.files.size
+    and stage.judge(stage.files.value_at(at)).is_stuck
+}
+
+spec fn is_clear(stage: Stage, rows: [Size], from: Int, to: Int) -> Bool {
+  every row in from..to { not is_stuck_at(stage, rows, row) }
+}
+
+// From a stage back to itself is the whole way round.
+spec fn is_on_the_way(at: Int, from: Int, to: Int) -> Bool {
+  if from < to { from < at < to } else { at > from or at < to }
+}
+
 fn summarize(stage: Stage) -> Summary {
   claim sums_up(result, stage)
 
