@@ -1,6 +1,6 @@
 // A Session runs the view with no terminal.
 import ./pipeline { Pipeline }
-import ./report { Report }
+import ./report { Order, Report }
 import ./readings { FileFacts }
 import ./samples { file_numbered, listing_of, play }
 import ./stage { Stage }
@@ -33,6 +33,7 @@ fn Rig.press(edit self, keys: Str) -> Text {
   frame.text().lines().map(line => line.words().list().join(" ")).join("\n")
 }
 
+const left = "\x1b[D"
 const right = "\x1b[C"
 const down = "\x1b[B"
 const escape = "\x1b"
@@ -239,5 +240,82 @@ test "no keys, scans or window sizes break the screen" (moves: List<Move>) {
       expect rig.app.rows.size == rig.app.selected_stage().files.size
       expect (rig.app.selected_file() is none) == rig.app.rows.is_empty()
     }
+  }
+}
+
+type Letter = p | q | r | s
+type Folder = Set<Letter>?
+type Repeats = Int where 1 <= it <= 4
+
+// What the folders hold for so many scans in a row.
+data Spell { folders: [Folder; 3], repeats: Repeats }
+type Spells = List<Spell> where it.size <= 6
+
+fn Spell.scan(self) -> Text {
+  @folders
+    .map(folder => folder.map(files => files.map(file => "{file}").join(" ")) else "?")
+    .join("|")
+}
+
+// The words in each stage's column.
+fn columns_of(screen: Str) -> List<Text> {
+  var columns: List<Text> = List.filled(3, "")
+  for line in screen.lines().filter(line => line.starts_with("│")) {
+    for at, cell in line.trim_prefix("│").trim_suffix("│").split_text("││") {
+      columns[at].add(" {cell.trim()} ")
+    }
+  }
+
+  columns
+}
+
+// The number that's written just before these words, or 0 if they aren't there.
+fn number_before(text: Str, words: Str) -> Int {
+  (before, some(_)) = text.cut_text(" {words}") else return 0
+  before.words().last()?.to_int() else panic("no number before {words}")
+}
+
+test "each count, reason and mark on the screen agrees with the files, and n visits the stuck ones" (
+  spells: Spells,
+  order: Order,
+) {
+  // A wait of over 6s is unusual in the first stage, and the second learns as it goes.
+  var rig = Rig.new(["||", "a b c d e f g h i j|a b c d e f g h i|", "||"], size: (100, 24))
+  for spell in spells { rig.scan(List.filled(spell.repeats, spell.scan()[..])) }
+  overview = rig.press("")
+  _ = rig.press("1" + "s".repeat(Int(order)))
+
+  var stuck = List<(Int, Text)>()
+  for at, stage in copy rig.known.stages {
+    verdicts = stage.files.map((_, stay) => stage.judge(stay))
+    column = columns_of(overview)[at]
+    expect number_before(column, "over limit") == verdicts.count(verdict => verdict.is_over_limit)
+    expect number_before(column, "unusual") == verdicts.count(verdict => verdict.is_unusual)
+    if stage.problem is none {
+      expect number_before(column, "STUCK") == verdicts.count(verdict => verdict.is_stuck)
+    }
+
+    table = rig.press("{at + 1}")
+    for name in rig.listed().words() {
+      stay = stage.files[name]
+      verdict = stage.judge(stay)
+      wait = "{if stay.arrival is :watched(_) { "" } else { "≥" }}{stay.wait().seconds()}s"
+      expect column.contains(" {name} {wait} ")
+
+      row = table.lines().first_where(line => line.contains(" {name} {wait} ")) else ""
+      expect not row.is_empty()
+      expect row.contains("over limit") == verdict.is_over_limit
+      expect row.contains("unusual") == verdict.is_unusual
+      if verdict.is_stuck { stuck.push((at, copy name)) }
+    }
+  }
+
+  expect number_before(overview.lines()[0], "stuck") == stuck.size
+
+  _ = rig.press(escape)
+  _ = rig.press(left.repeat(2))
+  for place in stuck + stuck {
+    _ = rig.press("n")
+    expect (Int(rig.app.stage), rig.app.selected_file() else "") == place
   }
 }
