@@ -38,6 +38,8 @@ None.
   last 200, the bar for "unusual" stays high until they've aged out. The operator's limit doesn't
   move.
 - A journey only goes forward. A file that's sent back to an earlier stage starts a new one.
+- A file whose next step was in doubt is named as a possible source until ten minutes after it left.
+  So a name that's reused more often than that stays in doubt once it has been.
 - Files that are there at the start aren't joined to namesakes in earlier stages.
 - The journey of a file that's in no folder is kept for ten minutes, and after that while it's among
   the latest 10,000.

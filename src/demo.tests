@@ -43,7 +43,8 @@ test "every kind of trouble turns up and clears, and no journey is in doubt" {
       expect stage.files.size < 60
       for name, _ in stage.files {
         id = known.journeys.id_at(at, name) else panic("{name} has no journey")
-        expect known.journeys.get(id)?.maybe_from is none
+        expect known.journeys.get(id) is some(journey)
+          and journey.steps.all(visit => visit.maybe_from is none)
       }
     }
   }

@@ -1,7 +1,8 @@
 // One file's journey so far, with what the monitor saw and what it missed.
 import extra/term_ui as ui
 import ./app { App }
-import ./journeys { Doubt, Journey, JourneyId, Step }
+import ./journeys { Journey, JourneyId, Step }
+import ./pairing { Doubt }
 import ./stage { Departure, Stage, Stay }
 import ./styles
 import ./wording
@@ -17,13 +18,20 @@ pub fn show(app: App, id: JourneyId, now: Duration) {
 }
 
 fn story(app: App, journey: Journey, now: Duration) {
-  if journey.maybe_from is some(doubt) {
+  if journey.steps[0].maybe_from is some(doubt) {
     ui.text("? Ambiguous name. It may come from {listed(doubt)}.", style: styles.doubt)
   }
 
   for at, title in app.titles {
     heading = "{at + 1} {title}"
     if journey.steps.first_where(step => step.stage == at) is some(step) {
+      if at > journey.steps[0].stage and step.maybe_from is some(doubt) {
+        ui.text(
+          "? Ambiguous name. This may instead come from another file: {listed(doubt)}.",
+          style: styles.doubt,
+        )
+      }
+
       visit(heading, app.report.pipeline.stages[at], step, now)
     } else if at < journey.last_step().stage {
       ui.label("○ {heading}: not seen here", style: styles.muted)

@@ -1,7 +1,7 @@
 // Follows files from stage to stage. A journey only goes forward, and may skip stages, since a file
 // can pass through one between two scans.
 import ./names
-import ./pairing { Candidate }
+import ./pairing { Candidate, Doubt }
 import ./stage { Departure }
 
 // A file that's in no folder may be with a worker, and turn up later. Its journey is forgotten only
@@ -9,17 +9,13 @@ import ./stage { Departure }
 const min_remembered = 10_000
 const min_memory = 10m
 
-const max_names_in_doubt = 3
-
 pub type JourneyId = distinct Int
 
-// A file in a stage. While it's still there, the Stage has its wait.
-pub data Step { stage: Size, name: Text, departure: Departure? = none }
+// A file in a stage. While it's still there, the Stage has its wait. `maybe_from` has the files
+// that it may have come from, other than the journey's step before.
+pub data Step { stage: Size, name: Text, maybe_from: Doubt? = none, departure: Departure? = none }
 
-// Files that a journey may belong with. `names` has the first few of the `count`.
-pub data Doubt { names: List<Text>, count: Size }
-
-pub data Journey { steps: List<Step>, maybe_from: Doubt? = none, maybe_to: Doubt? = none }
+pub data Journey { steps: List<Step>, maybe_to: Doubt? = none }
 
 pub fn Journey.last_step(self) -> read Step { @steps[@steps.size - 1] }
 
@@ -48,7 +44,7 @@ pub fn Journeys.id_at(self, stage: Size, name: Str) -> JourneyId? {
 pub fn Journeys.begin(edit self, stage: Size, name: Str, maybe_from: Doubt? = none) {
   id = JourneyId(@started)
   @started += 1
-  @by_id[id] = Journey { steps: [Step { stage, name }], maybe_from }
+  @by_id[id] = Journey { steps: [Step { stage, name, maybe_from }] }
   @by_stem.get_or_insert(names.stem(name), []).push(id)
   @by_place[(stage, copy name)] = id
 }
@@ -77,13 +73,13 @@ pub fn Journeys.rename(edit self, stage: Size, renamed: Map<Text, Text>) {
 }
 
 // Continues or starts a journey for each file that one scan found to be new in the stage.
-pub fn Journeys.arrive(edit self, stage: Size, arrived: [Text]) {
+pub fn Journeys.arrive(edit self, stage: Size, arrived: [Text], now: Duration) {
   var groups = Map<Text, List<Text>>()
   for name in arrived { groups.get_or_insert(names.stem(name), []).push(name) }
-  for stem, group in groups { @arrive_with_stem(stage, stem, group) }
+  for stem, group in groups { @arrive_with_stem(stage, stem, group, now) }
 }
 
-fn Journeys.arrive_with_stem(edit self, stage: Size, stem: Str, arrived: [Text]) {
+fn Journeys.arrive_with_stem(edit self, stage: Size, stem: Str, arrived: [Text], now: Duration) {
   ids = @open_before(stage, stem)
   candidates = ids.map(id => {
     last = @by_id[id].last_step()
@@ -91,35 +87,55 @@ fn Journeys.arrive_with_stem(edit self, stage: Size, stem: Str, arrived: [Text])
   })
 
   paired = pairing.pair_up(arrived, candidates)
-  maybe_from = doubt_about(paired.doubtful.map(at => copy candidates[at].name))
+  earlier = candidates.map(candidate => copy candidate.name) + @unsettled_before(stage, stem, now)
+  doubts = pairing.doubts(arrived, earlier, paired.sources)
   var unpaired = List<Text>()
   for at, name in arrived {
     if paired.sources[at] is some(source) {
-      @by_id[ids[source]].steps.push(Step { stage, name })
+      @by_id[ids[source]].steps.push(Step { stage, name, maybe_from: doubts[at] })
       @by_place[(stage, name)] = ids[source]
     } else {
-      @begin(stage, name, maybe_from)
+      @begin(stage, name, doubts[at])
       unpaired.push(name)
     }
   }
 
-  // A departed file's trail ends at the doubt. If it stayed open, it would cast the same doubt on
-  // every later file of that name.
-  maybe_to = doubt_about(unpaired)
+  // A departed file's trail ends at the doubt. If it stayed open, no later file of that name could
+  // be followed.
+  maybe_to = pairing.doubt_about(unpaired)
   for at in paired.doubtful {
     if candidates[at].has_left { @by_id[ids[at]].maybe_to = maybe_to }
   }
 }
 
-// The journeys that a file with this stem could continue in this stage.
+// The journeys that a file with this stem could continue in this stage. Those of files that have
+// left come first, since they're the likelier, and a doubt only names a few.
 fn Journeys.open_before(self, stage: Size, stem: Str) -> List<JourneyId> {
   ids = @by_stem.get(stem) else return []
-  ids.filter(id => @by_id[id].maybe_to is none and @by_id[id].last_step().stage < stage)
+  var open = ids.filter(id => @by_id[id].maybe_to is none and @by_id[id].last_step().stage < stage)
+  open.sort_by(id => @by_id[id].last_step().departure is none)
+  open
 }
 
-fn doubt_about(files: [Text]) -> Doubt? {
-  if files.is_empty() { return none }
-  Doubt { names: copy files.first_items(max_names_in_doubt), count: files.size }
+// The files in earlier stages whose next step was in doubt, and so may be yet to come.
+fn Journeys.unsettled_before(self, stage: Size, stem: Str, now: Duration) -> List<Text> {
+  ids = @by_stem.get(stem) else return []
+  var unsettled = List<Text>()
+  for id in ids {
+    journey = @by_id[id]
+    for at, step in journey.steps {
+      is_in_doubt = if journey.steps.get(at + 1) is some(next) {
+        next.maybe_from is not none
+      } else {
+        journey.maybe_to is not none
+      }
+
+      is_long_gone = step.departure is some(departure) and now - departure.noticed > min_memory
+      if step.stage < stage and is_in_doubt and not is_long_gone { unsettled.push(step.name) }
+    }
+  }
+
+  unsettled
 }
 
 pub fn Journeys.forget_old(edit self, now: Duration, keep: Size = min_remembered) {

@@ -8,6 +8,11 @@ pub data Candidate { name: Text, has_left: Bool }
 // of the `doubtful` candidates.
 pub data Pairing { sources: List<Size?>, doubtful: List<Size> }
 
+// Files that a journey may belong with. `names` has the first few of the `count`.
+pub data Doubt { names: List<Text>, count: Size }
+
+const max_names_in_doubt = 3
+
 // The arrivals' names must differ, as those in one folder do.
 pub fn pair_up(arrivals: [Text], candidates: [Candidate]) -> Pairing {
   claim result.sources.size == arrivals.size
@@ -104,4 +109,101 @@ fn pair_same_names(
   }
 
   free.retain(at => not taken.has(at))
+}
+
+// A pairing goes by what's likeliest. This returns the other files that each arrival may be, if
+// there are any. `earlier` has the candidates' names, and then those of any more that it could be.
+pub fn doubts(arrivals: [Text], earlier: [Text], sources: [Size?]) -> List<Doubt?> {
+  require sources.size == arrivals.size
+  claim result.size == arrivals.size
+
+  // However the sources were chosen, an arrival is free of doubt just when it has an exact match,
+  // or every earlier file but its source is the exact match of an arrival.
+  claim every at in 0..arrivals.size {
+    (result[at] is none)
+      == ((sources[at] is some(from) and is_exact_match(from, arrivals, earlier, sources))
+        or every other in 0..earlier.size {
+          sources[at] == other or is_exact_match(other, arrivals, earlier, sources)
+        })
+  }
+
+  matched = exact_matches(arrivals, earlier, sources)
+  var rivals = List<Size>()
+  for at in 0..earlier.size {
+    invariant every rival in rivals { rival < at and not matched.has(rival) }
+    invariant every other in 0..at { matched.has(other) or rivals.has(other) }
+    invariant rivals.size < 2 or rivals[0] != rivals[1]
+
+    if not matched.has(at) { rivals.push(at) }
+  }
+
+  var found = List<Doubt?>()
+  for at, source in sources {
+    invariant found.size == at
+    invariant every done in 0..at {
+      (found[done] is none)
+        == ((sources[done] is some(from) and matched.has(from))
+          or every rival in rivals { sources[done] == rival })
+    }
+
+    is_matched = source is some(from) and matched.has(from)
+    found.push(if is_matched { none } else { doubt_among(rivals, source, earlier) })
+  }
+
+  found
+}
+
+fn exact_matches(arrivals: [Text], earlier: [Text], sources: [Size?]) -> Set<Size> {
+  require sources.size == arrivals.size
+  claim every from: Size {
+    result.has(from) == is_exact_match(from, arrivals, earlier, sources)
+  }
+
+  var namesakes = Map<Text, Int>()
+  for at, name in earlier {
+    invariant every other: Text {
+      (namesakes.get(other) else 0) == earlier[..at].count_of(other)
+    }
+
+    namesakes.increment(name)
+  }
+
+  var matched = Set<Size>()
+  for at, source in sources {
+    invariant every from: Size {
+      matched.has(from) == is_exact_match(from, arrivals, earlier, sources[..at])
+    }
+
+    if source is some(from) and earlier[from] == arrivals[at] and namesakes[earlier[from]] == 1 {
+      matched.add(from)
+    }
+  }
+
+  matched
+}
+
+// The source, if there is one, is among the rivals. Thousands of files may share a stem, so this
+// only looks at the first few.
+fn doubt_among(rivals: [Size], source: Size?, earlier: [Text]) -> Doubt? {
+  proved require rivals.size < 2 or rivals[0] != rivals[1]
+  claim (result is none) == every rival in rivals { source == rival }
+
+  others = rivals.first_items(max_names_in_doubt + 1).filter(at => source != at)
+  if others.is_empty() { return none }
+  Doubt {
+    names: others.first_items(max_names_in_doubt).map(at => copy earlier[at]),
+    count: if source is none { rivals.size } else { rivals.size - 1 },
+  }
+}
+
+pub fn doubt_about(files: [Text]) -> Doubt? {
+  if files.is_empty() { return none }
+  Doubt { names: copy files.first_items(max_names_in_doubt), count: files.size }
+}
+
+// The earlier file is the source of an arrival with exactly its name, which no other has.
+spec fn is_exact_match(from: Int, arrivals: [Text], earlier: [Text], sources: [Size?]) -> Bool {
+  earlier.get(from) is some(name) and earlier.count_of(name) == 1 and any at, source in sources {
+    source is some(taken) and taken == from and arrivals.get(at) == name
+  }
 }

@@ -29,7 +29,7 @@ pub fn Pipeline.observe(edit self, now: Duration, scan: [Reading?]) {
     if answer is some(reading) {
       is_first = @stages[at].read_at is none
       changes = @stages[at].observe(reading)
-      follow(edit @journeys, at, changes, is_first)
+      follow(edit @journeys, at, changes, is_first, now)
     }
   }
 
@@ -38,7 +38,7 @@ pub fn Pipeline.observe(edit self, now: Duration, scan: [Reading?]) {
   @scans += 1
 }
 
-fn follow(edit trails: Journeys, stage: Size, changes: Changes, is_first: Bool) {
+fn follow(edit trails: Journeys, stage: Size, changes: Changes, is_first: Bool, now: Duration) {
   for departure in changes.left { trails.leave(stage, departure) }
   trails.rename(stage, changes.renamed)
 
@@ -46,6 +46,6 @@ fn follow(edit trails: Journeys, stage: Size, changes: Changes, is_first: Bool) 
   if is_first {
     for name in changes.arrived { trails.begin(stage, name) }
   } else {
-    trails.arrive(stage, changes.arrived)
+    trails.arrive(stage, changes.arrived, now)
   }
 }

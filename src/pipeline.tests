@@ -1,5 +1,6 @@
-import ./journeys { Doubt, Journey }
+import ./journeys { Journey }
 import ./names
+import ./pairing { Doubt }
 import ./readings { FileFacts }
 import ./samples { file_numbered, listed, listing_of, play }
 import ./stuck { Verdict }
@@ -17,6 +18,10 @@ fn Pipeline.journey(self, stage: Size, name: Str) -> Journey {
 
 fn Pipeline.route(self, stage: Size, name: Str) -> Text {
   @journey(stage, name).steps.map(step => "{step.stage}:{step.name}").join(" ")
+}
+
+fn Pipeline.doubt(self, stage: Size, name: Str) -> Doubt? {
+  @journey(stage, name).last_step().maybe_from
 }
 
 test "a file is followed through changes of extension" {
@@ -56,11 +61,43 @@ test "an ambiguous name is reported on both sides, and doesn't spoil the next fi
   source = pipeline.journeys.id_at(0, "a.xml") else panic("it's there")
   play(edit pipeline, ["|a.json|"])
   expect pipeline.route(1, "a.json") == "1:a.json"
-  expect pipeline.journey(1, "a.json").maybe_from == Doubt { names: ["a.csv", "a.xml"], count: 2 }
+  expect pipeline.doubt(1, "a.json") == Doubt { names: ["a.csv", "a.xml"], count: 2 }
   expect pipeline.journeys.get(source)?.maybe_to == Doubt { names: ["a.json"], count: 1 }
 
   play(edit pipeline, ["a.csv||", "|a.json|"])
   expect pipeline.route(1, "a.json") == "0:a.csv 1:a.json"
+}
+
+test "a file that's followed by the likelier of two sources says so" {
+  pipeline = after_scans(["a.csv a.xml||", "a.xml|a.json|"])
+  expect pipeline.route(1, "a.json") == "0:a.csv 1:a.json"
+  expect pipeline.doubt(1, "a.json") == Doubt { names: ["a.xml"], count: 1 }
+}
+
+test "so does the next, since the first may have been taken for it" {
+  pipeline = after_scans(["a.csv a.xml||", "a.xml|a.json|", "|a.json a.pdf|"])
+  expect pipeline.route(1, "a.pdf") == "0:a.xml 1:a.pdf"
+  expect pipeline.doubt(1, "a.pdf") == Doubt { names: ["a.csv"], count: 1 }
+}
+
+test "files whose trails ended in doubt may turn up for ten minutes" {
+  var pipeline = after_scans(["a.csv a.xml||", "|a.json|"] + List.filled(299, "||"))
+  play(edit pipeline, ["|a.pdf|", "|a.pdf a.txt|"])
+  expect pipeline.doubt(1, "a.pdf") == Doubt { names: ["a.csv", "a.xml"], count: 2 }
+  expect pipeline.doubt(1, "a.txt") is none
+}
+
+test "an exact name leaves no doubt, unless two files have it" {
+  expect after_scans(["a.csv a.xml||", "a.xml|a.csv|"]).doubt(1, "a.csv") is none
+  expect after_scans(["a.csv|a.csv|", "a.csv||a.csv"]).doubt(2, "a.csv")
+    == Doubt { names: ["a.csv"], count: 1 }
+}
+
+test "a doubt names the files that have left first, and counts the rest" {
+  pipeline = after_scans(["a.aa a.ab a.ac a.ad a.ae a.af||", "a.aa a.ab a.ac a.ad|a.json|"])
+  expect pipeline.doubt(1, "a.json") == Doubt { names: ["a.ae", "a.af", "a.aa"], count: 6 }
+  followed = after_scans(["a.aa a.ab a.ac a.ad a.ae||", "a.aa a.ab a.ac a.ad|a.json|"])
+  expect followed.doubt(1, "a.json") == Doubt { names: ["a.aa", "a.ab", "a.ac"], count: 4 }
 }
 
 // Scans a first stage that holds these files, each with its inode, and two empty stages.

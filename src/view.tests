@@ -204,6 +204,13 @@ test "a journey names the files that it may belong with" {
   expect rig.press("2\r").contains("It may come from a.csv or a.dat or a.txt or 1 more.")
 }
 
+test "a journey says where it took the likelier of two files" {
+  var rig = Rig.new(["a.csv a.xml||", "a.xml|a.json|"])
+  screen = rig.press("2\r")
+  expect screen.contains("1 inbox: a.csv") and screen.count("Ambiguous") == 1
+  expect screen.contains("This may instead come from another file: a.xml. │\n│ ● 2 convert: a.json")
+}
+
 test "the keys for each screen are listed, and ? explains the marks" {
   var rig = Rig.new(["a||"])
   expect rig.press("").ends_with("←→ stage enter open n (none stuck) ? help q quit")

@@ -5,7 +5,7 @@ import ./readings { FileFacts, Listing, Reading }
 
 // There are few names, so that files often take one that another has had.
 pub type Stem = a | b
-pub type Ending = csv | xml | json
+pub type Ending = csv | xml | txt
 
 // One file's time in one folder. Each has its own `number`, and `item` is the piece of work, which
 // stays the same from stage to stage. A spent file's output has already been written.
@@ -50,7 +50,12 @@ pub data Scan { readings: List<Reading?> = [], looks: List<Look?> = [] }
 
 data Parcel { stage: Size, name: Text, file: File }
 
+// An orderly world keeps within what README.md says that journeys rely on. Each file is seen before
+// it's renamed or passed on, a new extension is one that no earlier stage has, and no file is
+// written to or gets an inode that was used before.
 pub type World {
+  is_orderly: Bool,
+  seen_as: Map<Int, Text> = Map(),
   pub readonly now: Duration = 0s,
   pub readonly went: Map<Int, Duration> = Map(),  // when each file left its folder, by its number
   folders: List<Map<Text, File>>,
@@ -59,7 +64,9 @@ pub type World {
   files_made: Int = 0,
 }
 
-pub fn World.new() -> World { World { folders: List.filled(3, Map<Text, File>()) } }
+pub fn World.new(is_orderly: Bool = false) -> World {
+  World { is_orderly, folders: List.filled(3, Map<Text, File>()) }
+}
 
 pub fn World.play(edit self, round: Round) -> Scan {
   for action in round.actions {
@@ -78,6 +85,9 @@ pub fn World.play(edit self, round: Round) -> Scan {
     failure: Reading? = if answer is :failed { :unreadable("permission denied") } else { none }
     scan.readings.push(given.map(reading_of) else failure)
     scan.looks.push(given)
+    if given is some(shown) {
+      for name, file in shown.files { @seen_as[file.number] = name }
+    }
   }
 
   scan
@@ -96,7 +106,7 @@ fn World.act(edit self, action: Action) {
       facts = FileFacts { size: @files_made, inode: @free_inode(), modified }
       @put(0, "{stem}.{ending}", File { number: 0, item: @files_made, stem, facts, came: @now })
     }
-    :claim_or_release(pick) => if @choose(pick) is some(Parcel { stage, name, file }) {
+    :claim_or_release(pick) => if @choose_to_work_on(pick) is some(Parcel { stage, name, file }) {
       new_name: Text = if name.strip_suffix(".working") is some(base) {
         base
       } else {
@@ -107,11 +117,11 @@ fn World.act(edit self, action: Action) {
       @folders[stage].swap_remove(name)
       @folders[stage][new_name] = file
     }
-    :write(pick) => if @choose(pick) is some(Parcel { stage, name, .. }) {
+    :write(pick) => if not @is_orderly and @choose(pick) is some(Parcel { stage, name, .. }) {
       @folders[stage][name].facts.modified = FileTime.from_seconds(@now.seconds())
     }
     :remove(pick) => if @choose(pick) is some(Parcel { stage, name, .. }) { @remove(stage, name) }
-    :pass_on(pick, way, ending, skips_a_stage) => if @choose(pick) is some(source) {
+    :pass_on(pick, way, ending, skips_a_stage) => if @choose_to_work_on(pick) is some(source) {
       @pass_on(source, way, ending, if skips_a_stage { 2 } else { source.stage + 1 })
     }
     :deliver(pick) => if not @with_workers.is_empty() {
@@ -130,11 +140,18 @@ fn World.choose(self, pick: Pick) -> Parcel? {
   if all.is_empty() { none } else { all[pick % all.size] }
 }
 
+fn World.choose_to_work_on(self, pick: Pick) -> Parcel? {
+  chosen = try @choose(pick)
+  is_ready = @seen_as.get(chosen.file.number) == chosen.name and not chosen.file.is_spent
+  if is_ready or not @is_orderly { chosen } else { none }
+}
+
 fn World.pass_on(edit self, source: Parcel, way: Way, ending: Ending?, stage: Size) {
   Parcel { name, file, .. } = source
   if file.is_spent or source.stage == 2 { return @remove(source.stage, name) }
 
-  output = Parcel { stage, name: ending.map(new => "{file.stem}.{new}") else name, file }
+  mark: Text = if @is_orderly { "{stage}" } else { "" }
+  output = Parcel { stage, name: ending.map(new => "{file.stem}.{new}{mark}") else name, file }
   if way is :copied {
     @folders[source.stage][name].is_spent = true
   } else {
@@ -167,6 +184,7 @@ fn World.remove(edit self, stage: Size, name: Str) {
 
 // The lowest one, as on many real disks, so a new file often gets that of one that has just gone.
 fn World.free_inode(self) -> Int {
+  if @is_orderly { return @files_made }
   var inode = 1
   while @folders.any(files => files.any((_, file) => file.facts.inode == inode)) { inode += 1 }
   inode

@@ -1,0 +1,54 @@
+// Compares the journeys with a world that knows where each file really went.
+import ./pipeline { Pipeline }
+import ./stage { Stage }
+import ./world { File, Round, World }
+
+// Where the monitor last saw a piece of work, and the journey that it's on there.
+data Sighting { stage: Size, name: Text, file: File, journey: JourneyId }
+
+// A doubt only names the first few of its files.
+fn Doubt.may_include(self, name: Str) -> Bool {
+  @names.any(other => other == name) or @count > @names.size
+}
+
+test "a journey is where its file really went, or says that it may not be" (rounds: List<Round>) {
+  var real = World.new(is_orderly: true), known = Pipeline.new(List.filled(3, Stage.new(2s)))
+  var sightings = Map<Int, Sighting>()
+  for round in [Round { actions: [], troubles: [], is_slow: false }] + rounds {
+    scan = real.play(round)
+
+    // README.md gives this limit on how long a file that's in doubt may be with a worker.
+    if real.now > 10m { break }
+    known.observe(real.now, scan.readings)
+    for stage, answer in scan.looks {
+      look = answer else continue
+      for name, file in look.files {
+        id = known.journeys.id_at(stage, name) else panic("{name} has no journey")
+        source = copy sightings.get(file.item)
+        if source is some(before) and before.stage > stage { continue }  // an input that lingers
+        sightings[file.item] = Sighting { stage, name, file, journey: id }
+        if source is some(before) and before.stage == stage {
+          expect before.journey == id
+          continue
+        }
+
+        steps = known.journeys.by_id[id].steps
+        at = steps.find_where(step => step.stage == stage) else panic("{name} has no step")
+        expect steps[at].name == name
+        doubt = steps[at].maybe_from
+        some(from) = source else {
+          expect at == 0 and doubt is none
+          continue
+        }
+
+        is_followed = from.journey == id and at > 0 and steps[at - 1].stage == from.stage
+        expect is_followed or (doubt is some(told) and told.may_include(from.name))
+
+        // Doubting everything won't do.
+        has_namesake =
+          sightings.any((item, other) => item != file.item and other.file.stem == file.stem)
+        if not has_namesake { expect is_followed and doubt is none }
+      }
+    }
+  }
+}
