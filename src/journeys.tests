@@ -11,7 +11,7 @@ fn Doubt.may_include(self, name: Str) -> Bool {
   @names.any(other => other == name) or @count > @names.size
 }
 
-test "a journey is where its file really went, or says that it may not be" (rounds: List<Round>) {
+fn compare_journeys(rounds: [Round]) {
   var real = World.new(is_orderly: true), known = Pipeline.new(List.filled(3, Stage.new(2s)))
   var sightings = Map<Int, Sighting>()
   for round in [Round { actions: [], troubles: [], is_slow: false }] + rounds {
@@ -52,3 +52,9 @@ test "a journey is where its file really went, or says that it may not be" (roun
     }
   }
 }
+
+test "a journey is where its file really went, or says that it may not be" (rounds: List<Round>) {
+  compare_journeys(rounds)
+}
+
+test "that holds in a busy pipeline too" (seed: u64) { compare_journeys(world.busy_rounds(seed)) }

@@ -69,9 +69,7 @@ fn Ledger.take_in(edit self, look: Look, real: World) {
   (@waits, @last, @has_failed) = (waits, look, false)
 }
 
-test "each stage's files, waits, counts and norm agree with what really happened" (
-  rounds: List<Round>,
-) {
+fn compare_stages(rounds: [Round]) {
   var real = World.new(), known = Pipeline.new(List.filled(3, Stage.new(2s, limit: 9s)))
   var ledgers = List.filled(3, Ledger {})
   for round in rounds {
@@ -112,3 +110,11 @@ test "each stage's files, waits, counts and norm agree with what really happened
     }
   }
 }
+
+test "each stage's files, waits, counts and norm agree with what really happened" (
+  rounds: List<Round>,
+) {
+  compare_stages(rounds)
+}
+
+test "that holds in a busy pipeline too" (seed: u64) { compare_stages(world.busy_rounds(seed)) }

@@ -1,5 +1,6 @@
 // A pipeline of three folders that knows what really happens to each file, for drawn tests to
 // compare the monitor with. It shares no code with the monitor.
+import random
 import system { FileTime }
 import ./readings { FileFacts, Listing, Reading }
 
@@ -188,4 +189,36 @@ fn World.free_inode(self) -> Int {
   var inode = 1
   while @folders.any(files => files.any((_, file) => file.facts.inode == inode)) { inode += 1 }
   inode
+}
+
+// Drawn lists tend to be short, and most of their actions find no file to act on. These rounds keep
+// a few files moving for longer.
+pub fn busy_rounds(seed: u64) -> List<Round> {
+  var dice = random.new(seed), rounds = List<Round>()
+  for _ in 0..20 {
+    var actions = List<Action>(), troubles = List<(Place, Answer)>()
+    for _ in 0..dice.below(4) { actions.push(busy_action(edit dice)) }
+    if dice.below(4) == 0 { troubles.push((dice.below(3), Answer.all[dice.below(4)])) }
+    rounds.push(Round { actions, troubles, is_slow: dice.below(8) == 0 })
+  }
+
+  rounds
+}
+
+fn busy_action(edit dice: random.Rng) -> Action {
+  (pick, ending, is_rare) = (dice.below(12), Ending.all[dice.below(3)], dice.below(4) == 0)
+  match dice.below(20) {
+    0..=3 => :create(if dice.below(4) == 0 { :b } else { :a }, ending, is_rare)
+    4..=10 => :pass_on(
+      pick,
+      Way.all[dice.below(3)],
+      if dice.below(2) == 0 { ending } else { none },
+      is_rare,
+    )
+    11..=12 => :deliver(pick)
+    13..=14 => :claim_or_release(pick)
+    15..=17 => :remove(pick)
+    18 => :write(pick)
+    else => :pause
+  }
 }
