@@ -94,7 +94,8 @@ pub fn Stage.new(interval: Duration, limit: Duration? = none) -> Stage {
 }
 
 pub fn Stage.judge(self, stay: Stay) -> Verdict {
-  claim result == stuck.judge(stay.wait(), @limit, @norm)
+  claim result.is_over_limit == (@limit is some(limit) and stay.wait() > limit)
+  claim result.is_unusual == (@norm.upper_quartile is some(quartile) and stay.wait() > quartile * 3)
 
   // The operator's limit is passed only by time that was observed.
   claim if result.is_over_limit {
