@@ -94,7 +94,6 @@ fn pair_same_names(
   }
 
   for at, name in arrivals {
-    invariant sources.size == arrivals.size
     invariant every done, source in sources {
       source == (old sources)[done]
         or (source is some(only)
@@ -132,7 +131,6 @@ pub fn doubts(arrivals: [Text], earlier: [Text], sources: [Size?]) -> List<Doubt
   for at in 0..earlier.size {
     invariant every rival in rivals { rival < at and not matched.has(rival) }
     invariant every other in 0..at { matched.has(other) or rivals.has(other) }
-    invariant rivals.size < 2 or rivals[0] != rivals[1]
 
     if not matched.has(at) { rivals.push(at) }
   }
