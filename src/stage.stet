@@ -16,7 +16,7 @@ pub data Stay { facts: FileFacts, arrival: Arrival, first_seen: Duration, last_s
 
 // Only time that was observed counts, so a wait doesn't grow while its folder can't be read.
 pub fn Stay.wait(self) -> Duration {
-  claim result >= 0s
+  claim result >= 0s and result >= @last_seen - @first_seen
 
   // It's never overstated, whenever the file really came.
   claim every came: Duration {
@@ -82,7 +82,7 @@ pub type Stage {
   claim if @read_at is none { @files.size == 0 }
   // Every wait runs up to the last good reading, and no further.
   claim every _, stay in @files { @read_at == stay.last_seen }
-  // A file only counts as seen to arrive if it was missing two intervals and ten seconds before.
+  // A file only counts as seen to arrive if a reading lacked it shortly before.
   claim every _, stay in @files {
     if stay.arrival is :watched(absent_at) { stay.first_seen - absent_at <= @interval * 2 + 10s }
   }
