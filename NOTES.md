@@ -1,7 +1,10 @@
 # Notes
 
 ## Open questions about the spec
-None.
+- Should a file be new if only its inode has changed? Some network disks renumber files, so today it
+  goes on waiting. But a copy with the same name, size and time looks just the same, and then its
+  wait is overstated, which rule 4 doesn't allow. Calling it new would keep the rule, and hide stuck
+  files on those disks.
 
 ## Rules that must always hold
 1. The monitor never moves, alters or locks my files.
@@ -13,7 +16,8 @@ None.
    and remade between two readings with the same inode and stem, as README.md says.
 5. The counts add up: a stage's backlog is what was there at the start, plus arrivals, less
    departures.
-6. A journey isn't a guess. If a name could belong to several files, I'm told so.
+6. A journey isn't a guess. If a name could belong to several files, I'm told so. README.md gives
+   the limits.
 7. A file that only changes its extension within a folder is one file with one wait. README.md gives
    the limits.
 8. A file that really leaves is counted once, and a new file never inherits the wait of one that was
@@ -29,11 +33,14 @@ None.
 - A file in an unreadable folder stays stuck if it was, but its wait doesn't grow.
 - An empty folder on another disk than before counts as unreadable, since that's how an unmounted
   disk looks. It's believed again once it has a file.
+- A folder that keeps listing names, none of which can be looked up, is unreadable. If only some
+  can't be, those count as having left.
 - A folder that's missing at the start isn't an error. Its first reading counts as its start.
 - A name holds a new file when its inode has changed, and so has its modification time or its size.
 - A file that's renamed over another keeps its own wait, and the other counts as having left.
 - A file that leaves during a reading may still be in that reading. It's gone from the next.
 - Links, pipes and sockets count as files. A link isn't followed, and each hard link is a file.
+- A timed wait is halfway between the least and the most that the readings allow.
 - A jam's waits count towards the norm once its files leave. So if they're over a quarter of the
   last 200, the bar for "unusual" stays high until they've aged out. The operator's limit doesn't
   move.

@@ -28,13 +28,23 @@ that you name or number.
 - **Waits** are what the monitor has seen, and never come from a file's timestamps. `≥5m` means that
   it didn't see the file arrive. The typical wait is the median for files seen both to come and go.
   A file that comes and goes between two scans isn't seen at all.
-- **CAN'T READ** keeps a stage's last known files on the screen, and puts `?` in its graph.
-- **Journeys** follow a name without its extensions, so a.csv may become a.json and then a.json.gz,
-  while orders.eu.csv and orders.us.csv stay apart. An exact name is preferred, and so is a file
-  that has left over one that's still there. If that doesn't settle it, the journey says which
-  files it may belong with.
+- **CAN'T READ** keeps a stage's last known files on the screen, and puts `?` in its graph. A disk
+  that gives no answer for 30 seconds is asked again.
 
 Subfolders and hidden files aren't counted. NOTES.md has the finer rules.
+
+## Journeys
+A journey follows a name without its extensions, so a.csv may become a.json and then a.json.gz, while
+orders.eu.csv and orders.us.csv stay apart. If a file could be one of several, an exact name is
+preferred, and so is a file that has left over one that's still there. If that doesn't settle it, a
+new journey starts. Either way the journey names the other files that it may come from, unless just
+one had exactly its name.
+
+Names are all that it goes by, so among files with one stem, a step can be wrong and show no doubt if:
+- The file wasn't seen in an earlier stage, or was seen in a later one first, and a namesake was.
+- Its extension changed to give it exactly the name of another file in an earlier stage.
+- It, or a file that it was in doubt with, turns up more than ten minutes after it left.
+- It met one of the limits on renamed files.
 
 ## Renamed files
 A file that's renamed in its folder, as from a.csv to a.csv.working, keeps its wait, its `≥`, its
@@ -46,6 +56,8 @@ The stem is the name without its extensions, as for journeys. The rule has these
 - A file that's deleted and remade between two scans, with the same inode and the same name or stem,
   goes on waiting. **That can show a false "stuck".** Once a scan has found it gone, a new file
   always starts from zero.
+- So does a file that replaces one of the same name, size and modification time, as `cp -p` may,
+  since that's how a file looks when a network disk has renumbered it.
 - These count as a departure and an arrival, so the wait starts again:
   - A rename that changes the stem or the inode. That includes adding an unusual ending to an
     unusual extension, as in a.log.claimed, though a.log.working and a.csv.claimed are followed.
@@ -55,24 +67,60 @@ The stem is the name without its extensions, as for journeys. The rule has these
   folder is being read. A reading of 5,000 files takes about 30 ms.
 
 ## What's proved
-- The program's only calls on files open or list a folder, or look up details, so it can't open,
-  move, alter or lock a file. The compiler checks this, and the runtime also denies any write.
-- A listing is never taken for a good one if any part of it fails. A stage without a good listing
-  keeps its files and their waits, and counts no departure.
-- A stage's backlog equals what was there at the start, plus arrivals, less departures.
-- A wait is stuck exactly when it's over the limit or unusual, and the verdict says which. An
-  unusual one is over three times as long as three in four of at least ten recorded waits. Choosing
-  which waits to record is only tested.
-- A new file's wait starts at the reading that finds it. One that's found by the first reading, or
-  just after a failed one, is never recorded as having been seen to arrive.
+**Your files.** The program's only calls on files open or list a folder, or look up details, so it
+can't open, move, alter or lock a file. The compiler checks this, and the runtime also denies any
+write.
+
+**Reading a folder**
+- A listing is never taken for a good one if any part of it fails. It has every file that was there
+  at each look, apart from hidden ones, and only files that a lookup found, with the details found.
+  It finds nothing at all only if the disk listed no names. That a file renamed meanwhile is listed
+  just once is only tested, and so are the listing's times.
+- A stage has exactly the files of its last good listing. Without a new one it keeps its files and
+  their waits, and counts no departure. Passing each folder's listing to its stage is only tested.
+- A stage's backlog equals what was there at the start, plus arrivals, less departures. The files
+  that leave are just those that neither stayed nor were renamed.
+
+**Waits**
+- A new file's wait starts at the reading that finds it, and runs to the last good one. So it's
+  never overstated, unless the file was taken for another, as under "Renamed files".
+- A file counts as seen to arrive, or to leave, just when the reading before was a good one, within
+  two intervals and ten seconds. Otherwise its wait is worded with `≥` or "at least". Rounding a
+  time down for the screen is only tested.
+- A stage learns from each file that was seen both to arrive and to leave, and from no other. Its
+  typical wait is the median of the last 200 of those.
+- Such a timed wait is off by at most half the time between the two readings around its arrival, plus
+  half of that around its departure. That's about one interval when the scans keep their pace, and
+  supposes that the file wasn't taken for another.
 - A file that's taken for a renamed one keeps that one's start, and whether it was seen to arrive.
   It has the same inode and stem, and the old name no longer has that inode. Finding every rename,
   and working out a stem, are only tested.
 
+**Stuck files**
+- A wait is stuck exactly when it's over the limit or unusual, and the verdict says which. An
+  unusual one is over three times as long as three in four of at least ten timed waits.
+- The total of stuck files, each column's count and reasons, and the words for a file's reason are
+  those of the verdicts. Putting them on the screen is only tested.
+- Jumping to the next stuck file opens one if there is one, and passes over none. If there's none, it
+  does nothing. That `n` does this, and the order of the rows, are only tested.
+
+**Journeys.** Among the earlier files that an arrival is compared with, none is taken for the source
+of two. The arrival is free of doubt just when its source is the only one of its exact name, or each
+of the others is such a match for another arrival. Finding those earlier files, keeping the journeys
+and wording a doubt are only tested.
+
+These are about calls that return: indexes, arithmetic, and that every file has a journey are checked
+at run time.
+
 ## What's only tested
-Reading a folder while it changes, journeys and ambiguous names, the typical wait, rates and graphs,
-spotting a hung or unmounted disk, the command line, the demo, and all that's drawn, including the
-`≥` marks and the reasons. Waits are compared with a model that knows when each file really came,
-and renames with one whose worker acts in the middle of each call on the disk. Three scripts run the
-built program on real folders. One renames 1,000 of 5,000 files as it scans, and one has 50,000
-files, which take about 140 MB. Indexes and arithmetic are checked at run time.
+Besides what's named above: rates and graphs, a hung or unmounted disk, the command line, the demo,
+and all that's drawn.
+- A model of three folders knows what really happens to each file. It draws renames, moves, reused
+  inodes, pauses, and failed, slow and late readings together, and checks the waits, counts and
+  timed waits. Within the limits under "Journeys", it also checks that each step is the true one, or
+  has a doubt that allows for the true one.
+- Another model's worker renames files in the middle of each call on the disk.
+- On a simulated disk that hangs, as it's listed or among the lookups, the folder keeps its files,
+  and the other folders, the keys and quitting go on.
+- Three scripts run the built program on real folders. One renames 1,000 of 5,000 files as it scans,
+  and one has 50,000 files, which take about 140 MB.

@@ -4,8 +4,8 @@
 // writes its output before it removes its input.
 pub data Candidate { name: Text, has_left: Bool }
 
-// `sources` has the candidate for each arrival, if that's clear. Any arrival without one may be any
-// of the `doubtful` candidates.
+// `sources` has the likeliest candidate for each arrival, if one is. An arrival without one may be
+// any of the `doubtful` candidates.
 pub data Pairing { sources: List<Size?>, doubtful: List<Size> }
 
 // Files that a journey may belong with. `names` has the first few of the `count`.
