@@ -76,6 +76,14 @@ test "a folder whose names are listed, though none can be looked up, isn't empty
   expect folder.summary() == "can't look up files"
 }
 
+test "nor has a file left if it's still listed, just because something else can be looked up" {
+  Fs.files["in/{each(".keep", "old/c.csv", "c.csv")}"] = []
+  listed = io.list_names("in") + ["d.csv", "e.csv"]
+  for _ in 0..3 { Fs.list.answer_next(:ok(listed)) }
+  var folder = Folder.new("in")
+  expect folder.summary() == "can't look up files"
+}
+
 test "a folder whose last file leaves before it's looked up is empty" {
   io.make_folders("in")
   Fs.list.answer_next(:ok(["a.csv"]))
