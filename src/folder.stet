@@ -28,12 +28,12 @@ pub fn Folder.read(edit self, start: MonotonicTime) -> Reading {
       and io.Folder.stat never failed
   }
 
-  // It lists its own folder, and leaves out no file that was there at every look.
+  // It lists its own folder, and leaves out no file that the disk listed at every look.
   claim before io.list_names(folder) { folder == (old self).path }
   claim before io.Folder.open_to_read(folder) { folder == (old self).path }
   claim if result is :listed(listing) {
     every name: Text {
-      if was_always_there(name) and was_always_a_file(name) and not name.starts_with(".") {
+      if was_always_listed(name) and was_always_a_file(name) and not name.starts_with(".") {
         listing.files.has(name)
       }
     }
@@ -79,10 +79,11 @@ pub fn Folder.read(edit self, start: MonotonicTime) -> Reading {
   :listed(Listing { skipped: entries.size - files.size, files, started, ended })
 }
 
-// Every list of the folder's names had this one, and no lookup found it gone.
-spec fn was_always_there(name: Str) -> Bool {
-  (every io.list_names(_) returned listed { listed.has(name) }) and was_never_missed(name)
+spec fn was_always_listed(name: Str) -> Bool {
+  every io.list_names(_) returned listed { listed.has(name) }
 }
+
+spec fn was_always_there(name: Str) -> Bool { was_always_listed(name) and was_never_missed(name) }
 
 spec fn was_never_missed(name: Str) -> Bool {
   every io.Folder.stat(_, asked) returned found { asked != name or found is not none }
