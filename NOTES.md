@@ -33,8 +33,7 @@
 - A file in an unreadable folder stays stuck if it was, but its wait doesn't grow.
 - An empty folder on another disk than before counts as unreadable, since that's how an unmounted
   disk looks. It's believed again once it has a file.
-- A folder that keeps listing names, none of which can be looked up, is unreadable. If only some
-  can't be, those count as having left.
+- A folder is unreadable while it keeps listing a file that can't be looked up.
 - A folder that's missing at the start isn't an error. Its first reading counts as its start.
 - A name holds a new file when its inode has changed, and so has its modification time or its size.
 - A file that's renamed over another keeps its own wait, and the other counts as having left.

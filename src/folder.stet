@@ -28,15 +28,20 @@ pub fn Folder.read(edit self, start: MonotonicTime) -> Reading {
       and io.Folder.stat never failed
   }
 
-  // It lists its own folder, and leaves out no file that the disk listed at every look.
+  // It lists its own folder, and leaves out no file that was there at every look.
   claim before io.list_names(folder) { folder == (old self).path }
   claim before io.Folder.open_to_read(folder) { folder == (old self).path }
   claim if result is :listed(listing) {
     every name: Text {
-      if was_always_listed(name) and was_always_a_file(name) and not name.starts_with(".") {
+      if was_always_there(name) and was_always_a_file(name) and not name.starts_with(".") {
         listing.files.has(name)
       }
     }
+  }
+
+  // No file is taken to have left while the disk lists it, just because it can't be looked up.
+  claim if result is :listed(_) {
+    every name: Text { was_found_if_always_listed(name) }
   }
 
   // Each of its files is one that a lookup found, with the details that it found.
@@ -60,7 +65,7 @@ pub fn Folder.read(edit self, start: MonotonicTime) -> Reading {
   (entries, found) = cores.without_blocking(() => (entries_in(path), io.stat(path))) catch e {
     return :unreadable(match e {
       io.Error(error) => explain(error)
-      NothingFound(_) => "can't look up files"
+      ListedButMissing(_) => "can't look up files"
       cores.Interrupted(_) => "no answer"
     })
   }
@@ -85,6 +90,12 @@ spec fn was_always_listed(name: Str) -> Bool {
 
 spec fn was_always_there(name: Str) -> Bool { was_always_listed(name) and was_never_missed(name) }
 
+spec fn was_found_if_always_listed(name: Str) -> Bool {
+  name.starts_with(".")
+    or not was_always_listed(name)
+    or any io.Folder.stat(_, asked) returned found { asked == name and found is not none }
+}
+
 spec fn was_never_missed(name: Str) -> Bool {
   every io.Folder.stat(_, asked) returned found { asked != name or found is not none }
 }
@@ -106,7 +117,7 @@ spec fn is_file_with(name: Str, stat: Stat, facts: FileFacts) -> Bool {
 }
 
 // A damaged disk may go on listing names, and say of each that it's missing.
-type NothingFound {}
+type ListedButMissing {}
 
 // A file that's renamed while its folder is listed may be found under both names, or under neither.
 // So this lists the names again, and takes another look at each stem whose names have changed.
@@ -123,13 +134,20 @@ fn entries_in(path: Path) -> Map<Text, Stat> {
     }
   }
 
+  claim if succeeds {
+    every name: Text { was_found_if_always_listed(name) }
+  }
+
   var listed = io.list_names(path)
   var entries = look_up(path, listed)
+  var never_found = listed.filter(name => not entries.has(name) and not name.starts_with("."))
   for _ in 1..max_looks {
     invariant were_looked_up(entries)
     invariant every name: Text {
       if was_always_there(name) { entries.has(name) }
     }
+
+    invariant every name: Text { was_found_if_always_listed(name) or never_found.has(name) }
 
     latest = io.list_names(path)
     if latest == listed and latest.all(name => entries.has(name)) { break }
@@ -139,10 +157,12 @@ fn entries_in(path: Path) -> Map<Text, Stat> {
     unknown = latest.filter(name => not entries.has(name))
     unsettled = Set.of((gone + unknown).map(name => copy names.stem(name)))
     merge(edit entries, look_up(path, latest.filter(name => unsettled.has(names.stem(name)))))
+    never_found.retain(name => still_listed.has(name) and not entries.has(name))
     listed = latest
   }
 
-  if entries.is_empty() and not listed.is_empty() { fail NothingFound {} }
+  if not never_found.is_empty() { fail ListedButMissing {} }
+  if entries.is_empty() and not listed.is_empty() { fail ListedButMissing {} }
   entries
 }
 
