@@ -1,5 +1,5 @@
 // These tests run the real main on a simulated machine, where waiting takes no time.
-import system { At }
+import system { At, FileAccess, OpenFile, OpenMode }
 import extra/tui
 import server/scenarios {
   HostProcess, becomes_true, read_file, remove_file, run_command, set_disk_fault, start_command,
@@ -103,6 +103,63 @@ test "a lookup that never answers is given up, and the folder is read again" wit
     set_disk_fault(:ok)
     expect shows(monitor, "│backlog 2│\n│arrived 0│") and shows(monitor, "│departed 0│")
     expect shows(monitor, "│b.csv ≥3")
+  })
+}
+
+// Each kind of call that a reading makes besides a listing, which has a time limit of its own. One
+// hangs when the file of its name does.
+type Call = open | look_up_open_folder | look_up_folder | look_up_file
+type HangingCalls {}
+
+fn Call.path(self) -> Text { "in/calls/{self}" }
+
+fn Call.may_hang(self) { _ = Fs.stat_path(:path("in/calls/{@name}")) }
+
+HangingCalls is Disk {
+  fn open(self, at: At, mode: OpenMode, access: FileAccess) -> Disk.open {
+    Call.open.may_hang()
+    Disk.open(at, mode, access)
+  }
+
+  fn stat_file(self, file: OpenFile) -> Disk.stat_file {
+    Call.look_up_open_folder.may_hang()
+    Disk.stat_file(file)
+  }
+
+  forward open_like, open_to_change, open_above, save_target, draft, draft_in_turn, draft_like
+  forward create_to_replace, publish, copy_range, read_at, read_at_yielding, write_at, sync
+  forward sync_yielding, resize, reserve, truncate_and_reopen, size, lock, is_locked, sync_parent
+  forward unlink, keep_open, free_space, close, real_path
+}
+
+HangingCalls is FileInfo {
+  fn stat(self, at: At, follow: Bool) -> FileInfo.stat {
+    if at is :path(_) { Call.look_up_folder.may_hang() } else { Call.look_up_file.may_hang() }
+    FileInfo.stat(at, follow)
+  }
+
+  forward stat_of, id_of, open_parent, read_folder, read_names, read_link_in, disk_space
+  forward get_attribute, read_attributes, check_access, has_writer_in, real_path_of, take_cause
+  forward forget_causes, are_new_files_private
+}
+
+fn main_with_hangs() -> u8 {
+  with Disk, FileInfo = HangingCalls {} { main() }
+}
+
+test "a folder that hangs as it's opened is given up too" with scenarios {
+  call = Call.open
+  scenarios.run(main_with_hangs, autostart: false, () => {
+    for path in ["in/a.csv", call.path()] { write_file(path, "") }
+    monitor = start_command("in", has_terminal: true)
+    expect shows(monitor, "│backlog 1│")
+
+    set_disk_fault(:stalled(call.path()))
+    scenarios.wait(35s)
+    expect shows(monitor, "│no answer │") and shows(monitor, "│backlog was 1│")
+
+    set_disk_fault(:ok)
+    expect shows(monitor, "│backlog 1│\n│arrived 0│") and shows(monitor, "│departed 0│")
   })
 }
 
