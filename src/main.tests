@@ -147,8 +147,8 @@ fn main_with_hangs() -> u8 {
   with Disk, FileInfo = HangingCalls {} { main() }
 }
 
-test "a folder that hangs as it's opened is given up too" with scenarios {
-  call = Call.open
+test "whichever call hangs, it's given up, and the folder is read again" with scenarios {
+  call = each(Call.all)
   scenarios.run(main_with_hangs, autostart: false, () => {
     for path in ["in/a.csv", call.path()] { write_file(path, "") }
     monitor = start_command("in", has_terminal: true)
