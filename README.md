@@ -121,7 +121,7 @@ and all that's drawn.
   timed waits. Within the limits under "Journeys", it also checks that each step is the true one, or
   has a doubt that allows for the true one.
 - Another model's worker renames files in the middle of each call on the disk.
-- On a simulated disk that hangs, as it's listed or among the lookups, the folder keeps its files,
+- On a simulated disk that hangs, at any of a reading's calls, the folder keeps its files,
   and the other folders, the keys and quitting go on.
 - Three scripts run the built program on real folders. One renames 1,000 of 5,000 files as it scans,
   and one has 50,000 files, which take about 140 MB.

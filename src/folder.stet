@@ -9,7 +9,8 @@ import ./readings { FileFacts, Listing, Reading }
 // A busy folder may never hold still, so one reading lists it at most this often.
 const max_looks = 3
 
-// Each lookup gets as long as a listing does. A reading has no limit, since a folder may be large.
+// Each call on the disk gets as long as a listing does. A reading has no limit, since a folder may
+// be large.
 const time_to_answer = 30s
 
 // `device` is the disk that the folder was on at its last good reading.
@@ -62,7 +63,7 @@ pub fn Folder.read(edit self, start: MonotonicTime) -> Reading {
   started = Clock.monotonic() - start
 
   // On a network disk that has hung, an ordinary call would freeze the screen too.
-  (entries, found) = cores.without_blocking(() => (entries_in(path), io.stat(path))) catch e {
+  (entries, found) = cores.without_blocking(() => (entries_in(path), device_of(path))) catch e {
     return :unreadable(match e {
       io.Error(error) => explain(error)
       ListedButMissing(_) => "can't look up files"
@@ -74,7 +75,7 @@ pub fn Folder.read(edit self, start: MonotonicTime) -> Reading {
 
   // A folder that's removed while it's listed looks empty, and so does the mount point of a disk
   // that has been unmounted.
-  device = found?.device else return :unreadable("no such folder")
+  device = found else return :unreadable("no such folder")
   files = files_among(entries)
   if files.is_empty() and @device is some(before) and before != device {
     return :unreadable("its disk has gone")
@@ -114,6 +115,11 @@ spec fn is_file_with(name: Str, stat: Stat, facts: FileFacts) -> Bool {
   stat.kind is not :folder
     and not name.starts_with(".")
     and (facts.size, facts.inode, facts.modified) == (stat.size, stat.inode, stat.modified)
+}
+
+// Returns the disk that the folder is on, or none if it's missing.
+fn device_of(path: Path) -> Int? {
+  tasks.limit_waits(time_to_answer, () => io.stat(path))?.device
 }
 
 // A damaged disk may go on listing names, and say of each that it's missing.
@@ -179,7 +185,7 @@ fn look_up(path: Path, listed: [Text]) -> Map<Text, Stat> {
     }
   }
 
-  folder = io.Folder.open_to_read(path)
+  folder = tasks.limit_waits(time_to_answer, () => io.Folder.open_to_read(path))
   var entries = Map<Text, Stat>()
   for at, name in listed {
     invariant were_looked_up(entries)
