@@ -1,0 +1,93 @@
+// A folder's disk is unmounted and mounted at any moment, even while it's being read. Here `in` is
+// a link, to a folder on that disk or to an empty one on another, which stands for the mount point.
+import file_details
+import system { At, FakeDisk }
+import tasks
+import ./folder { Folder }
+import ./stage { Stage }
+
+with Fs, Disk, FileInfo, FileControl = FakeDisk.new()
+
+fn switch_disks() {
+  if Fs.rename(:path("next"), :path("in")) is not :done { panic("can't switch disks") }
+}
+
+// How many more lookups there are before the disks are switched.
+type Countdown { left: Int }
+
+shared port Turns = Countdown { is_due, has_passed }
+
+fn Countdown.is_due(edit self) -> Bool {
+  @left -= 1
+  @left == -1
+}
+
+fn Countdown.has_passed(self) -> Bool { @left < 0 }
+
+type SwitchingLookups {}
+
+SwitchingLookups is FileInfo {
+  fn stat(self, at: At, follow: Bool) -> FileInfo.stat {
+    if Turns.is_due() { switch_disks() }
+    FileInfo.stat(at, follow)
+  }
+
+  forward stat_of, id_of, open_parent, read_folder, read_names, read_link_in, disk_space
+  forward get_attribute, read_attributes, check_access, has_writer_in, real_path_of, take_cause
+  forward forget_causes, are_new_files_private
+}
+
+type Rig {
+  start: MonotonicTime,
+  is_mounted: Bool,
+  folder: Folder = Folder.new("in"),
+  stage: Stage = Stage.new(2s),
+}
+
+fn Rig.new(is_mounted: Bool) -> Rig {
+  for path in ["disk", "/tmp/bare"] { Fs.folders[path] = true }
+  for name in ["a", "b"] { Fs.files["disk/{name}"] = [] }
+  var rig = Rig { start: Clock.monotonic(), is_mounted: not is_mounted }
+  rig.switch()
+  rig
+}
+
+fn Rig.prepare_switch(edit self) {
+  @is_mounted = not @is_mounted
+  target: Path = if @is_mounted { "disk" } else { "/tmp/bare" }
+  file_details.make_symlink(target, "next")
+}
+
+fn Rig.switch(edit self) {
+  @prepare_switch()
+  switch_disks()
+}
+
+fn Rig.scan(edit self) {
+  _ = @stage.observe(@folder.read(@start))
+  _ = tasks.sleep(2s)
+}
+
+fn Rig.switch_during_scan(edit self, turn: Int) {
+  @prepare_switch()
+  with Turns = Countdown { left: turn }, FileInfo = SwitchingLookups {} {
+    @scan()
+    if not Turns.has_passed() { switch_disks() }
+  }
+}
+
+test "the files on a disk that's mounted late weren't seen to arrive" {
+  var rig = Rig.new(is_mounted: false)
+  rig.scan()
+  rig.switch()
+  rig.scan()
+  expect rig.stage.files.map((_, stay) => stay.arrival) == [:after_gap, :after_gap]
+}
+
+test "a disk that's unmounted in the middle of a reading isn't emptied" {
+  var rig = Rig.new(is_mounted: true)
+  rig.scan()
+  rig.switch_during_scan(turn: 1)
+  rig.scan()
+  expect rig.stage.files.size == 2 and rig.stage.problem == "its disk has gone"
+}
