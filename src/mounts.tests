@@ -1,6 +1,7 @@
 // A folder's disk is unmounted and mounted at any moment, even while it's being read. Here `in` is
 // a link, to a folder on that disk or to an empty one on another, which stands for the mount point.
 import file_details
+import io
 import system { At, FakeDisk }
 import tasks
 import ./folder { Folder }
@@ -90,4 +91,48 @@ test "a disk that's unmounted in the middle of a reading isn't emptied" {
   rig.switch_during_scan(turn: 1)
   rig.scan()
   expect rig.stage.files.size == 2 and rig.stage.problem == "its disk has gone"
+}
+
+type Turn = Int where 0 <= it < 6
+type Name = a | b | c
+type Event = scan | switch | switch_during_scan(Turn) | add(Name) | remove(Name)
+
+test "whenever its disk comes or goes, a folder shows no arrival or departure that didn't happen" (
+  is_mounted: Bool,
+  events: List<Event>,
+) {
+  var rig = Rig.new(is_mounted), removed = 0
+  var came: Map<Text, Duration> = Map.of_pairs([("a", -1h), ("b", -1h)])
+  for event in events {
+    match event {
+      :scan => rig.scan()
+      :switch => rig.switch()
+      :switch_during_scan(turn) => rig.switch_during_scan(turn)
+      :add(name) => if not came.has("{name}") {
+        Fs.files["disk/{name}"] = []
+        came["{name}"] = Clock.monotonic() - rig.start
+      }
+      :remove(name) => if came.swap_remove("{name}") is not none {
+        io.remove("disk/{name}", durable: false)
+        removed += 1
+      }
+    }
+
+    expect rig.stage.departures <= removed
+    for name, stay in rig.stage.files {
+      if stay.arrival is :watched(absent_at) and came.get(name) is some(at) {
+        expect at >= absent_at
+      }
+    }
+  }
+
+  // Refusing every reading won't do. Once the disk is back, the folder is watched as before.
+  if not rig.is_mounted { rig.switch() }
+  for name in ["d", "e"] {
+    Fs.files["disk/{name}"] = []
+    rig.scan()
+  }
+
+  expect rig.stage.files.keys().sorted() == came.keys().sorted() + ["d", "e"]
+  expect rig.stage.files["e"].arrival is :watched(_)
 }
