@@ -32,7 +32,7 @@
 - What comes or goes during a gap counts in the totals, but not in the rates or the typical wait.
 - A file in an unreadable folder stays stuck if it was, but its wait doesn't grow.
 - An empty folder on another disk than before counts as unreadable, since that's how an unmounted
-  disk looks. It's believed again once it has a file.
+  disk looks. It's believed again once it has a file. Any change of disk is a gap.
 - A folder is unreadable while it keeps listing a file that can't be looked up.
 - A folder that's missing at the start isn't an error. Its first reading counts as its start.
 - A name holds a new file when its inode has changed, and so has its modification time or its size.

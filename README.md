@@ -85,9 +85,9 @@ write.
 **Waits**
 - A new file's wait starts at the reading that finds it, and runs to the last good one. So it's
   never overstated, unless the file was taken for another, as under "Renamed files".
-- A file counts as seen to arrive, or to leave, just when the reading before was a good one, within
-  two intervals and ten seconds. Otherwise its wait is worded with `≥` or "at least". Rounding a
-  time down for the screen is only tested.
+- A file counts as seen to arrive, or to leave, just when the reading before was a good one, of the
+  same disk, within two intervals and ten seconds. Otherwise its wait is worded with `≥` or "at
+  least". Noticing a change of disk, and rounding a time down for the screen, are only tested.
 - A stage learns from each file that was seen both to arrive and to leave, and from no other. Its
   typical wait is the median of the last 200 of those.
 - Such a timed wait is off by at most half the time between the two readings around its arrival, plus
@@ -120,7 +120,8 @@ and all that's drawn.
   inodes, pauses, and failed, slow and late readings together, and checks the waits, counts and
   timed waits. Within the limits under "Journeys", it also checks that each step is the true one, or
   has a doubt that allows for the true one.
-- Another model's worker renames files in the middle of each call on the disk.
+- Another model's worker renames files in the middle of each call on the disk, and a third mounts
+  and unmounts the disk.
 - On a simulated disk that hangs, at any of a reading's calls, the folder keeps its files,
   and the other folders, the keys and quitting go on.
 - Three scripts run the built program on real folders. One renames 1,000 of 5,000 files as it scans,

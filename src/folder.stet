@@ -63,7 +63,9 @@ pub fn Folder.read(edit self, start: MonotonicTime) -> Reading {
   started = Clock.monotonic() - start
 
   // On a network disk that has hung, an ordinary call would freeze the screen too.
-  (entries, found) = cores.without_blocking(() => (entries_in(path), device_of(path))) catch e {
+  (device_before, entries, device_after) = cores.without_blocking(() => {
+    (device_of(path), entries_in(path), device_of(path))
+  }) catch e {
     return :unreadable(match e {
       io.Error(error) => explain(error)
       ListedButMissing(_) => "can't look up files"
@@ -75,14 +77,14 @@ pub fn Folder.read(edit self, start: MonotonicTime) -> Reading {
 
   // A folder that's removed while it's listed looks empty, and so does the mount point of a disk
   // that has been unmounted.
-  device = found else return :unreadable("no such folder")
+  device = device_after else return :unreadable("no such folder")
+  if device_before != device { return :unreadable("its disk changed") }
   files = files_among(entries)
-  if files.is_empty() and @device is some(before) and before != device {
-    return :unreadable("its disk has gone")
-  }
+  is_on_new_disk = @device is some(before) and before != device
+  if is_on_new_disk and files.is_empty() { return :unreadable("its disk has gone") }
 
   @device = device
-  :listed(Listing { skipped: entries.size - files.size, files, started, ended })
+  :listed(Listing { skipped: entries.size - files.size, files, started, ended, is_on_new_disk })
 }
 
 spec fn was_always_listed(name: Str) -> Bool {

@@ -29,6 +29,7 @@ test "a folder that can't be listed says why" {
   Fs.denied = ["in"]
   expect folder.summary() == "permission denied"
 
+  Fs.denied = []
   Fs.list.answer_next(:failed(:too_many))
   expect folder.summary() == "error: too many"
 }
@@ -36,6 +37,10 @@ test "a folder that can't be listed says why" {
 test "a later look or a lookup that fails spoils the whole reading" {
   Fs.files["in/a.csv"] = []
   var folder = Folder.new("in")
+
+  // The lookups are of the folder, its file, and the folder again.
+  found = FileInfo.stat(:path("in"), true)
+  for _ in 0..each(0..3) { FileInfo.stat.answer_next(found) }
   FileInfo.stat.answer_next(:failed(:denied))
   expect folder.summary() == "permission denied"
 
@@ -123,6 +128,6 @@ test "a reading may take any time, so long as each lookup answers, and says how 
   :listed(listing) = reading else panic("it can be read")
   expect listing.files.keys() == ["a", "b", "c"]
 
-  // The folder itself is looked up too.
-  expect (listing.started.seconds(), listing.ended.seconds()) == (5, 85)
+  // The folder itself is looked up too, before and after.
+  expect (listing.started.seconds(), listing.ended.seconds()) == (5, 105)
 }

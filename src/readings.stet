@@ -10,6 +10,7 @@ pub data Listing {
   skipped: Size = 0,
   started: Duration,
   ended: Duration,
+  is_on_new_disk: Bool = false,  // It was on another at the last good reading.
 }
 
 pub type Reading = listed(Listing) | unreadable(reason: Text)

@@ -141,14 +141,14 @@ test "a file that's claimed at any point of the first reading was there at the s
   var rig = Rig.new()
   for name in ["a.csv", "b.csv", "c.csv"] { rig.add(name).make() }
   disk = BusyDisk { lists_old_names: each(false, true), lists_new_names: each(false, true) }
-  delay = each(0..7)
+  delay = each(0..8)
   var turns: List<Move?> = List.filled(delay, none)
   turns.push(rig.rename("b.csv", "b.csv.working"))
   rig.scan(turns, disk)
   expect rig.waits().size == 3
 
-  // This shows that the worker has a turn at each lookup: b.csv's is the third call.
-  if delay == 2 { expect rig.known.stages[0].files.has("b.csv.working") }
+  // This shows that the worker has a turn at each lookup: b.csv's is the fourth call.
+  if delay == 3 { expect rig.known.stages[0].files.has("b.csv.working") }
 
   rig.scan([], disk)
   stage = rig.known.stages[0]
@@ -160,7 +160,7 @@ test "files that share a stem may be claimed during the same reading" {
   var rig = Rig.new(), turns = List<Move?>()
   for name in ["x.aa", "x.ab"] {
     rig.add(name).make()
-    turns.grow_by(each(0..6), none)
+    turns.grow_by(each(0..7), none)
     turns.push(rig.rename(name, "{name}.working"))
   }
 
@@ -179,7 +179,7 @@ table Ending | text: Str {
 }
 
 type Slot = Int where 0 <= it < 3
-type Delay = Int where 0 <= it < 6
+type Delay = Int where 0 <= it < 7
 type Action = add(Ending) | remove(Slot) | rename(Slot, Ending)
 
 // What happens before a reading, and then during it, each after a delay of so many calls.

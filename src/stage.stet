@@ -8,7 +8,7 @@ import ./stuck { Norm, Verdict }
 pub type Arrival =
   | watched(absent_at: Duration)  // It wasn't in the reading that started then, shortly before.
   | at_start  // It was there when the folder was first read.
-  | after_gap  // It appeared while the folder couldn't be read, or the monitor was held up.
+  | after_gap  // It appeared after a failed reading, a pause or a change of disk.
 
 // One file's time in one folder. It was there at `first_seen` or before, and at `last_seen` or
 // after.
@@ -132,7 +132,7 @@ pub fn Stage.observe(edit self, reading: Reading) -> Changes {
           stay.first_seen == before.first_seen and stay.arrival == before.arrival
         } else {
           stay.first_seen == listing.ended
-            and (stay.arrival is :watched(_)) == (old self).is_watched(listing.ended)
+            and (stay.arrival is :watched(_)) == follows_on(listing, old self)
             and if stay.arrival is :watched(absent_at) { old @read_at == absent_at }
         }
     }
@@ -160,14 +160,12 @@ pub fn Stage.observe(edit self, reading: Reading) -> Changes {
 
   claim @departures == old @departures + result.left.size
 
-  // A file only counts as seen to leave if the reading before was a good one, and not long ago.
+  // A file only counts as seen to leave if the folder was being watched.
   claim if reading is :listed(listing) {
     every departure in result.left {
       (old @files).get(departure.name) == departure.stay
         and departure.noticed == listing.ended
-        and departure.is_watched
-          == ((old @problem) is none
-            and departure.noticed - departure.stay.last_seen <= @interval * 2 + 10s)
+        and departure.is_watched == follows_on(listing, old self)
     }
   }
 
@@ -187,7 +185,7 @@ pub fn Stage.observe(edit self, reading: Reading) -> Changes {
 }
 
 fn Stage.apply(edit self, listing: Listing) -> Changes {
-  is_watched = @is_watched(listing.ended)
+  is_watched = @is_watched(listing.ended) and not listing.is_on_new_disk
   arrival: Arrival = match @read_at {
     none => :at_start
     some(before) if is_watched => :watched(before)
@@ -221,6 +219,14 @@ fn Stage.apply(edit self, listing: Listing) -> Changes {
   @read_at = listing.started
   @problem = none
   Changes { arrived, left, renamed }
+}
+
+// The reading before was a good one, of the same disk, and not long ago.
+spec fn follows_on(listing: Listing, stage: Stage) -> Bool {
+  stage.problem is none
+    and not listing.is_on_new_disk
+    and stage.read_at is some(before)
+    and listing.ended - before <= stage.interval * 2 + 10s
 }
 
 // The file that's now listed under this name, as it was before the listing, unless it's new.
