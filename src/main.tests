@@ -1,5 +1,6 @@
 // These tests run the real main on a simulated machine, where waiting takes no time.
 import system { At, FileAccess, OpenFile, OpenMode }
+import unix { Process, SystemClock }
 import extra/tui
 import server/scenarios {
   HostProcess, becomes_true, read_file, remove_file, run_command, set_disk_fault, start_command,
@@ -160,6 +161,34 @@ test "whichever call hangs, it's given up, and the folder is read again" with sc
 
     set_disk_fault(:ok)
     expect shows(monitor, "│backlog 1│\n│arrived 0│") and shows(monitor, "│departed 0│")
+  })
+}
+
+// The machine has slept for an hour once this file exists. Only one of its clocks counts that.
+type SleepyMachine {}
+
+SleepyMachine is Process {
+  fn read_clock(self, which: SystemClock) -> Int {
+    has_slept = which is :since_boot and Fs.stat_path(:path("in/new.csv")) is :ok(_)
+    Process.read_clock(which) + if has_slept { 1h.micros() * 1000 } else { 0 }
+  }
+
+  forward pid, user, group, identity, groups, is_alive, resource_limit, priority, host_name
+  forward program_name, program_path, system, uname, cpu_count, cpus, resource_usage
+}
+
+fn main_on_sleepy_machine() -> u8 {
+  with Process = SleepyMachine {} { main() }
+}
+
+test "the time that the machine sleeps is a gap, and counts in a wait" with scenarios {
+  scenarios.run(main_on_sleepy_machine, autostart: false, () => {
+    write_file("in/old.csv", "")
+    monitor = start_command("in", has_terminal: true)
+    expect shows(monitor, "│backlog 1│")
+
+    write_file("in/new.csv", "")
+    expect shows(monitor, "│new.csv ≥") and shows(monitor, "│old.csv ≥1h│")
   })
 }
 
