@@ -27,8 +27,9 @@
 - Hidden files are those whose names begin with a dot. An open stage says how many of those and of
   subfolders it leaves out.
 - The last folder is a queue like any other. For an archive, use `--limit done=none`.
-- More than two intervals and ten seconds between readings is a gap, as after Ctrl-Z. A folder with
-  no reading for that long shows as unreadable, so a very slow one needs a longer `--every`.
+- More than two intervals and ten seconds between readings is a gap, as after Ctrl-Z or when the
+  machine has slept. A folder with no reading for that long shows as unreadable, so a very slow one
+  needs a longer `--every`.
 - What comes or goes during a gap counts in the totals, but not in the rates or the typical wait.
 - A file in an unreadable folder stays stuck if it was, but its wait doesn't grow.
 - An empty folder on another disk than before counts as unreadable, since that's how an unmounted

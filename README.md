@@ -114,8 +114,8 @@ These are about calls that return: indexes, arithmetic, and that every file has 
 at run time.
 
 ## What's only tested
-Besides what's named above: rates and graphs, a hung or unmounted disk, the command line, the demo,
-and all that's drawn.
+Besides what's named above: rates and graphs, a hung or unmounted disk, a machine that sleeps, the
+command line, the demo, and all that's drawn.
 - A model of three folders knows what really happens to each file. It draws renames, moves, reused
   inodes, pauses, and failed, slow and late readings together, and checks the waits, counts and
   timed waits. Within the limits under "Journeys", it also checks that each step is the true one, or

@@ -5,6 +5,7 @@ import system { Stat }
 import tasks
 import ./names
 import ./readings { FileFacts, Listing, Reading }
+import ./stopwatch { Stopwatch }
 
 // A busy folder may never hold still, so one reading lists it at most this often.
 const max_looks = 3
@@ -18,8 +19,7 @@ pub type Folder { path: Path, device: Int? = none }
 
 pub fn Folder.new(path: Path) -> Folder { Folder { path } }
 
-// `start` is when the monitor started.
-pub fn Folder.read(edit self, start: MonotonicTime) -> Reading {
+pub fn Folder.read(edit self, stopwatch: Stopwatch) -> Reading {
   // No failure is passed off as a listing.
   claim if result is :listed(_) {
     io.list_names returned _
@@ -60,7 +60,7 @@ pub fn Folder.read(edit self, start: MonotonicTime) -> Reading {
   }
 
   path = @path
-  started = Clock.monotonic() - start
+  started = stopwatch.elapsed()
 
   // On a network disk that has hung, an ordinary call would freeze the screen too.
   (device_before, entries, device_after) = cores.without_blocking(() => {
@@ -73,7 +73,7 @@ pub fn Folder.read(edit self, start: MonotonicTime) -> Reading {
     })
   }
 
-  ended = Clock.monotonic() - start
+  ended = stopwatch.elapsed()
 
   // A folder that's removed while it's listed looks empty, and so does the mount point of a disk
   // that has been unmounted.

@@ -1,11 +1,12 @@
 import file_details
 import sim
 import system { At, FakeDisk }
+import unix { FakeProcess, Process }
 
-with Fs, Disk, FileInfo, FileControl = FakeDisk.new()
+with Fs, Disk, FileInfo, FileControl = FakeDisk.new(), Process = FakeProcess.new()
 
 fn Folder.summary(edit self) -> Text {
-  match @read(Clock.monotonic()) {
+  match @read(Stopwatch.start()) {
     :listed(listing) => "{listing.files.keys().join(" ")}, {listing.skipped} skipped"
     :unreadable(reason) => reason
   }
@@ -124,7 +125,9 @@ SlowLookups is FileInfo {
 test "a reading may take any time, so long as each lookup answers, and says how long it took" {
   for name in ["a", "b", "c"] { Fs.files["in/{name}"] = [] }
   var folder = Folder.new("in")
-  reading = with FileInfo = SlowLookups {} { folder.read(Clock.monotonic() - 5s) }
+  stopwatch = Stopwatch.start()
+  _ = tasks.sleep(5s)
+  reading = with FileInfo = SlowLookups {} { folder.read(stopwatch) }
   :listed(listing) = reading else panic("it can be read")
   expect listing.files.keys() == ["a", "b", "c"]
 

@@ -15,6 +15,7 @@ import ./report { Report }
 import ./scanner
 import ./setup { Limit }
 import ./stage { Stage }
+import ./stopwatch { Stopwatch }
 import ./view
 
 // The whole program can only list a folder and look up details. It opens folders, but no file.
@@ -51,23 +52,23 @@ fn Latest.publish(edit self, take report: Frozen<Report>) {
 
 fn Latest.latest(self) -> Frozen<Report> { @report }
 
-fn watch(folders: [Path], interval: Duration, empty: Pipeline, start: MonotonicTime) {
+fn watch(folders: [Path], interval: Duration, empty: Pipeline, stopwatch: Stopwatch) {
   var known = copy empty
   scanner.watch(
     folders,
     interval,
-    (edit folder) => folder.read(start),
+    (edit folder) => folder.read(stopwatch),
     scan => {
-      known.observe(Clock.monotonic() - start, scan)
+      known.observe(stopwatch.elapsed(), scan)
       Reports.publish(Frozen.of(Report.new(known)))
     },
   )
 }
 
-fn watch_demo(interval: Duration, empty: Pipeline, start: MonotonicTime) {
+fn watch_demo(interval: Duration, empty: Pipeline, stopwatch: Stopwatch) {
   var known = copy empty, pretend = Demo.new(u64(Random.below(1 << 32)))
   loop {
-    now = Clock.monotonic() - start
+    now = stopwatch.elapsed()
     known.observe(now, pretend.scan(now))
     Reports.publish(Frozen.of(Report.new(known, pretend.narration())))
     if tasks.sleep(interval) is not :woke { return }
@@ -86,13 +87,13 @@ fn stages_asked_for(options: Options) -> (List<Text>, List<Limit>) {
 }
 
 // Takes over the terminal, runs the view until it ends, and then puts the terminal back.
-fn run_on_screen(edit app: App, changed: tasks.Notify, start: MonotonicTime) -> ui.Ending {
+fn run_on_screen(edit app: App, changed: tasks.Notify, stopwatch: Stopwatch) -> ui.Ending {
   options = ui.Options { redraw_on: changed, uses_mouse: false, uses_alt: false }
   (ending, received) = terminal.full_screen(time_to_stop, screen => with ScreenIo = screen.io() {
     ui.run(edit app, options, (edit draft, edit provider) => with ui.View = edit provider {
       latest = Reports.latest()
       if latest.pipeline.scans != draft.report.pipeline.scans { draft.update(latest) }
-      view.show(edit draft, Clock.monotonic() - start)
+      view.show(edit draft, stopwatch.elapsed())
     })
   })
 
@@ -113,15 +114,15 @@ fn main() -> u8 {
   empty = Pipeline.new(limits.map(limit => Stage.new(interval, limit)))
   report = Frozen.of(Report.new(empty))
   changed = tasks.Notify.new()
-  start = Clock.monotonic()
+  stopwatch = Stopwatch.start()
   var app = App.new(titles, report)
   ending = with Reports = Latest { report, changed } {
     tasks.cancel_when(
-      () => run_on_screen(edit app, changed, start),
+      () => run_on_screen(edit app, changed, stopwatch),
       () => if options.demo {
-        watch_demo(interval, empty, start)
+        watch_demo(interval, empty, stopwatch)
       } else {
-        watch(folders, interval, empty, start)
+        watch(folders, interval, empty, stopwatch)
       },
     )
   } catch e {

@@ -4,10 +4,12 @@ import file_details
 import io
 import system { At, FakeDisk }
 import tasks
+import unix { FakeProcess, Process }
 import ./folder { Folder }
 import ./stage { Stage }
+import ./stopwatch { Stopwatch }
 
-with Fs, Disk, FileInfo, FileControl = FakeDisk.new()
+with Fs, Disk, FileInfo, FileControl = FakeDisk.new(), Process = FakeProcess.new()
 
 fn switch_disks() {
   if Fs.rename(:path("next"), :path("in")) is not :done { panic("can't switch disks") }
@@ -39,7 +41,7 @@ SwitchingLookups is FileInfo {
 }
 
 type Rig {
-  start: MonotonicTime,
+  stopwatch: Stopwatch,
   is_mounted: Bool,
   folder: Folder = Folder.new("in"),
   stage: Stage = Stage.new(2s),
@@ -48,7 +50,7 @@ type Rig {
 fn Rig.new(is_mounted: Bool) -> Rig {
   for path in ["disk", "/tmp/bare"] { Fs.folders[path] = true }
   for name in ["a", "b"] { Fs.files["disk/{name}"] = [] }
-  var rig = Rig { start: Clock.monotonic(), is_mounted: not is_mounted }
+  var rig = Rig { stopwatch: Stopwatch.start(), is_mounted: not is_mounted }
   rig.switch()
   rig
 }
@@ -65,7 +67,7 @@ fn Rig.switch(edit self) {
 }
 
 fn Rig.scan(edit self) {
-  _ = @stage.observe(@folder.read(@start))
+  _ = @stage.observe(@folder.read(@stopwatch))
   _ = tasks.sleep(2s)
 }
 
@@ -110,7 +112,7 @@ test "whenever its disk comes or goes, a folder shows no arrival or departure th
       :switch_during_scan(turn) => rig.switch_during_scan(turn)
       :add(name) => if not came.has("{name}") {
         Fs.files["disk/{name}"] = []
-        came["{name}"] = Clock.monotonic() - rig.start
+        came["{name}"] = rig.stopwatch.elapsed()
       }
       :remove(name) => if came.swap_remove("{name}") is not none {
         io.remove("disk/{name}", durable: false)

@@ -4,12 +4,14 @@ import file_details
 import io
 import system { At, FakeDisk, FileTime, FolderEntry }
 import tasks
+import unix { FakeProcess, Process }
 import ./folder { Folder }
 import ./journeys { JourneyId }
 import ./pipeline { Pipeline }
 import ./stage { Arrival, Stage }
+import ./stopwatch { Stopwatch }
 
-with Fs, Disk, FileInfo, FileControl = FakeDisk.new()
+with Fs, Disk, FileInfo, FileControl = FakeDisk.new(), Process = FakeProcess.new()
 
 type Move { from: Path, to: Path }
 
@@ -77,7 +79,7 @@ BusyLookups is FileInfo {
 // The folder `work`, and a monitor on it. Files are numbered from 0, and a file's size is its
 // number, so that it can be recognized under any name.
 type Rig {
-  start: MonotonicTime,
+  stopwatch: Stopwatch,
   folder: Folder = Folder.new("work"),
   known: Pipeline = Pipeline.new([Stage.new(2s)]),
   made: Int = 0,
@@ -86,7 +88,7 @@ type Rig {
 
 fn Rig.new() -> Rig {
   for path in ["work", "elsewhere"] { Fs.folders[path] = true }
-  Rig { start: Clock.monotonic() }
+  Rig { stopwatch: Stopwatch.start() }
 }
 
 // These three change the model at once, and return the move that does the same on the disk.
@@ -114,8 +116,8 @@ fn Rig.rename(edit self, from: Str, to: Str) -> Move {
 // Any turns that the reading leaves are taken straight after it.
 fn Rig.scan(edit self, take turns: List<Move?>, disk: BusyDisk) {
   with Worker = Plan { turns }, Fs = disk, FileInfo = BusyLookups {} {
-    reading = @folder.read(@start)
-    @known.observe(Clock.monotonic() - @start, [reading])
+    reading = @folder.read(@stopwatch)
+    @known.observe(@stopwatch.elapsed(), [reading])
     while Worker.has_turn() { let_worker_act() }
   }
 

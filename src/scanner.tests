@@ -1,7 +1,9 @@
 import io
 import system { FakeDisk }
+import unix { FakeProcess, Process }
+import ./stopwatch { Stopwatch }
 
-with Fs, Disk, FileInfo, FileControl = FakeDisk.new()
+with Fs, Disk, FileInfo, FileControl = FakeDisk.new(), Process = FakeProcess.new()
 
 fn backlog(answer: Reading?) -> Text {
   match answer {
@@ -12,8 +14,8 @@ fn backlog(answer: Reading?) -> Text {
 }
 
 // A folder with two files takes 3.5s to answer.
-fn look_slowly(edit watched: Folder, start: MonotonicTime) -> Reading {
-  reading = watched.read(start)
+fn look_slowly(edit watched: Folder, stopwatch: Stopwatch) -> Reading {
+  reading = watched.read(stopwatch)
   if backlog(reading) == "2" { _ = tasks.sleep(3500ms) }
   reading
 }
@@ -22,15 +24,15 @@ fn look_slowly(edit watched: Folder, start: MonotonicTime) -> Reading {
 // scan.
 fn scans_during(meanwhile: concurrent fn()) -> List<Text> {
   var scans = List<Text>()
-  start = Clock.monotonic()
+  stopwatch = Stopwatch.start()
   folders: List<Path> = ["in", "out"]
   tasks.cancel_when(
     () => watch(
       folders,
       2s,
-      (edit watched) => look_slowly(edit watched, start),
+      (edit watched) => look_slowly(edit watched, stopwatch),
       scan => {
-        scans.push("{(Clock.monotonic() - start).seconds()}s {scan.map(backlog).join(" ")}")
+        scans.push("{stopwatch.elapsed().seconds()}s {scan.map(backlog).join(" ")}")
       },
     ),
     meanwhile,
