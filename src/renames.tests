@@ -171,6 +171,19 @@ test "files that share a stem may be claimed during the same reading" {
   expect rig.waits().size == 2
 }
 
+test "a copy that replaces a file starts a new wait, even with the same size and time" {
+  var rig = Rig.new()
+  disk = BusyDisk { lists_old_names: true, lists_new_names: true }
+  rig.add("a.csv").make()
+  rig.scan([], disk)
+
+  file_details.copy_with_times("work/a.csv", "elsewhere/copy", durable: false)
+  Move { from: "elsewhere/copy", to: "work/a.csv" }.make()
+  rig.scan([], disk)
+  stage = rig.known.stages[0]
+  expect (stage.arrivals, stage.departures) == (1, 1) and stage.files["a.csv"].wait() == 0s
+}
+
 // There are few names, so that files often take one that another has had.
 type Stem = a | b | c
 
