@@ -32,6 +32,7 @@ pub type Action =
   | create(Stem, Ending, has_old_time: Bool)
   | claim_or_release(Pick)  // adds or removes .working
   | write(Pick)
+  | send_again(Pick)  // replaces it with a copy of the same size and time
   | remove(Pick)
   | pass_on(Pick, Way, Ending?, skips_a_stage: Bool)
   | deliver(Pick)
@@ -121,6 +122,9 @@ fn World.act(edit self, action: Action) {
     :write(pick) => if not @is_orderly and @choose(pick) is some(Parcel { stage, name, .. }) {
       @folders[stage][name].facts.modified = FileTime.from_seconds(@now.seconds())
     }
+    :send_again(pick) => if not @is_orderly and @choose(pick) is some(Parcel { stage, name, file }) {
+      @put(stage, name, File { ..file, facts: FileFacts { ..file.facts, inode: @free_inode() } })
+    }
     :remove(pick) => if @choose(pick) is some(Parcel { stage, name, .. }) { @remove(stage, name) }
     :pass_on(pick, way, ending, skips_a_stage) => if @choose_to_work_on(pick) is some(source) {
       @pass_on(source, way, ending, if skips_a_stage { 2 } else { source.stage + 1 })
@@ -207,7 +211,7 @@ pub fn busy_rounds(seed: u64) -> List<Round> {
 
 fn busy_action(edit dice: random.Rng) -> Action {
   (pick, ending, is_rare) = (dice.below(12), Ending.all[dice.below(3)], dice.below(4) == 0)
-  match dice.below(20) {
+  match dice.below(21) {
     0..=3 => :create(if dice.below(4) == 0 { :b } else { :a }, ending, is_rare)
     4..=10 => :pass_on(
       pick,
@@ -219,6 +223,7 @@ fn busy_action(edit dice: random.Rng) -> Action {
     13..=14 => :claim_or_release(pick)
     15..=17 => :remove(pick)
     18 => :write(pick)
+    19 => :send_again(pick)
     else => :pause
   }
 }
