@@ -1,10 +1,7 @@
 # Notes
 
 ## Open questions about the spec
-- Should a file be new if only its inode has changed? Some network disks renumber files, so today it
-  goes on waiting. But a copy with the same name, size and time looks just the same, and then its
-  wait is overstated, which rule 4 doesn't allow. Calling it new would keep the rule, and hide stuck
-  files on those disks.
+None.
 
 ## Rules that must always hold
 1. The monitor never moves, alters or locks my files.
@@ -36,7 +33,8 @@
   disk looks. It's believed again once it has a file. Any change of disk is a gap.
 - A folder is unreadable while it keeps listing a file that can't be looked up.
 - A folder that's missing at the start isn't an error. Its first reading counts as its start.
-- A name holds a new file when its inode has changed, and so has its modification time or its size.
+- A name holds a new file when its inode has changed, and so has its size, its modification time or
+  its status-change time. If only the inode has, it's taken that a network disk has renumbered it.
 - A file that's renamed over another keeps its own wait, and the other counts as having left.
 - A file that leaves during a reading may still be in that reading. It's gone from the next.
 - Links, pipes and sockets count as files. A link isn't followed, and each hard link is a file.

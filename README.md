@@ -56,8 +56,8 @@ The stem is the name without its extensions, as for journeys. The rule has these
 - A file that's deleted and remade between two scans, with the same inode and the same name or stem,
   goes on waiting. **That can show a false "stuck".** Once a scan has found it gone, a new file
   always starts from zero.
-- So does a file that replaces one of the same name, size and modification time, as `cp -p` may,
-  since that's how a file looks when a network disk has renumbered it.
+- On a disk that keeps no status-change time, so does a copy with the same name, size and
+  modification time, since that's how a file looks when a network disk has renumbered it.
 - These count as a departure and an arrival, so the wait starts again:
   - A rename that changes the stem or the inode. That includes adding an unusual ending to an
     unusual extension, as in a.log.claimed, though a.log.working and a.csv.claimed are followed.

@@ -91,7 +91,8 @@ fn Demo.add_file(edit self, post: Post) {
   @files_made += 1
   sender = senders[@dice.below(senders.size)]
   size = @dice.between(2_000, 900_000)
-  facts = FileFacts { size, inode: @files_made, modified: FileTime.from_seconds(@now.seconds()) }
+  made = FileTime.from_seconds(@now.seconds())
+  facts = FileFacts { size, inode: @files_made, modified: made, changed: made }
   @put(post, "{sender}-{@files_made.zero_pad(3)}", facts)
 }
 

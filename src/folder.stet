@@ -1,8 +1,9 @@
 // Reads a watched folder. It only lists names and their details, and never opens a file.
 import cores
+import file_details
 import io
-import system { Stat }
 import tasks
+import unix { Metadata }
 import ./names
 import ./readings { FileFacts, Listing, Reading }
 import ./stopwatch { Stopwatch }
@@ -26,7 +27,7 @@ pub fn Folder.read(edit self, stopwatch: Stopwatch) -> Reading {
       and io.stat returned some(_)
       and io.list_names never failed
       and io.Folder.open_to_read never failed
-      and io.Folder.stat never failed
+      and file_details.metadata_in never failed
   }
 
   // It lists its own folder, and leaves out no file that was there at every look.
@@ -48,7 +49,7 @@ pub fn Folder.read(edit self, stopwatch: Stopwatch) -> Reading {
   // Each of its files is one that a lookup found, with the details that it found.
   claim if result is :listed(listing) {
     every name, facts in listing.files {
-      any io.Folder.stat(_, asked) returned some(stat) {
+      any file_details.metadata_in(_, asked) returned some(stat) {
         asked == name and is_file_with(name, stat, facts)
       }
     }
@@ -93,30 +94,35 @@ spec fn was_always_listed(name: Str) -> Bool {
 
 spec fn was_always_there(name: Str) -> Bool { was_always_listed(name) and was_never_missed(name) }
 
+spec fn was_found(name: Str) -> Bool {
+  any file_details.metadata_in(_, asked) returned found { asked == name and found is not none }
+}
+
 spec fn was_found_if_always_listed(name: Str) -> Bool {
-  name.starts_with(".")
-    or not was_always_listed(name)
-    or any io.Folder.stat(_, asked) returned found { asked == name and found is not none }
+  name.starts_with(".") or not was_always_listed(name) or was_found(name)
 }
 
 spec fn was_never_missed(name: Str) -> Bool {
-  every io.Folder.stat(_, asked) returned found { asked != name or found is not none }
+  every file_details.metadata_in(_, asked) returned found { asked != name or found is not none }
 }
 
 spec fn was_always_a_file(name: Str) -> Bool {
-  every io.Folder.stat(_, asked) returned found { asked != name or found?.kind != :folder }
-}
-
-spec fn were_looked_up(entries: Map<Text, Stat>) -> Bool {
-  every name, stat in entries {
-    any io.Folder.stat(_, asked) returned found { asked == name and found == stat }
+  every file_details.metadata_in(_, asked) returned found {
+    asked != name or found?.kind != :folder
   }
 }
 
-spec fn is_file_with(name: Str, stat: Stat, facts: FileFacts) -> Bool {
+spec fn were_looked_up(entries: Map<Text, Metadata>) -> Bool {
+  every name, stat in entries {
+    any file_details.metadata_in(_, asked) returned found { asked == name and found == stat }
+  }
+}
+
+spec fn is_file_with(name: Str, stat: Metadata, facts: FileFacts) -> Bool {
   stat.kind is not :folder
     and not name.starts_with(".")
-    and (facts.size, facts.inode, facts.modified) == (stat.size, stat.inode, stat.modified)
+    and (facts.size, facts.inode) == (stat.size, stat.inode)
+    and (facts.modified, facts.changed) == (stat.modified, stat.changed)
 }
 
 // Returns the disk that the folder is on, or none if it's missing.
@@ -130,7 +136,7 @@ type ListedButMissing {}
 // A file that's renamed while its folder is listed may be found under both names, or under neither.
 // So this lists the names again, and takes another look at each stem whose names have changed.
 // `io.list` won't do, since it hides the names that have gone by the time that it looks them up.
-fn entries_in(path: Path) -> Map<Text, Stat> {
+fn entries_in(path: Path) -> Map<Text, Metadata> {
   claim if succeeds and result.is_empty() {
     any io.list_names(_) returned listed { listed.is_empty() }
   }
@@ -165,6 +171,7 @@ fn entries_in(path: Path) -> Map<Text, Stat> {
     unknown = latest.filter(name => not entries.has(name))
     unsettled = Set.of((gone + unknown).map(name => copy names.stem(name)))
     merge(edit entries, look_up(path, latest.filter(name => unsettled.has(names.stem(name)))))
+    prove every name, _ in entries { was_found(name) }
     never_found.retain(name => still_listed.has(name) and not entries.has(name))
     listed = latest
   }
@@ -175,7 +182,7 @@ fn entries_in(path: Path) -> Map<Text, Stat> {
 }
 
 // Leaves out the names that are no longer there. A link isn't followed.
-fn look_up(path: Path, listed: [Text]) -> Map<Text, Stat> {
+fn look_up(path: Path, listed: [Text]) -> Map<Text, Metadata> {
   claim if succeeds { were_looked_up(result) }
   claim if succeeds {
     every name, _ in result { listed.has(name) }
@@ -188,14 +195,14 @@ fn look_up(path: Path, listed: [Text]) -> Map<Text, Stat> {
   }
 
   folder = tasks.limit_waits(time_to_answer, () => io.Folder.open_to_read(path))
-  var entries = Map<Text, Stat>()
+  var entries = Map<Text, Metadata>()
   for at, name in listed {
     invariant were_looked_up(entries)
     invariant every done in listed[..at] {
       if was_never_missed(done) { entries.has(done) }
     }
 
-    found = tasks.limit_waits(time_to_answer, () => folder.stat(name))
+    found = tasks.limit_waits(time_to_answer, () => file_details.metadata_in(folder, name))
     if found is some(stat) { entries[name] = stat }
   }
 
@@ -204,7 +211,7 @@ fn look_up(path: Path, listed: [Text]) -> Map<Text, Stat> {
 
 // A file that's found again goes by its later name. One that isn't stays in this reading, since it
 // may be the later look that missed it. If it has really left, the next reading will show that.
-fn merge(edit entries: Map<Text, Stat>, later: Map<Text, Stat>) {
+fn merge(edit entries: Map<Text, Metadata>, later: Map<Text, Metadata>) {
   claim every name, stat in entries { later.get(name) == stat or (old entries).get(name) == stat }
   claim every name, _ in later { entries.has(name) }
   claim every name, _ in old entries {
@@ -216,7 +223,7 @@ fn merge(edit entries: Map<Text, Stat>, later: Map<Text, Stat>) {
   for name, stat in later { entries[name] = stat }
 }
 
-fn files_among(entries: Map<Text, Stat>) -> Map<Text, FileFacts> {
+fn files_among(entries: Map<Text, Metadata>) -> Map<Text, FileFacts> {
   claim every name, stat in entries {
     result.has(name) or stat.kind is :folder or name.starts_with(".")
   }
@@ -228,7 +235,12 @@ fn files_among(entries: Map<Text, Stat>) -> Map<Text, FileFacts> {
   var files = Map<Text, FileFacts>()
   for name, stat in entries {
     if stat.kind is :folder or name.starts_with(".") { continue }
-    files[name] = FileFacts { size: stat.size, inode: stat.inode, modified: stat.modified }
+    files[name] = FileFacts {
+      size: stat.size,
+      inode: stat.inode,
+      modified: stat.modified,
+      changed: stat.changed,
+    }
   }
 
   files

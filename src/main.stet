@@ -3,6 +3,7 @@
 //
 // Shows files moving through a pipeline's spool folders until the operator quits.
 import cli
+import file_details
 import io
 import screen_io { ScreenIo }
 import tasks
@@ -19,7 +20,12 @@ import ./stopwatch { Stopwatch }
 import ./view
 
 // The whole program can only list a folder and look up details. It opens folders, but no file.
-claim never uses files except [io.list_names, io.stat, io.Folder.open_to_read, io.Folder.stat]
+claim never uses files except [
+  io.list_names,
+  io.stat,
+  io.Folder.open_to_read,
+  file_details.metadata_in,
+]
 
 // Watches files move through a pipeline's spool folders. Give the folders in order.
 data Options {

@@ -15,7 +15,8 @@ pub data Listing {
 
 pub type Reading = listed(Listing) | unreadable(reason: Text)
 
-pub data FileFacts { size: Int, inode: Int, modified: FileTime }
+// `changed` is the status-change time. A copy can be given another file's `modified`, but not that.
+pub data FileFacts { size: Int, inode: Int, modified: FileTime, changed: FileTime }
 
 // What stays the same when a file's extension changes within its folder.
 pub data Identity { stem: Text, inode: Int }
@@ -28,5 +29,6 @@ pub fn identity(name: Str, inode: Int) -> Identity { Identity { stem: names.stem
 pub fn FileFacts.is_replaced_by(self, later: FileFacts) -> Bool {
   claim result == not (@inode == later.inode or later == FileFacts { ..self, inode: later.inode })
 
-  @inode != later.inode and (@modified != later.modified or @size != later.size)
+  @inode != later.inode
+    and (@modified, @changed, @size) != (later.modified, later.changed, later.size)
 }

@@ -4,7 +4,8 @@ import ./pipeline { Pipeline }
 import ./readings { FileFacts, Listing, Reading }
 
 pub fn file_numbered(number: Int) -> FileFacts {
-  FileFacts { size: 100, inode: number, modified: FileTime.from_seconds(number) }
+  made = FileTime.from_seconds(number)
+  FileFacts { size: 100, inode: number, modified: made, changed: made }
 }
 
 pub fn listing_of(at: Duration, take files: Map<Text, FileFacts>) -> Reading {

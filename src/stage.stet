@@ -337,6 +337,17 @@ fn put_back(edit files: Map<Text, Stay>, set_aside: Map<Text, Stay>) {
 }
 
 fn is_still_there(name: Str, stay: Stay, listing: Listing) -> Bool {
+  // A file that has kept its name and inode goes on waiting, and a copy of it doesn't.
+  claim if listing.files.get(name) is some(facts) {
+    if facts.inode == stay.facts.inode {
+      result
+    } else if facts.changed != stay.facts.changed {
+      not result
+    }
+  } else {
+    not result
+  }
+
   listing.files.get(name) is some(facts) and not stay.facts.is_replaced_by(facts)
 }
 

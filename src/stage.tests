@@ -1,4 +1,3 @@
-import system { FileTime }
 import ./samples { denied, file_numbered, listed, listing_of }
 
 fn stage_after(seen: [Reading]) -> Stage {
@@ -65,7 +64,7 @@ test "so does one of another size with the same time, as files from one archive 
 
 test "a file that's written to, or only renumbered, goes on waiting" {
   later = each(
-    FileFacts { size: 900, inode: 1, modified: FileTime.from_seconds(99) },
+    FileFacts { ..file_numbered(99), size: 900, inode: 1 },
     FileFacts { ..file_numbered(1), inode: 7 },
   )
   stage = stage_after([

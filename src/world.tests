@@ -105,7 +105,7 @@ fn World.act(edit self, action: Action) {
     :create(stem, ending, has_old_time) => {
       // Files that are unpacked from one archive may all have the same time.
       modified = FileTime.from_seconds(if has_old_time { 0 } else { @now.seconds() })
-      facts = FileFacts { size: @files_made, inode: @free_inode(), modified }
+      facts = FileFacts { size: @files_made, inode: @free_inode(), modified, changed: modified }
       @put(0, "{stem}.{ending}", File { number: 0, item: @files_made, stem, facts, came: @now })
     }
     :claim_or_release(pick) => if @choose_to_work_on(pick) is some(Parcel { stage, name, file }) {
@@ -122,7 +122,8 @@ fn World.act(edit self, action: Action) {
     :write(pick) => if not @is_orderly and @choose(pick) is some(Parcel { stage, name, .. }) {
       @folders[stage][name].facts.modified = FileTime.from_seconds(@now.seconds())
     }
-    :send_again(pick) => if not @is_orderly and @choose(pick) is some(Parcel { stage, name, file }) {
+    :send_again(pick) => if not @is_orderly
+        and @choose(pick) is some(Parcel { stage, name, file }) {
       @put(stage, name, File { ..file, facts: FileFacts { ..file.facts, inode: @free_inode() } })
     }
     :remove(pick) => if @choose(pick) is some(Parcel { stage, name, .. }) { @remove(stage, name) }
@@ -179,7 +180,8 @@ fn World.write_output(edit self, output: Parcel) {
 // It replaces any file that's in its way.
 fn World.put(edit self, stage: Size, name: Str, file: File) {
   @remove(stage, name)
-  @folders[stage][name] = File { ..file, number: @files_made, came: @now }
+  facts = FileFacts { ..file.facts, changed: FileTime.from_seconds(@now.seconds()) }
+  @folders[stage][name] = File { ..file, number: @files_made, facts, came: @now }
   @files_made += 1
 }
 
