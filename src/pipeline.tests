@@ -121,6 +121,21 @@ test "a file whose extension changes where it is goes on waiting" {
   expect pipeline.route(1, "a.json") == "0:a.csv 1:a.json"
 }
 
+test "a file is followed whatever stands before the extension that changes" {
+  (from, to) = each(
+    ("orders.eu.csv", "orders.eu.zip"),
+    ("orders.eu.tmp", "orders.eu.csv"),
+    ("a.csv.gz", "a.csv.gz.claimed"),
+    ("a.docx", "a.docx.pdf"),
+  )
+  expect after_scans(["{from}||", "|{to}|"]).route(1, to) == "0:{from} 1:{to}"
+
+  var pipeline = after_scans(["||"])
+  pipeline.play_files([(from, 1)])
+  pipeline.play_files([(to, 1)])
+  expect pipeline.counts() == (1, 0) and pipeline.stages[0].files[to].wait() == 2s
+}
+
 test "another file with the same stem, or the same inode, isn't a rename" {
   var pipeline = after_scans(["||"])
   pipeline.play_files([("a.csv", 1)])
