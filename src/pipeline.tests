@@ -136,6 +136,46 @@ test "a file is followed whatever stands before the extension that changes" {
   expect pipeline.counts() == (1, 0) and pipeline.stages[0].files[to].wait() == 2s
 }
 
+// Formats and marks that the monitor knows, and words that it doesn't.
+type Ending = csv | pdf | gz | tmp | working | log | claimed | eu | mp4
+
+fn name_of(middle: [Ending], last: Ending?) -> Text {
+  "n" + middle.map(part => ".{part}").join("") + (last.map(part => ".{part}") else "")
+}
+
+test "whichever extension is changed, added or dropped, a file keeps its wait and its journey" (
+  middle: List<Ending>,
+  before: Ending?,
+  after: Ending?,
+  next: Ending?,
+) {
+  (first, renamed, output) =
+    (name_of(middle, before), name_of(middle, after), name_of(middle, next))
+
+  var pipeline = after_scans(["||"])
+  pipeline.play_files([(first, 1)])
+  pipeline.play_files([(renamed, 1)])
+  expect pipeline.counts() == (1, 0) and pipeline.stages[0].files[renamed].wait() == 2s
+
+  play(edit pipeline, ["|{output}|"])
+  expect pipeline.route(1, output) == "0:{renamed} 1:{output}" and pipeline.doubt(1, output) is none
+}
+
+test "files that differ before their format stay apart, even if they move on together" (
+  ending: Ending,
+) {
+  (eu, us) = ("orders.eu.{ending}", "orders.us.{ending}")
+  pipeline = after_scans(["orders.eu.csv orders.us.csv||", "|{eu} {us}|"])
+  expect pipeline.route(1, eu) == "0:orders.eu.csv 1:{eu}" and pipeline.doubt(1, eu) is none
+  expect pipeline.route(1, us) == "0:orders.us.csv 1:{us}" and pipeline.doubt(1, us) is none
+
+  // Nor does one take over the other's wait with its inode.
+  var reused = after_scans(["||"])
+  reused.play_files([("orders.eu.csv", 1)])
+  reused.play_files([(us, 1)])
+  expect reused.counts() == (2, 1)
+}
+
 test "another file with the same stem, or the same inode, isn't a rename" {
   var pipeline = after_scans(["||"])
   pipeline.play_files([("a.csv", 1)])
