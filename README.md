@@ -35,7 +35,11 @@ Subfolders and hidden files aren't counted. NOTES.md has the finer rules.
 
 ## Journeys
 A journey follows a name without its extensions, so a.csv may become a.json and then a.json.gz, while
-orders.eu.csv and orders.us.csv stay apart. If a file could be one of several, an exact name is
+orders.eu.csv and orders.us.csv stay apart. That part of a name is its *stem*. An unfamiliar ending
+may or may not be an extension, so a.docx has the stems a and a.docx, and orders.eu.zip has orders
+and orders.eu. Any one extension may be changed, added or dropped.
+
+If a file could be one of several, an exact name is
 preferred, and so is a file that has left over one that's still there. If that doesn't settle it, a
 new journey starts. Either way the journey names the other files that it may come from, unless just
 one had exactly its name.
@@ -51,16 +55,15 @@ A file that's renamed in its folder, as from a.csv to a.csv.working, keeps its w
 stuck reason and its journey, and is neither a departure nor an arrival. That holds even if it's
 renamed in the middle of a scan, or while the folder can't be read.
 
-The rule is that **a file with the same inode and stem as one in the last scan is the same file.**
-The stem is the name without its extensions, as for journeys. The rule has these limits:
+The rule is that **a file with the same inode and a stem in common with one in the last scan is the
+same file.** The rule has these limits:
 - A file that's deleted and remade between two scans, with the same inode and the same name or stem,
   goes on waiting. **That can show a false "stuck".** Once a scan has found it gone, a new file
   always starts from zero.
 - On a disk that keeps no status-change time, so does a copy with the same name, size and
   modification time, since that's how a file looks when a network disk has renumbered it.
 - These count as a departure and an arrival, so the wait starts again:
-  - A rename that changes the stem or the inode. That includes adding an unusual ending to an
-    unusual extension, as in a.log.claimed, though a.log.working and a.csv.claimed are followed.
+  - A rename that changes the inode, or leaves no stem in common, as from a.csv to a.csv.1234.
   - A file that's both written to and renamed between two scans, if another file had its new name or
     has taken its old one. That looks just like a new file with a reused inode.
 - A rename may be missed if files of that stem come, go or are renamed more than once while the
@@ -94,8 +97,8 @@ write.
   half of that around its departure. That's about one interval when the scans keep their pace, and
   supposes that the file wasn't taken for another.
 - A file that's taken for a renamed one keeps that one's start, and whether it was seen to arrive.
-  It has the same inode and stem, and the old name no longer has that inode. Finding every rename,
-  and working out a stem, are only tested.
+  It has the same inode and a stem in common, and the old name no longer has that inode. Finding
+  every rename, and working out the stems, are only tested.
 
 **Stuck files**
 - A wait is stuck exactly when it's over the limit or unusual, and the verdict says which. An

@@ -134,7 +134,7 @@ fn device_of(path: Path) -> Int? {
 type ListedButMissing {}
 
 // A file that's renamed while its folder is listed may be found under both names, or under neither.
-// So this lists the names again, and takes another look at each stem whose names have changed.
+// So this lists the names again, and takes another look at each family whose names have changed.
 // `io.list` won't do, since it hides the names that have gone by the time that it looks them up.
 fn entries_in(path: Path) -> Map<Text, Metadata> {
   claim if succeeds and result.is_empty() {
@@ -169,8 +169,8 @@ fn entries_in(path: Path) -> Map<Text, Metadata> {
     still_listed = Set.of(latest)
     gone = listed.filter(name => not still_listed.has(name))
     unknown = latest.filter(name => not entries.has(name))
-    unsettled = Set.of((gone + unknown).map(name => copy names.stem(name)))
-    merge(edit entries, look_up(path, latest.filter(name => unsettled.has(names.stem(name)))))
+    unsettled = Set.of((gone + unknown).map(name => copy names.family(name)))
+    merge(edit entries, look_up(path, latest.filter(name => unsettled.has(names.family(name)))))
     prove every name, _ in entries { was_found(name) }
     never_found.retain(name => still_listed.has(name) and not entries.has(name))
     listed = latest
@@ -215,7 +215,7 @@ fn merge(edit entries: Map<Text, Metadata>, later: Map<Text, Metadata>) {
   claim every name, stat in entries { later.get(name) == stat or (old entries).get(name) == stat }
   claim every name, _ in later { entries.has(name) }
   claim every name, _ in old entries {
-    entries.has(name) or any other, _ in later { names.stem(other) == names.stem(name) }
+    entries.has(name) or any other, _ in later { names.family(other) == names.family(name) }
   }
 
   found_again = Set.of(later.map((name, stat) => readings.identity(name, stat.inode)))

@@ -15,7 +15,8 @@ pub type JourneyId = distinct Int
 // that it may have come from, other than the journey's step before.
 pub data Step { stage: Size, name: Text, maybe_from: Doubt? = none, departure: Departure? = none }
 
-pub data Journey { steps: List<Step>, maybe_to: Doubt? = none }
+// `stems` has those of every name that its file has had.
+pub data Journey { steps: List<Step>, stems: List<Text> = [], maybe_to: Doubt? = none }
 
 pub fn Journey.last_step(self) -> read Step { @steps[@steps.size - 1] }
 
@@ -45,8 +46,17 @@ pub fn Journeys.begin(edit self, stage: Size, name: Str, maybe_from: Doubt? = no
   id = JourneyId(@started)
   @started += 1
   @by_id[id] = Journey { steps: [Step { stage, name, maybe_from }] }
-  @by_stem.get_or_insert(names.stem(name), []).push(id)
+  @place(id, stage, name)
+}
+
+// Lets the journey be found by the name that its file now has.
+fn Journeys.place(edit self, id: JourneyId, stage: Size, name: Str) {
   @by_place[(stage, copy name)] = id
+  for stem in [names.stem(name), names.long_stem(name)] {
+    if @by_id[id].stems.any(known => known == stem) { continue }
+    @by_id[id].stems.push(stem)
+    @by_stem.get_or_insert(stem, []).push(id)
+  }
 }
 
 pub fn Journeys.leave(edit self, stage: Size, departure: Departure) {
@@ -65,7 +75,7 @@ pub fn Journeys.rename(edit self, stage: Size, renamed: Map<Text, Text>) {
   }
 
   for to, id in ids {
-    @by_place[(stage, to)] = id
+    @place(id, stage, to)
     for edit step in @by_id[id].steps {
       if step.stage == stage { step.name = to }
     }
@@ -74,26 +84,54 @@ pub fn Journeys.rename(edit self, stage: Size, renamed: Map<Text, Text>) {
 
 // Continues or starts a journey for each file that one scan found to be new in the stage.
 pub fn Journeys.arrive(edit self, stage: Size, arrived: [Text], now: Duration) {
-  var groups = Map<Text, List<Text>>()
-  for name in arrived { groups.get_or_insert(names.stem(name), []).push(name) }
-  for stem, group in groups { @arrive_with_stem(stage, stem, group, now) }
+  for stem, group in arrived.group_by(name => copy names.stem(name)) {
+    by_long_stem = group.group_by(name => copy names.long_stem(name))
+
+    // If no earlier file is plain orders, then orders.eu.zip and orders.us.zip have nothing in
+    // common.
+    namesakes = @with_stems([stem])
+    if @open_before(stage, namesakes).is_empty()
+        and @unsettled_before(stage, namesakes, now).is_empty() {
+      for long_stem, part in by_long_stem {
+        @pair_among(@with_stems([long_stem]), stage, part, now)
+      }
+    } else {
+      @pair_among(@with_stems([stem] + by_long_stem.keys()), stage, group, now)
+    }
+  }
 }
 
-fn Journeys.arrive_with_stem(edit self, stage: Size, stem: Str, arrived: [Text], now: Duration) {
-  ids = @open_before(stage, stem)
+fn Journeys.with_stems(self, stems: [Text]) -> List<JourneyId> {
+  var ids = Set<JourneyId>()
+  for stem in stems {
+    if @by_stem.get(stem) is some(found) { ids.extend(found) }
+  }
+
+  ids.keys()
+}
+
+fn Journeys.pair_among(
+  edit self,
+  namesakes: [JourneyId],
+  stage: Size,
+  arrived: [Text],
+  now: Duration,
+) {
+  ids = @open_before(stage, namesakes)
   candidates = ids.map(id => {
     last = @by_id[id].last_step()
     Candidate { name: last.name, has_left: last.departure is not none }
   })
 
   paired = pairing.pair_up(arrived, candidates)
-  earlier = candidates.map(candidate => copy candidate.name) + @unsettled_before(stage, stem, now)
+  earlier =
+    candidates.map(candidate => copy candidate.name) + @unsettled_before(stage, namesakes, now)
   doubts = pairing.doubts(arrived, earlier, paired.sources)
   var unpaired = List<Text>()
   for at, name in arrived {
     if paired.sources[at] is some(source) {
       @by_id[ids[source]].steps.push(Step { stage, name, maybe_from: doubts[at] })
-      @by_place[(stage, name)] = ids[source]
+      @place(ids[source], stage, name)
     } else {
       @begin(stage, name, doubts[at])
       unpaired.push(name)
@@ -108,18 +146,16 @@ fn Journeys.arrive_with_stem(edit self, stage: Size, stem: Str, arrived: [Text],
   }
 }
 
-// The journeys that a file with this stem could continue in this stage. Those of files that have
+// Those of the journeys that a file could continue in this stage. Those of files that have
 // left come first, since they're the likelier, and a doubt only names a few.
-fn Journeys.open_before(self, stage: Size, stem: Str) -> List<JourneyId> {
-  ids = @by_stem.get(stem) else return []
+fn Journeys.open_before(self, stage: Size, ids: [JourneyId]) -> List<JourneyId> {
   var open = ids.filter(id => @by_id[id].maybe_to is none and @by_id[id].last_step().stage < stage)
   open.sort_by(id => @by_id[id].last_step().departure is none)
   open
 }
 
 // The files in earlier stages whose next step was in doubt, and so may be yet to come.
-fn Journeys.unsettled_before(self, stage: Size, stem: Str, now: Duration) -> List<Text> {
-  ids = @by_stem.get(stem) else return []
+fn Journeys.unsettled_before(self, stage: Size, ids: [JourneyId], now: Duration) -> List<Text> {
   var unsettled = List<Text>()
   for id in ids {
     journey = @by_id[id]
@@ -146,7 +182,7 @@ pub fn Journeys.forget_old(edit self, now: Duration, keep: Size = min_remembered
   var stems = Set<Text>()
   for (at, id) in ended[..ended.size - keep] {
     if now - at <= min_memory { break }
-    stems.add(names.stem(@by_id[id].last_step().name))
+    stems.extend(@by_id[id].stems)
     @by_id.swap_remove(id)
   }
 

@@ -12,13 +12,37 @@ const formats: List<Text> = [
   "png", "tif", "wav", "eml",
 ]
 
-// Returns the name without its extensions. Two files with the same stem may be the same item.
-// Other dotted parts are kept, so that orders.eu.csv and orders.us.csv stay apart.
+const known_endings = wrappers + formats
+
+// Returns the name without its extensions. Other dotted parts are kept, so that orders.eu.csv and
+// orders.us.csv stay apart.
 pub fn stem(name: Str) -> Str {
   unwrapped = without_endings(name, wrappers)
   (base, some(ending)) = unwrapped.cut_last('.') else return unwrapped
   if base.is_empty() or not is_extension(ending) { return unwrapped }
-  without_endings(base, formats)
+  without_endings(base, known_endings)
+}
+
+// An ending that isn't known may be an extension, as in a.log.zip, or part of the name, as in
+// orders.eu.zip. `stem` takes it for the first, and this for the second.
+pub fn long_stem(name: Str) -> Str { without_endings(name, known_endings) }
+
+// Two files may be the same item if this is true.
+pub fn share_a_stem(one: Str, other: Str) -> Bool {
+  [stem(one), long_stem(one)].any(own => own == stem(other) or own == long_stem(other))
+}
+
+// Returns the name without anything that could be an extension, so it's the same for any names that
+// share a stem.
+pub fn family(name: Str) -> Str {
+  var rest: Str = name
+  while rest.cut_last('.') is (base, some(ending))
+      and not base.is_empty()
+      and is_extension(ending) {
+    rest = base
+  }
+
+  rest
 }
 
 // A number or an id after a dot, as in batch.0042 or job.9f3a77c1, tells files apart.

@@ -20,3 +20,12 @@ test "a stem is the start of its name, and is empty only if that is" (name: Text
   expect name.starts_with(stem(name))
   expect stem(name).is_empty() == name.is_empty()
 }
+
+type Part = csv | gz | bz2 | processing | eu | mp4 | v2 | a0042x
+
+test "names that share a stem are of one family" (one: List<Part>, other: List<Part>) {
+  first = "n" + one.map(part => ".{part}").join("")
+  second = "n" + other.map(part => ".{part}").join("")
+  if share_a_stem(first, second) { expect family(first) == family(second) }
+  expect known_endings.all(ending => is_extension(ending))
+}

@@ -19,9 +19,11 @@ pub type Reading = listed(Listing) | unreadable(reason: Text)
 pub data FileFacts { size: Int, inode: Int, modified: FileTime, changed: FileTime }
 
 // What stays the same when a file's extension changes within its folder.
-pub data Identity { stem: Text, inode: Int }
+pub data Identity { family: Text, inode: Int }
 
-pub fn identity(name: Str, inode: Int) -> Identity { Identity { stem: names.stem(name), inode } }
+pub fn identity(name: Str, inode: Int) -> Identity {
+  Identity { family: names.family(name), inode }
+}
 
 // A file that's written in place keeps its inode, and some network disks renumber files that
 // haven't changed. So another file has only taken the name if it has a new inode, and a new time or

@@ -250,7 +250,7 @@ spec fn may_be_renamed(from: Str, to: Str, files: Map<Text, Stay>, listing: List
   files.get(from) is some(before)
     and listing.files.get(to) is some(facts)
     and before.facts.inode == facts.inode
-    and names.stem(from) == names.stem(to)
+    and names.share_a_stem(from, to)
     and listing.files.get(from)?.inode != facts.inode
 }
 
@@ -259,12 +259,12 @@ spec fn may_be_renamed(from: Str, to: Str, files: Map<Text, Stay>, listing: List
 fn find_renames(files: Map<Text, Stay>, listing: Listing) -> Map<Text, Text> {
   claim every to, from in result { may_be_renamed(from, to, files, listing) }
 
-  var vacated = Map<Identity, Deque<Text>>()  // Only hard links share an identity.
+  var vacated = Map<Identity, List<Text>>()  // Only hard links share an identity.
   for name, stay in files {
     invariant are_vacated(vacated, files, listing)
 
     if listing.files.get(name)?.inode != stay.facts.inode {
-      vacated.get_or_insert(readings.identity(name, stay.facts.inode), Deque()).push_back(name)
+      vacated.get_or_insert(readings.identity(name, stay.facts.inode), []).push(name)
     }
   }
 
@@ -275,7 +275,8 @@ fn find_renames(files: Map<Text, Stay>, listing: Listing) -> Map<Text, Text> {
 
     if files.get(to)?.facts.inode == facts.inode { continue }
     edit old_names = vacated.get(readings.identity(to, facts.inode)) else continue
-    from = old_names.pop_front() else continue
+    at = old_names.find_where(name => names.share_a_stem(name, to)) else continue
+    from = old_names.remove(at)
 
     // Where names are used over and over, a new file often gets the inode of one that has left.
     is_name_reused = files.has(to) or listing.files.has(from)
@@ -286,7 +287,7 @@ fn find_renames(files: Map<Text, Stay>, listing: Listing) -> Map<Text, Text> {
 }
 
 spec fn are_vacated(
-  vacated: Map<Identity, Deque<Text>>,
+  vacated: Map<Identity, List<Text>>,
   files: Map<Text, Stay>,
   listing: Listing,
 ) -> Bool {
