@@ -68,6 +68,13 @@ test "an unreadable folder shows what it last had" {
   expect screen.contains("│as of 4s ago │") and screen.contains("│a ≥2s│")
 }
 
+test "a narrow column that can't be read still gives both reasons that its files are stuck" {
+  scans = ["||", "a b c d e f g h i j||"] + List.filled(6, "slow||") + ["?||"]
+  var rig = Rig.new(scans.map(scan => scan[..]), size: (60, 24))
+  screen = rig.press("")
+  expect screen.contains("1 over limit") and screen.contains("1 unusual")
+}
+
 test "a column's graph shows its backlog, and a gap where it couldn't be read" {
   var rig = Rig.new(List.filled(5, "a||") + List.filled(5, "?||") + ["a b||"])
   expect rig.press("").contains("▃?▆││ ...││ ...│\n│4m ago peak 2││")
