@@ -65,14 +65,14 @@ fn status(stage: Stage, summary: Summary, now: Duration) {
 }
 
 fn status_lines(stage: Stage, summary: Summary, now: Duration) -> List<Run> {
-  claim 1 <= result.size <= 3
+  claim 1 <= result.size <= 4
 
   // A folder that can't be read says so first, and still gives the reasons that its files are
-  // stuck.
+  // stuck. Each has a line to itself, since a narrow column has no room for two.
   claim if stage.problem is not none or not stage.is_watched(now) {
     result[0].text == "CAN'T READ"
       and if summary.stuck > 0 {
-        result.size == 3 and result[2].text == stuck_reasons(summary).join(", ")
+        result.size >= 2 and result[2..].map(line => line.text) == stuck_reasons(summary)
       }
   } else if summary.stuck > 0 {
     result[0].text == "{summary.stuck.with_commas()} STUCK"

@@ -293,8 +293,11 @@ test "each count, reason and mark on the screen agrees with the files, and n vis
   spells: Spells,
   order: Order,
 ) {
-  // A wait of over 6s is unusual in the first stage, and the second learns as it goes.
-  var rig = Rig.new(["||", "a b c d e f g h i j|a b c d e f g h i|", "||"], size: (100, 24))
+  // A wait of over 6s is unusual in the first stage, and the second learns as it goes. The columns
+  // are as narrow as they get, or wide.
+  size = (each(60, 100), 26)
+  var rig = Rig.new(["||", "a b c d e f g h i j|a b c d e f g h i|", "||"], size)
+  rig.scan(List.filled(each(0, 6), "p||"))  // so that it may be stuck for both reasons already
   for spell in spells { rig.scan(List.filled(spell.repeats, spell.scan()[..])) }
   overview = rig.press("")
   _ = rig.press("1" + "s".repeat(Int(order)))
