@@ -15,13 +15,14 @@ const min_column_width = 20
 pub fn show(app: App, now: Duration) {
   ui.with_size((width, height) => {
     graph_rows = (height / 7).clamp(1, 6)
+    status_rows = status_height(app, now)
     count = app.titles.size
     per_page = min(max(width / min_column_width, 1), count)
     first = min(app.stage / per_page * per_page, count - per_page)
     ui.row(
       height: :fill,
       () => for at in first..first + per_page {
-        ui.component("stage {at}", () => stage_column(app, at, now, graph_rows))
+        ui.component("stage {at}", () => stage_column(app, at, now, status_rows, graph_rows))
       },
     )
     if per_page < count {
@@ -34,14 +35,14 @@ pub fn show(app: App, now: Duration) {
   })
 }
 
-fn stage_column(app: App, at: Size, now: Duration, graph_rows: Size) {
+fn stage_column(app: App, at: Size, now: Duration, status_rows: Size, graph_rows: Size) {
   stage = app.report.pipeline.stages[at]
   summary = app.report.summaries[at]
   is_selected = at == app.stage
   title = "{if is_selected { "▶ " } else { "" }}{at + 1} {app.titles[at]}"
   border_style = if is_selected { Style { ..styles.accent, bold: true } } else { styles.muted }
   ui.panel(title, width: :fill, height: :fill, border_style: border_style, () => {
-    status(stage, summary, now)
+    status(stage, summary, now, status_rows)
     if stage.read_at is some(read_at) {
       figures(stage, summary, now)
       graph.show(stage.history, app.report.pipeline.scanned_at, graph_rows)
@@ -56,10 +57,19 @@ fn stage_column(app: App, at: Size, now: Duration, graph_rows: Size) {
   })
 }
 
-// Always three rows, so that the columns' figures line up.
-fn status(stage: Stage, summary: Summary, now: Duration) {
+// Every column gets as many rows, so that their figures line up. It's seldom more than three.
+fn status_height(app: App, now: Duration) -> Size {
+  var rows: Size = 3
+  for at, stage in app.report.pipeline.stages {
+    rows = max(rows, status_lines(stage, app.report.summaries[at], now).size)
+  }
+
+  rows
+}
+
+fn status(stage: Stage, summary: Summary, now: Duration, rows: Size) {
   ui.column(
-    height: :fixed(3),
+    height: :fixed(rows),
     () => for line in status_lines(stage, summary, now) { ui.label(line.text, style: line.style) },
   )
 }
@@ -81,19 +91,12 @@ fn status_lines(stage: Stage, summary: Summary, now: Duration) -> List<Run> {
     result.size == 1 and (result[0].text == "normal" or result[0].text.starts_with("learning"))
   }
 
+  reasons = stuck_reasons(summary).map(reason => Run { text: reason, style: Style { color: :red } })
   if wording.trouble(stage, now) is some(trouble) {
-    var lines: List<Run> = [
-      Run { text: "CAN'T READ", style: styles.doubt },
-      Run { text: trouble, style: styles.doubt },
-    ]
-    if summary.stuck > 0 {
-      lines.push(Run { text: stuck_reasons(summary).join(", "), style: styles.alarm })
-    }
-
-    lines
+    [Run { text: "CAN'T READ", style: styles.doubt }, Run { text: trouble, style: styles.doubt }]
+      + reasons
   } else if summary.stuck > 0 {
-    [Run { text: "{summary.stuck.with_commas()} STUCK", style: styles.alarm }]
-      + stuck_reasons(summary).map(reason => Run { text: reason, style: Style { color: :red } })
+    [Run { text: "{summary.stuck.with_commas()} STUCK", style: styles.alarm }] + reasons
   } else if stage.norm.unusual_above() is none {
     [Run { text: "learning {stage.norm.recent.size}/{stuck.min_samples}", style: styles.muted }]
   } else {
