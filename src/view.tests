@@ -136,6 +136,18 @@ test "the selection stays on its file as others come and go" {
   expect rig.app.selected_file() is none
 }
 
+test "it stays on a file that a worker claims" {
+  var rig = Rig.new([])
+  for at, held in [[("a", 1), ("b", 2), ("c", 3)], [("b.working", 2), ("c", 3), ("d", 4)]] {
+    files = Map.of(held, ((name, inode)) => (copy name, file_numbered(inode)))
+    rig.known.observe(2s * at, [listing_of(2s * at, files), none, none])
+    rig.app.update(Frozen.of(Report.new(rig.known)))
+    if at == 0 { _ = rig.press("1{down}") }
+  }
+
+  expect rig.app.selected_file() == "b.working"
+}
+
 fn Rig.jumps(edit self, count: Int) -> Text {
   var visited = List<Text>()
   for _ in 0..count {
