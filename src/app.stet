@@ -36,9 +36,18 @@ pub fn App.selected_file(self) -> Text? {
 pub fn App.update(edit self, take latest: Frozen<Report>) {
   require latest.pipeline.stages.size == @titles.size
 
-  selected = @selected_file()
+  // The selected file may have been renamed, so it's found again by its journey.
+  selected = @selected_journey()
   @report = latest
-  if @screen is not :overview { @list_files(selected) }
+  if @screen is :overview { return }
+  @list_files(
+    if selected is some(id) { @report.pipeline.journeys.name_in(id, @stage) } else { none }
+  )
+}
+
+fn App.selected_journey(self) -> JourneyId? {
+  name = try @selected_file()
+  @report.pipeline.journeys.id_at(@stage, name) else panic("every file has a journey")
 }
 
 // Lists the selected stage's files, and selects `wanted`. If that has gone, the selection stays
@@ -105,9 +114,7 @@ fn App.next_row(self) -> Size {
 }
 
 pub fn App.open_journey(edit self) {
-  name = @selected_file() else return
-  id = @report.pipeline.journeys.id_at(@stage, name) else panic("every file has a journey")
-  @screen = :journey(id)
+  if @selected_journey() is some(id) { @screen = :journey(id) }
 }
 
 pub fn App.go_back(edit self) {

@@ -41,6 +41,12 @@ pub fn Journeys.id_at(self, stage: Size, name: Str) -> JourneyId? {
   @by_place.get((stage, copy name))
 }
 
+// The name that the journey's file has in this stage, or last had.
+pub fn Journeys.name_in(self, id: JourneyId, stage: Size) -> Text? {
+  journey = try @by_id.get(id)
+  journey.steps.first_where(step => step.stage == stage)?.name
+}
+
 // Starts a journey for a file that isn't known to have been anywhere else.
 pub fn Journeys.begin(edit self, stage: Size, name: Str, maybe_from: Doubt? = none) {
   id = JourneyId(@started)
