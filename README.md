@@ -34,15 +34,15 @@ that you name or number.
 Subfolders and hidden files aren't counted. NOTES.md has the finer rules.
 
 ## Journeys
-A journey follows a name without its extensions, so a.csv may become a.json and then a.json.gz, while
-orders.eu.csv and orders.us.csv stay apart. That part of a name is its *stem*. An unfamiliar ending
-may or may not be an extension, so a.docx has the stems a and a.docx, and orders.eu.zip has orders
-and orders.eu. Any one extension may be changed, added or dropped.
+A journey follows a name without its extensions, so a.csv may become a.json and then a.json.gz,
+while orders.eu.csv and orders.us.csv stay apart. That part of a name is its *stem*. An unfamiliar
+ending may or may not be an extension, so a.docx has the stems a and a.docx, and orders.eu.zip has
+orders and orders.eu. Any one extension may be changed, added or dropped. An extension is up to ten
+letters, or up to four letters and digits, so 1234, sha256 and in_progress are part of the name.
 
-If a file could be one of several, an exact name is
-preferred, and so is a file that has left over one that's still there. If that doesn't settle it, a
-new journey starts. Either way the journey names the other files that it may come from, unless just
-one had exactly its name.
+If a file could be one of several, an exact name is preferred, and so is a file that has left over
+one that's still there. If that doesn't settle it, a new journey starts. Either way the journey
+names the other files that it may come from, unless just one had exactly its name.
 
 Names are all that it goes by, so among files with one stem, a step can be wrong and show no doubt if:
 - The file wasn't seen in an earlier stage, or was seen in a later one first, and a namesake was.
@@ -125,7 +125,7 @@ command line, the demo, and all that's drawn.
   has a doubt that allows for the true one.
 - Another model's worker renames files in the middle of each call on the disk, and a third mounts
   and unmounts the disk.
-- On a simulated disk that hangs, at any of a reading's calls, the folder keeps its files,
-  and the other folders, the keys and quitting go on.
+- On a simulated disk that hangs, at any of a reading's calls, the folder keeps its files, and the
+  other folders, the keys and quitting go on.
 - Three scripts run the built program on real folders. One renames 1,000 of 5,000 files as it scans,
-  and one has 50,000 files, which take about 140 MB.
+  and one has 50,000 files, which take about 170 MB.

@@ -152,8 +152,8 @@ fn Journeys.pair_among(
   }
 }
 
-// Those of the journeys that a file could continue in this stage. Those of files that have
-// left come first, since they're the likelier, and a doubt only names a few.
+// Those of the journeys that a file could continue in this stage. Files that have left come first,
+// since they're the likelier, and a doubt only names a few.
 fn Journeys.open_before(self, stage: Size, ids: [JourneyId]) -> List<JourneyId> {
   var open = ids.filter(id => @by_id[id].maybe_to is none and @by_id[id].last_step().stage < stage)
   open.sort_by(id => @by_id[id].last_step().departure is none)
