@@ -44,7 +44,7 @@ type Rig {
   stopwatch: Stopwatch,
   is_mounted: Bool,
   folder: Folder = Folder.new("in"),
-  stage: Stage = Stage.new(2s),
+  stage: Stage = Stage.new(2s, limit: 3s),
 }
 
 fn Rig.new(is_mounted: Bool) -> Rig {
@@ -93,6 +93,50 @@ test "a disk that's unmounted in the middle of a reading isn't emptied" {
   rig.switch_during_scan(turn: 1)
   rig.scan()
   expect rig.stage.files.size == 2 and rig.stage.problem == "its disk has gone"
+}
+
+fn Rig.stuck(self) -> Int { @stage.files.count((_, stay) => @stage.judge(stay).is_stuck) }
+
+fn Rig.counts(self) -> (Int, Int) { (@stage.arrivals, @stage.departures) }
+
+test "a disk isn't emptied by being unmounted, even if its mount point holds a file" {
+  var rig = Rig.new(is_mounted: true)
+  for path in ["disk/c", "/tmp/bare/NOT_MOUNTED"] { Fs.files[path] = [] }
+  for _ in 0..3 { rig.scan() }
+  starts = rig.stage.files.map((name, stay) => (copy name, stay.first_seen))
+
+  rig.switch()
+  for _ in 0..10 {
+    rig.scan()
+    expect rig.stage.problem is not none and rig.stuck() == 3 and rig.counts() == (0, 0)
+  }
+
+  // It may come back under another number.
+  number = io.stat("disk")?.device
+  is_renumbered = each(false, true)
+  if is_renumbered { Fs.mount("disk") }
+  expect (io.stat("disk")?.device != number) == is_renumbered
+
+  rig.switch()
+  rig.scan()
+  expect rig.stage.problem is none and rig.stuck() == 3 and rig.counts() == (0, 0)
+  expect rig.stage.files.map((name, stay) => (copy name, stay.first_seen)) == starts
+}
+
+test "a disk that's mounted over a file is believed once something moves there" {
+  var rig = Rig.new(is_mounted: false)
+  Fs.files["/tmp/bare/NOT_MOUNTED"] = []
+  rig.scan()
+  rig.switch()
+  for _ in 0..2 {
+    rig.scan()
+    expect rig.stage.problem == "on another disk" and rig.stage.files.keys() == ["NOT_MOUNTED"]
+  }
+
+  Fs.files["disk/c"] = []
+  rig.scan()
+  expect rig.stage.problem is none and rig.counts() == (3, 1)
+  expect rig.stage.files.map((_, stay) => stay.arrival) == [:after_gap, :after_gap, :after_gap]
 }
 
 type Turn = Int where 0 <= it < 6
