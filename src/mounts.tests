@@ -1,5 +1,5 @@
 // A folder's disk is unmounted and mounted at any moment, even while it's being read. Here `in` is
-// a link, to a folder on that disk or to an empty one on another, which stands for the mount point.
+// a link, to a folder on that disk or to one on another, which stands for the mount point.
 import file_details
 import io
 import system { At, FakeDisk }
@@ -45,6 +45,7 @@ type Rig {
   is_mounted: Bool,
   folder: Folder = Folder.new("in"),
   stage: Stage = Stage.new(2s, limit: 3s),
+  departed: List<Text> = [],
 }
 
 fn Rig.new(is_mounted: Bool) -> Rig {
@@ -67,7 +68,8 @@ fn Rig.switch(edit self) {
 }
 
 fn Rig.scan(edit self) {
-  _ = @stage.observe(@folder.read(@stopwatch))
+  changes = @stage.observe(@folder.read(@stopwatch))
+  for departure in changes.left { @departed.push(departure.name) }
   _ = tasks.sleep(2s)
 }
 
@@ -145,9 +147,11 @@ type Event = scan | switch | switch_during_scan(Turn) | add(Name) | remove(Name)
 
 test "whenever its disk comes or goes, a folder shows no arrival or departure that didn't happen" (
   is_mounted: Bool,
+  has_marker: Bool,
   events: List<Event>,
 ) {
   var rig = Rig.new(is_mounted), removed = 0
+  if has_marker { Fs.files["/tmp/bare/NOT_MOUNTED"] = [] }
   var came: Map<Text, Duration> = Map.of_pairs([("a", -1h), ("b", -1h)])
   for event in events {
     match event {
@@ -164,7 +168,7 @@ test "whenever its disk comes or goes, a folder shows no arrival or departure th
       }
     }
 
-    expect rig.stage.departures <= removed
+    expect rig.stage.departures - rig.departed.count(name => name == "NOT_MOUNTED") <= removed
     for name, stay in rig.stage.files {
       if stay.arrival is :watched(absent_at) and came.get(name) is some(at) {
         expect at >= absent_at
@@ -174,6 +178,7 @@ test "whenever its disk comes or goes, a folder shows no arrival or departure th
 
   // Refusing every reading won't do. Once the disk is back, the folder is watched as before.
   if not rig.is_mounted { rig.switch() }
+  if rig.stage.files.has("NOT_MOUNTED") { rig.scan() }  // so that d is seen to come
   for name in ["d", "e"] {
     Fs.files["disk/{name}"] = []
     rig.scan()
@@ -181,4 +186,52 @@ test "whenever its disk comes or goes, a folder shows no arrival or departure th
 
   expect rig.stage.files.keys().sorted() == came.keys().sorted() + ["d", "e"]
   expect rig.stage.files["e"].arrival is :watched(_)
+}
+
+table Volume | path: Str {
+  own        | "disk"
+  bare       | "/tmp/bare"
+  spare      | "spare"
+}
+
+// A name is added if the folder lacks it, and otherwise removed. Clutter isn't counted as a file.
+type Change = mount(Volume) | add_or_remove(Name) | replace(Name) | write(Name) | clutter | nothing
+
+test "a folder on another disk is believed just when README.md says" (changes: List<Change>) {
+  var rig = Rig.new(is_mounted: true)
+  for path in ["/tmp/bare/NOT_MOUNTED", "spare/c"] { Fs.files[path] = [] }
+  Fs.mount("spare")
+  rig.scan()
+
+  var mounted = Volume.own, believed = Volume.own, has_moved = false
+  for at, change in changes {
+    match change {
+      :mount(volume) => if volume != mounted {
+        file_details.make_symlink(system.any_path(volume.path), "next")
+        switch_disks()
+        (mounted, has_moved) = (volume, false)
+      }
+      :add_or_remove(name) => {
+        path: Path = "in/{name.name}"
+        if io.exists(path) { io.remove(path) } else { io.save(path, "") }
+        has_moved = true
+      }
+      :replace(name) => {
+        io.save("in/{name.name}", "x".repeat(at + 1))
+        has_moved = true
+      }
+      :write(name) => if io.exists("in/{name.name}") { io.open_to_write("in/{name.name}").add("x") }
+      :clutter => for name in [".{at}", "{at}/a"] { Fs.files["{mounted.path}/{name}"] = [] }
+      :nothing => {}
+    }
+
+    known = rig.stage.files.keys().sorted()
+    held = io.list_names("in").filter(name => name[0].is_letter())
+    has_evidence = known.is_empty() or held.any(name => known.has(name)) or has_moved
+    if not held.is_empty() and has_evidence { believed = mounted }
+
+    rig.scan()
+    expect (rig.stage.problem is none) == (believed == mounted)
+    expect rig.stage.files.keys().sorted() == if believed == mounted { held } else { known }
+  }
 }
