@@ -1,10 +1,6 @@
 # Notes
 
 ## Open questions about the spec
-- Should a folder that turns up on another disk be believed if it has none of its old files? Today
-  any file will do. So if the bare mount point holds one, such as NOT_MOUNTED, an unmounted disk's
-  files count as having left, which rule 3 doesn't allow. Not believing it would keep the rule, and
-  leave a folder that has really moved to another disk unreadable until a restart.
 - Should a renamed file have to keep its modification time, if its two names may be different items?
   Today invoice.bigco.zip takes over the wait of invoice.acme.zip if it's made with that one's inode
   in the scan in which that one is deleted, as is likely on ext4. That can show a false "stuck".
@@ -20,6 +16,7 @@
 2. Nothing is called stuck unless its wait is unusual for its stage or passes my limit, and I'm told
    which.
 3. A folder that can't be read never looks emptied: its files stay, and none counts as having left.
+   Nor do an unmounted disk's files, within the limits that README.md gives.
 4. A wait is never overstated. If the monitor didn't see a file arrive, it says "at least", and
    doesn't learn the stage's typical wait from that file. The one exception is a file that's deleted
    and remade between two readings with the same inode and stem, as README.md says.
@@ -41,8 +38,9 @@
   needs a longer `--every`.
 - What comes or goes during a gap counts in the totals, but not in the rates or the typical wait.
 - A file in an unreadable folder stays stuck if it was, but its wait doesn't grow.
-- An empty folder on another disk than before counts as unreadable, since that's how an unmounted
-  disk looks. It's believed again once it has a file. Any change of disk is a gap.
+- On a disk that isn't yet believed, a file that's renamed or replaced counts as one that has come or
+  gone. One that only grows doesn't, and nor does a hidden file or a subfolder.
+- Any change of disk is a gap.
 - A folder is unreadable while it keeps listing a file that can't be looked up.
 - A folder that's missing at the start isn't an error. Its first reading counts as its start.
 - A name holds a new file when its inode has changed, and so has its size, its modification time or

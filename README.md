@@ -33,6 +33,19 @@ that you name or number.
 
 Subfolders and hidden files aren't counted. NOTES.md has the finer rules.
 
+## Unmounted disks
+A folder that's on another disk than at its last good reading may be a bare mount point. So it shows
+CAN'T READ, with its last known files, until it holds a file and one of these is true:
+- The stage has no last known files.
+- It holds a file with the name of one of those.
+- A file has come or gone there since the folder turned up on that disk.
+
+A return to the disk of the last good reading is believed at once. The rule has these limits:
+- A write to a bare mount point that adds or removes a file, or a namesake there of a last known
+  file, gets it believed. **The unmounted disk's files then count as having left.**
+- A real new disk may be unreadable until something moves there.
+- A disk that both goes and returns in the course of one reading isn't seen to change.
+
 ## Journeys
 A journey follows a name without its extensions, so a.csv may become a.json and then a.json.gz,
 while orders.eu.csv and orders.us.csv stay apart. That part of a name is its *stem*. An unfamiliar
@@ -124,7 +137,8 @@ command line, the demo, and all that's drawn.
   timed waits. Within the limits under "Journeys", it also checks that each step is the true one, or
   has a doubt that allows for the true one.
 - Another model's worker renames files in the middle of each call on the disk, and a third mounts
-  and unmounts the disk.
+  and unmounts the disk, over a mount point that may hold a file. A fourth switches among three
+  disks, and checks when each is believed.
 - On a simulated disk that hangs, at any of a reading's calls, the folder keeps its files, and the
   other folders, the keys and quitting go on.
 - Three scripts run the built program on real folders. One renames 1,000 of 5,000 files as it scans,

@@ -15,8 +15,11 @@ const max_looks = 3
 // be large.
 const time_to_answer = 30s
 
-// `device` is the disk that the folder was on at its last good reading.
-pub type Folder { path: Path, device: Int? = none }
+// The disk that a folder was found on, and the files that it held there.
+data Sighting { device: Int, files: Map<Text, FileFacts> }
+
+// `unbelieved` is the latest reading since the last good one to find the folder on another disk.
+pub type Folder { path: Path, last_good: Sighting? = none, unbelieved: Sighting? = none }
 
 pub fn Folder.new(path: Path) -> Folder { Folder { path } }
 
@@ -81,11 +84,36 @@ pub fn Folder.read(edit self, stopwatch: Stopwatch) -> Reading {
   device = device_after else return :unreadable("no such folder")
   if device_before != device { return :unreadable("its disk changed") }
   files = files_among(entries)
-  is_on_new_disk = @device is some(before) and before != device
-  if is_on_new_disk and files.is_empty() { return :unreadable("its disk has gone") }
+  found = Sighting { device, files }
+  is_on_new_disk = @last_good is some(known) and known.device != device
+  if not @believes(found) {
+    @unbelieved = found
+    return :unreadable(if files.is_empty() { "its disk has gone" } else { "on another disk" })
+  }
 
-  @device = device
+  (@last_good, @unbelieved) = (found, none)
   :listed(Listing { skipped: entries.size - files.size, files, started, ended, is_on_new_disk })
+}
+
+// A folder on another disk may be a bare mount point, even if it holds a file such as NOT_MOUNTED.
+// But a mount point has none of the folder's files, and nothing moves there.
+fn Folder.believes(self, found: Sighting) -> Bool {
+  known = @last_good else return true
+  if found.device == known.device { return true }
+  if found.files.is_empty() { return false }
+  known.files.is_empty()
+    or found.files.any((name, _) => known.files.has(name))
+    or (@unbelieved is some(before) and has_moved(before, found))
+}
+
+// True if a file came or went between two sightings on one disk.
+fn has_moved(before: Sighting, after: Sighting) -> Bool {
+  if before.device != after.device { return false }
+  stayed = before.files.count((name, facts) => {
+    after.files.get(name) is some(later) and not facts.is_replaced_by(later)
+  })
+
+  stayed < max(before.files.size, after.files.size)
 }
 
 spec fn was_always_listed(name: Str) -> Bool {

@@ -99,7 +99,7 @@ test "a folder whose last file leaves before it's looked up is empty" {
 
 test "an empty folder on another disk isn't the same folder emptied" {
   io.make_folders("in")
-  var folder = Folder { path: "in", device: -1 }
+  var folder = Folder { path: "in", last_good: Sighting { device: -1, files: Map() } }
   expect folder.summary() == "its disk has gone"
   expect folder.summary() == "its disk has gone"
 
