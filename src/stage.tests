@@ -74,6 +74,37 @@ test "a file that's written to, or only renumbered, goes on waiting" {
   expect stage.counts() == (1, 0, 0) and stage.files["a"].wait() == 2s
 }
 
+// The file with this inode, or another that has been given it, as written to later.
+fn written_later(inode: Int) -> FileFacts { FileFacts { ..file_numbered(inode + 100), inode } }
+
+test "a new file with a deleted one's inode isn't stuck, if their unfamiliar endings differ" {
+  (deleted, made) = each(("invoice.acme.zip", "invoice.bigco.zip"), ("report.mon", "report.tue"))
+  var stage = Stage.new(2s, limit: 3s)
+  _ = stage.observe(listed(0s, ""))
+  for at in [2s, 4s, 6s] {
+    _ = stage.observe(listing_of(at, Map.of_pairs([(deleted, file_numbered(1))])))
+  }
+
+  expect stage.judge(stage.files[deleted]) == :over_limit
+  _ = stage.observe(listing_of(8s, Map.of_pairs([(made, written_later(1))])))
+  expect stage.counts() == (0, 2, 1) and stage.judge(stage.files[made]) == :fine
+}
+
+test "such a rename keeps the wait if the file isn't written to, and any other even if it is" {
+  before: List<(Text, FileFacts)> = [
+    ("a.new", file_numbered(1)),
+    ("b.csv.part", file_numbered(2)),
+    ("c.log", file_numbered(3)),
+  ]
+  after: List<(Text, FileFacts)> = [
+    ("a.cur", file_numbered(1)),
+    ("b.csv", written_later(2)),
+    ("c.log.claimed", written_later(3)),
+  ]
+  stage = stage_after([listing_of(0s, Map.of_pairs(before)), listing_of(2s, Map.of_pairs(after))])
+  expect stage.counts() == (3, 0, 0) and stage.files.all((_, stay) => stay.wait() == 2s)
+}
+
 test "only a file that was seen to arrive and to leave teaches the typical wait" {
   stage = stage_after([
     listed(0s, "old"),
