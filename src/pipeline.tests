@@ -161,6 +161,37 @@ test "whichever extension is changed, added or dropped, a file keeps its wait an
   expect pipeline.route(1, output) == "0:{renamed} 1:{output}" and pipeline.doubt(1, output) is none
 }
 
+fn has_unfamiliar_extra(endings: [Ending], others: [Ending]) -> Bool {
+  [Ending.log, :claimed, :eu, :mp4].any(word => {
+    endings.count(ending => ending == word) > others.count(ending => ending == word)
+  })
+}
+
+test "names that each have an unfamiliar ending of their own are one file only with one time" (
+  middle: List<Ending>,
+  is_packed: (Bool, Bool),
+  before: Ending?,
+  after: Ending?,
+  is_written: Bool,
+) {
+  var first = copy middle, second = copy middle
+  if before is some(ending) { first.push(ending) }
+  if after is some(ending) { second.push(ending) }
+  if is_packed.0 { first.push(:gz) }
+  if is_packed.1 { second.push(:gz) }
+  (from, to) = (name_of(first, none), name_of(second, none))
+
+  var pipeline = after_scans(["||"])
+  pipeline.play_files([(from, 1)])
+  facts = FileFacts { ..file_numbered(if is_written { 2 } else { 1 }), inode: 1 }
+  pipeline.observe(4s, [listing_of(4s, Map.of_pairs([(to, facts)])), none, none])
+
+  may_differ = has_unfamiliar_extra(first, second) and has_unfamiliar_extra(second, first)
+  is_one_file = names.share_a_stem(from, to) and not (is_written and may_differ)
+  expect pipeline.counts() == if is_one_file { (1, 0) } else { (2, 1) }
+  expect pipeline.stages[0].files[to].wait() == if is_one_file { 2s } else { 0s }
+}
+
 test "files that differ before their format stay apart, even if they move on together" (
   ending: Ending,
 ) {

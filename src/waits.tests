@@ -32,7 +32,9 @@ fn Ledger.wait_of(self, name: Str, file: File, look: Look) -> Wait? {
   for old_name, wait in @waits {
     if (wait.file.stem, wait.file.facts.inode) != (file.stem, file.facts.inode) { continue }
     is_name_reused = old_name != name and (@waits.has(name) or look.files.has(old_name))
-    if not is_name_reused or wait.file.facts.modified == file.facts.modified { return wait }
+    has_other_day = [".mon", ".tue"].all(day => name.contains(day) != old_name.contains(day))
+    is_unchanged = wait.file.facts.modified == file.facts.modified
+    if is_unchanged or not (is_name_reused or has_other_day) { return wait }
   }
 
   none

@@ -6,7 +6,7 @@ import ./readings { FileFacts, Listing, Reading }
 
 // There are few names, so that files often take one that another has had.
 pub type Stem = a | b
-pub type Ending = csv | xml | txt
+pub type Ending = csv | xml | txt | mon | tue  // The monitor doesn't know the last two.
 
 // One file's time in one folder. Each has its own `number`, and `item` is the piece of work, which
 // stays the same from stage to stage. A spent file's output has already been written.
@@ -212,7 +212,7 @@ pub fn busy_rounds(seed: u64) -> List<Round> {
 }
 
 fn busy_action(edit dice: random.Rng) -> Action {
-  (pick, ending, is_rare) = (dice.below(12), Ending.all[dice.below(3)], dice.below(4) == 0)
+  (pick, ending, is_rare) = (dice.below(12), Ending.all[dice.below(5)], dice.below(4) == 0)
   match dice.below(21) {
     0..=3 => :create(if dice.below(4) == 0 { :b } else { :a }, ending, is_rare)
     4..=10 => :pass_on(
