@@ -1,13 +1,6 @@
 # Notes
 
 ## Open questions about the spec
-- Should a renamed file have to keep its modification time, if its two names may be different items?
-  Today invoice.bigco.zip takes over the wait of invoice.acme.zip if it's made with that one's inode
-  in the scan in which that one is deleted, as is likely on ext4. That can show a false "stuck".
-  Asking for the same time would stop it, and restart the wait of a file that's written to and
-  renamed from a.new to a.cur between two scans, which rule 7 doesn't allow.
-- Do workers mark files with endings such as .1234 or .in_progress? Today those are part of the name,
-  so adding one restarts the wait. Taking them for extensions would mix up batch.0041 and batch.0042.
 - How long may a file be in no folder, and still be taken for the source of a namesake with no doubt
   shown? Today it's for as long as its journey is kept, which in a quiet pipeline may be weeks.
 

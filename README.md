@@ -69,9 +69,10 @@ stuck reason and its journey, and is neither a departure nor an arrival. That ho
 renamed in the middle of a scan, or while the folder can't be read.
 
 The rule is that **a file with the same inode and a stem in common with one in the last scan is the
-same file.** The rule has these limits:
-- A file that's deleted and remade between two scans, with the same inode and the same name or stem,
-  goes on waiting. **That can show a false "stuck".** Once a scan has found it gone, a new file
+same file.** But if each name has an unfamiliar ending that the other lacks, as invoice.acme.zip and
+invoice.bigco.zip do, the modification time has to be unchanged too. The rule has these limits:
+- A file that's deleted and remade between two scans, with the same inode and a name that meets the
+  rule, goes on waiting. **That can show a false "stuck".** Once a scan has found it gone, a new file
   always starts from zero.
 - On a disk that keeps no status-change time, so does a copy with the same name, size and
   modification time, since that's how a file looks when a network disk has renumbered it.
@@ -79,6 +80,8 @@ same file.** The rule has these limits:
   - A rename that changes the inode, or leaves no stem in common, as from a.csv to a.csv.1234.
   - A file that's both written to and renamed between two scans, if another file had its new name or
     has taken its old one. That looks just like a new file with a reused inode.
+  - A file that's both written to and renamed from one unfamiliar ending to another, as from a.new to
+    a.cur, between two scans.
 - A rename may be missed if files of that stem come, go or are renamed more than once while the
   folder is being read. A reading of 5,000 files takes about 30 ms.
 
@@ -110,8 +113,9 @@ write.
   half of that around its departure. That's about one interval when the scans keep their pace, and
   supposes that the file wasn't taken for another.
 - A file that's taken for a renamed one keeps that one's start, and whether it was seen to arrive.
-  It has the same inode and a stem in common, and the old name no longer has that inode. Finding
-  every rename, and working out the stems, are only tested.
+  It has the same inode and a stem in common, and the old name no longer has that inode. If each
+  name has an unfamiliar ending of its own, it has the same modification time too. Finding every
+  rename, and working out the stems and endings, are only tested.
 
 **Stuck files**
 - A wait is stuck exactly when it's over the limit or unusual, and the verdict says which. An

@@ -32,6 +32,19 @@ pub fn share_a_stem(one: Str, other: Str) -> Bool {
   [stem(one), long_stem(one)].any(own => own == stem(other) or own == long_stem(other))
 }
 
+// True of names that only share a stem once each has lost an unfamiliar ending that the other
+// lacks, as invoice.acme.zip and invoice.bigco.zip do.
+pub fn have_rival_endings(one: Str, other: Str) -> Bool {
+  (some(own), some(others)) = (unfamiliar_ending(one), unfamiliar_ending(other)) else return false
+  own != others and stem(one) == stem(other)
+}
+
+// The ending that the long stem keeps and the stem doesn't, if there is one.
+fn unfamiliar_ending(name: Str) -> Str? {
+  long = long_stem(name)
+  if long.size > stem(name).size { long.cut_last('.').1 } else { none }
+}
+
 // Returns the name without anything that could be an extension, so it's the same for any names that
 // share a stem.
 pub fn family(name: Str) -> Str {

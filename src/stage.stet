@@ -246,11 +246,13 @@ spec fn is_old_name(name: Str, renamed: Map<Text, Text>) -> Bool {
 }
 
 // No file takes over the wait of one with another stem or inode, or of one that has kept its name.
+// If the names may be those of two items, it needs the same modification time too.
 spec fn may_be_renamed(from: Str, to: Str, files: Map<Text, Stay>, listing: Listing) -> Bool {
   files.get(from) is some(before)
     and listing.files.get(to) is some(facts)
     and before.facts.inode == facts.inode
     and names.share_a_stem(from, to)
+    and (before.facts.modified == facts.modified or not names.have_rival_endings(from, to))
     and listing.files.get(from)?.inode != facts.inode
 }
 
@@ -275,7 +277,11 @@ fn find_renames(files: Map<Text, Stay>, listing: Listing) -> Map<Text, Text> {
 
     if files.get(to)?.facts.inode == facts.inode { continue }
     edit old_names = vacated.get(readings.identity(to, facts.inode)) else continue
-    at = old_names.find_where(name => names.share_a_stem(name, to)) else continue
+    at = old_names.find_where(name => {
+      names.share_a_stem(name, to)
+        and (files[name].facts.modified == facts.modified or not names.have_rival_endings(name, to))
+    }) else continue
+
     from = old_names.remove(at)
 
     // Where names are used over and over, a new file often gets the inode of one that has left.
