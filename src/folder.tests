@@ -97,6 +97,16 @@ test "a folder whose last file leaves before it's looked up is empty" {
   expect folder.summary() == ", 0 skipped"
 }
 
+test "so is one where each look lists another file that leaves, but not the same one" {
+  io.make_folders("in")
+  var folder = Folder.new("in")
+  for number in 1..=3 { Fs.list.answer_next(:ok(["k{number}.csv"])) }
+  expect folder.summary() == ", 0 skipped"
+
+  for _ in 0..3 { Fs.list.answer_next(:ok(["k1.csv"])) }
+  expect folder.summary() == "can't look up files"
+}
+
 test "an empty folder on another disk isn't the same folder emptied" {
   io.make_folders("in")
   var folder = Folder { path: "in", last_good: Sighting { device: -1, files: Map() } }
