@@ -180,6 +180,11 @@ fn entries_in(path: Path) -> Map<Text, Metadata> {
     every name: Text { was_found_if_always_listed(name) }
   }
 
+  // Files that leave don't spoil a reading. It takes a name that's listed at every look.
+  claim if fails ListedButMissing(_) {
+    any name: Text { was_always_listed(name) and not was_never_missed(name) }
+  }
+
   var listed = io.list_names(path)
   var entries = look_up(path, listed)
   var never_found = listed.filter(name => not entries.has(name) and not name.starts_with("."))

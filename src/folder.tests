@@ -107,6 +107,39 @@ test "so is one where each look lists another file that leaves, but not the same
   expect folder.summary() == "can't look up files"
 }
 
+// A name that's listed from one look to another, and that no lookup finds. If that's all three
+// looks, the disk is damaged. Otherwise its file has just left.
+type Look = Int where 0 <= it < 3
+data Unfound { from: Look, to: Look, is_hidden: Bool }
+
+test "files that leave never make a folder unreadable, and a name that stays unfound does" (
+  unfound: List<Unfound>,
+  has_file: Bool,
+) {
+  io.make_folders("in")
+  if has_file { Fs.files["in/a.csv"] = [] }
+  present = io.list_names("in")
+  for look in 0..3 {
+    var listed = copy present
+    for number, name in unfound {
+      if name.from <= look <= name.to {
+        listed.push("{if name.is_hidden { "." } else { "k" }}{number}")
+      }
+    }
+
+    Fs.list.answer_next(:ok(listed.sorted()))
+  }
+
+  damaged = unfound.filter(name => (name.from, name.to) == (0, 2))
+  var folder = Folder.new("in")
+  expect folder.summary()
+    == if damaged.any(name => not name.is_hidden or not has_file) {
+      "can't look up files"
+    } else {
+      "{present.join(" ")}, 0 skipped"
+    }
+}
+
 test "an empty folder on another disk isn't the same folder emptied" {
   io.make_folders("in")
   var folder = Folder { path: "in", last_good: Sighting { device: -1, files: Map() } }
