@@ -21,6 +21,7 @@
    the limits.
 8. A file that really leaves is counted once, and a new file never inherits the wait of one that was
    seen to leave.
+9. Files merely leaving never make a folder unreadable.
 
 ## Other rules
 - Hidden files are those whose names begin with a dot. An open stage says how many of those and of
@@ -34,7 +35,9 @@
 - On a disk that isn't yet believed, a file that's renamed or replaced counts as one that has come or
   gone. One that only grows doesn't, and nor does a hidden file or a subfolder.
 - Any change of disk is a gap.
-- A folder is unreadable while it keeps listing a file that can't be looked up.
+- A folder is unreadable if all three looks of a reading list the same name, and no lookup finds it.
+  A name that's remade and taken three times in that moment looks the same. A hidden name only
+  counts if nothing else is found.
 - A folder that's missing at the start isn't an error. Its first reading counts as its start.
 - A name holds a new file when its inode has changed, and so has its size, its modification time or
   its status-change time. If only the inode has, it's taken that a network disk has renumbered it.

@@ -94,8 +94,10 @@ write.
 - A listing is never taken for a good one if any part of it fails. It has every file that was there
   at each look, apart from hidden ones, and only files that a lookup found, with the details found.
   It's refused if a file was listed at each look and never found, and it finds nothing at all only
-  if the disk listed no names. That a file renamed meanwhile is listed just once is only tested, and
-  so are the listing's times.
+  if no name was listed at each look. That a file renamed meanwhile is listed just once is only
+  tested, and so are the listing's times.
+- Names that lookups don't find only get a listing refused if one of them was listed at each look.
+  That files can't make a folder unreadable in another way by leaving is only tested.
 - A stage has exactly the files of its last good listing. Without a new one it keeps its files and
   their waits, and counts no departure. Passing each folder's listing to its stage is only tested.
 - A stage's backlog equals what was there at the start, plus arrivals, less departures. The files

@@ -58,9 +58,9 @@ pub fn Folder.read(edit self, stopwatch: Stopwatch) -> Reading {
     }
   }
 
-  // It's only found to hold nothing at all if the disk said so, in a list with no names.
+  // It's only found to hold nothing at all if no name, even a hidden one, was listed at every look.
   claim if result is :listed(listing) and listing.files.is_empty() and listing.skipped == 0 {
-    any io.list_names(_) returned listed { listed.is_empty() }
+    every name: Text { not was_always_listed(name) }
   }
 
   path = @path
@@ -166,7 +166,7 @@ type ListedButMissing {}
 // `io.list` won't do, since it hides the names that have gone by the time that it looks them up.
 fn entries_in(path: Path) -> Map<Text, Metadata> {
   claim if succeeds and result.is_empty() {
-    any io.list_names(_) returned listed { listed.is_empty() }
+    every name: Text { not was_always_listed(name) }
   }
 
   claim if succeeds { were_looked_up(result) }
@@ -187,14 +187,24 @@ fn entries_in(path: Path) -> Map<Text, Metadata> {
 
   var listed = io.list_names(path)
   var entries = look_up(path, listed)
-  var never_found = listed.filter(name => not entries.has(name) and not name.starts_with("."))
+  var never_found = listed.filter(name => not entries.has(name))
   for _ in 1..max_looks {
     invariant were_looked_up(entries)
     invariant every name: Text {
       if was_always_there(name) { entries.has(name) }
     }
 
-    invariant every name: Text { was_found_if_always_listed(name) or never_found.has(name) }
+    invariant every name in never_found {
+      listed.has(name) and was_always_listed(name) and not was_never_missed(name)
+    }
+
+    invariant every name: Text {
+      if was_always_listed(name) { was_found(name) or never_found.has(name) }
+    }
+
+    invariant every name: Text {
+      if was_always_listed(name) and entries.is_empty() { never_found.has(name) }
+    }
 
     latest = io.list_names(path)
     if latest == listed and latest.all(name => entries.has(name)) { break }
@@ -209,8 +219,11 @@ fn entries_in(path: Path) -> Map<Text, Metadata> {
     listed = latest
   }
 
-  if not never_found.is_empty() { fail ListedButMissing {} }
-  if entries.is_empty() and not listed.is_empty() { fail ListedButMissing {} }
+  // A hidden name isn't counted, so it's only a sign of damage if nothing else was found either.
+  if never_found.any(name => entries.is_empty() or not name.starts_with(".")) {
+    fail ListedButMissing {}
+  }
+
   entries
 }
 
@@ -247,6 +260,7 @@ fn look_up(path: Path, listed: [Text]) -> Map<Text, Metadata> {
 fn merge(edit entries: Map<Text, Metadata>, later: Map<Text, Metadata>) {
   claim every name, stat in entries { later.get(name) == stat or (old entries).get(name) == stat }
   claim every name, _ in later { entries.has(name) }
+  claim if entries.is_empty() { (old entries).is_empty() }
   claim every name, _ in old entries {
     entries.has(name) or any other, _ in later { names.family(other) == names.family(name) }
   }
