@@ -87,6 +87,18 @@ test "files whose trails ended in doubt may turn up for ten minutes" {
   expect pipeline.doubt(1, "a.txt") is none
 }
 
+test "one lost file doesn't put every later run in doubt" {
+  var pipeline = after_scans(["export.csv||"] + List.filled(29, "||"))
+  for minute in 1..=14 {
+    play(edit pipeline, ["export.csv||"])
+    own = pipeline.journeys.id_at(0, "export.csv")
+    play(edit pipeline, ["|export.json|"])
+    expect (pipeline.doubt(1, "export.json") is none) == (minute >= 12)
+    expect (pipeline.journeys.id_at(1, "export.json") == own) == (minute > 1)
+    play(edit pipeline, List.filled(28, "||"))
+  }
+}
+
 test "an exact name leaves no doubt, unless two files have it" {
   expect after_scans(["a.csv a.xml||", "a.xml|a.csv|"]).doubt(1, "a.csv") is none
   expect after_scans(["a.csv|a.csv|", "a.csv||a.csv"]).doubt(2, "a.csv")
