@@ -2,7 +2,7 @@ import ./journeys { Journey }
 import ./names
 import ./pairing { Doubt }
 import ./readings { FileFacts }
-import ./samples { file_numbered, listed, listing_of, play }
+import ./samples { file_numbered, listed, listing_of, play, play_at }
 import ./stuck { Verdict }
 
 fn after_scans(scans: [Str]) -> Pipeline {
@@ -97,6 +97,78 @@ test "one lost file doesn't put every later run in doubt" {
     expect (pipeline.journeys.id_at(1, "export.json") == own) == (minute > 1)
     play(edit pipeline, List.filled(28, "||"))
   }
+}
+
+// When a worker removes its input: before it writes its output, with it, after it, or only once the
+// whole run is done.
+type Removal = early | at_once | late | last
+data Worker { removal: Removal, keeps_name: Bool }
+
+// The scans that see one file go through all three stages, and its last name.
+fn run_through(workers: [Worker; 2]) -> (List<Text>, Text) {
+  var held: List<Text> = ["n.csv", "", ""], scans: List<Text> = ["n.csv||"]
+  for stage, worker in workers {
+    output: Text = if worker.keeps_name { held[stage] } else { ["n.json", "n.pdf"][stage] }
+    if worker.removal is :early | :at_once { held[stage] = "" }
+    if worker.removal is :early { scans.push(held.join("|")) }
+    held[stage + 1] = output
+    scans.push(held.join("|"))
+    if worker.removal is :late { held[stage] = "" }
+  }
+
+  (scans, held[2])
+}
+
+test "however runs go through, they're in doubt for ten minutes after a loss, and then they aren't" (
+  workers: [Worker; 2],
+  is_lost_later: Bool,
+) {
+  period = each(20s, 1m, 299s, 10m, 1h)
+  (scans, output) = run_through(workers)
+  var pipeline = after_scans(["||", if is_lost_later { "|n.json|" } else { "n.csv||" }, "||"])
+  var first_run_ended = 0s, was_in_doubt = false
+  for run in 1..=(10m.seconds() / period.seconds() + 4) {
+    began = period * run
+    play_at(edit pipeline, began, scans[0])
+    own = pipeline.journeys.id_at(0, "n.csv")
+    for at in 1..scans.size { play_at(edit pipeline, began + 2s * at, scans[at]) }
+
+    steps = pipeline.journey(2, output).steps
+    is_in_doubt = steps.any(step => step.maybe_from is not none)
+    ended = began + 2s * scans.size
+    if run == 1 {
+      // The last worker's exact name may settle it.
+      expect is_in_doubt or (is_lost_later and workers.all(worker => worker.keeps_name))
+      (first_run_ended, was_in_doubt) = (ended, is_in_doubt)
+    } else if ended - period <= 10m {
+      expect is_in_doubt == was_in_doubt
+    } else if began - first_run_ended > 10m {
+      expect not is_in_doubt and steps.size == 3 and pipeline.journeys.id_at(2, output) == own
+    }
+
+    play_at(edit pipeline, ended, "||")
+  }
+}
+
+test "runs that share a folder stay in doubt, however long that goes on" {
+  var pipeline = after_scans(["a.csv||"])
+  for minute in 1..=30 {
+    play_at(edit pipeline, 1m * minute, "a.csv a.xml||")
+    play_at(edit pipeline, 1m * minute + 2s, "{["a.csv", "a.xml"][minute % 2]}|a.json|")
+    expect pipeline.doubt(1, "a.json") is not none
+  }
+
+  // The last of them may still turn up, so the next isn't sure, though it's alone.
+  for at, scan in ["||", "a.txt||", "a.txt|a.json|"] { play_at(edit pipeline, 31m + 2s * at, scan) }
+  expect pipeline.doubt(1, "a.json") is not none
+}
+
+test "a file whose doubt is over is still the source, if it has the exact name or no rival" {
+  var pipeline = after_scans(["a.csv a.xml||", "a.xml|a.json|", "||"])
+  (waiting, output) = each(("a.txt", "a.xml"), ("", "a.pdf"))
+  play_at(edit pipeline, 11m, "{waiting}||")
+  play_at(edit pipeline, 11m + 2s, "{waiting}|{output}|")
+  expect pipeline.route(1, output) == "0:a.xml 1:{output}"
 }
 
 test "an exact name leaves no doubt, unless two files have it" {

@@ -27,10 +27,11 @@ pub fn denied() -> Reading { :unreadable("permission denied") }
 
 // Plays scans that are 2s apart. Each is written as "a b | c | ?", where ? can't be read.
 pub fn play(edit known: Pipeline, scans: [Str]) {
-  for scan in scans {
-    now = 2s * known.scans
-    known.observe(now, scan.split('|').map(names => {
-      if names.trim() == "?" { some(denied()) } else { some(listed(now, names)) }
-    }))
-  }
+  for scan in scans { play_at(edit known, 2s * known.scans, scan) }
+}
+
+pub fn play_at(edit known: Pipeline, now: Duration, scan: Str) {
+  known.observe(now, scan.split('|').map(names => {
+    if names.trim() == "?" { some(denied()) } else { some(listed(now, names)) }
+  }))
 }
