@@ -1,6 +1,10 @@
 # Notes
 
 ## Open questions about the spec
+- Should a doubt end if each output appears while the next input is already waiting? It does today,
+  since a worker that's always one run behind looks just like one that writes its output first and
+  has lost a file. After ten minutes, such a worker's outputs are shown with the wrong run, and no
+  doubt. Keeping the doubt would let one lost file put every later run in doubt again.
 - How long may a file be in no folder, and still be taken for the source of a namesake with no doubt
   shown? Today it's for as long as its journey is kept, which in a quiet pipeline may be weeks.
 
@@ -50,7 +54,8 @@
   move.
 - A journey only goes forward. A file that's sent back to an earlier stage starts a new one.
 - A file whose next step was in doubt is named as a possible source until ten minutes after it left.
-  So a name that's reused more often than that stays in doubt once it has been.
+  If it was only in doubt because of earlier files, that ends when their ten minutes do.
+- Namesakes that are in one folder together aren't going through alone, so their doubt is a new one.
 - Files that are there at the start aren't joined to namesakes in earlier stages.
 - The journey of a file that's in no folder is kept for ten minutes, and after that while it's among
   the latest 10,000.

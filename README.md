@@ -57,10 +57,15 @@ If a file could be one of several, an exact name is preferred, and so is a file 
 one that's still there. If that doesn't settle it, a new journey starts. Either way the journey
 names the other files that it may come from, unless just one had exactly its name.
 
+A doubt doesn't keep itself alive. Once the files that were first in doubt have been gone for over
+ten minutes, a run that goes through alone shows none.
+
 Names are all that it goes by, so among files with one stem, a step can be wrong and show no doubt if:
 - The file wasn't seen in an earlier stage, or was seen in a later one first, and a namesake was.
 - Its extension changed to give it exactly the name of another file in an earlier stage.
 - It, or a file that it was in doubt with, turns up more than ten minutes after it left.
+- Its worker has been a run behind since the files that were first in doubt left, over ten minutes
+  ago. That looks just like one lost file.
 - It met one of the limits on renamed files.
 
 ## Renamed files

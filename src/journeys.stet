@@ -11,9 +11,30 @@ const min_memory = 10m
 
 pub type JourneyId = distinct Int
 
+// How a file came to be one of several that an arrival could be. An inherited doubt is only due to
+// files that were in doubt already, and `since` is when the last of the first-hand ones left.
+pub type Suspicion = first_hand | inherited(since: Duration)
+
 // A file in a stage. While it's still there, the Stage has its wait. `maybe_from` has the files
 // that it may have come from, other than the journey's step before.
-pub data Step { stage: Size, name: Text, maybe_from: Doubt? = none, departure: Departure? = none }
+pub data Step {
+  stage: Size,
+  name: Text,
+  found_at: Duration,
+  maybe_from: Doubt? = none,
+  suspicion: Suspicion? = none,
+  departure: Departure? = none,
+}
+
+// A doubt about where a file went lasts for `min_memory` from this time. An inherited one keeps the
+// time that it came with, or a name that's used often would never get out of doubt.
+fn Step.suspected_since(self, now: Duration) -> Duration? {
+  left = @departure?.noticed else now
+  match try @suspicion {
+    :first_hand => left
+    :inherited(since) => min(since, left)
+  }
+}
 
 // `stems` has those of every name that its file has had.
 pub data Journey { steps: List<Step>, stems: List<Text> = [], maybe_to: Doubt? = none }
@@ -48,10 +69,10 @@ pub fn Journeys.name_in(self, id: JourneyId, stage: Size) -> Text? {
 }
 
 // Starts a journey for a file that isn't known to have been anywhere else.
-pub fn Journeys.begin(edit self, stage: Size, name: Str, maybe_from: Doubt? = none) {
+pub fn Journeys.begin(edit self, stage: Size, name: Str, now: Duration, maybe_from: Doubt? = none) {
   id = JourneyId(@started)
   @started += 1
-  @by_id[id] = Journey { steps: [Step { stage, name, maybe_from }] }
+  @by_id[id] = Journey { steps: [Step { stage, name, found_at: now, maybe_from }] }
   @place(id, stage, name)
 }
 
@@ -123,23 +144,35 @@ fn Journeys.pair_among(
   arrived: [Text],
   now: Duration,
 ) {
-  ids = @open_before(stage, namesakes)
-  candidates = ids.map(id => {
-    last = @by_id[id].last_step()
-    Candidate { name: last.name, has_left: last.departure is not none }
-  })
+  open = @open_before(stage, namesakes)
+  unsettled = @unsettled_before(stage, namesakes, now)
+  (current, leftovers) = @split_leftovers(open)
+  old_doubt = (unsettled + leftovers).filter_map(step => step.suspected_since(now)).max()
+  suspicion: Suspicion = if old_doubt is some(since) and @is_clear(arrived, current) {
+    :inherited(since)
+  } else {
+    :first_hand
+  }
 
+  // Once a doubt is over, what's left of it doesn't get in the way of a run that's alone.
+  is_over = suspicion is :inherited(since)
+    and now - since > min_memory
+    and leftovers.all(step => step.departure is not none)
+  ids = if is_over and not @is_clear(arrived, open) { current } else { open }
+
+  candidates = @candidates(ids)
   paired = pairing.pair_up(arrived, candidates)
-  earlier =
-    candidates.map(candidate => copy candidate.name) + @unsettled_before(stage, namesakes, now)
+  earlier = candidates.map(candidate => copy candidate.name) + unsettled.map(step => copy step.name)
   doubts = pairing.doubts(arrived, earlier, paired.sources)
+  if doubts.any(doubt => doubt is not none) { @suspect(current, suspicion) }
+
   var unpaired = List<Text>()
   for at, name in arrived {
     if paired.sources[at] is some(source) {
-      @by_id[ids[source]].steps.push(Step { stage, name, maybe_from: doubts[at] })
+      @by_id[ids[source]].steps.push(Step { stage, name, found_at: now, maybe_from: doubts[at] })
       @place(ids[source], stage, name)
     } else {
-      @begin(stage, name, doubts[at])
+      @begin(stage, name, now, doubts[at])
       unpaired.push(name)
     }
   }
@@ -152,6 +185,55 @@ fn Journeys.pair_among(
   }
 }
 
+fn Journeys.candidates(self, ids: [JourneyId]) -> List<Candidate> {
+  ids.map(id => {
+    last = @by_id[id].last_step()
+    Candidate { name: last.name, has_left: last.departure is not none }
+  })
+}
+
+// True if no arrival would be in doubt, were these the only journeys.
+fn Journeys.is_clear(self, arrived: [Text], ids: [JourneyId]) -> Bool {
+  candidates = @candidates(ids)
+  sources = pairing.pair_up(arrived, candidates).sources
+  doubts = pairing.doubts(arrived, candidates.map(candidate => copy candidate.name), sources)
+  doubts.all(doubt => doubt is none)
+}
+
+// Returns the journeys that are going through now, and the last steps of the leftovers. Those have
+// been in doubt before, and never shared a folder with the fresh files that have come since.
+fn Journeys.split_leftovers(self, open: [JourneyId]) -> (List<JourneyId>, List<Step>) {
+  var fresh_since = Map<Size, Duration>()  // by stage
+  for id in open {
+    step = @by_id[id].last_step()
+    if step.suspicion is not none { continue }
+    edit earliest = fresh_since.get_or_insert(step.stage, step.found_at)
+    earliest = min(earliest, step.found_at)
+  }
+
+  var current = List<JourneyId>(), leftovers = List<Step>()
+  for id in open {
+    step = @by_id[id].last_step()
+    has_shared = fresh_since.get(step.stage) is some(came)
+      and not (step.departure is some(departure) and departure.noticed <= came)
+    if step.suspicion is none or fresh_since.is_empty() or has_shared {
+      current.push(id)
+    } else {
+      leftovers.push(step)
+    }
+  }
+
+  (current, leftovers)
+}
+
+fn Journeys.suspect(edit self, ids: [JourneyId], suspicion: Suspicion) {
+  for id in ids {
+    edit steps = @by_id[id].steps
+    edit last = steps[steps.size - 1]
+    if last.suspicion != :first_hand { last.suspicion = suspicion }
+  }
+}
+
 // Those of the journeys that a file could continue in this stage. Files that have left come first,
 // since they're the likelier, and a doubt only names a few.
 fn Journeys.open_before(self, stage: Size, ids: [JourneyId]) -> List<JourneyId> {
@@ -161,8 +243,8 @@ fn Journeys.open_before(self, stage: Size, ids: [JourneyId]) -> List<JourneyId> 
 }
 
 // The files in earlier stages whose next step was in doubt, and so may be yet to come.
-fn Journeys.unsettled_before(self, stage: Size, ids: [JourneyId], now: Duration) -> List<Text> {
-  var unsettled = List<Text>()
+fn Journeys.unsettled_before(self, stage: Size, ids: [JourneyId], now: Duration) -> List<Step> {
+  var unsettled = List<Step>()
   for id in ids {
     journey = @by_id[id]
     for at, step in journey.steps {
@@ -172,8 +254,8 @@ fn Journeys.unsettled_before(self, stage: Size, ids: [JourneyId], now: Duration)
         journey.maybe_to is not none
       }
 
-      is_long_gone = step.departure is some(departure) and now - departure.noticed > min_memory
-      if step.stage < stage and is_in_doubt and not is_long_gone { unsettled.push(step.name) }
+      is_recent = step.suspected_since(now) is some(since) and now - since <= min_memory
+      if step.stage < stage and is_in_doubt and is_recent { unsettled.push(step) }
     }
   }
 

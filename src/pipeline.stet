@@ -55,7 +55,7 @@ fn follow(edit trails: Journeys, stage: Size, changes: Changes, is_first: Bool, 
 
   // Nobody saw the first files move, so a namesake in an earlier stage says nothing about them.
   if is_first {
-    for name in changes.arrived { trails.begin(stage, name) }
+    for name in changes.arrived { trails.begin(stage, name, now) }
   } else {
     trails.arrive(stage, changes.arrived, now)
   }

@@ -150,6 +150,15 @@ test "however runs go through, they're in doubt for ten minutes after a loss, an
   }
 }
 
+test "a doubt ends even if each run has a second output" {
+  var pipeline = after_scans(["a.csv||", "||"])
+  for minute in 1..=14 {
+    play_at(edit pipeline, 1m * minute, "a.csv||")
+    play_at(edit pipeline, 1m * minute + 2s, "|a.csv a.ok|")
+    expect (pipeline.doubt(1, "a.csv") is none) == (minute >= 12)
+  }
+}
+
 test "runs that share a folder stay in doubt, however long that goes on" {
   var pipeline = after_scans(["a.csv||"])
   for minute in 1..=30 {
