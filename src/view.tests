@@ -223,6 +223,11 @@ test "a journey names the files that it may belong with" {
   expect rig.press("2\r").contains("It may come from a.csv or a.dat or a.txt or 1 more.")
 }
 
+test "a doubt gives a repeated name once, with its count" {
+  var rig = Rig.new(["export.csv||", "||", "export.csv||", "|export.json|"])
+  expect rig.press("2\r").contains("It may come from export.csv (2 files).")
+}
+
 test "a journey says where it took the likelier of two files" {
   var rig = Rig.new(["a.csv a.xml||", "a.xml|a.json|"])
   screen = rig.press("2\r")
