@@ -228,6 +228,31 @@ test "a doubt gives a repeated name once, with its count" {
   expect rig.press("2\r").contains("It may come from export.csv (2 files).")
 }
 
+type Format = csv | dat | txt | xml | tsv
+type Lost = List<Format> where 2 <= it.size <= 12
+
+test "a doubt gives its first three names once each, and accounts for every file" (
+  lost: Lost,
+  next: Format,
+) {
+  var rig = Rig.new([], size: (160, 24))
+  for format in lost { rig.scan(["a.{format}||", "||"]) }
+  named = copy Set.of(lost).keys().first_items(3)
+  var parts = named.map(format => {
+    count = lost.count(other => other == format)
+    if count == 1 { "a.{format}" } else { "a.{format} ({count} files)" }
+  })
+
+  more = lost.count(format => not named.has(format))
+  if more > 0 { parts.push("{more} more") }
+  rig.scan(["|a.json|"])
+  expect rig.press("2\r").contains("It may come from {parts.join(" or ")}.")
+
+  // A step's own source isn't one of the others, even if they have its name.
+  rig.scan(["a.{next}||", "|a.json|"])
+  expect rig.press("2\r").contains("from another file: {parts.join(" or ")}.")
+}
+
 test "a journey says where it took the likelier of two files" {
   var rig = Rig.new(["a.csv a.xml||", "a.xml|a.json|"])
   screen = rig.press("2\r")
