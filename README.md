@@ -55,7 +55,8 @@ letters, or up to four letters and digits, so 1234, sha256 and in_progress are p
 
 If a file could be one of several, an exact name is preferred, and so is a file that has left over
 one that's still there. If that doesn't settle it, a new journey starts. Either way the journey
-names the other files that it may come from, unless just one had exactly its name.
+names the other files that it may come from, unless just one had exactly its name. A name that
+several of them have is given once, as in "export.csv (3 files)".
 
 A doubt doesn't keep itself alive. Once the files that were first in doubt have been gone for over
 ten minutes, a run that goes through alone shows none.

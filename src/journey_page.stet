@@ -47,8 +47,12 @@ fn story(app: App, journey: Journey, now: Duration) {
 }
 
 fn listed(doubt: Doubt) -> Text {
-  more = doubt.count - doubt.names.size
-  doubt.names.join(" or ") + if more > 0 { " or {more.with_commas()} more" } else { "" }
+  names = doubt.names.map(((name, count)) => {
+    if count == 1 { copy name } else { "{name} ({count.with_commas()} files)" }
+  })
+
+  more = doubt.count - doubt.names.sum(((_, count)) => count)
+  names.join(" or ") + if more > 0 { " or {more.with_commas()} more" } else { "" }
 }
 
 fn visit(heading: Str, stage: Stage, step: Step, now: Duration) {

@@ -6,9 +6,9 @@ import ./world { File, Round, World }
 // Where the monitor last saw a piece of work, and the journey that it's on there.
 data Sighting { stage: Size, name: Text, file: File, journey: JourneyId }
 
-// A doubt only names the first few of its files.
+// A doubt only gives the first few of its files' names.
 fn Doubt.may_include(self, name: Str) -> Bool {
-  @names.any(other => other == name) or @count > @names.size
+  @names.any(((other, _)) => other == name) or @count > @names.sum(((_, count)) => count)
 }
 
 fn compare_journeys(rounds: [Round]) {

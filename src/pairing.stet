@@ -8,8 +8,9 @@ pub data Candidate { name: Text, has_left: Bool }
 // any of the `doubtful` candidates.
 pub data Pairing { sources: List<Size?>, doubtful: List<Size> }
 
-// Files that a journey may belong with. `names` has the first few of the `count`.
-pub data Doubt { names: List<Text>, count: Size }
+// The `count` files that a journey may belong with. `names` has the first few of their names, each
+// with the number of files that have it.
+pub data Doubt { names: List<(Text, Int)>, count: Size }
 
 const max_names_in_doubt = 3
 
@@ -135,6 +136,7 @@ pub fn doubts(arrivals: [Text], earlier: [Text], sources: [Size?]) -> List<Doubt
     if not matched.has(at) { rivals.push(at) }
   }
 
+  by_name = rivals.group_by(at => copy earlier[at])
   var found = List<Doubt?>()
   for at, source in sources {
     invariant found.size == at
@@ -145,7 +147,7 @@ pub fn doubts(arrivals: [Text], earlier: [Text], sources: [Size?]) -> List<Doubt
     }
 
     is_matched = source is some(from) and matched.has(from)
-    found.push(if is_matched { none } else { doubt_among(rivals, source, earlier) })
+    found.push(if is_matched { none } else { doubt_among(rivals, source, by_name) })
   }
 
   found
@@ -180,23 +182,38 @@ fn exact_matches(arrivals: [Text], earlier: [Text], sources: [Size?]) -> Set<Siz
   matched
 }
 
-// The source, if there is one, is among the rivals. Thousands of files may share a stem, so this
-// only looks at the first few.
-fn doubt_among(rivals: [Size], source: Size?, earlier: [Text]) -> Doubt? {
-  proved require rivals.size < 2 or rivals[0] != rivals[1]
+// The source, if there is one, is among the rivals, which `by_name` has in groups. Thousands of
+// files may share a stem, so this only looks at the first few.
+fn doubt_among(rivals: [Size], source: Size?, by_name: Map<Text, List<Size>>) -> Doubt? {
   claim (result is none) == every rival in rivals { source == rival }
 
-  others = rivals.first_items(max_names_in_doubt + 1).filter(at => source != at)
-  if others.is_empty() { return none }
+  if rivals.all(at => source == at) { return none }
   Doubt {
-    names: others.first_items(max_names_in_doubt).map(at => copy earlier[at]),
+    names: first_names(by_name, source),
     count: if source is none { rivals.size } else { rivals.size - 1 },
   }
 }
 
+// Leaves out the source, which may put its name later in the order, or drop it.
+fn first_names(by_name: Map<Text, List<Size>>, source: Size?) -> List<(Text, Int)> {
+  var named = List<(Size, Text, Int)>()
+  for name, files in by_name {
+    if named.size > max_names_in_doubt { break }
+    first = files.first_where(at => source != at) else continue
+    has_source = source is some(own) and files.get(files.partition_point(at => at < own)) == own
+    named.push((first, name, if has_source { files.size - 1 } else { files.size }))
+  }
+
+  named.sorted().first_items(max_names_in_doubt).map(((_, name, count)) => (copy name, count))
+}
+
+// The files' names must differ, as those in one folder do.
 pub fn doubt_about(files: [Text]) -> Doubt? {
   if files.is_empty() { return none }
-  Doubt { names: copy files.first_items(max_names_in_doubt), count: files.size }
+  Doubt {
+    names: files.first_items(max_names_in_doubt).map(name => (copy name, 1)),
+    count: files.size,
+  }
 }
 
 // The earlier file is the source of an arrival with exactly its name, which no other has.

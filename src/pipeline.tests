@@ -61,8 +61,8 @@ test "an ambiguous name is reported on both sides, and doesn't spoil the next fi
   source = pipeline.journeys.id_at(0, "a.xml") else panic("it's there")
   play(edit pipeline, ["|a.json|"])
   expect pipeline.route(1, "a.json") == "1:a.json"
-  expect pipeline.doubt(1, "a.json") == Doubt { names: ["a.csv", "a.xml"], count: 2 }
-  expect pipeline.journeys.get(source)?.maybe_to == Doubt { names: ["a.json"], count: 1 }
+  expect pipeline.doubt(1, "a.json") == Doubt { names: [("a.csv", 1), ("a.xml", 1)], count: 2 }
+  expect pipeline.journeys.get(source)?.maybe_to == Doubt { names: [("a.json", 1)], count: 1 }
 
   play(edit pipeline, ["a.csv||", "|a.json|"])
   expect pipeline.route(1, "a.json") == "0:a.csv 1:a.json"
@@ -71,19 +71,19 @@ test "an ambiguous name is reported on both sides, and doesn't spoil the next fi
 test "a file that's followed by the likelier of two sources says so" {
   pipeline = after_scans(["a.csv a.xml||", "a.xml|a.json|"])
   expect pipeline.route(1, "a.json") == "0:a.csv 1:a.json"
-  expect pipeline.doubt(1, "a.json") == Doubt { names: ["a.xml"], count: 1 }
+  expect pipeline.doubt(1, "a.json") == Doubt { names: [("a.xml", 1)], count: 1 }
 }
 
 test "so does the next, since the first may have been taken for it" {
   pipeline = after_scans(["a.csv a.xml||", "a.xml|a.json|", "|a.json a.pdf|"])
   expect pipeline.route(1, "a.pdf") == "0:a.xml 1:a.pdf"
-  expect pipeline.doubt(1, "a.pdf") == Doubt { names: ["a.csv"], count: 1 }
+  expect pipeline.doubt(1, "a.pdf") == Doubt { names: [("a.csv", 1)], count: 1 }
 }
 
 test "files whose trails ended in doubt may turn up for ten minutes" {
   var pipeline = after_scans(["a.csv a.xml||", "|a.json|"] + List.filled(299, "||"))
   play(edit pipeline, ["|a.pdf|", "|a.pdf a.txt|"])
-  expect pipeline.doubt(1, "a.pdf") == Doubt { names: ["a.csv", "a.xml"], count: 2 }
+  expect pipeline.doubt(1, "a.pdf") == Doubt { names: [("a.csv", 1), ("a.xml", 1)], count: 2 }
   expect pipeline.doubt(1, "a.txt") is none
 }
 
@@ -183,14 +183,16 @@ test "a file whose doubt is over is still the source, if it has the exact name o
 test "an exact name leaves no doubt, unless two files have it" {
   expect after_scans(["a.csv a.xml||", "a.xml|a.csv|"]).doubt(1, "a.csv") is none
   expect after_scans(["a.csv|a.csv|", "a.csv||a.csv"]).doubt(2, "a.csv")
-    == Doubt { names: ["a.csv"], count: 1 }
+    == Doubt { names: [("a.csv", 1)], count: 1 }
 }
 
 test "a doubt names the files that have left first, and counts the rest" {
   pipeline = after_scans(["a.aa a.ab a.ac a.ad a.ae a.af||", "a.aa a.ab a.ac a.ad|a.json|"])
-  expect pipeline.doubt(1, "a.json") == Doubt { names: ["a.ae", "a.af", "a.aa"], count: 6 }
+  expect pipeline.doubt(1, "a.json")
+    == Doubt { names: [("a.ae", 1), ("a.af", 1), ("a.aa", 1)], count: 6 }
   followed = after_scans(["a.aa a.ab a.ac a.ad a.ae||", "a.aa a.ab a.ac a.ad|a.json|"])
-  expect followed.doubt(1, "a.json") == Doubt { names: ["a.aa", "a.ab", "a.ac"], count: 4 }
+  expect followed.doubt(1, "a.json")
+    == Doubt { names: [("a.aa", 1), ("a.ab", 1), ("a.ac", 1)], count: 4 }
 }
 
 // Scans a first stage that holds these files, each with its inode, and two empty stages.
