@@ -2,7 +2,7 @@
 import ./pipeline { Pipeline }
 import ./report { Order, Report }
 import ./readings { FileFacts }
-import ./samples { file_numbered, listing_of, play }
+import ./samples { file_numbered, listing_of, play, play_at }
 import ./stage { Stage }
 
 type Rig { known: Pipeline, app: App, session: ui.Session }
@@ -21,6 +21,11 @@ fn Rig.scan(edit self, scans: [Str]) {
     play(edit @known, [each_scan])
     @app.update(Frozen.of(Report.new(@known)))
   }
+}
+
+fn Rig.scan_at(edit self, now: Duration, scan: Str) {
+  play_at(edit @known, now, scan)
+  @app.update(Frozen.of(Report.new(@known)))
 }
 
 // Returns the screen after these keys, with each run of spaces as one.
@@ -258,6 +263,26 @@ test "a journey says where it took the likelier of two files" {
   screen = rig.press("2\r")
   expect screen.contains("1 inbox: a.csv") and screen.count("Ambiguous") == 1
   expect screen.contains("This may instead come from another file: a.xml. │\n│ ● 2 convert: a.json")
+}
+
+test "a journey says that its file was out of sight for eleven minutes, and that doesn't grow" {
+  var rig = Rig.new(["report.csv||", "||"])
+  for time in [11m, 16m] {
+    rig.scan_at(2s + time, "|report.json|")
+    screen = rig.press("2\r")
+    expect screen.contains("● 1 inbox: report.csv")
+    expect screen.contains(
+      "? Out of sight for 11m, so this may be another file. │\n│ ● 2 convert: report.json"
+    )
+  }
+}
+
+test "it doesn't after ten minutes or less, or if the source is still there" {
+  (held, time) = each(("", 10m), ("", 2s), ("report.csv", 11m))
+  var rig = Rig.new(["report.csv||", "{held}||"])
+  rig.scan_at(2s + time, "{held}|report.json|")
+  screen = rig.press("2\r")
+  expect screen.contains("● 1 inbox: report.csv") and not screen.contains("Out of sight")
 }
 
 test "the keys for each screen are listed, and ? explains the marks" {
