@@ -285,6 +285,44 @@ test "it doesn't after ten minutes or less, or if the source is still there" {
   expect screen.contains("● 1 inbox: report.csv") and not screen.contains("Out of sight")
 }
 
+// What the monitor sees of a source from its last scan before a wait, until its namesake arrives.
+type Absence = seen_to_leave | still_there | unreadable | no_scans
+
+test "a step across more than ten unseen minutes is never shown as sure, and no other gets the line" {
+  (from, to) = each((0, 1), (0, 2), (1, 2))
+  absence = each(Absence.all)
+  (time, words) = each((10m, ""), (10m + 1s, "10m01s"), (50h, "2d02h"))
+  var held: List<Text> = ["", "", ""]
+  rival = each("", "a.xml")  // It stays, and so has a line of its own.
+  held[from] = "a.csv {rival}"
+  var rig = Rig.new([held.join("|")[..]])
+  match absence {
+    :seen_to_leave => held[from] = rival
+    :unreadable => held[from] = "?"
+    :still_there | :no_scans => {}
+  }
+
+  rig.scan_at(2s, held.join("|"))
+  if absence is :no_scans { held[from] = rival }
+  held[to] = if absence is :still_there | :unreadable { "a.csv" } else { "a.json" }
+
+  // It reads the same once the source is known to have gone.
+  for later in [0s, 1h] {
+    rig.scan_at(2s + time + later, held.join("|"))
+    screen = rig.press("{to + 1}\r")
+    expect screen.count("●") == 2
+    if absence is :still_there or time <= 10m {
+      expect not screen.contains("Out of sight")
+    } else {
+      expect screen.contains(
+        "? Out of sight for {words}, so this may be another file. │\n│ ● {to + 1}"
+      )
+    }
+
+    held[from] = rival
+  }
+}
+
 test "the keys for each screen are listed, and ? explains the marks" {
   var rig = Rig.new(["a||"])
   expect rig.press("").ends_with("←→ stage enter open n (none stuck) ? help q quit")
