@@ -5,8 +5,6 @@
   since a worker that's always one run behind looks just like one that writes its output first and
   has lost a file. After ten minutes, such a worker's outputs are shown with the wrong run, and no
   doubt. Keeping the doubt would let one lost file put every later run in doubt again.
-- How long may a file be in no folder, and still be taken for the source of a namesake with no doubt
-  shown? Today it's for as long as its journey is kept, which in a quiet pipeline may be weeks.
 
 ## Rules that must always hold
 1. The monitor never moves, alters or locks my files.
@@ -26,6 +24,7 @@
 8. A file that really leaves is counted once, and a new file never inherits the wait of one that was
    seen to leave.
 9. Files merely leaving never make a folder unreadable.
+10. A step across more than ten unseen minutes is never shown as sure.
 
 ## Other rules
 - Hidden files are those whose names begin with a dot. An open stage says how many of those and of
@@ -56,6 +55,8 @@
 - A file whose next step was in doubt is named as a possible source until ten minutes after it left.
   If it was only in doubt because of earlier files, that ends when their ten minutes do.
 - Namesakes that are in one folder together aren't going through alone, so their doubt is a new one.
+- Time out of sight runs from the scan that finds the source gone to the one that finds the arrival.
+  If the source left during a gap, or its folder can't be read, it runs from when it was last seen.
 - Files that are there at the start aren't joined to namesakes in earlier stages.
 - The journey of a file that's in no folder is kept for ten minutes, and after that while it's among
   the latest 10,000.

@@ -61,6 +61,9 @@ several of them have is given once, as in "export.csv (3 files)".
 A doubt doesn't keep itself alive. Once the files that were first in doubt have been gone for over
 ten minutes, a run that goes through alone shows none.
 
+If a source had been out of sight for over ten minutes, the link is kept, since a slow worker looks
+the same. But the next step says "? Out of sight for 11m, so this may be another file."
+
 Names are all that it goes by, so among files with one stem, a step can be wrong and show no doubt if:
 - The file wasn't seen in an earlier stage, or was seen in a later one first, and a namesake was.
 - Its extension changed to give it exactly the name of another file in an earlier stage.
@@ -135,8 +138,8 @@ write.
 
 **Journeys.** Among the earlier files that an arrival is compared with, none is taken for the source
 of two. The arrival is free of doubt just when its source is the only one of its exact name, or each
-of the others is such a match for another arrival. Finding those earlier files, keeping the journeys
-and wording a doubt are only tested.
+of the others is such a match for another arrival. Finding those earlier files, keeping the journeys,
+ending and wording a doubt, and marking a step that was out of sight are only tested.
 
 These are about calls that return: indexes, arithmetic, and that every file has a journey are checked
 at run time.

@@ -7,6 +7,9 @@ import ./stage { Departure, Stage, Stay }
 import ./styles
 import ./wording
 
+// A file that's out of sight for longer may be with a slow worker, or may have been deleted.
+const max_sure_absence = 10m
+
 pub fn show(app: App, id: JourneyId, now: Duration) {
   ui.panel("Journey", height: :fill, padding: (1, 0), () => ui.scroll("journey", () => {
     if app.report.pipeline.journeys.get(id) is some(journey) {
@@ -22,17 +25,13 @@ fn story(app: App, journey: Journey, now: Duration) {
     ui.text("? Ambiguous name. It may come from {listed(doubt)}.", style: styles.doubt)
   }
 
+  stages = app.report.pipeline.stages
   for at, title in app.titles {
     heading = "{at + 1} {title}"
-    if journey.steps.first_where(step => step.stage == at) is some(step) {
-      if at > journey.steps[0].stage and step.maybe_from is some(doubt) {
-        ui.text(
-          "? Ambiguous name. This may instead come from another file: {listed(doubt)}.",
-          style: styles.doubt,
-        )
-      }
-
-      visit(heading, app.report.pipeline.stages[at], step, now)
+    if journey.steps.find_where(step => step.stage == at) is some(order) {
+      step = journey.steps[order]
+      if order > 0 { doubts_between(journey.steps[order - 1], step, stages) }
+      visit(heading, stages[at], step, now)
     } else if at < journey.last_step().stage {
       ui.label("○ {heading}: not seen here", style: styles.muted)
     } else if journey.maybe_to is some(doubt) {
@@ -45,6 +44,32 @@ fn story(app: App, journey: Journey, now: Duration) {
     if at < app.titles.size - 1 { ui.label("│", style: styles.muted) }
   }
 }
+
+fn doubts_between(source: Step, next: Step, stages: [Stage]) {
+  if next.maybe_from is some(doubt) {
+    ui.text(
+      "? Ambiguous name. This may instead come from another file: {listed(doubt)}.",
+      style: styles.doubt,
+    )
+  }
+
+  unseen =
+    stay_of(next, stages[next.stage]).first_seen - in_sight_until(source, stages[source.stage])
+  if unseen > max_sure_absence {
+    ui.text(
+      "? Out of sight for {wording.span(unseen)}, so this may be another file.",
+      style: styles.doubt,
+    )
+  }
+}
+
+// A file that wasn't seen to leave may have gone at any time since it was last seen.
+fn in_sight_until(step: Step, stage: Stage) -> Duration {
+  if step.departure is some(departure) and departure.is_watched { return departure.noticed }
+  stay_of(step, stage).last_seen
+}
+
+fn stay_of(step: Step, stage: Stage) -> Stay { step.departure?.stay else stage.files[step.name] }
 
 fn listed(doubt: Doubt) -> Text {
   names = doubt.names.map(((name, count)) => {
@@ -61,7 +86,7 @@ fn visit(heading: Str, stage: Stage, step: Step, now: Duration) {
     style: if step.departure is none { styles.strong } else { styles.plain },
   )
   ui.column(padding: (4, 0), () => {
-    stay = step.departure?.stay else stage.files[step.name]
+    stay = stay_of(step, stage)
     ui.text(arrival(stay, now))
     if step.departure is some(departure) {
       ui.text(leaving(departure, now))

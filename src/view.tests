@@ -285,7 +285,7 @@ test "it doesn't after ten minutes or less, or if the source is still there" {
   expect screen.contains("● 1 inbox: report.csv") and not screen.contains("Out of sight")
 }
 
-// What the monitor sees of a source from its last scan before a wait, until its namesake arrives.
+// What the monitor sees of a source in the time before its namesake arrives.
 type Absence = seen_to_leave | still_there | unreadable | no_scans
 
 test "a step across more than ten unseen minutes is never shown as sure, and no other gets the line" {
@@ -296,14 +296,11 @@ test "a step across more than ten unseen minutes is never shown as sure, and no 
   rival = each("", "a.xml")  // It stays, and so has a line of its own.
   held[from] = "a.csv {rival}"
   var rig = Rig.new([held.join("|")[..]])
-  match absence {
-    :seen_to_leave => held[from] = rival
-    :unreadable => held[from] = "?"
-    :still_there | :no_scans => {}
-  }
-
+  if absence is :seen_to_leave { held[from] = rival }
   rig.scan_at(2s, held.join("|"))
+
   if absence is :no_scans { held[from] = rival }
+  if absence is :unreadable { held[from] = "?" }
   held[to] = if absence is :still_there | :unreadable { "a.csv" } else { "a.json" }
 
   // It reads the same once the source is known to have gone.
