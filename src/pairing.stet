@@ -140,6 +140,8 @@ pub fn doubts(arrivals: [Text], earlier: [Text], sources: [Size?]) -> List<Doubt
   var found = List<Doubt?>()
   for at, source in sources {
     invariant found.size == at
+
+    // An arrival is free of doubt if it has an exact match, or no rival but its own source.
     invariant every done in 0..at {
       (found[done] is none)
         == ((sources[done] is some(from) and matched.has(from))
