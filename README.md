@@ -68,9 +68,13 @@ Names are all that it goes by, so among files with one stem, a step can be wrong
 - The file wasn't seen in an earlier stage, or was seen in a later one first, and a namesake was.
 - Its extension changed to give it exactly the name of another file in an earlier stage.
 - It, or a file that it was in doubt with, turns up more than ten minutes after it left.
-- Its worker has been a run behind since the files that were first in doubt left, over ten minutes
-  ago. That looks just like one lost file.
+- An earlier run is still with a worker when a doubt ends. A worker that's always one run behind
+  looks just like one that has lost a file.
 - It met one of the limits on renamed files.
+
+**Memory.** Every journey is remembered for at least ten minutes after its file has gone, and one
+through three stages takes about 3.5 kB. So in a fast pipeline, memory grows for ten minutes, to
+about 2 MB for each file a second. At 1,000 files a second, it leveled off at 2.2 GB.
 
 ## Renamed files
 A file that's renamed in its folder, as from a.csv to a.csv.working, keeps its wait, its `≥`, its
@@ -106,7 +110,8 @@ write.
   if no name was listed at each look. That a file renamed meanwhile is listed just once is only
   tested, and so are the listing's times.
 - Names that lookups don't find only get a listing refused if one of them was listed at each look.
-  That files can't make a folder unreadable in another way by leaving is only tested.
+  That it takes three looks, and that files can't spoil a reading in another way by leaving, are
+  only tested.
 - A stage has exactly the files of its last good listing. Without a new one it keeps its files and
   their waits, and counts no departure. Passing each folder's listing to its stage is only tested.
 - A stage's backlog equals what was there at the start, plus arrivals, less departures. The files
@@ -157,4 +162,4 @@ command line, the demo, and all that's drawn.
 - On a simulated disk that hangs, at any of a reading's calls, the folder keeps its files, and the
   other folders, the keys and quitting go on.
 - Three scripts run the built program on real folders. One renames 1,000 of 5,000 files as it scans,
-  and one has 50,000 files, which take about 170 MB.
+  and one has 50,000 files, which take about 200 MB.
