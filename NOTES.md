@@ -1,10 +1,9 @@
 # Notes
 
 ## Open questions about the spec
-- Should a doubt end if each output appears while the next input is already waiting? It does today,
-  since a worker that's always one run behind looks just like one that writes its output first and
-  has lost a file. After ten minutes, such a worker's outputs are shown with the wrong run, and no
-  doubt. Keeping the doubt would let one lost file put every later run in doubt again.
+- Should Find match a name that a file had before it was renamed within its folder? It doesn't
+  today, since a step keeps only its latest name, which is the one that its journey shows. So a.csv
+  finds a.csv.working, but not a file that went from a.csv to a.working in one folder.
 
 ## Rules that must always hold
 1. The monitor never moves, alters or locks my files.
@@ -25,6 +24,11 @@
    seen to leave.
 9. Files merely leaving never make a folder unreadable.
 10. A step across more than ten unseen minutes is never shown as sure.
+11. Find lists every remembered file that matches, once, and nothing else, and its totals are those
+    of its rows.
+12. Find is never surer than the other pages about a wait, a stuck file, a doubt or an unreadable
+    folder.
+13. Searching changes nothing that's counted, learned or remembered.
 
 ## Other rules
 - Hidden files are those whose names begin with a dot. An open stage says how many of those and of
@@ -63,3 +67,10 @@
 - Rates cover the last 150 intervals, and each bar of a graph is the peak of five.
 - Nothing is saved, so each run learns afresh.
 - Any `--limit` replaces the demo's own 30s limit on convert.
+- In Find, each change of the text selects the first row, and so does the Enter that ends the typing.
+  The keys that move through the list do nothing until then. ← and → never choose a stage there.
+- If the selected row goes and its journey has others, the selection takes the next one along the
+  pipeline, or else the furthest. If a rename stops it matching, the selection keeps its place.
+- Opening a journey from Find selects the row's stage, and ←, → and `n` go on from that file as they
+  do from any journey. Opening a stage in any way closes Find.
+- Find gives no totals for a stage that hasn't been read yet.
