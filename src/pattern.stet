@@ -1,0 +1,23 @@
+// The text that the operator looks for in a name. A to Z match in either case, * stands for any run
+// of characters or none, and all else stands for itself.
+
+// `pieces` has what's between the stars, in lowercase.
+pub type Pattern { pieces: List<Text> }
+
+pub fn Pattern.new(text: Str) -> Pattern {
+  pieces = text.split('*').filter(piece => not piece.is_empty())
+  Pattern { pieces: pieces.map(piece => piece.lower_ascii()) }
+}
+
+pub fn Pattern.is_in(self, name: Str) -> Bool { has_in_order(name.lower_ascii(), @pieces) }
+
+// Taking each piece as early as it comes leaves the most room for the rest, so it never goes back.
+fn has_in_order(name: [u8], pieces: [Text]) -> Bool {
+  var from: Size = 0
+  for piece in pieces {
+    skipped = name[from..].find_bytes(piece) else return false
+    from += skipped + piece.size
+  }
+
+  true
+}

@@ -1,0 +1,50 @@
+fn found_by(text: Str) -> Text {
+  names: List<Text> = ["Q1-north.csv", "q1-south.csv", "q2-north.csv"]
+  names.filter(name => Pattern.new(text).is_in(name)).join(" ")
+}
+
+test "the text may be anywhere in a name, in either case" {
+  expect found_by(each("q1", "Q1")) == "Q1-north.csv q1-south.csv"
+  expect found_by(each("", "q", ".CSV", "*", "**")) == "Q1-north.csv q1-south.csv q2-north.csv"
+}
+
+test "a star stands for any run of characters, or none" {
+  expect found_by(each("q*north", "north*.csv", "*nor**th*")) == "Q1-north.csv q2-north.csv"
+  expect found_by(each("north*q", "north*h")) == ""
+}
+
+test "all else stands for itself" {
+  expect found_by(each("q.-", "q?", "q[12]", "q1 ", `\q`)) == ""
+  expect Pattern.new(`[é]? \`).is_in(`caf[é]? \.csv`)
+  expect not Pattern.new("é").is_in("CAFÉ.csv")
+}
+
+table Symbol | char: Char | folded: Char {
+  a          | 'a'        | 'a'
+  capital_a  | 'A'        | 'a'
+  z          | 'z'        | 'z'
+  capital_z  | 'Z'        | 'z'
+  accent     | 'é'        | 'é'
+  big_accent | 'É'        | 'É'
+  question   | '?'        | '?'
+  star       | '*'        | '*'
+}
+
+type Typed = List<Symbol> where it.size <= 5
+type Name = List<Symbol> where it.size <= 12
+
+// Tries every length for each star.
+fn begins_with(name: [Symbol], text: [Symbol]) -> Bool {
+  first = text.first() else return true
+  if first is :star {
+    return begins_with(name, text[1..]) or (name.size > 0 and begins_with(name[1..], text))
+  }
+
+  name.first()?.folded == first.folded and begins_with(name[1..], text[1..])
+}
+
+fn spelled(symbols: [Symbol]) -> Text { symbols.map(symbol => "{symbol.char}").join("") }
+
+test "it agrees with a search that tries every way to match" (text: Typed, name: Name) {
+  expect Pattern.new(spelled(text)).is_in(spelled(name)) == begins_with(name, [Symbol.star] + text)
+}
