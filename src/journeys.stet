@@ -48,7 +48,7 @@ fn Journey.ended_at(self) -> Duration? {
 }
 
 pub type Journeys {
-  by_id: Map<JourneyId, Journey> = Map(),
+  pub readonly by_id: Map<JourneyId, Journey> = Map(),
   by_stem: Map<Text, List<JourneyId>> = Map(),
   by_place: Map<(Size, Text), JourneyId> = Map(),  // for each file that's in a stage now
   started: Int = 0,
