@@ -1,47 +1,7 @@
-// A Session runs the view with no terminal.
-import ./pipeline { Pipeline }
 import ./report { Order, Report }
 import ./readings { FileFacts }
-import ./samples { file_numbered, listing_of, play, play_at }
-import ./stage { Stage }
-
-type Rig { known: Pipeline, app: App, session: ui.Session }
-
-// Three stages, each with a limit of 9s.
-fn Rig.new(scans: [Str], size: (Int, Int) = (80, 24)) -> Rig {
-  known = Pipeline.new(List.filled(3, Stage.new(2s, limit: 9s)))
-  app = App.new(["inbox", "convert", "outbox"], Frozen.of(Report.new(known)))
-  var rig = Rig { known, app, session: ui.Session.new(size) }
-  rig.scan(scans)
-  rig
-}
-
-fn Rig.scan(edit self, scans: [Str]) {
-  for each_scan in scans {
-    play(edit @known, [each_scan])
-    @app.update(Frozen.of(Report.new(@known)))
-  }
-}
-
-fn Rig.scan_at(edit self, now: Duration, scan: Str) {
-  play_at(edit @known, now, scan)
-  @app.update(Frozen.of(Report.new(@known)))
-}
-
-// Returns the screen after these keys, with each run of spaces as one.
-fn Rig.press(edit self, keys: Str) -> Text {
-  @session.send_keys(keys, uses_alt: false)
-  now = @known.scanned_at
-  var app = copy @app
-  frame = @session.render((edit provider) => with ui.View = edit provider { show(edit app, now) })
-  @app = app
-  frame.text().lines().map(line => line.words().list().join(" ")).join("\n")
-}
-
-const left = "\x1b[D"
-const right = "\x1b[C"
-const down = "\x1b[B"
-const escape = "\x1b"
+import ./rigs { Rig, down, escape, left, right }
+import ./samples { file_numbered, listing_of }
 
 test "each stage has a column with its figures" {
   var rig = Rig.new(["old.csv||", "old.csv a.csv||", "old.csv a.csv||", "old.csv|a.json|"])

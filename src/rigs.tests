@@ -1,0 +1,47 @@
+// Runs the view with no terminal, for tests to scan, press keys and read the screen.
+import extra/term_ui as ui
+import ./app { App }
+import ./pipeline { Pipeline }
+import ./report { Report }
+import ./samples { play, play_at }
+import ./stage { Stage }
+import ./view
+
+pub data Rig { known: Pipeline, app: App, session: ui.Session }
+
+// Three stages, each with a limit of 9s.
+pub fn Rig.new(scans: [Str], size: (Int, Int) = (80, 24)) -> Rig {
+  known = Pipeline.new(List.filled(3, Stage.new(2s, limit: 9s)))
+  app = App.new(["inbox", "convert", "outbox"], Frozen.of(Report.new(known)))
+  var rig = Rig { known, app, session: ui.Session.new(size) }
+  rig.scan(scans)
+  rig
+}
+
+pub fn Rig.scan(edit self, scans: [Str]) {
+  for each_scan in scans {
+    play(edit @known, [each_scan])
+    @app.update(Frozen.of(Report.new(@known)))
+  }
+}
+
+pub fn Rig.scan_at(edit self, now: Duration, scan: Str) {
+  play_at(edit @known, now, scan)
+  @app.update(Frozen.of(Report.new(@known)))
+}
+
+// Returns the screen after these keys, with each run of spaces as one.
+pub fn Rig.press(edit self, keys: Str) -> Text {
+  @session.send_keys(keys, uses_alt: false)
+  now = @known.scanned_at
+  var app = copy @app
+  frame =
+    @session.render((edit provider) => with ui.View = edit provider { view.show(edit app, now) })
+  @app = app
+  frame.text().lines().map(line => line.words().list().join(" ")).join("\n")
+}
+
+pub const left = "\x1b[D"
+pub const right = "\x1b[C"
+pub const down = "\x1b[B"
+pub const escape = "\x1b"
