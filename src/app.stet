@@ -1,9 +1,10 @@
 // The state of the interface, and what the operator can do to it.
 import ./journeys { JourneyId }
 import ./report { Order, Report }
+import ./search { Search }
 import ./stage { Stage }
 
-pub type Screen = overview | files | journey(JourneyId)
+pub type Screen = overview | files | journey(JourneyId) | find(Search)
 
 // The view is given a copy of this for each event, so whatever grows with the backlog is Frozen.
 pub type App {
@@ -35,6 +36,12 @@ pub fn App.selected_file(self) -> Text? {
 
 pub fn App.update(edit self, take latest: Frozen<Report>) {
   require latest.pipeline.stages.size == @titles.size
+
+  if edit @screen is :find(search) {
+    search.update(latest.pipeline)
+    @report = latest
+    return
+  }
 
   // The selected file may have been renamed, so it's found again by its journey.
   selected = @selected_journey()
@@ -115,6 +122,17 @@ fn App.next_row(self) -> Size {
 
 pub fn App.open_journey(edit self) {
   if @selected_journey() is some(id) { @screen = :journey(id) }
+}
+
+// Opens Find, or starts it again, with this text being typed.
+pub fn App.find(edit self, take text: Text) {
+  @screen = :find(Search.new(text, @report.pipeline))
+  @rows = Frozen.of([])
+}
+
+// Does nothing unless the Find page is showing.
+pub fn App.edit_search(edit self, change: fn(edit Search)) {
+  if edit @screen is :find(search) { change(edit search) }
 }
 
 pub fn App.go_back(edit self) {

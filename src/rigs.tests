@@ -9,11 +9,16 @@ import ./view
 
 pub data Rig { known: Pipeline, app: App, session: ui.Session }
 
+// Takes each stage's title and limit.
+pub fn Rig.of(stages: [(Str, Duration?)], size: (Int, Int) = (80, 24)) -> Rig {
+  known = Pipeline.new(stages.map(((_, limit)) => Stage.new(2s, limit)))
+  app = App.new(stages.map(((title, _)) => copy title), Frozen.of(Report.new(known)))
+  Rig { known, app, session: ui.Session.new(size) }
+}
+
 // Three stages, each with a limit of 9s.
 pub fn Rig.new(scans: [Str], size: (Int, Int) = (80, 24)) -> Rig {
-  known = Pipeline.new(List.filled(3, Stage.new(2s, limit: 9s)))
-  app = App.new(["inbox", "convert", "outbox"], Frozen.of(Report.new(known)))
-  var rig = Rig { known, app, session: ui.Session.new(size) }
+  var rig = Rig.of([("inbox", 9s), ("convert", 9s), ("outbox", 9s)], size)
   rig.scan(scans)
   rig
 }

@@ -3,6 +3,7 @@ import extra/term_ui as ui
 import extra/tui { Run }
 import ./app { App }
 import ./file_list
+import ./find_page
 import ./help
 import ./journey_page
 import ./overview
@@ -21,6 +22,7 @@ pub fn show(edit app: App, now: Duration) {
       :overview => overview.show(app, now)
       :files => file_list.show(edit app, now)
       :journey(id) => journey_page.show(app, id, now)
+      :find(search) => find_page.show(edit app, search, now)
     }
   }
 
@@ -51,8 +53,13 @@ fn header(app: App, now: Duration) {
 }
 
 fn keys(edit app: App) {
-  if ui.is_pressed(:left) { app.select_stage(app.stage - 1) }
-  if ui.is_pressed(:right) { app.select_stage(app.stage + 1) }
+  if app.screen is not :find(_) {
+    if ui.is_pressed(:left) { app.select_stage(app.stage - 1) }
+    if ui.is_pressed(:right) { app.select_stage(app.stage + 1) }
+    if ui.is_pressed(:char('n')) { app.jump_to_stuck() }
+    if ui.is_pressed(:char('/')) { app.find("") }
+  }
+
   for at, digit in "123456789".char_list() {
     if at < app.titles.size and ui.is_pressed(:char(digit)) {
       app.select_stage(at)
@@ -69,9 +76,12 @@ fn keys(edit app: App) {
       if ui.is_pressed(:escape) { app.go_back() }
     }
     :journey(_) => if ui.is_pressed(:escape) { app.go_back() }
+    :find(_) => {
+      if ui.is_pressed(:char('/')) { app.edit_search((edit search) => search.resume_typing()) }
+      if ui.is_pressed(:escape) { app.go_back() }
+    }
   }
 
-  if ui.is_pressed(:char('n')) { app.jump_to_stuck() }
   if ui.is_pressed(:char('?')) { app.toggle_help() }
   if ui.is_pressed(:char('q')) { ui.quit() }
 }

@@ -70,6 +70,11 @@ pub fn whole_wait(departure: Departure) -> Text {
   }
 }
 
+// A file that left during a gap may have gone well before that was noticed.
+pub fn left_ago(departure: Departure, now: Duration) -> Text {
+  "left {if departure.is_watched { "" } else { "≥" }}{ago(departure.noticed, now)}"
+}
+
 pub table reason(verdict: Verdict) -> Str {
   :fine       => ""
   :over_limit => "over limit"

@@ -1,0 +1,112 @@
+// The Find page: the text, each stage's totals, and a table of the files that match.
+import extra/term_ui as ui
+import extra/tui { Run }
+import ./app { App }
+import ./hits { Hit, Totals }
+import ./pipeline { Pipeline }
+import ./search { Search }
+import ./styles
+import ./wording
+
+const max_stage_width = 16
+
+pub fn show(edit app: App, search: Search, now: Duration) {
+  ui.panel("Find", height: :fill, padding: (1, 0), () => {
+    text_line(edit app, search)
+    summary(app, search)
+    ui.separator()
+    if search.rows.is_empty() {
+      ui.text("No matching file seen.")
+    } else {
+      _ = hit_table(app, search, now)
+    }
+  })
+}
+
+// While the input is there, it takes every printable key before any shortcut can.
+fn text_line(edit app: App, search: Search) {
+  ui.row(gap: 1, () => {
+    ui.label("Name:", style: styles.muted, width: :fit)
+    if search.is_typing {
+      var text = copy search.text
+      is_entered = ui.text_input("text", edit text)
+      if text != search.text { app.find(text) }
+      if is_entered { app.edit_search((edit open) => open.end_typing()) }
+    } else {
+      ui.label(search.text, style: styles.strong, width: :fill)
+    }
+  })
+}
+
+fn stage_name(app: App, at: Size) -> Text { "{at + 1} {app.titles[at]}" }
+
+fn stage_width(app: App) -> ui.Length {
+  var widest = tui.display_width("stage")
+  for at in 0..app.titles.size { widest = max(widest, tui.display_width(stage_name(app, at))) }
+  :fixed(min(widest, max_stage_width))
+}
+
+fn summary(app: App, search: Search) {
+  count = search.rows.size
+  ui.text("{count.with_commas()} {if count == 1 { "row" } else { "rows" }}.")
+  width = stage_width(app)
+  for at, totals in search.totals {
+    ui.row(gap: 2, () => {
+      ui.label(stage_name(app, at), width: width)
+      ui.styled_text(figures(totals), wraps: false, width: :fill)
+    })
+  }
+}
+
+fn figures(totals: Totals) -> List<Run> {
+  [
+    Run { text: "{totals.there.with_commas()} there, ", style: styles.plain },
+    Run {
+      text: "{totals.stuck.with_commas()} stuck",
+      style: if totals.stuck > 0 { styles.alarm } else { styles.plain },
+    },
+    Run { text: ", {totals.left.with_commas()} left", style: styles.plain },
+  ]
+}
+
+// Returns the selected row. The table never has the focus, so Tab can't take it from the input.
+fn hit_table(app: App, search: Search, now: Duration) -> Size {
+  pipeline = app.report.pipeline
+  columns = [
+    ui.TableColumn { title: "name" },
+    ui.TableColumn { title: "stage", width: stage_width(app) },
+    ui.TableColumn { title: "wait", width: :fixed(8), align: :right },
+    ui.TableColumn { title: "state", width: :fit },
+  ]
+
+  ui.table_list(
+    "hits",
+    columns,
+    search.rows.size,
+    search.row,
+    takes_focus: false,
+    (row, column) => {
+      hit = search.rows[row]
+      style = if hit.has_left { styles.muted } else { styles.of_verdict(hit.verdict) }
+      match column {
+        0 => ui.label(hit.name, style: style)
+        1 => ui.label(stage_name(app, hit.stage), style: style)
+        2 => ui.label(wait(hit, pipeline), style: style, align: :right)
+        else => ui.label(state(hit, pipeline, now), style: style)
+      }
+    },
+  )
+}
+
+fn wait(hit: Hit, pipeline: Pipeline) -> Text {
+  if hit.has_left { "" } else { wording.wait(pipeline.stages[hit.stage].files[hit.name]) }
+}
+
+fn state(hit: Hit, pipeline: Pipeline, now: Duration) -> Text {
+  if hit.has_left {
+    last = pipeline.journeys.by_id[hit.journey].last_step()
+    return wording.left_ago(last.departure else panic("its journey has ended"), now)
+  }
+
+  wording.reason(hit.verdict)
+}
