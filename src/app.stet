@@ -4,7 +4,8 @@ import ./report { Order, Report }
 import ./search { Search }
 import ./stage { Stage }
 
-pub type Screen = overview | files | journey(JourneyId) | find(Search)
+// A journey that was opened from Find keeps the search to go back to.
+pub type Screen = overview | files | journey(JourneyId, Search?) | find(Search)
 
 // The view is given a copy of this for each event, so whatever grows with the backlog is Frozen.
 pub type App {
@@ -42,6 +43,8 @@ pub fn App.update(edit self, take latest: Frozen<Report>) {
     @report = latest
     return
   }
+
+  if edit @screen is :journey(_, some(search)) { search.update(latest.pipeline) }
 
   // The selected file may have been renamed, so it's found again by its journey.
   selected = @selected_journey()
@@ -121,7 +124,17 @@ fn App.next_row(self) -> Size {
 }
 
 pub fn App.open_journey(edit self) {
-  if @selected_journey() is some(id) { @screen = :journey(id) }
+  if @selected_journey() is some(id) { @screen = :journey(id, none) }
+}
+
+// The file is selected in its stage too, so that the keys go on from it as from any journey. One
+// that has left comes after the stage's files, as it does in Find.
+pub fn App.open_found_journey(edit self, take search: Search) {
+  hit = search.selected() else return
+  @stage = hit.stage
+  @row = @selected_stage().files.size
+  @list_files(if hit.has_left { none } else { hit.name })
+  @screen = :journey(hit.journey, search)
 }
 
 // Opens Find, or starts it again, with this text being typed.
@@ -136,8 +149,8 @@ pub fn App.edit_search(edit self, change: fn(edit Search)) {
 }
 
 pub fn App.go_back(edit self) {
-  if @screen is :journey(_) {
-    @screen = :files
+  if @screen is :journey(_, from) {
+    @screen = if from is some(search) { :find(search) } else { :files }
     return
   }
 

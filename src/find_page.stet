@@ -18,7 +18,8 @@ pub fn show(edit app: App, search: Search, now: Duration) {
     if search.rows.is_empty() {
       ui.text("No matching file seen.")
     } else {
-      _ = hit_table(app, search, now)
+      row = hit_table(app, search, now)
+      if row != search.row { app.edit_search((edit open) => open.select_row(row)) }
     }
   })
 }

@@ -1,6 +1,13 @@
-import ./rigs { Rig, escape }
+import ./report { Report }
+import ./rigs { Rig, down, escape, left, right }
+import ./samples { file_numbered, listing_of }
 
 const backspace = "\x7f"
+const up = "\x1b[A"
+const home = "\x1b[H"
+const end = "\x1b[F"
+const page_up = "\x1b[5~"
+const page_down = "\x1b[6~"
 
 // The table's rows, as they're drawn.
 fn rows_of(screen: Str) -> List<Text> {
@@ -77,4 +84,103 @@ test "rows and totals follow each scan, typing or not" {
   rig.scan(["k1 x||"])
   screen = rig.press("")
   expect names_of(screen) == "k1" and screen.contains("1 row. │\n│ 1 inbox 1 there")
+}
+
+// The name in the row that's highlighted after these keys.
+fn Rig.selects(edit self, keys: Str) -> Text {
+  _ = @press(keys)
+  @highlighted.words().first_where(word => word != "?") else ""
+}
+
+test "n selects the stuck file, Enter opens a journey, and Esc comes back to the same place" {
+  var rig = late_batch()
+  expect rig.selects("/0412\r") == "a-0412.csv"
+  expect rig.selects("n") == "b-0412.csv" and rig.selects("n") == "b-0412.csv"
+  screen = rig.press("{down}\r")
+  expect screen.contains("● 2 work: c-0412.csv") and screen.contains("Left 30s ago")
+  expect rig.selects(escape) == "c-0412.csv" and rig.press("").contains("Name: 0412 │")
+  expect rig.press(escape).contains("backlog")
+}
+
+test "the keys that move through a list work once the typing has ended, from the first row" {
+  var rig = Rig.new([List.filled_by(40, at => "f{at.zero_pad(2)}").join(" ") + "||"])
+  expect rig.selects("/f{down}{page_down}\r") == "f00"
+  expect rig.selects("{down}{down}{up}{right}{left}") == "f01"
+  expect rig.selects(end) == "f39" and rig.selects(home) == "f00"
+  expect rig.selects(page_down) > "f05" and rig.selects(page_up) == "f00"
+  expect rig.selects("{end}/\r") == "f00"
+  expect rig.selects("{end}/3\r{down}") == "f31"
+}
+
+test "n wraps around among the rows, and does nothing if none of them is stuck" {
+  var rig = Rig.new(List.filled(6, "k1 k2 x||k5") + ["k1 k2 k3y x|k4y|k5"])
+  _ = rig.press("/k\r")
+  for name in ["k2", "k5", "k1", "k2"] { expect rig.selects("n") == name }
+  expect rig.selects("/*y\r{down}n") == "k4y"
+  expect rig.press("/z\rn\r{down}").contains("No matching file seen.")
+}
+
+test "after typing, a number, ? and q do as they do elsewhere" {
+  var rig = Rig.new(["a b|c|"])
+  expect rig.press("/\r?").contains("Help (esc closes it)")
+  expect rig.selects("{escape}9{down}") == "b"
+  expect rig.press("2").contains("1 waiting") and rig.press(escape).contains("▶ 2 convert")
+  _ = rig.press("/\rq")
+  expect rig.session.has_quit()
+}
+
+test "on a journey that Find opened, n goes on from its file, and / starts afresh" {
+  var rig = Rig.new(["x|a gone k m|z"] + List.filled(6, "x|a k m|z"))
+  expect rig.selects("/k\r\rn") == "m" and rig.app.screen is :files
+  expect rig.selects("/gone\r\rn") == "z"
+  expect rig.press("\r{escape}").contains("1 waiting")
+  expect names_of(rig.press("/k\r\r/")) == "x a k m gone z"
+}
+
+test "the selection stays with a file that leaves and turns up again, even behind its journey" {
+  (open, close) = each(("", ""), ("\r", escape))
+  var rig = Rig.new(["||", "k1.csv||", "k1.csv k2.csv||"])
+  expect rig.selects("/k\r") == "k1.csv"
+  rig.scan(["k2.csv||"])
+  expect rig.selects("") == "k1.csv" and names_of(rig.press("")) == "k2.csv k1.csv"
+  _ = rig.press(open)
+  rig.scan(["k2.csv||", "k2.csv k3.csv||k1.json"])
+  expect rig.selects(close) == "k1.json" and names_of(rig.press("")) == "k2.csv k3.csv k1.json"
+}
+
+test "of a journey's rows, it keeps to its own, and then takes the next along or the furthest" {
+  var rig = Rig.new(["a.csv||z", "a.csv|a.json|z", "a.csv|a.json|a.gz z"])
+  expect rig.selects("/\r{down}") == "a.json"
+  for (scan, name) in [
+    ("a.csv b|a.json|a.gz z", "a.json"),
+    ("a.csv b||a.gz z", "a.gz"),
+    ("a.csv b||z", "a.csv"),
+  ] {
+    rig.scan([scan])
+    expect rig.selects("") == name
+  }
+}
+
+test "it stays with a file that's renamed, unless that no longer matches" {
+  (text, name) = each(("", "b.working"), ("csv", "d.csv"))
+  var rig = Rig.new([])
+  for at, held in [["a.csv", "b.csv", "c.csv"], ["b.working", "c.csv", "d.csv"]] {
+    files = Map.of(held, file => (copy file, file_numbered(file[0])))
+    rig.known.observe(2s * at, [listing_of(2s * at, files), none, none])
+    rig.app.update(Frozen.of(Report.new(rig.known)))
+    if at == 0 { _ = rig.press("/{text}\r{down}") }
+  }
+
+  expect rig.selects("") == name
+}
+
+fn numbered_files(count: Size) -> Text { List.filled_by(count, at => "f{at}.csv").join(" ") }
+
+test "it keeps its place in the list if its journey is forgotten" {
+  (later, name) = each(("k3 k4", "k3"), ("", "k1"))
+  var rig = Rig.new(["k1 k2|{later}|", "k1|{later}|"])
+  expect rig.selects("/k\r{down}") == "k2"
+  rig.scan(["k1|{later}|{numbered_files(10_000)}"])
+  rig.scan_at(11m, "k1|{later}|")
+  expect rig.selects("") == name
 }

@@ -20,7 +20,7 @@ pub fn key_line(app: App) {
   var keys: List<(Str, Str)> = match app.screen {
     :overview => [("←→", "stage"), ("enter", "open")]
     :files => [("enter", "journey"), ("s", "sort"), ("r", "reverse"), ("esc", "back")]
-    :journey(_) | :find(_) => [("esc", "back")]
+    :journey(_, _) | :find(_) => [("esc", "back")]
   }
 
   keys.push(("n", if app.report.stuck_count() > 0 { "next stuck" } else { "(none stuck)" }))

@@ -7,7 +7,7 @@ import ./samples { play, play_at }
 import ./stage { Stage }
 import ./view
 
-pub data Rig { known: Pipeline, app: App, session: ui.Session }
+pub data Rig { known: Pipeline, app: App, session: ui.Session, highlighted: Text = "" }
 
 // Takes each stage's title and limit.
 pub fn Rig.of(stages: [(Str, Duration?)], size: (Int, Int) = (80, 24)) -> Rig {
@@ -43,6 +43,7 @@ pub fn Rig.press(edit self, keys: Str) -> Text {
   frame =
     @session.render((edit provider) => with ui.View = edit provider { view.show(edit app, now) })
   @app = app
+  @highlighted = ui.highlighted_text(frame)
   frame.text().lines().map(line => line.words().list().join(" ")).join("\n")
 }
 

@@ -17,8 +17,31 @@ pub fn Search.new(take text: Text, pipeline: Pipeline) -> Search {
   Search { text, rows: Frozen.of(rows), totals }
 }
 
+pub fn Search.selected(self) -> read Hit? { @rows.get(@row) }
+
+// The selection stays with its file. If that's no longer listed, it keeps its place.
 pub fn Search.update(edit self, latest: Pipeline) {
-  self = Search { ..Search.new(@text, latest), is_typing: @is_typing }
+  fresh = Search.new(@text, latest)
+  found = if @selected() is some(hit) { row_now(hit, fresh.rows) } else { none }
+  row = found else min(@row, max(fresh.rows.size - 1, 0))
+  self = Search { ..fresh, is_typing: @is_typing, row }
+}
+
+// Of its journey's rows, the one in the same stage, or else the next along, or else the furthest.
+fn row_now(before: Hit, rows: [Hit]) -> Size? {
+  rows.find_where(hit => hit.journey == before.journey and hit.stage >= before.stage)
+    else rows.find_last_where(hit => hit.journey == before.journey)
+}
+
+pub fn Search.select_row(edit self, row: Size) {
+  if not @is_typing { @row = row }
+}
+
+// Wraps around at the end.
+pub fn Search.select_next_stuck(edit self) {
+  below = min(@row + 1, @rows.size)
+  next = @rows[below..].find_where(hit => hit.verdict.is_stuck).map(later => below + later)
+  @row = next else @rows.find_where(hit => hit.verdict.is_stuck) else return
 }
 
 pub fn Search.resume_typing(edit self) { @is_typing = true }

@@ -21,7 +21,7 @@ pub fn show(edit app: App, now: Duration) {
     match app.screen {
       :overview => overview.show(app, now)
       :files => file_list.show(edit app, now)
-      :journey(id) => journey_page.show(app, id, now)
+      :journey(id, _) => journey_page.show(app, id, now)
       :find(search) => find_page.show(edit app, search, now)
     }
   }
@@ -75,9 +75,11 @@ fn keys(edit app: App) {
       if ui.is_pressed(:char('r')) { app.reverse_order() }
       if ui.is_pressed(:escape) { app.go_back() }
     }
-    :journey(_) => if ui.is_pressed(:escape) { app.go_back() }
-    :find(_) => {
-      if ui.is_pressed(:char('/')) { app.edit_search((edit search) => search.resume_typing()) }
+    :journey(_, _) => if ui.is_pressed(:escape) { app.go_back() }
+    :find(search) => {
+      if ui.is_pressed(:enter) { app.open_found_journey(search) }
+      if ui.is_pressed(:char('n')) { app.edit_search((edit open) => open.select_next_stuck()) }
+      if ui.is_pressed(:char('/')) { app.edit_search((edit open) => open.resume_typing()) }
       if ui.is_pressed(:escape) { app.go_back() }
     }
   }

@@ -312,7 +312,7 @@ test "no keys, scans or window sizes break the screen" (moves: List<Move>) {
     }
 
     _ = rig.press("")
-    if rig.app.screen is :files | :journey(_) {
+    if rig.app.screen is :files | :journey(_, _) {
       expect rig.app.rows.size == rig.app.selected_stage().files.size
       expect (rig.app.selected_file() is none) == rig.app.rows.is_empty()
     }
