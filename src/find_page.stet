@@ -3,8 +3,10 @@ import extra/term_ui as ui
 import extra/tui { Run }
 import ./app { App }
 import ./hits { Hit, Totals }
+import ./journey_page
 import ./pipeline { Pipeline }
 import ./search { Search }
+import ./stage { Stage }
 import ./styles
 import ./wording
 
@@ -13,7 +15,7 @@ const max_stage_width = 16
 pub fn show(edit app: App, search: Search, now: Duration) {
   ui.panel("Find", height: :fill, padding: (1, 0), () => {
     text_line(edit app, search)
-    summary(app, search)
+    summary(app, search, now)
     ui.separator()
     if search.rows.is_empty() {
       ui.text("No matching file seen.")
@@ -47,16 +49,38 @@ fn stage_width(app: App) -> ui.Length {
   :fixed(min(widest, max_stage_width))
 }
 
-fn summary(app: App, search: Search) {
+fn summary(app: App, search: Search, now: Duration) {
   count = search.rows.size
-  ui.text("{count.with_commas()} {if count == 1 { "row" } else { "rows" }}.")
+  pipeline = app.report.pipeline
+  rows = "{count.with_commas()} {if count == 1 { "row" } else { "rows" }}."
+  var runs: List<Run> = [Run { text: rows, style: styles.plain }]
+  if pipeline.journeys.has_forgotten_any() {
+    warning = " Some journeys are forgotten, so older files may be missing."
+    runs.push(Run { text: warning, style: styles.doubt })
+  }
+
+  ui.styled_text(runs)
   width = stage_width(app)
   for at, totals in search.totals {
     ui.row(gap: 2, () => {
       ui.label(stage_name(app, at), width: width)
-      ui.styled_text(figures(totals), wraps: false, width: :fill)
+      ui.styled_text(stage_line(pipeline.stages[at], totals, now), wraps: false, width: :fill)
     })
   }
+}
+
+fn stage_line(stage: Stage, totals: Totals, now: Duration) -> List<Run> {
+  var runs: List<Run> = if stage.read_at is none {
+    [Run { text: "not read yet", style: styles.doubt }]
+  } else {
+    figures(totals)
+  }
+
+  if wording.trouble(stage, now) is some(trouble) {
+    runs.push(Run { text: "  CAN'T READ: {trouble}", style: styles.doubt })
+  }
+
+  runs
 }
 
 fn figures(totals: Totals) -> List<Run> {
@@ -74,6 +98,7 @@ fn figures(totals: Totals) -> List<Run> {
 fn hit_table(app: App, search: Search, now: Duration) -> Size {
   pipeline = app.report.pipeline
   columns = [
+    ui.TableColumn { title: "", width: :fixed(1) },
     ui.TableColumn { title: "name" },
     ui.TableColumn { title: "stage", width: stage_width(app) },
     ui.TableColumn { title: "wait", width: :fixed(8), align: :right },
@@ -90,13 +115,19 @@ fn hit_table(app: App, search: Search, now: Duration) -> Size {
       hit = search.rows[row]
       style = if hit.has_left { styles.muted } else { styles.of_verdict(hit.verdict) }
       match column {
-        0 => ui.label(hit.name, style: style)
-        1 => ui.label(stage_name(app, hit.stage), style: style)
-        2 => ui.label(wait(hit, pipeline), style: style, align: :right)
+        0 => ui.label(doubt_mark(hit, pipeline), style: styles.doubt)
+        1 => ui.label(hit.name, style: style)
+        2 => ui.label(stage_name(app, hit.stage), style: style)
+        3 => ui.label(wait(hit, pipeline), style: style, align: :right)
         else => ui.label(state(hit, pipeline, now), style: style)
       }
     },
   )
+}
+
+fn doubt_mark(hit: Hit, pipeline: Pipeline) -> Text {
+  journey = pipeline.journeys.by_id[hit.journey]
+  if journey_page.shows_doubt(journey, pipeline.stages) { "?" } else { "" }
 }
 
 fn wait(hit: Hit, pipeline: Pipeline) -> Text {
@@ -109,5 +140,7 @@ fn state(hit: Hit, pipeline: Pipeline, now: Duration) -> Text {
     return wording.left_ago(last.departure else panic("its journey has ended"), now)
   }
 
-  wording.reason(hit.verdict)
+  reason = wording.reason(hit.verdict)
+  if wording.trouble(pipeline.stages[hit.stage], now) is none { return reason }
+  if reason.is_empty() { "unread" } else { "unread, {reason}" }
 }

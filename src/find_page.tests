@@ -1,6 +1,7 @@
 import ./report { Report }
 import ./rigs { Rig, down, escape, left, right }
 import ./samples { file_numbered, listing_of }
+import ./world { World }
 
 const backspace = "\x7f"
 const up = "\x1b[A"
@@ -183,4 +184,122 @@ test "it keeps its place in the list if its journey is forgotten" {
   rig.scan(["k1|{later}|{numbered_files(10_000)}"])
   rig.scan_at(11m, "k1|{later}|")
   expect rig.selects("") == name
+}
+
+test "an unreadable folder's files keep their rows and waits, and it's named even with no rows" {
+  var rig = Rig.of([("inbox", none), ("work", 9s), ("done", none)])
+  rig.scan(List.filled(6, "|x.csv|"))
+  _ = rig.press("/x.csv")
+  for _ in 0..3 {
+    rig.scan(["|?|"])
+    screen = rig.press("")
+    expect rows_of(screen) == ["x.csv 2 work ≥10s unread, over limit"]
+    expect screen.contains("2 work 1 there, 1 stuck, 0 left CAN'T READ: permission denied")
+  }
+
+  screen = rig.press("{escape}/zzz")
+  expect screen.contains("No matching file seen.") and screen.count("CAN'T READ") == 1
+  expect screen.contains("2 work 0 there, 0 stuck, 0 left CAN'T READ: permission denied")
+}
+
+test "a folder that has stopped answering is unread too" {
+  var rig = Rig.new(["a||"])
+  _ = rig.press("/")
+  rig.known.observe(15s, [none, none, none])  // Time passes, and the screen gets no report.
+  screen = rig.press("")
+  expect rows_of(screen) == ["a 1 inbox ≥0s unread"] and screen.count("no answer yet") == 3
+}
+
+test "it takes keys before the first scan, and gives no totals for a stage that hasn't been read" {
+  var rig = Rig.new([])
+  expect rig.press("/q").count("not read yet") == 3
+  rig.scan(["qq1 q2||?"])
+  screen = rig.press("q1")
+  expect names_of(screen) == "qq1" and not rig.session.has_quit()
+  expect screen.contains("3 outbox not read yet CAN'T READ") and screen.count("not read yet") == 1
+}
+
+test "each row of an ambiguous name is marked" {
+  var rig = Rig.new(["b2||", "b1.csv b1.xml b2||", "b2|b1.json|"])
+  doubtful: List<Text> = [
+    "? b1.csv 1 inbox left 0s ago",
+    "? b1.xml 1 inbox left 0s ago",
+    "? b1.json 2 convert 0s",
+  ]
+  expect rows_of(rig.press("/b"))[0] == "b2 1 inbox ≥4s"
+  expect rows_of(rig.press("1")) == doubtful
+  expect rows_of(rig.press(".csv")) == doubtful[..1]
+}
+
+test "so is a file that was out of sight for over ten minutes, at any of its steps" {
+  (time, mark) = each((10m, ""), (10m + 1s, "? "))
+  var rig = Rig.new(["a.csv||", "||"])
+  rig.scan_at(2s + time, "|a.json|")
+  rig.scan_at(4s + time, "||a.json")
+  expect rows_of(rig.press("/")) == ["{mark}a.json 3 outbox 0s"]
+}
+
+test "once a journey has been forgotten, it says that older files may be missing" {
+  var rig = Rig.new(["old.csv||", "||"])
+  _ = rig.press("/old.csv")
+  rig.scan(["{numbered_files(10_000)}||", "||"])
+  before = rig.press("")
+  expect names_of(before) == "old.csv" and not before.contains("missing")
+  rig.scan_at(2s + 11m, "||")
+  after = rig.press("")
+  expect after.contains("No matching file seen.") and after.contains("older files may be missing")
+}
+
+test "five stages and every mark fit in 80 by 24" {
+  var rig =
+    Rig.of(["inbox", "validate", "convert", "compress", "outbox"].map(title => (title, some(9s))))
+  long = "orders-north-0412"
+  rig.scan(["||||?", "{long}.csv {long}.xml|a b c d e f g h i j|||?", "|{long}.json.gz|||?"])
+  rig.scan_at(59m + 59s, "|{long}.json.gz|||?")
+  rig.scan_at(1h, "?|?|?|?|?")
+  screen = rig.press("/\r")
+  expect screen.count("CAN'T READ: permission denied") == 5 and rows_of(screen).size == 11
+  expect rows_of(screen)[1].starts_with("? {long}.xml 1 inbox left 59m56s ago")
+  expect rows_of(screen)[2]
+    .starts_with("? {long}.json.gz 2 validate 59m55s unread, over limit, unusual")
+}
+
+type Scans = Int where 1 <= it <= 20
+
+test "no row is surer than its journey's page or its stage's, and searching changes nothing" (
+  seed: u64,
+  scans: Scans,
+) {
+  var real = World.new(), rig = Rig.new([], size: (100, 50))
+  _ = rig.press("/\r")
+  for round in world.busy_rounds(seed)[..scans] {
+    scan = real.play(round)
+    rig.known.observe(real.now, scan.readings)
+    rig.app.update(Frozen.of(Report.new(rig.known)))
+  }
+
+  rows = rows_of(rig.press(home))
+  for row in rows {
+    story = rig.press("\r")
+    expect row.starts_with("? ") == story.contains("│ ? ")
+    _ = rig.press("{escape}{down}")
+  }
+
+  for at, title in copy rig.app.titles {
+    page = rig.press("{at + 1}")
+    for row in rows {
+      (name, some(rest)) = row.trim_prefix("? ").cut_text(" {at + 1} {title} ") else continue
+      if rest.starts_with("left") { continue }
+      (waited, after) = rest.cut(' ')
+      reason = (after else "").trim_prefix("unread").trim_prefix(", ")
+      expect page.contains(
+        "│ "
+          + "{name} {waited} {rig.known.stages[at].files[name].facts.size} B {reason}".trim()
+          + " │"
+      )
+      expect row.contains("unread") == page.contains("CAN'T READ")
+    }
+  }
+
+  expect rig.app.report.pipeline == rig.known
 }

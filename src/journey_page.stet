@@ -53,14 +53,31 @@ fn doubts_between(source: Step, next: Step, stages: [Stage]) {
     )
   }
 
-  unseen =
-    stay_of(next, stages[next.stage]).first_seen - in_sight_until(source, stages[source.stage])
-  if unseen > max_sure_absence {
+  if long_absence(source, next, stages) is some(unseen) {
     ui.text(
       "? Out of sight for {wording.span(unseen)}, so this may be another file.",
       style: styles.doubt,
     )
   }
+}
+
+// True if the journey's page has a line that begins with a question mark.
+pub fn shows_doubt(journey: Journey, stages: [Stage]) -> Bool {
+  for order, step in journey.steps {
+    if step.maybe_from is not none { return true }
+    if order > 0 and long_absence(journey.steps[order - 1], step, stages) is not none {
+      return true
+    }
+  }
+
+  journey.maybe_to is not none
+}
+
+// The time out of sight between two steps, if that's too long to be sure of the link.
+fn long_absence(source: Step, next: Step, stages: [Stage]) -> Duration? {
+  unseen =
+    stay_of(next, stages[next.stage]).first_seen - in_sight_until(source, stages[source.stage])
+  if unseen > max_sure_absence { unseen } else { none }
 }
 
 // A file that wasn't seen to leave may have gone at any time since it was last seen.

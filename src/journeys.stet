@@ -262,6 +262,8 @@ fn Journeys.unsettled_before(self, stage: Size, ids: [JourneyId], now: Duration)
   unsettled
 }
 
+pub fn Journeys.has_forgotten_any(self) -> Bool { @by_id.size < @started }
+
 pub fn Journeys.forget_old(edit self, now: Duration, keep: Size = min_remembered) {
   var ended = @by_id.filter_map((id, journey) => journey.ended_at().map(at => (at, id)))
   if ended.size <= keep { return }

@@ -15,7 +15,10 @@ pub fn show(edit app: App, now: Duration) {
   // The timer's only job is to keep the ages on the screen fresh.
   _ = ui.every("clock", 1s)
   if app.report.pipeline.scans == 0 {
-    ui.column(height: :fill, () => ui.label("Reading the folders…", style: styles.muted))
+    ui.column(height: :fill, () => {
+      ui.label("Reading the folders…", style: styles.muted)
+      if app.screen is :find(search) { find_page.show(edit app, search, now) }
+    })
   } else {
     header(app, now)
     match app.screen {
