@@ -303,3 +303,20 @@ test "no row is surer than its journey's page or its stage's, and searching chan
 
   expect rig.app.report.pipeline == rig.known
 }
+
+test "Find is in the help, and in each page's key line, which fits in 80 columns" {
+  var rig = Rig.new(["a||"])
+  for keys in ["", "1", "\r"] {
+    line = copy rig.press(keys).lines()[23]
+    expect line.starts_with("/ find ") and line.ends_with("n (none stuck) ? help q quit")
+  }
+
+  expect rig.press("?").contains("/ Find files by part of any step's name. * matches anything.")
+}
+
+test "Find's own key line goes by the typing, and by its rows" {
+  var rig = Rig.new(List.filled(6, "a||"))
+  expect rig.press("/").ends_with("\n* anything enter done esc close")
+  expect rig.press("\r").ends_with("\n/ type enter journey esc close n next stuck ? help q quit")
+  expect rig.press("/b\r").ends_with("n (none stuck) ? help q quit")
+}

@@ -14,22 +14,59 @@ const meanings: List<(Text, Text)> = [
   ("▂▅█ . ?", "The backlog over time. A dot is empty, and ? is unread."),
   ("←→ 1-9", "Choose a stage, or open one by its number."),
   ("↑↓", "Choose a file. PgUp, PgDn, Home and End work too."),
+  ("/", "Find files by part of any step's name. * matches anything."),
+  ("left", "In Find, it left that stage and wasn't seen to go further."),
+  ("? a.csv", "In Find, its journey has a doubt, which Enter shows."),
+  ("unread", "In Find, it was there when its folder could last be read."),
 ]
 
 pub fn key_line(app: App) {
+  keys = keys_of(app)
+  ui.with_size(height: :fixed(1), (width, _) => {
+    roomy = spaced(keys, "  ")
+    ui.styled_text(
+      if tui.row_width(roomy) <= width { roomy } else { spaced(keys, " ") },
+      wraps: false,
+    )
+  })
+}
+
+fn keys_of(app: App) -> List<(Str, Str)> {
   var keys: List<(Str, Str)> = match app.screen {
-    :overview => [("←→", "stage"), ("enter", "open")]
-    :files => [("enter", "journey"), ("s", "sort"), ("r", "reverse"), ("esc", "back")]
-    :journey(_, _) | :find(_) => [("esc", "back")]
+    :overview => [("/", "find"), ("←→", "stage"), ("enter", "open")]
+    :files => [
+      ("/", "find"),
+      ("enter", "journey"),
+      ("s", "sort"),
+      ("r", "reverse"),
+      ("esc", "back"),
+    ]
+    :journey(_, _) => [("/", "find"), ("esc", "back")]
+    :find(search) if search.is_typing =>
+      return [("*", "anything"), ("enter", "done"), ("esc", "close")]
+    :find(_) => [("/", "type"), ("enter", "journey"), ("esc", "close")]
   }
 
-  keys.push(("n", if app.report.stuck_count() > 0 { "next stuck" } else { "(none stuck)" }))
+  has_stuck = if app.screen is :find(search) {
+    search.totals.any(totals => totals.stuck > 0)
+  } else {
+    app.report.stuck_count() > 0
+  }
+
+  keys.push(("n", if has_stuck { "next stuck" } else { "(none stuck)" }))
   keys.append([("?", "help"), ("q", "quit")])
-  runs = keys.flat_map(((key, action)) => [
-    Run { text: key, style: styles.strong },
-    Run { text: " {action}  ", style: styles.muted },
-  ])
-  ui.styled_text(runs, wraps: false)
+  keys
+}
+
+fn spaced(keys: [(Str, Str)], gap: Str) -> List<Run> {
+  var runs = List<Run>()
+  for (key, action) in keys {
+    if not runs.is_empty() { runs.push(Run { text: gap, style: styles.muted }) }
+    runs.push(Run { text: key, style: styles.strong })
+    runs.push(Run { text: " {action}", style: styles.muted })
+  }
+
+  runs
 }
 
 pub fn dialog(edit app: App) {

@@ -207,6 +207,41 @@ test "the demo jams, and n and Enter explain a stuck file" with scenarios {
   })
 }
 
+test "Find works in the demo" with scenarios {
+  scenarios.run(main, autostart: false, () => {
+    monitor = start_command("--demo --every 1s", has_terminal: true)
+    expect shows(monitor, "4 outbox")
+    monitor.type_text("/S-*.csv")
+    scenarios.wait(57s)
+    expect shows(monitor, "Name: S-*.csv") and shows(monitor, "demo: convert is jammed")
+
+    monitor.type_text("\rn\r")
+    expect shows(monitor, "STUCK, over limit. Your limit is 30s.")
+    monitor.type_text("q")
+    expect monitor.wait_for_exit(1s) == 0
+  })
+}
+
+test "the figures are the same whether or not the operator was searching" with scenarios {
+  keys = each("", "/a.c", "/a\rn\r")
+  scenarios.run(main, autostart: false, () => {
+    for path in ["in/b.csv", "out/.keep"] { write_file(path, "") }
+    monitor = start_command("in out", has_terminal: true)
+    expect shows(monitor, "│backlog 1││backlog 0│")
+
+    write_file("in/a.csv", "")
+    scenarios.wait(3s)
+    if not keys.is_empty() { monitor.type_text(keys) }
+    remove_file("in/a.csv")
+    write_file("out/a.json", "")
+    scenarios.wait(2s)
+
+    monitor.type_text("\x1b\x1b")
+    expect shows(monitor, "│backlog 1││backlog 1│\n│arrived 1││arrived 1│")
+    expect shows(monitor, "│departed 1││departed 0│") and shows(monitor, "│typical ~2s│")
+  })
+}
+
 test "a mistake on the command line is refused" with scenarios {
   scenarios.run(main, autostart: false, () => {
     for (arguments, message) in [
