@@ -130,6 +130,8 @@ pub fn App.open_journey(edit self) {
 // The file is selected in its stage too, so that the keys go on from it as from any journey. One
 // that has left comes after the stage's files, as it does in Find.
 pub fn App.open_found_journey(edit self, take search: Search) {
+  require if search.selected() is some(chosen) { chosen.stage < @titles.size }
+
   hit = search.selected() else return
   @stage = hit.stage
   @row = @selected_stage().files.size

@@ -10,6 +10,7 @@ pub type Search {
   pub readonly totals: List<Totals>,  // for each stage
   pub readonly row: Size = 0,         // the selected one
 }
+  claim every stage, totals in @totals { hits.adds_up(totals, stage, @rows) }
 
 pub fn Search.new(take text: Text, pipeline: Pipeline) -> Search {
   rows = hits.matching(pipeline, Pattern.new(text))
@@ -21,6 +22,15 @@ pub fn Search.selected(self) -> read Hit? { @rows.get(@row) }
 
 // The selection stays with its file. If that's no longer listed, it keeps its place.
 pub fn Search.update(edit self, latest: Pipeline) {
+  claim @text == old @text and @is_typing == old @is_typing
+  claim @row < @rows.size or @rows.is_empty()
+
+  // It never jumps to another file while its own is listed.
+  claim if (old self).selected() is some(before)
+      and @rows.any(hit => hit.journey == before.journey) {
+    @rows[@row].journey == before.journey
+  }
+
   fresh = Search.new(@text, latest)
   found = if @selected() is some(hit) { row_now(hit, fresh.rows) } else { none }
   row = found else min(@row, max(fresh.rows.size - 1, 0))
@@ -39,6 +49,19 @@ pub fn Search.select_row(edit self, row: Size) {
 
 // Wraps around at the end.
 pub fn Search.select_next_stuck(edit self) {
+  claim identical(self, Search { ..old self, row: @row })
+  claim if @rows.any(hit => hit.verdict.is_stuck) {
+    @row < @rows.size and @rows[@row].verdict.is_stuck
+  } else {
+    @row == old @row
+  }
+
+  // It passes over no stuck row on the way.
+  claim every at, hit in @rows {
+    is_passed = if old @row < @row { old @row < at < @row } else { at > old @row or at < @row }
+    not (is_passed and hit.verdict.is_stuck)
+  }
+
   below = min(@row + 1, @rows.size)
   next = @rows[below..].find_where(hit => hit.verdict.is_stuck).map(later => below + later)
   @row = next else @rows.find_where(hit => hit.verdict.is_stuck) else return

@@ -72,6 +72,8 @@ pub fn whole_wait(departure: Departure) -> Text {
 
 // A file that left during a gap may have gone well before that was noticed.
 pub fn left_ago(departure: Departure, now: Duration) -> Text {
+  claim departure.is_watched or result.starts_with("left ≥")
+
   "left {if departure.is_watched { "" } else { "≥" }}{ago(departure.noticed, now)}"
 }
 
