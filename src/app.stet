@@ -135,13 +135,14 @@ pub fn App.open_found_journey(edit self, take search: Search) {
   hit = search.selected() else return
   @stage = hit.stage
   @row = @selected_stage().files.size
-  @list_files(if hit.has_left { none } else { hit.name })
+  @list_files(
+    if hit.has_left { none } else { @report.pipeline.journeys.name_in(hit.journey, @stage) }
+  )
   @screen = :journey(hit.journey, search)
 }
 
-// Opens Find, or starts it again, with this text being typed.
-pub fn App.find(edit self, take text: Text) {
-  @screen = :find(Search.new(text, @report.pipeline))
+pub fn App.open_find(edit self) {
+  @screen = :find(Search.new("", @report.pipeline))
   @rows = Frozen.of([])
 }
 

@@ -33,7 +33,7 @@ fn text_line(edit app: App, search: Search) {
     if search.is_typing {
       var text = copy search.text
       is_entered = ui.text_input("text", edit text)
-      if text != search.text { app.find(text) }
+      if text != search.text { app.edit_search((edit open) => open.retype(text)) }
       if is_entered { app.edit_search((edit open) => open.end_typing()) }
     } else {
       ui.label(search.text, style: styles.strong, width: :fill)
@@ -116,7 +116,7 @@ fn hit_table(app: App, search: Search, now: Duration) -> Size {
       style = if hit.has_left { styles.muted } else { styles.of_verdict(hit.verdict) }
       match column {
         0 => ui.label(doubt_mark(hit, pipeline), style: styles.doubt)
-        1 => ui.label(hit.name, style: style)
+        1 => ui.label(hits.step_of(hit, pipeline).name, style: style)
         2 => ui.label(stage_name(app, hit.stage), style: style)
         3 => ui.label(wait(hit, pipeline), style: style, align: :right)
         else => ui.label(state(hit, pipeline, now), style: style)
@@ -131,15 +131,12 @@ fn doubt_mark(hit: Hit, pipeline: Pipeline) -> Text {
 }
 
 fn wait(hit: Hit, pipeline: Pipeline) -> Text {
-  if hit.has_left { "" } else { wording.wait(pipeline.stages[hit.stage].files[hit.name]) }
+  if hit.has_left { return "" }
+  wording.wait(pipeline.stages[hit.stage].files[hits.step_of(hit, pipeline).name])
 }
 
 fn state(hit: Hit, pipeline: Pipeline, now: Duration) -> Text {
-  if hit.has_left {
-    last = pipeline.journeys.by_id[hit.journey].last_step()
-    return wording.left_ago(last.departure else panic("its journey has ended"), now)
-  }
-
+  if hits.step_of(hit, pipeline).departure is some(left) { return wording.left_ago(left, now) }
   reason = wording.reason(hit.verdict)
   if wording.trouble(pipeline.stages[hit.stage], now) is none { return reason }
   if reason.is_empty() { "unread" } else { "unread, {reason}" }

@@ -6,8 +6,8 @@ fn empty_pipeline() -> Pipeline { Pipeline.new(List.filled(3, Stage.new(2s, limi
 
 // Each hit as its stage and name, with a - after one that has left.
 fn found(known: Pipeline, text: Str) -> Text {
-  matching(known, Pattern.new(text))
-    .map(hit => "{hit.stage}:{hit.name}{if hit.has_left { "-" } else { "" }}")
+  matching(catalog(known), Pattern.new(text))
+    .map(hit => "{hit.stage}:{step_of(hit, known).name}{if hit.has_left { "-" } else { "" }}")
     .join(" ")
 }
 
@@ -21,7 +21,7 @@ test "a journey is found by any of its names, in each stage that holds it, or el
   play(edit known, ["||"])
   expect found(known, text) == "1:a.json-"
 
-  hits = matching(known, Pattern.new(text))
+  hits = matching(catalog(known), Pattern.new(text))
   expect totals_in(0, hits) == Totals { there: 0, stuck: 0, left: 0 }
   expect totals_in(1, hits) == Totals { there: 0, stuck: 0, left: 1 }
 }
@@ -31,7 +31,8 @@ test "an input that outlasts its output is listed until it goes, and then the ou
   play(edit known, ["a.csv||", "a.csv|a.json|", "a.csv||"])
   expect found(known, "json") == "0:a.csv"
   play(edit known, ["||"])
-  expect found(known, "csv") == "1:a.json-" and matching(known, Pattern.new(""))[0].since == 4s
+  expect found(known, "csv") == "1:a.json-"
+    and matching(catalog(known), Pattern.new(""))[0].since == 4s
 }
 
 test "a name that only a doubt mentions isn't matched" {
@@ -56,17 +57,23 @@ fn expected_hits(report: Report, at: Size, text: Str) -> List<Hit> {
     (name, stay) = (stage.files.key_at(position), stage.files.value_at(position))
     journey = trails.id_at(at, name) else panic("{name} has no journey")
     verdict = stage.judge(stay)
-    there.push(Hit { journey, stage: at, name, has_left: false, since: stay.first_seen, verdict })
+    order = trails.by_id[journey].steps.find_where(step => step.stage == at and step.name == name)
+      else panic("{name} has no step")
+    there.push(Hit { journey, order, stage: at, has_left: false, since: stay.first_seen, verdict })
   }
 
   for journey, trail in trails.by_id {
     if trail.steps.any(step => step.departure is none or step.stage > at) { continue }
-    departure = trail.steps.first_where(step => step.stage == at)?.departure else continue
-    (name, since) = (departure.name, departure.noticed)
-    gone.push(Hit { journey, stage: at, name, has_left: true, since, verdict: :fine })
+    order = trail.steps.find_where(step => step.stage == at) else continue
+    since = trail.steps[order].departure?.noticed else continue
+    gone.push(Hit { journey, order, stage: at, has_left: true, since, verdict: :fine })
   }
 
-  gone.sort_with((a, b) => a.since > b.since or (a.since == b.since and a.name < b.name))
+  gone.sort_with((a, b) => {
+    if a.since != b.since { return a.since > b.since }
+    step_of(a, report.pipeline).name < step_of(b, report.pipeline).name
+  })
+
   (there + gone).filter(
     hit => trails.by_id[hit.journey].steps.any(step => step.name.contains(text))
   )
@@ -80,13 +87,13 @@ fn compare_hits(rounds: [Round]) {
     report = Report.new(known)
     for text in ["", "a.", "xml", ".working"] {
       expected = [0, 1, 2].flat_map(at => expected_hits(report, at, text))
-      expect matching(known, Pattern.new(text)) == expected
+      expect matching(catalog(known), Pattern.new(text)) == expected
     }
 
     for at, stage in known.stages {
       there = stage.files.size
       left = expected_hits(report, at, "").size - there
-      expect totals_in(at, matching(known, Pattern.new("")))
+      expect totals_in(at, matching(catalog(known), Pattern.new("")))
         == Totals { there, stuck: report.summaries[at].stuck, left }
     }
   }

@@ -9,7 +9,12 @@ pub fn Pattern.new(text: Str) -> Pattern {
   Pattern { pieces: pieces.map(piece => piece.lower_ascii()) }
 }
 
-pub fn Pattern.is_in(self, name: Str) -> Bool { has_in_order(name.lower_ascii(), @pieces) }
+// A name that's ready to be searched many times.
+pub type Folded { lowercase: Text }
+
+pub fn Folded.new(name: Str) -> Folded { Folded { lowercase: name.lower_ascii() } }
+
+pub fn Pattern.is_in(self, name: Folded) -> Bool { has_in_order(name.lowercase, @pieces) }
 
 // Taking each piece as early as it comes leaves the most room for the rest, so it never goes back.
 fn has_in_order(name: [u8], pieces: [Text]) -> Bool {

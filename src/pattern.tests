@@ -1,6 +1,6 @@
 fn found_by(text: Str) -> Text {
   names: List<Text> = ["Q1-north.csv", "q1-south.csv", "q2-north.csv"]
-  names.filter(name => Pattern.new(text).is_in(name)).join(" ")
+  names.filter(name => Pattern.new(text).is_in(Folded.new(name))).join(" ")
 }
 
 test "the text may be anywhere in a name, in either case" {
@@ -15,8 +15,8 @@ test "a star stands for any run of characters, or none" {
 
 test "all else stands for itself" {
   expect found_by(each("q.-", "q?", "q[12]", "q1 ", `\q`)) == ""
-  expect Pattern.new(`[é]? \`).is_in(`caf[é]? \.csv`)
-  expect not Pattern.new("é").is_in("CAFÉ.csv")
+  expect Pattern.new(`[é]? \`).is_in(Folded.new(`caf[é]? \.csv`))
+  expect not Pattern.new("é").is_in(Folded.new("CAFÉ.csv"))
 }
 
 table Symbol | char: Char | folded: Char {
@@ -46,5 +46,6 @@ fn begins_with(name: [Symbol], text: [Symbol]) -> Bool {
 fn spelled(symbols: [Symbol]) -> Text { symbols.map(symbol => "{symbol.char}").join("") }
 
 test "it agrees with a search that tries every way to match" (text: Typed, name: Name) {
-  expect Pattern.new(spelled(text)).is_in(spelled(name)) == begins_with(name, [Symbol.star] + text)
+  expect Pattern.new(spelled(text)).is_in(Folded.new(spelled(name)))
+    == begins_with(name, [Symbol.star] + text)
 }

@@ -1,9 +1,10 @@
 // The state of the Find page: its text, its rows and their totals, and the selection.
-import ./hits { Hit, Totals }
+import ./hits { Entry, Hit, Totals }
 import ./pattern { Pattern }
 import ./pipeline { Pipeline }
 
 pub type Search {
+  catalog: Frozen<List<Entry>>,
   pub readonly text: Text,
   pub readonly is_typing: Bool = true,
   pub readonly rows: Frozen<List<Hit>>,
@@ -13,9 +14,15 @@ pub type Search {
   claim every stage, totals in @totals { hits.adds_up(totals, stage, @rows) }
 
 pub fn Search.new(take text: Text, pipeline: Pipeline) -> Search {
-  rows = hits.matching(pipeline, Pattern.new(text))
-  totals = List.filled_by(pipeline.stages.size, stage => hits.totals_in(stage, rows))
-  Search { text, rows: Frozen.of(rows), totals }
+  look_up(text, Frozen.of(hits.catalog(pipeline)), pipeline.stages.size)
+}
+
+pub fn Search.retype(edit self, take text: Text) { self = look_up(text, @catalog, @totals.size) }
+
+fn look_up(take text: Text, take catalog: Frozen<List<Entry>>, stage_count: Size) -> Search {
+  rows = hits.matching(catalog, Pattern.new(text))
+  totals = List.filled_by(stage_count, stage => hits.totals_in(stage, rows))
+  Search { catalog, text, rows: Frozen.of(rows), totals }
 }
 
 pub fn Search.selected(self) -> read Hit? { @rows.get(@row) }

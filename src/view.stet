@@ -60,7 +60,7 @@ fn keys(edit app: App) {
     if ui.is_pressed(:left) { app.select_stage(app.stage - 1) }
     if ui.is_pressed(:right) { app.select_stage(app.stage + 1) }
     if ui.is_pressed(:char('n')) { app.jump_to_stuck() }
-    if ui.is_pressed(:char('/')) { app.find("") }
+    if ui.is_pressed(:char('/')) { app.open_find() }
   }
 
   for at, digit in "123456789".char_list() {
