@@ -26,6 +26,12 @@ pub data Entry { hit: Hit, names: List<Folded> }
 // Every row that a text could find, in order. It's made once for a scan, since sorting for each key
 // would leave the scans no time.
 pub fn catalog(pipeline: Pipeline) -> List<Entry> {
+  claim result.map(entry => entry.hit) == all_hits(pipeline)
+  claim every entry in result {
+    pipeline.journeys.by_id.get(entry.hit.journey) is some(journey)
+      and entry.names == journey.steps.map(step => Folded.new(step.name))
+  }
+
   all_hits(pipeline).map(hit => {
     steps = pipeline.journeys.by_id[hit.journey].steps
     Entry { hit, names: steps.map(step => Folded.new(step.name)) }
