@@ -19,6 +19,7 @@ that you name or number.
 | ↑ ↓, then Enter | Show a file's journey so far |
 | s, r | Sort by wait, name or size, and reverse the order |
 | n | Jump to the next stuck file |
+| / | Find files by part of a name, in every stage |
 | Esc, ?, q | Go back, explain the marks, quit |
 
 ## Reading the screen
@@ -32,6 +33,37 @@ that you name or number.
   that gives no answer for 30 seconds is asked again.
 
 Subfolders and hidden files aren't counted. NOTES.md has the finer rules.
+
+## Finding a batch
+Press `/` on any page, and type part of a name, such as 0412. A to Z match in either case, `*` stands
+for any run of characters or none, and all else stands for itself. The name at any step of a journey
+counts, so a.csv finds what's now a.json. The rows follow each key and each scan.
+
+    Name: 0412
+    4 rows.
+    1 inbox  1 there, 0 stuck, 0 left
+    2 work   1 there, 1 stuck, 1 left
+    3 done   1 there, 0 stuck, 0 left
+    ────────────────────────────────────────────────
+      name            stage       wait state
+      a-0412.csv      1 inbox      30s
+      b-0412.csv      2 work        2m over limit
+      c-0412.csv      2 work           left 30s ago
+      d-0412.json     3 done     1m58s
+
+Every printable key is text until Enter ends the typing, and `/` resumes it. After that, ↑ and ↓
+choose a row, `n` selects the next stuck one, and Enter opens its journey, from which Esc comes back.
+On the Find page, Esc shows the overview.
+
+- A file has a row for each stage that holds it. If none does, it has one at the furthest that it
+  reached, and counts there as **left**. `left ≥5m ago` means that it went during a gap in the scans.
+- **?** marks a row whose journey shows a doubt, and **unread** one whose folder can't be read. A stage
+  that can't be read, or hasn't been yet, says so beside its totals.
+- Find only knows the journeys that are remembered. Once one has been forgotten, it says that older
+  files may be missing.
+- A step has only its latest name, so one that a file gave up within its folder isn't searched.
+
+Each stage's totals take a line, so with more than about a dozen, Find needs over 24 rows.
 
 ## Unmounted disks
 A folder that's on another disk than at its last good reading may be a bare mount point. So it shows
@@ -146,7 +178,18 @@ of two. The arrival is free of doubt just when its source is the only one of its
 of the others is such a match for another arrival. Finding those earlier files, keeping the journeys,
 ending and wording a doubt, and marking a step that was out of sight are only tested.
 
-These are about calls that return: indexes, arithmetic, and that every file has a journey are checked
+**Find**
+- The rows that it searches are one for each stage that holds a remembered journey's file, or else one
+  for the journey's last step, and no others. A text keeps just those with a step whose name matches.
+  Whether a name matches, the order of the rows, and searching again after each key and scan are only
+  tested.
+- Each stage's totals are those of its rows. A row has its stage's own verdict, and one that has left
+  is never stuck. The time since a file left during a gap is worded with `≥`. Putting those on the
+  screen, the waits, the `?` and unread marks, and the warnings are only tested.
+- After a scan, the selection is on the same journey if that's still listed. Selecting the next stuck
+  row finds one if there is one, and passes over none. If there's none, it does nothing.
+
+These are about calls that return that return: indexes, arithmetic, and that every file has a journey are checked
 at run time.
 
 ## What's only tested
@@ -161,5 +204,9 @@ command line, the demo, and all that's drawn.
   disks, and checks when each is believed.
 - On a simulated disk that hangs, at any of a reading's calls, the folder keeps its files, and the
   other folders, the keys and quitting go on.
-- Three scripts run the built program on real folders. One renames 1,000 of 5,000 files as it scans,
-  and one has 50,000 files, which take about 200 MB.
+- Find's rows are compared with the stages' and the journeys' own pages in the first model, and its
+  matching with a search that tries every way. A run with a search ends with the same figures as one
+  without.
+- Five scripts run the built program on real folders. One renames 1,000 of 5,000 files as it scans,
+  and one has 50,000 files, which take about 200 MB. Two type into Find with 50,000 files, and check
+  that no key is lost and that the scans go on.
