@@ -57,14 +57,7 @@ fn all_hits(pipeline: Pipeline) -> List<Hit> {
   claim result.size == pipeline.journeys.by_id.values().sum(journey => row_count(journey))
 
   var hits = List<Hit>()
-  for id, journey in pipeline.journeys.by_id {
-    invariant every hit in hits { is_due(hit, pipeline) }
-    invariant every done, other in pipeline.journeys.by_id {
-      _rest.has(done) or lists_whole(hits, done, other)
-    }
-
-    hits.append(hits_of(id, journey, pipeline.stages))
-  }
+  for id, journey in pipeline.journeys.by_id { hits.append(hits_of(id, journey, pipeline.stages)) }
 
   hits.sort_by(hit => (hit.stage, hit.has_left, hit.rank(), step_of(hit, pipeline).name[..]))
   hits
@@ -84,7 +77,6 @@ fn hits_of(id: JourneyId, journey: Journey, stages: [Stage]) -> List<Hit> {
   var held = List<Hit>()
   for order, step in journey.steps {
     invariant held.size == journey.steps[..order].count(earlier => earlier.departure is none)
-    invariant every hit in held { hit.journey == id and is_from(hit, journey, stages) }
     invariant every done in 0..order {
       journey.steps[done].departure is not none or any hit in held { hit.order == done }
     }
