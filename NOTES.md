@@ -1,9 +1,11 @@
 # Notes
 
 ## Open questions about the spec
-- Should Find match a name that a file had before it was renamed within its folder? It doesn't
-  today, since a step keeps only its latest name, which is the one that its journey shows. So a.csv
-  finds a.csv.working, but not a file that went from a.csv to a.working in one folder.
+- Should a counted file be ignored once it's renamed to a matching name in its folder, as from a.csv
+  to a.csv.done with `--ignore '*.done'`? It isn't today: it didn't turn up under that name, and rule
+  7 gives it one wait. So it's still listed, and can get stuck. But if its size or modification time
+  changed too, it counts as having left, and the new name is ignored. That's how a new checksum looks
+  when it's given a deleted batch's inode, and rule 14 forbids counting that.
 
 ## Rules that must always hold
 1. The monitor never moves, alters or locks my files.
@@ -29,6 +31,9 @@
 12. Find is never surer than the other pages about a wait, a stuck file, a doubt or an unreadable
     folder.
 13. Searching changes nothing that's counted, learned or remembered.
+14. An ignored file is never counted as work, timed or called stuck.
+15. A file whose name matches no `--ignore` pattern is never ignored.
+16. Without `--ignore`, nothing is ignored, and no page speaks of ignored files.
 
 ## Other rules
 - Hidden files are those whose names begin with a dot. An open stage says how many of those and of
@@ -74,3 +79,9 @@
 - Opening a journey from Find selects the row's stage, and ←, → and `n` go on from that file as they
   do from any journey. Opening a stage in any way closes Find.
 - Find gives no totals for a stage that hasn't been read yet.
+- An ignored file that's renamed to a name that matches no pattern, as from a.csv.part to a.csv,
+  arrives then, even if it was there at the start. Its wait has none of the time that it was ignored.
+- Each folder decides afresh. A counted file that reaches the next under a matching name is ignored
+  there, so its journey shows only that it left.
+- A name that matches `--ignore` and that no lookup finds makes its folder unreadable as any other
+  does, since it may be a counted file's.
