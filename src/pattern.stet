@@ -16,6 +16,33 @@ pub fn Folded.new(name: Str) -> Folded { Folded { lowercase: name.lower_ascii() 
 
 pub fn Pattern.is_in(self, name: Folded) -> Bool { has_in_order(name.lowercase, @pieces) }
 
+// An `--ignore`, which has to match a whole name. Its pieces include the empty ones, so the first
+// begins the name and the last ends it.
+pub type WholePattern { pieces: List<Text> }
+
+pub WholePattern is Shown, FromText {
+  misfit = "must be a name or a pattern like '*.md5', with no /"
+
+  fn text(self) -> Text { @pieces.join("*") }
+
+  fn read(text: Str) -> WholePattern? {
+    if text.is_empty() or text.has('/') { return none }
+    WholePattern { pieces: text.split('*').map(piece => piece.lower_ascii()) }
+  }
+}
+
+pub fn any_matches(patterns: [WholePattern], name: Str) -> Bool {
+  patterns.any(whole => whole.matches(Folded.new(name)))
+}
+
+fn WholePattern.matches(self, name: Folded) -> Bool {
+  last = @pieces.size - 1
+  rest = name.lowercase.strip_prefix(@pieces[0]) else return false
+  if last == 0 { return rest.is_empty() }
+  middle = rest.strip_suffix(@pieces[last]) else return false
+  has_in_order(middle, @pieces[1..last])
+}
+
 // Taking each piece as early as it comes leaves the most room for the rest, so it never goes back.
 fn has_in_order(name: [u8], pieces: [Text]) -> Bool {
   var from: Size = 0

@@ -49,3 +49,41 @@ test "it agrees with a search that tries every way to match" (text: Typed, name:
   expect Pattern.new(spelled(text)).is_in(Folded.new(spelled(name)))
     == begins_with(name, [Symbol.star] + text)
 }
+
+fn is_matched(name: Str, text: Str) -> Bool {
+  WholePattern.read(text) is some(whole) and any_matches([whole], name)
+}
+
+test "a whole pattern has to match from one end of a name to the other" {
+  expect is_matched(each("README.txt", "readme.TXT"), "Readme.txt")
+  expect not is_matched(each("old-readme.txt", "readme_txt", "readme.txt.gz"), "readme.txt")
+  expect is_matched(each("A.MD5", "a.md5.md5"), each("*.md5", "a**5", "*"))
+  expect not is_matched(each("c.md5.csv", "md5"), "*.md5")
+  expect is_matched("a?.csv", "a?.csv") and not is_matched("a1.csv", "a?.csv")
+}
+
+test "its pieces can't overlap" {
+  expect is_matched("abba", "ab*ba") and not is_matched("aba", each("ab*ba", "a*ba*a", "a*ab*a"))
+}
+
+test "it can't be empty or have a slash" {
+  expect WholePattern.read(each("", "/", "inbox/*.md5", "old/")) is none
+}
+
+// Tries every length for each star.
+fn is_all_of(name: [Symbol], text: [Symbol]) -> Bool {
+  first = text.first() else return name.is_empty()
+  if first is :star {
+    return is_all_of(name, text[1..]) or (name.size > 0 and is_all_of(name[1..], text))
+  }
+
+  name.first()?.folded == first.folded and is_all_of(name[1..], text[1..])
+}
+
+test "it agrees with trying every way to match a whole name" (text: Typed, drawn: Name) {
+  // Few drawn names match, so the others are made from the pattern.
+  filled = text.flat_map(symbol => if symbol is :star { copy drawn[..] } else { [symbol] })
+  for name in [drawn, filled, filled + drawn, drawn + filled] {
+    expect is_matched(spelled(name), spelled(text)) == (text.size > 0 and is_all_of(name, text))
+  }
+}
