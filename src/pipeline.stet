@@ -24,12 +24,10 @@ pub fn Pipeline.observe(edit self, now: Duration, scan: [Reading?]) {
         and @stages[at].departures == (old @stages)[at].departures)
   }
 
-  // Each stage shows the files of its own folder's reading, or why that failed.
+  // Each stage accounts for the files of its own folder's reading, or why that failed.
   claim every at in 0..scan.size {
     match scan[at] {
-      some(:listed(listing)) => every name: Text {
-        @stages[at].files.has(name) == listing.files.has(name)
-      }
+      some(:listed(listing)) => stage.accounts_for(@stages[at], listing)
       some(:unreadable(reason)) => @stages[at].problem == reason
       none => identical(@stages[at], (old @stages)[at])
     }

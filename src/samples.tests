@@ -1,5 +1,6 @@
 // Readings for tests to feed to the monitor.
 import system { FileTime }
+import ./pattern { WholePattern }
 import ./pipeline { Pipeline }
 import ./readings { FileFacts, Listing, Reading }
 
@@ -21,6 +22,10 @@ fn hash(name: Str) -> Int {
   var total = 0
   for byte in name.bytes { total = (total * 257 + byte) % 1_000_000_007 }
   total
+}
+
+pub fn patterns(typed: Str) -> List<WholePattern> {
+  typed.words().map(word => WholePattern.read(word) else panic("{word} isn't a pattern"))
 }
 
 pub fn denied() -> Reading { :unreadable("permission denied") }

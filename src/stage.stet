@@ -1,6 +1,7 @@
 // One folder, as repeated readings have shown it: which files are there, and since when.
 import ./history { Flow, History }
 import ./names
+import ./pattern { WholePattern }
 import ./readings { FileFacts, Identity, Listing, Reading }
 import ./stuck { Norm, Verdict }
 
@@ -67,9 +68,11 @@ pub data Changes {
 pub type Stage {
   pub readonly interval: Duration,  // the time from one scan to the next
   pub readonly limit: Duration?,    // the operator's limit on a wait
+  pub readonly ignore: List<WholePattern>,
   pub readonly norm: Norm = Norm.new(),
   pub readonly history: History,
   pub readonly files: Map<Text, Stay> = Map(),
+  pub readonly ignored: Map<Text, FileFacts> = Map(),  // the last good reading's other files
   pub readonly skipped: Size = 0,
   pub readonly read_at: Duration? = none,  // when the last good reading started
   pub readonly problem: Text? = none,      // why the latest reading failed
@@ -87,10 +90,14 @@ pub type Stage {
     if stay.arrival is :watched(absent_at) { stay.first_seen - absent_at <= @interval * 2 + 10s }
   }
 
-pub fn Stage.new(interval: Duration, limit: Duration? = none) -> Stage {
+pub fn Stage.new(
+  interval: Duration,
+  limit: Duration? = none,
+  take ignore: List<WholePattern> = [],
+) -> Stage {
   require interval > 0s
 
-  Stage { interval, limit, history: History.new(interval) }
+  Stage { interval, limit, ignore, history: History.new(interval) }
 }
 
 pub fn Stage.judge(self, stay: Stay) -> Verdict {
@@ -119,12 +126,10 @@ pub fn Stage.observe(edit self, reading: Reading) -> Changes {
       and result.renamed.is_empty()
   }
 
+  claim if reading is :listed(listing) { accounts_for(self, listing) }
+
   // A file that was there before keeps its start, even under another name. Any other starts now,
   // and counts as having been seen to arrive only if the folder was being watched.
-  claim if reading is :listed(listing) {
-    every name: Text { @files.has(name) == listing.files.has(name) }
-  }
-
   claim if reading is :listed(listing) {
     every name, stay in @files {
       stay.last_seen == listing.started
@@ -173,7 +178,7 @@ pub fn Stage.observe(edit self, reading: Reading) -> Changes {
   claim @norm.recent
     == stuck.latest(old @norm.recent + result.left.filter_map(departure => departure.timed_wait()))
 
-  claim @limit == old @limit and @interval == old @interval
+  claim @limit == old @limit and @interval == old @interval and @ignore == old @ignore
 
   match reading {
     :listed(listing) => @apply(listing)
@@ -198,7 +203,7 @@ fn Stage.apply(edit self, listing: Listing) -> Changes {
   left = remove_missing(edit @files, listing, renamed, is_watched)
   put_back(edit @files, set_aside)
   prove every name, _ in @files { listing.files.has(name) }
-  arrived = add_listed(edit @files, listing, arrival)
+  (arrived, ignored) = add_listed(edit @files, listing, arrival, @ignore)
   prove every name, stay in @files {
     listing.files.has(name) and stay.last_seen == listing.started
   }
@@ -215,10 +220,24 @@ fn Stage.apply(edit self, listing: Listing) -> Changes {
   @norm.learn(left.filter_map(departure => departure.timed_wait()))
   @departures += left.size
   if arrival is :at_start { @found_at_start += arrived.size } else { @arrivals += arrived.size }
+  @ignored = ignored
   @skipped = listing.skipped
   @read_at = listing.started
   @problem = none
   Changes { arrived, left, renamed }
+}
+
+// Each listed file is either counted or ignored, and only one whose name matches is ignored.
+pub spec fn accounts_for(stage: Stage, listing: Listing) -> Bool {
+  every name: Text {
+    if stage.ignored.has(name) {
+      listing.files.has(name)
+        and not stage.files.has(name)
+        and pattern.any_matches(stage.ignore, name)
+    } else {
+      stage.files.has(name) == listing.files.has(name)
+    }
+  }
 }
 
 // The reading before was a good one, of the same disk, and not long ago.
@@ -393,32 +412,49 @@ fn remove_missing(
 }
 
 // A file's own timestamps may come from another machine, or from before it was moved here, so its
-// wait starts when it's first seen.
-fn add_listed(edit files: Map<Text, Stay>, listing: Listing, arrival: Arrival) -> List<Text> {
-  claim files.size == (old files).size + result.size
+// wait starts when it's first seen. Returns the names that arrived, and the files that are ignored.
+fn add_listed(
+  edit files: Map<Text, Stay>,
+  listing: Listing,
+  arrival: Arrival,
+  ignore: [WholePattern],
+) -> (List<Text>, Map<Text, FileFacts>) {
+  claim files.size == (old files).size + result.0.size
   claim every name: Text {
-    files.has(name) == ((old files).has(name) or listing.files.has(name))
+    result.1.has(name)
+      == (listing.files.has(name)
+        and not (old files).has(name)
+        and pattern.any_matches(ignore, name))
+  }
+
+  claim every name: Text {
+    files.has(name)
+      == ((old files).has(name) or (listing.files.has(name) and not result.1.has(name)))
   }
 
   claim every name, facts in listing.files {
     files.get(name)
       == if (old files).get(name) is some(before) {
         Stay { ..before, facts, last_seen: listing.started }
+      } else if result.1.has(name) {
+        none
       } else {
         Stay { facts, arrival, first_seen: listing.ended, last_seen: listing.started }
       }
   }
 
-  var arrived = List<Text>()
+  var arrived = List<Text>(), ignored = Map<Text, FileFacts>()
   for name, facts in listing.files {
     if edit files.get(name) is some(stay) {
       stay.facts = facts
       stay.last_seen = listing.started
+    } else if pattern.any_matches(ignore, name) {
+      ignored[name] = facts
     } else {
       files[name] = Stay { facts, arrival, first_seen: listing.ended, last_seen: listing.started }
       arrived.push(name)
     }
   }
 
-  arrived
+  (arrived, ignored)
 }

@@ -1,7 +1,7 @@
-import ./samples { denied, file_numbered, listed, listing_of }
+import ./samples { denied, file_numbered, listed, listing_of, patterns }
 
-fn stage_after(seen: [Reading]) -> Stage {
-  var stage = Stage.new(2s)
+fn stage_after(seen: [Reading], ignore: Str = "") -> Stage {
+  var stage = Stage.new(2s, ignore: patterns(ignore))
   for reading in seen { _ = stage.observe(reading) }
   stage
 }
@@ -143,6 +143,23 @@ test "the files found at the start, or after a gap, don't raise the rates" {
   stage = stage_after([listed(0s, "a b"), listed(6s, "a b c"), denied(), listed(30s, "x y z")])
   expect stage.history.rates(30s) == history.Rates { arrivals: 10.0, departures: 0.0 }
   expect stage.history.backlogs(30s, 10) == [3, none, none, 3]
+}
+
+test "ignored files are left out of the counts, the rates, the graph and the typical wait" {
+  stage = stage_after(
+    [listed(0s, "a a.md5"), listed(2s, "a b b.md5"), listed(4s, "b.md5"), listed(6s, "c c.md5")],
+    ignore: "*.md5",
+  )
+  without = stage_after([listed(0s, "a"), listed(2s, "a b"), listed(4s, ""), listed(6s, "c")])
+  expect stage.ignored.keys() == ["c.md5"]
+  expect Stage { ..stage, ignore: [], ignored: Map() } == without
+}
+
+test "a file is only ignored if a pattern matches its whole name" {
+  held = "A.MD5 readme.txt old-readme.txt readme_txt c.md5.csv md5"
+  stage = stage_after([listed(0s, held)], ignore: "readme.txt *.md5")
+  expect stage.ignored.keys() == ["A.MD5", "readme.txt"] and stage.files.size == 4
+  expect stage_after([listed(0s, "a?.csv a1.csv")], ignore: "a?.csv").files.keys() == ["a1.csv"]
 }
 
 type Slot = Int where 0 <= it < 3
