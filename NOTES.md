@@ -3,9 +3,10 @@
 ## Open questions about the spec
 - Should a counted file be ignored once it's renamed to a matching name in its folder, as from a.csv
   to a.csv.done with `--ignore '*.done'`? It isn't today: it didn't turn up under that name, and rule
-  7 gives it one wait. So it's still listed, and can get stuck. But if its size or modification time
-  changed too, it counts as having left, and the new name is ignored. That's how a new checksum looks
-  when it's given a deleted batch's inode, and rule 14 forbids counting that.
+  7 gives it one wait. So it's still listed, and can get stuck.
+- Rules 7 and 14 pull apart if such a file was also written to between the two scans, since a new
+  checksum that gets a deleted batch's inode looks the same. Today it's the same file if it has grown
+  and only gained an ending. Otherwise it has left, and the new name is ignored. Is that the right line?
 
 ## Rules that must always hold
 1. The monitor never moves, alters or locks my files.

@@ -198,7 +198,7 @@ fn Stage.apply(edit self, listing: Listing) -> Changes {
   }
 
   // A renamed file is set aside first, since others may have had its new name or taken its old one.
-  renamed = find_renames(@files, listing)
+  renamed = find_renames(@files, listing, @ignore, @ignored)
   set_aside = remove_renamed(edit @files, renamed)
   left = remove_missing(edit @files, listing, renamed, is_watched)
   put_back(edit @files, set_aside)
@@ -277,7 +277,12 @@ spec fn may_be_renamed(from: Str, to: Str, files: Map<Text, Stay>, listing: List
 
 // Workers often mark a file by its extension, as in a.csv.working, and that's still one wait.
 // Returns each such file's old name under its new one.
-fn find_renames(files: Map<Text, Stay>, listing: Listing) -> Map<Text, Text> {
+fn find_renames(
+  files: Map<Text, Stay>,
+  listing: Listing,
+  ignore: [WholePattern],
+  ignored: Map<Text, FileFacts>,
+) -> Map<Text, Text> {
   claim every to, from in result { may_be_renamed(from, to, files, listing) }
 
   var vacated = Map<Identity, List<Text>>()  // Only hard links share an identity.
@@ -289,26 +294,44 @@ fn find_renames(files: Map<Text, Stay>, listing: Listing) -> Map<Text, Text> {
     }
   }
 
+  // A hard link doesn't take a file's place if it's already ignored, or would be and another can.
+  var new_names = listing.files.filter_map((to, facts) => {
+    is_known = (files.get(to)?.facts.inode else ignored.get(to)?.inode) == facts.inode
+    if not is_known and vacated.has(readings.identity(to, facts.inode)) { copy to } else { none }
+  })
+
+  new_names.sort_by(to => pattern.any_matches(ignore, to))
+
   var renamed = Map<Text, Text>()
-  for to, facts in listing.files {
+  for to in new_names {
     invariant are_vacated(vacated, files, listing)
     invariant every name, from in renamed { may_be_renamed(from, name, files, listing) }
 
-    if files.get(to)?.facts.inode == facts.inode { continue }
+    facts = listing.files[to]
     edit old_names = vacated.get(readings.identity(to, facts.inode)) else continue
     at = old_names.find_where(name => {
       names.share_a_stem(name, to)
         and (files[name].facts.modified == facts.modified or not names.have_rival_endings(name, to))
+        and (not pattern.any_matches(ignore, to)
+          or is_plainly_renamed(name, files[name].facts, to, facts))
     }) else continue
 
     from = old_names.remove(at)
 
     // Where names are used over and over, a new file often gets the inode of one that has left.
-    is_name_reused = files.has(to) or listing.files.has(from)
+    is_name_reused = files.has(to) or ignored.has(to) or listing.files.has(from)
     if not is_name_reused or files[from].facts.modified == facts.modified { renamed[to] = from }
   }
 
   renamed
+}
+
+// A checksum or a marker may get the inode of a batch that was just deleted, and would then be
+// stuck for good. So it takes more than an inode and a stem to carry a wait over to a name that
+// matches.
+fn is_plainly_renamed(from: Str, before: FileFacts, to: Str, after: FileFacts) -> Bool {
+  (after.size, after.modified) == (before.size, before.modified)
+    or (after.size > before.size and to.starts_with(from))
 }
 
 spec fn are_vacated(

@@ -162,6 +162,75 @@ test "a file is only ignored if a pattern matches its whole name" {
   expect stage_after([listed(0s, "a?.csv a1.csv")], ignore: "a?.csv").files.keys() == ["a1.csv"]
 }
 
+fn holding(at: Duration, take files: List<(Text, FileFacts)>) -> Reading {
+  listing_of(at, Map.of_pairs(files))
+}
+
+test "a counted file that's renamed to a matching name keeps its wait, and leaves once" {
+  (name, facts) = each(
+    ("a.csv.working", file_numbered(1)),
+    ("a.working", file_numbered(1)),
+    ("a.csv.working", FileFacts { ..written_later(1), size: 900 }),
+  )
+  var stage =
+    stage_after([listed(0s, ""), holding(2s, [("a.csv", file_numbered(1))])], ignore: "*.working")
+  _ = stage.observe(holding(4s, [(name, facts)]))
+  _ = stage.observe(holding(6s, [(name, written_later(1))]))
+  expect stage.counts() == (0, 1, 0) and stage.files[name].wait() == 4s and stage.ignored.is_empty()
+
+  // Another file turns up under that name.
+  _ = stage.observe(holding(8s, [(name, file_numbered(2))]))
+  expect stage.counts() == (0, 1, 1) and stage.norm.recent == [6s] and stage.ignored.has(name)
+}
+
+test "an ignored file that's renamed to a name that doesn't match arrives then" {
+  file = file_numbered(1)
+  stage = stage_after(
+    [holding(0s, [("a.csv.part", file)]), holding(2s, [("a.csv", file)])],
+    ignore: "*.part",
+  )
+  expect stage.counts() == (0, 1, 0) and stage.ignored.is_empty()
+  expect stage.files["a.csv"].arrival == :watched(0s) and stage.files["a.csv"].wait() == 0s
+}
+
+test "a checksum that gets a deleted batch's inode is ignored" {
+  checksum = each(
+    ("a.md5", written_later(1)),
+    ("a.md5", FileFacts { ..written_later(1), size: 900 }),
+    ("a.csv.md5", FileFacts { ..written_later(1), size: 32 }),
+    ("a.csv.md5", FileFacts { ..file_numbered(1), size: 32 }),
+  )
+  stage = stage_after(
+    [holding(0s, [("a.csv", file_numbered(1))]), holding(2s, [checksum])],
+    ignore: "*.md5",
+  )
+  expect stage.counts() == (1, 0, 1) and stage.ignored.size == 1
+}
+
+test "so is a larger file that gets it, and replaces an ignored one" {
+  stage = stage_after(
+    [
+      holding(0s, [("a.csv", file_numbered(1)), ("a.csv.log", file_numbered(2))]),
+      holding(2s, [("a.csv.log", FileFacts { ..written_later(1), size: 900 })]),
+    ],
+    ignore: "*.log",
+  )
+  expect stage.counts() == (1, 0, 1) and stage.ignored.size == 1
+}
+
+test "an ignored hard link doesn't take over its file's wait" {
+  file = file_numbered(1)
+  var stage = stage_after(
+    [holding(0s, [("a.csv", file)]), holding(2s, [("a.csv.bak", file), ("a.csv.working", file)])],
+    ignore: "*.bak",
+  )
+  expect stage.counts() == (1, 0, 0) and stage.files["a.csv.working"].wait() == 2s
+
+  if each(false, true) { _ = stage.observe(denied()) }
+  _ = stage.observe(holding(4s, [("a.csv.bak", file)]))
+  expect stage.counts() == (1, 0, 1) and stage.ignored.keys() == ["a.csv.bak"]
+}
+
 type Slot = Int where 0 <= it < 3
 type Event = create(Slot) | remove(Slot) | scan | failed_scan | pause
 
