@@ -11,6 +11,7 @@ import terminal
 import extra/term_ui as ui
 import ./app { App }
 import ./demo { Demo, Post }
+import ./pattern { WholePattern }
 import ./pipeline { Pipeline }
 import ./report { Report }
 import ./scanner
@@ -33,10 +34,15 @@ data Options {
   demo: Bool,           // watch a pretend pipeline that jams now and then
   every: Interval?,     // the time between scans (default: 2s, or 500ms in the demo)
   limits: List<Limit>,  // call a longer wait stuck: 10m, or for one stage inbox=90s or 3=none
+  // don't count files whose whole name matches, as in --ignore '*.md5'
+  ignore: List<WholePattern>,
 } where demo == folders.is_empty(), "give either the pipeline's folders or --demo"
 
 Options is cli.Cli {
-  folders as "FOLDER", every as "--every TIME", limits as "--limit LIMIT"
+  folders as "FOLDER",
+  every as "--every TIME",
+  limits as "--limit LIMIT",
+  ignore as "--ignore PATTERN"
 }
 
 type Interval = Duration where it >= 100ms, "must be 100ms or more"
@@ -117,7 +123,7 @@ fn main() -> u8 {
     return cli.report(cli.invalid("spoolmon", "--limit: there's no stage {unknown.name}"))
   }
 
-  empty = Pipeline.new(limits.map(limit => Stage.new(interval, limit)))
+  empty = Pipeline.new(limits.map(limit => Stage.new(interval, limit, options.ignore)))
   report = Frozen.of(Report.new(empty))
   changed = tasks.Notify.new()
   stopwatch = Stopwatch.start()

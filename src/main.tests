@@ -242,6 +242,47 @@ test "the figures are the same whether or not the operator was searching" with s
   })
 }
 
+test "each --ignore is for every stage" with scenarios {
+  scenarios.run(main, autostart: false, () => {
+    for name in ["A.MD5", "readme.txt", "old-readme.txt", "readme_txt", "c.md5.csv", "md5"] {
+      for folder in ["inbox", "done"] { write_file("{folder}/{name}", "") }
+    }
+
+    monitor = start_command("inbox done --ignore readme.txt --ignore '*.md5'", has_terminal: true)
+    expect shows(monitor, "│backlog 4││backlog 4│")
+  })
+}
+
+test "the demo's files can be ignored too" with scenarios {
+  scenarios.run(main, autostart: false, () => {
+    monitor = start_command("--demo --ignore 'orders-*'", has_terminal: true)
+    scenarios.wait(1m)
+    monitor.type_text("/orders")
+    expect shows(monitor, "Name: orders │\n│ 0 rows.")
+    monitor.type_text("\x7f".repeat(6) + "invoices")
+    expect shows(monitor, "Name: invoices │") and shows(monitor, "invoices-")
+  })
+}
+
+test "a pattern that's empty or has a slash is refused before the screen opens" with scenarios {
+  pattern = each("", "inbox/*.md5")
+  scenarios.run(main, autostart: false, () => {
+    arguments = "inbox done --ignore '{pattern}'"
+    result = run_command(arguments)
+    expect result.exit_code == 2 and result.stdout.is_empty()
+    expect result.stderr.lines().size == 1 and result.stderr.contains("--ignore must be")
+
+    monitor = start_command(arguments, has_terminal: true)
+    expect monitor.wait_for_exit(1s) == 2 and not monitor.terminal_output().contains("\x1b")
+  })
+}
+
+test "the help has a pattern in quotes, so that a shell won't expand it" with scenarios {
+  scenarios.run(main, autostart: false, () => {
+    expect run_command("--help").stdout.contains("--ignore '*.md5'")
+  })
+}
+
 test "a mistake on the command line is refused" with scenarios {
   scenarios.run(main, autostart: false, () => {
     for (arguments, message) in [
