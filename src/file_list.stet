@@ -30,6 +30,10 @@ fn summary(stage: Stage, now: Duration) {
   )
   ui.text(wording.unusual_rule(stage), style: styles.muted)
   ui.text(wording.limit_rule(stage), style: styles.muted)
+  if not stage.ignored.is_empty() {
+    ui.text("Ignored files, not counted: {stage.ignored.size.with_commas()}.", style: styles.muted)
+  }
+
   if stage.skipped > 0 {
     ui.text(
       "Hidden files and subfolders, not counted: {stage.skipped.with_commas()}.",

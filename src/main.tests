@@ -253,6 +253,20 @@ test "each --ignore is for every stage" with scenarios {
   })
 }
 
+test "an ignored file counts once, and hidden files and subfolders keep their line" with scenarios {
+  scenarios.run(main, autostart: false, () => {
+    for path in ["inbox/a.md5", "inbox/b.csv", "inbox/.c.md5", "inbox/archive/old", "done/.keep"] {
+      write_file(path, "")
+    }
+
+    monitor = start_command("inbox done --ignore '*.md5' --ignore 'a*'", has_terminal: true)
+    expect shows(monitor, "│backlog 1││backlog 0│")
+    monitor.type_text("1")
+    expect shows(monitor, "Ignored files, not counted: 1.")
+    expect shows(monitor, "Hidden files and subfolders, not counted: 2.")
+  })
+}
+
 test "the demo's files can be ignored too" with scenarios {
   scenarios.run(main, autostart: false, () => {
     monitor = start_command("--demo --ignore 'orders-*'", has_terminal: true)

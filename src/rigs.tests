@@ -3,15 +3,15 @@ import extra/term_ui as ui
 import ./app { App }
 import ./pipeline { Pipeline }
 import ./report { Report }
-import ./samples { play, play_at }
+import ./samples { patterns, play, play_at }
 import ./stage { Stage }
 import ./view
 
 pub data Rig { known: Pipeline, app: App, session: ui.Session, highlighted: Text = "" }
 
 // Takes each stage's title and limit.
-pub fn Rig.of(stages: [(Str, Duration?)], size: (Int, Int) = (80, 24)) -> Rig {
-  known = Pipeline.new(stages.map(((_, limit)) => Stage.new(2s, limit)))
+pub fn Rig.of(stages: [(Str, Duration?)], size: (Int, Int) = (80, 24), ignore: Str = "") -> Rig {
+  known = Pipeline.new(stages.map(((_, limit)) => Stage.new(2s, limit, patterns(ignore))))
   app = App.new(stages.map(((title, _)) => copy title), Frozen.of(Report.new(known)))
   Rig { known, app, session: ui.Session.new(size) }
 }
