@@ -60,6 +60,10 @@ fn summary(app: App, search: Search, now: Duration) {
   }
 
   ui.styled_text(runs)
+  if pipeline.stages.any(stage => not stage.ignore.is_empty()) {
+    ui.text("Ignored files aren't searched.", style: styles.muted)
+  }
+
   width = stage_width(app)
   for at, totals in search.totals {
     ui.row(gap: 2, () => {

@@ -251,14 +251,16 @@ test "once a journey has been forgotten, it says that older files may be missing
 }
 
 test "five stages and every mark fit in 80 by 24" {
-  var rig =
-    Rig.of(["inbox", "validate", "convert", "compress", "outbox"].map(title => (title, some(9s))))
+  (ignore, room) = each(("", 11), ("*.md5", 10))
+  titles = ["inbox", "validate", "convert", "compress", "outbox"]
+  var rig = Rig.of(titles.map(title => (title, some(9s))), ignore: ignore)
   long = "orders-north-0412"
   rig.scan(["||||?", "{long}.csv {long}.xml|a b c d e f g h i j|||?", "|{long}.json.gz|||?"])
   rig.scan_at(59m + 59s, "|{long}.json.gz|||?")
   rig.scan_at(1h, "?|?|?|?|?")
   screen = rig.press("/\r")
-  expect screen.count("CAN'T READ: permission denied") == 5 and rows_of(screen).size == 11
+  expect screen.count("CAN'T READ: permission denied") == 5 and rows_of(screen).size == room
+  expect screen.contains("│ Ignored files aren't searched. │") == not ignore.is_empty()
   expect rows_of(screen)[1].starts_with("? {long}.xml 1 inbox left 59m56s ago")
   expect rows_of(screen)[2]
     .starts_with("? {long}.json.gz 2 validate 59m55s unread, over limit, unusual")

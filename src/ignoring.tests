@@ -1,5 +1,5 @@
 // What the pages show of a pipeline that has files to ignore.
-import ./rigs { Rig }
+import ./rigs { Rig, escape }
 
 fn inbox_and_done(ignore: Str = "readme.txt *.md5") -> Rig {
   Rig.of([("inbox", 1m), ("done", 1m)], ignore: ignore)
@@ -27,4 +27,39 @@ test "an open stage gives its own ignored files, as of its last good reading" {
   page = rig.press("1")
   expect page.contains("CAN'T READ") and page.contains("Ignored files, not counted: 3.")
   expect not rig.press("2").contains("Ignored")
+}
+
+const batch_with_checksum = ["|", "b1.csv b1.md5|", "b1.csv b1.md5|", "b1.csv b1.md5|", "|b1.json"]
+
+test "a checksum isn't an arrival, isn't found, and puts no journey in doubt" {
+  var rig = inbox_and_done()
+  rig.scan(batch_with_checksum)
+  expect rig.press("1").contains("0 at the start, 1 arrived, 1 departed.")
+  expect rig.known.stages[0].norm.recent == [6s]
+
+  found = rig.press("/b1\r")
+  expect found.contains("│ 1 row. │") and found.contains("│ b1.json 2 done 0s │")
+  journey = rig.press("\r")
+  expect journey.contains("● 1 inbox: b1.csv") and journey.contains("● 2 done: b1.json")
+  expect not journey.contains("│ ? ") and not journey.contains("md5")
+
+  missed = rig.press("/md5")
+  expect missed.contains("No matching file seen.")
+  expect missed.contains("Ignored files aren't searched.")
+}
+
+test "without --ignore it's counted and brings a doubt, and no page speaks of ignored files" {
+  var rig = inbox_and_done(ignore: "")
+  rig.scan(batch_with_checksum)
+  expect rig.press("1").contains("0 at the start, 2 arrived, 2 departed.")
+  expect rig.press("2\r").contains("? Ambiguous name. It may come from b1.csv or b1.md5.")
+  for keys in ["", "/", "md5", escape, "1", "?"] {
+    expect not rig.press(keys).lower_ascii().contains("ignore")
+  }
+}
+
+test "Find says what it leaves out even before a scan, or if no file has matched" {
+  var rig = inbox_and_done()
+  if each(false, true) { rig.scan(["a.csv|"]) }
+  expect rig.press("/").contains("Ignored files aren't searched.")
 }
