@@ -5,8 +5,8 @@
   to a.csv.done with `--ignore '*.done'`? It isn't today: it didn't turn up under that name, and rule
   7 gives it one wait. So it's still listed, and can get stuck.
 - Rules 7 and 14 pull apart if such a file was also written to between the two scans, since a new
-  checksum that gets a deleted batch's inode looks the same. Today it's the same file if it has grown
-  and only gained an ending. Otherwise it has left, and the new name is ignored. Is that the right line?
+  checksum that gets a deleted batch's inode looks the same. Today it's the same file if it only gained
+  an ending and hasn't shrunk. Otherwise it has left, and the new name is ignored. Is that the right line?
 
 ## Rules that must always hold
 1. The monitor never moves, alters or locks my files.

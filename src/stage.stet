@@ -331,7 +331,7 @@ fn find_renames(
 // matches.
 fn is_plainly_renamed(from: Str, before: FileFacts, to: Str, after: FileFacts) -> Bool {
   (after.size, after.modified) == (before.size, before.modified)
-    or (after.size > before.size and to.starts_with(from))
+    or (after.size >= before.size and to.starts_with(from))
 }
 
 spec fn are_vacated(

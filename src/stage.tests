@@ -170,6 +170,7 @@ test "a counted file that's renamed to a matching name keeps its wait, and leave
   (name, facts) = each(
     ("a.csv.working", file_numbered(1)),
     ("a.working", file_numbered(1)),
+    ("a.csv.working", written_later(1)),
     ("a.csv.working", FileFacts { ..written_later(1), size: 900 }),
   )
   var stage =
