@@ -1,5 +1,10 @@
 // What the pages show of a pipeline that has files to ignore.
+import ./pipeline { Pipeline }
+import ./readings { Listing, Reading }
 import ./rigs { Rig, escape }
+import ./samples { patterns }
+import ./stage { Stage }
+import ./world { World }
 
 fn inbox_and_done(ignore: Str = "readme.txt *.md5") -> Rig {
   Rig.of([("inbox", 1m), ("done", 1m)], ignore: ignore)
@@ -62,4 +67,30 @@ test "Find says what it leaves out even before a scan, or if no file has matched
   var rig = inbox_and_done()
   if each(false, true) { rig.scan(["a.csv|"]) }
   expect rig.press("/").contains("Ignored files aren't searched.")
+}
+
+fn without_names(part: Str, reading: Reading) -> Reading {
+  :listed(listing) = reading else return reading
+  :listed(Listing { ..listing, files: listing.files.filter((name, _) => not name.contains(part)) })
+}
+
+// No rename within a folder adds or drops one of these parts.
+test "every figure, journey and doubt is as if the ignored files had never been there" (seed: u64) {
+  part = each(".txt", "b.")
+  var real = World.new(is_orderly: true)
+  var known = Pipeline.new(List.filled(3, Stage.new(2s, 9s, patterns("*{part}*"))))
+  var unaware = Pipeline.new(List.filled(3, Stage.new(2s, 9s)))
+  for round in world.busy_rounds(seed) {
+    readings = real.play(round).readings
+    known.observe(real.now, readings)
+    unaware.observe(real.now, readings.map(answer => answer.map(seen => without_names(part, seen))))
+
+    expect known.journeys == unaware.journeys
+    for at, stage in known.stages {
+      other = unaware.stages[at]
+      expect (stage.files, stage.norm, stage.history) == (other.files, other.norm, other.history)
+      expect (stage.found_at_start, stage.arrivals, stage.departures)
+        == (other.found_at_start, other.arrivals, other.departures)
+    }
+  }
 }

@@ -2,6 +2,7 @@
 // compares each stage with what really happened.
 import ./journeys { JourneyId }
 import ./pipeline { Pipeline }
+import ./samples { patterns }
 import ./stage { Stage }
 import ./wording
 import ./world { File, Look, Round, World }
@@ -10,6 +11,7 @@ import ./world { File, Look, Round, World }
 // renamed files, and so has another file's wait, or has started its own again.
 data Wait {
   file: File,
+  came: Duration,  // when it really became work
   since: Duration,
   unseen: Duration?,  // how long it may have been there before that, if its arrival was seen
   is_mistaken: Bool,
@@ -20,6 +22,7 @@ data Wait {
 data Lesson { real: Duration?, margin: Duration }
 
 type Ledger {
+  ignored_endings: List<Text>,
   waits: Map<Text, Wait> = Map(),
   last: Look? = none,
   has_failed: Bool = false,
@@ -27,13 +30,24 @@ type Ledger {
   lessons: List<Lesson> = [],
 }
 
+fn Ledger.matches(self, name: Str) -> Bool {
+  @ignored_endings.any(ending => name.ends_with(ending))
+}
+
 // README.md's rule for when a file is taken for one in the last scan.
 fn Ledger.wait_of(self, name: Str, file: File, look: Look) -> Wait? {
   for old_name, wait in @waits {
     if (wait.file.stem, wait.file.facts.inode) != (file.stem, file.facts.inode) { continue }
-    is_name_reused = old_name != name and (@waits.has(name) or look.files.has(old_name))
+    was_held = @last is some(last) and last.files.has(name)
+    is_name_reused = old_name != name and (was_held or look.files.has(old_name))
     has_other_day = [".mon", ".tue"].all(day => name.contains(day) != old_name.contains(day))
     is_unchanged = wait.file.facts.modified == file.facts.modified
+    if old_name != name and @matches(name) {
+      growth = file.facts.size - wait.file.facts.size
+      is_untouched = is_unchanged and growth == 0
+      if not is_untouched and (growth < 0 or name != "{old_name}.working") { continue }
+    }
+
     if is_unchanged or not (is_name_reused or has_other_day) { return wait }
   }
 
@@ -49,9 +63,13 @@ fn Ledger.take_in(edit self, look: Look, real: World) {
       stayed.add(wait.file.number)
       is_mistaken = wait.is_mistaken or wait.file.number != file.number
       waits[name] = Wait { ..wait, file, is_mistaken }
-    } else {
+    } else if not @matches(name) {
       is_mistaken = @waits.any((_, wait) => wait.file.number == file.number)
-      waits[name] = Wait { file, since: look.ended, unseen: watched, is_mistaken }
+
+      // A file that was ignored arrives when it's renamed.
+      was_there = @last is some(last) and last.files.any((_, other) => other.number == file.number)
+      came = if was_there and file.renamed_at is some(time) { time } else { file.came }
+      waits[name] = Wait { file, came, since: look.ended, unseen: watched, is_mistaken }
       if @last is none { @counts.0 += 1 } else { @counts.1 += 1 }
     }
   }
@@ -63,7 +81,7 @@ fn Ledger.take_in(edit self, look: Look, real: World) {
     has_gone = not look.files.any((_, file) => file.number == wait.file.number)
     is_known = has_gone and not wait.is_mistaken
     @lessons.push(Lesson {
-      real: if is_known { real.went[wait.file.number] - wait.file.came } else { none },
+      real: if is_known { real.went[wait.file.number] - wait.came } else { none },
       margin: (before + after) / 2,
     })
   }
@@ -71,9 +89,10 @@ fn Ledger.take_in(edit self, look: Look, real: World) {
   (@waits, @last, @has_failed) = (waits, look, false)
 }
 
-fn compare_stages(rounds: [Round]) {
-  var real = World.new(), known = Pipeline.new(List.filled(3, Stage.new(2s, limit: 9s)))
-  var ledgers = List.filled(3, Ledger {})
+fn compare_stages(rounds: [Round], ignored_endings: List<Text> = []) {
+  ignore = patterns(ignored_endings.map(ending => "*{ending}").join(" "))
+  var real = World.new(), known = Pipeline.new(List.filled(3, Stage.new(2s, 9s, ignore)))
+  var ledgers = List.filled(3, Ledger { ignored_endings })
   for round in rounds {
     scan = real.play(round)
     known.observe(real.now, scan.readings)
@@ -85,6 +104,8 @@ fn compare_stages(rounds: [Round]) {
       expect stage.files.keys().sorted() == ledger.waits.keys().sorted()
       expect (stage.found_at_start, stage.arrivals, stage.departures) == ledger.counts
       last = ledger.last else continue
+      expect stage.ignored.keys().sorted()
+        == last.files.keys().filter(name => not ledger.waits.has(name)).sorted()
       for name, stay in stage.files {
         edit wait = ledger.waits[name]
         expect stay.wait() == max(last.started - wait.since, 0s)
@@ -95,12 +116,10 @@ fn compare_stages(rounds: [Round]) {
         expect journey is not none and journey == wait.journey
 
         if wait.is_mistaken { continue }
-        really = last.at - wait.file.came
+        really = last.at - wait.came
         expect stay.wait() <= really
         if stage.judge(stay).is_over_limit { expect really > 9s }
-        if wait.unseen is some(unseen) {
-          expect last.started - wait.file.came <= stay.wait() + unseen
-        }
+        if wait.unseen is some(unseen) { expect last.started - wait.came <= stay.wait() + unseen }
       }
 
       learned = stage.norm.recent
@@ -120,3 +139,13 @@ test "each stage's files, waits, counts and norm agree with what really happened
 }
 
 test "that holds in a busy pipeline too" (seed: u64) { compare_stages(world.busy_rounds(seed)) }
+
+type IgnoredEnding = csv | txt | mon | working
+
+test "and if files are renamed to and from names that are ignored" (
+  seed: u64,
+  first: IgnoredEnding,
+  second: IgnoredEnding,
+) {
+  compare_stages(world.busy_rounds(seed), [".{first}", ".{second}"])
+}

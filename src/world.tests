@@ -16,6 +16,7 @@ pub data File {
   stem: Stem,
   facts: FileFacts,
   came: Duration,
+  renamed_at: Duration? = none,
   is_spent: Bool = false,
 }
 
@@ -117,7 +118,7 @@ fn World.act(edit self, action: Action) {
 
       @remove(stage, new_name)
       @folders[stage].swap_remove(name)
-      @folders[stage][new_name] = file
+      @folders[stage][new_name] = File { ..file, renamed_at: @now }
     }
     :write(pick) => if not @is_orderly and @choose(pick) is some(Parcel { stage, name, .. }) {
       @folders[stage][name].facts.modified = FileTime.from_seconds(@now.seconds())
@@ -181,7 +182,7 @@ fn World.write_output(edit self, output: Parcel) {
 fn World.put(edit self, stage: Size, name: Str, file: File) {
   @remove(stage, name)
   facts = FileFacts { ..file.facts, changed: FileTime.from_seconds(@now.seconds()) }
-  @folders[stage][name] = File { ..file, number: @files_made, facts, came: @now }
+  @folders[stage][name] = File { ..file, number: @files_made, facts, came: @now, renamed_at: none }
   @files_made += 1
 }
 
