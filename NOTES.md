@@ -86,3 +86,5 @@
   there, so its journey shows only that it left.
 - A name that matches `--ignore` and that no lookup finds makes its folder unreadable as any other
   does, since it may be a counted file's.
+- In the rules for believing another disk, an ignored file is a file like any other, so `--ignore`
+  never changes whether a folder can be read.

@@ -6,6 +6,7 @@ import system { At, FakeDisk }
 import tasks
 import unix { FakeProcess, Process }
 import ./folder { Folder }
+import ./samples { patterns }
 import ./stage { Stage }
 import ./stopwatch { Stopwatch }
 
@@ -139,6 +140,25 @@ test "a disk that's mounted over a file is believed once something moves there" 
   rig.scan()
   expect rig.stage.problem is none and rig.counts() == (3, 1)
   expect rig.stage.files.map((_, stay) => stay.arrival) == [:after_gap, :after_gap, :after_gap]
+}
+
+test "ignored files still tell a folder's disk from its mount point" {
+  var rig = Rig.new(is_mounted: true)
+  ignore = each("a NOT_MOUNTED", "a b")
+  rig.stage = Stage.new(2s, ignore: patterns(ignore))
+  Fs.files["/tmp/bare/NOT_MOUNTED"] = []
+  rig.scan()
+  before = (rig.stage.files.keys(), rig.stage.ignored.keys())
+
+  rig.switch()
+  for _ in 0..3 { rig.scan() }
+  expect rig.stage.problem == "on another disk" and rig.counts() == (0, 0)
+  expect (rig.stage.files.keys(), rig.stage.ignored.keys()) == before
+
+  Fs.mount("disk")  // It comes back under another number.
+  rig.switch()
+  rig.scan()
+  expect rig.stage.problem is none and rig.counts() == (0, 0)
 }
 
 type Turn = Int where 0 <= it < 6
