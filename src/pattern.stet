@@ -32,6 +32,8 @@ pub WholePattern is Shown, FromText {
 }
 
 pub fn any_matches(patterns: [WholePattern], name: Str) -> Bool {
+  claim if patterns.is_empty() { not result }
+
   patterns.any(whole => whole.matches(Folded.new(name)))
 }
 

@@ -83,6 +83,8 @@ pub type Stage {
   // The counts add up.
   claim @files.size == @found_at_start + @arrivals - @departures
   claim if @read_at is none { @files.size == 0 }
+  // An ignored file is never counted, so it has no wait, and a name has to match to be ignored.
+  claim every name, _ in @ignored { not @files.has(name) and pattern.any_matches(@ignore, name) }
   // Every wait runs up to the last good reading, and no further.
   claim every _, stay in @files { @read_at == stay.last_seen }
   // A file only counts as seen to arrive if a reading lacked it shortly before.
@@ -127,6 +129,26 @@ pub fn Stage.observe(edit self, reading: Reading) -> Changes {
   }
 
   claim if reading is :listed(listing) { accounts_for(self, listing) }
+
+  // A file that turns up under a matching name is ignored, and one that was counted never is.
+  claim if reading is :listed(listing) {
+    every name, _ in listing.files {
+      @ignored.has(name)
+        == (pattern.any_matches(@ignore, name)
+          and earlier_stay(name, old @files, listing, result.renamed) is none)
+    }
+  }
+
+  // While it keeps its name and inode, an ignored file never turns into work.
+  claim if reading is :listed(listing) {
+    every name, facts in old @ignored {
+      if listing.files.get(name)?.inode == facts.inode { @ignored.has(name) }
+    }
+  }
+
+  // No matching name is counted at the start or as an arrival.
+  claim every name in result.arrived { not pattern.any_matches(@ignore, name) }
+  claim @found_at_start + @arrivals == old @found_at_start + old @arrivals + result.arrived.size
 
   // A file that was there before keeps its start, even under another name. Any other starts now,
   // and counts as having been seen to arrive only if the folder was being watched.
@@ -284,6 +306,9 @@ fn find_renames(
   ignored: Map<Text, FileFacts>,
 ) -> Map<Text, Text> {
   claim every to, from in result { may_be_renamed(from, to, files, listing) }
+  claim every to, _ in result {
+    files.has(to) or ignored.get(to)?.inode != listing.files.get(to)?.inode
+  }
 
   var vacated = Map<Identity, List<Text>>()  // Only hard links share an identity.
   for name, stay in files {
@@ -443,6 +468,7 @@ fn add_listed(
   ignore: [WholePattern],
 ) -> (List<Text>, Map<Text, FileFacts>) {
   claim files.size == (old files).size + result.0.size
+  claim every name in result.0 { not pattern.any_matches(ignore, name) }
   claim every name: Text {
     result.1.has(name)
       == (listing.files.has(name)
