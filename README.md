@@ -8,6 +8,7 @@ backlog, arrivals, departures, typical wait and a graph, worked out from repeate
     tmp/main --demo             # a pretend pipeline, whose first jam comes after 25 seconds
     tmp/main inbox work done    # your own folders, in order
     tmp/main inbox work done --every 5s --limit 10m --limit inbox=90s --limit done=none
+    tmp/main inbox work done --ignore 'readme.txt' --ignore '*.md5'
 
 It scans every 2 seconds unless you give `--every`. A `--limit` is for every stage, or for the one
 that you name or number.
@@ -33,6 +34,21 @@ that you name or number.
   that gives no answer for 30 seconds is asked again.
 
 Subfolders and hidden files aren't counted. NOTES.md has the finer rules.
+
+## Ignoring files
+`--ignore '*.md5'` leaves out files that aren't work, in every stage. It can be repeated. Put the
+pattern in quotes, so that your shell doesn't expand it. It has to match the whole name. A to Z match
+in either case, `*` stands for any run of characters or none, and all else stands for itself. It
+can't be empty or have a `/`.
+
+A file that turns up in a folder under a matching name, at the start or later, is in no figure, graph,
+list, journey or doubt, and Find doesn't search it. An open stage says how many it ignored at its last
+good reading. Hidden files and subfolders keep their own line, even if they match.
+
+- **A counted file that's renamed to a matching name in its folder stays counted,** and can get
+  stuck, within the limits under "Renamed files".
+- An ignored file that's renamed to a name that doesn't match, as from a.csv.part to a.csv, arrives
+  then.
 
 ## Finding a batch
 Press `/` on any page, and type part of a name, such as 0412. A to Z match in either case, `*` stands
@@ -72,7 +88,8 @@ CAN'T READ, with its last known files, until it holds a file and one of these is
 - It holds a file with the name of one of those.
 - A file has come or gone there since the folder turned up on that disk.
 
-A return to the disk of the last good reading is believed at once. The rule has these limits:
+A return to the disk of the last good reading is believed at once. Ignored files count as files here,
+and as last known ones. The rule has these limits:
 - A write to a bare mount point that adds or removes a file, or a namesake there of a last known
   file, gets it believed. **The unmounted disk's files then count as having left.**
 - A real new disk may be unreadable until something moves there.
@@ -97,7 +114,8 @@ If a source had been out of sight for over ten minutes, the link is kept, since 
 the same. But the next step says "? Out of sight for 11m, so this may be another file."
 
 Names are all that it goes by, so among files with one stem, a step can be wrong and show no doubt if:
-- The file wasn't seen in an earlier stage, or was seen in a later one first, and a namesake was.
+- The file wasn't seen in an earlier stage, or was ignored there, or was seen in a later one first,
+  and a namesake was seen.
 - Its extension changed to give it exactly the name of another file in an earlier stage.
 - It, or a file that it was in doubt with, turns up more than ten minutes after it left.
 - An earlier run is still with a worker when a doubt ends. A worker that's always one run behind
@@ -127,6 +145,9 @@ invoice.bigco.zip do, the modification time has to be unchanged too. The rule ha
     has taken its old one. That looks just like a new file with a reused inode.
   - A file that's both written to and renamed from one unfamiliar ending to another, as from a.new to
     a.cur, between two scans.
+- A file that's both written to and renamed to a name that matches `--ignore`, between two scans, is
+  only the same file if it hasn't shrunk and the new name begins with the old. Otherwise it looks like
+  a checksum with a deleted batch's inode, so it has left and the new name is ignored.
 - A rename may be missed if files of that stem come, go or are renamed more than once while the
   folder is being read. A reading of 5,000 files takes about 30 ms.
 
@@ -144,10 +165,19 @@ write.
 - Names that lookups don't find only get a listing refused if one of them was listed at each look.
   That it takes three looks, and that files can't spoil a reading in another way by leaving, are
   only tested.
-- A stage has exactly the files of its last good listing. Without a new one it keeps its files and
-  their waits, and counts no departure. Passing each folder's listing to its stage is only tested.
+- A stage has exactly the files of its last good listing, each either counted or ignored. Without a
+  new one it keeps its files and their waits, and counts no departure. Passing each folder's listing
+  to its stage is only tested.
 - A stage's backlog equals what was there at the start, plus arrivals, less departures. The files
   that leave are just those that neither stayed nor were renamed.
+
+**Ignored files.** Elsewhere in this section, a stage's files are those that it counts.
+- A listed file is ignored just when its name matches and it isn't taken for one that was already
+  counted there. With no pattern, none is. Whether a name matches a pattern, and giving the patterns
+  to each stage, are only tested.
+- An ignored file isn't in the backlog, so it has no wait, and isn't stuck, timed or a departure. No
+  matching name is counted at the start or as an arrival. A file stays ignored while it keeps its name
+  and inode. Keeping it out of the rates, graph, journeys and Find is only tested.
 
 **Waits**
 - A new file's wait starts at the reading that finds it, and runs to the last good one. So it's
@@ -189,7 +219,7 @@ ending and wording a doubt, and marking a step that was out of sight are only te
 - After a scan, the selection is on the same journey if that's still listed. Selecting the next stuck
   row finds one if there is one, and passes over none. If there's none, it does nothing.
 
-These are about calls that return that return: indexes, arithmetic, and that every file has a journey are checked
+These are about calls that return: indexes, arithmetic, and that every file has a journey are checked
 at run time.
 
 ## What's only tested
@@ -199,6 +229,8 @@ command line, the demo, and all that's drawn.
   inodes, pauses, and failed, slow and late readings together, and checks the waits, counts and
   timed waits. Within the limits under "Journeys", it also checks that each step is the true one, or
   has a doubt that allows for the true one.
+- That model also renames files to and from ignored names. And with ignored files that keep matching,
+  each figure, journey and doubt is compared with those of a monitor that never saw them.
 - Another model's worker renames files in the middle of each call on the disk, and a third mounts
   and unmounts the disk, over a mount point that may hold a file. A fourth switches among three
   disks, and checks when each is believed.
@@ -207,6 +239,6 @@ command line, the demo, and all that's drawn.
 - Find's rows are compared with the stages' and the journeys' own pages in the first model, and its
   matching with a search that tries every way. A run with a search ends with the same figures as one
   without.
-- Five scripts run the built program on real folders. One renames 1,000 of 5,000 files as it scans,
+- Six scripts run the built program on real folders. One renames 1,000 of 5,000 files as it scans,
   and one has 50,000 files, which take about 200 MB. Two type into Find with 50,000 files, and check
-  that no key is lost and that the scans go on.
+  that no key is lost and that the scans go on. One ignores a checksum beside each of 25,000 batches.
