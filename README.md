@@ -152,75 +152,87 @@ invoice.bigco.zip do, the modification time has to be unchanged too. The rule ha
   folder is being read. A reading of 5,000 files takes about 30 ms.
 
 ## What's proved
-**Your files.** The program's only calls on files open or list a folder, or look up details, so it
-can't open, move, alter or lock a file. The compiler checks this, and the runtime also denies any
-write.
+These gaps apply to every rule below:
+- The proofs are about what the monitor works out. Passing it the options, each folder's reading and
+  your keys is only tested, and so is putting the results on the screen.
+- A new file can be mistaken for an old one, as under "Renamed files". It then has the old one's wait,
+  which is too long, and the rules treat the two as one file.
+- Crashes aren't ruled out. Indexes, arithmetic, and that every file has a journey are checked as the
+  program runs.
 
-**Reading a folder**
-- A listing is never taken for a good one if any part of it fails. It has every file that was there
-  at each look, apart from hidden ones, and only files that a lookup found, with the details found.
-  It's refused if a file was listed at each look and never found, and it finds nothing at all only
-  if no name was listed at each look. That a file renamed meanwhile is listed just once is only
-  tested, and so are the listing's times.
-- Names that lookups don't find only get a listing refused if one of them was listed at each look.
-  That it takes three looks, and that files can't spoil a reading in another way by leaving, are
-  only tested.
-- A stage has exactly the files of its last good listing, each either counted or ignored. Without a
-  new one it keeps its files and their waits, and counts no departure. Passing each folder's listing
-  to its stage is only tested.
-- A stage's backlog equals what was there at the start, plus arrivals, less departures. The files
-  that leave are just those that neither stayed nor were renamed.
+**Your files.** The program can only open or list a folder, and look up a file's details. So it can't
+open, move, alter or lock a file. The compiler checks this, and the runtime also denies any write.
+
+**Reading a folder.** One reading may list the folder up to three times, since files move meanwhile.
+- A reading isn't good if any listing or lookup fails, or if a file that isn't hidden is listed every
+  time and no lookup finds it.
+- A good reading has every file that was there throughout, apart from hidden ones. It has only files
+  that a lookup found, with the details found. It finds nothing at all only if no name was listed
+  every time.
+- A reading only fails with "can't look up files" if a lookup missed a name that was listed every time.
+- A stage has exactly the files of its last good reading, each either counted or ignored. Until the
+  next good one, it keeps its files and their waits, and counts no departure.
+- A stage's backlog is what was there at the start, plus arrivals, less departures. A file counts as
+  leaving just when it has neither stayed nor been recognized under a new name.
+
+Only tested: that a healthy folder gives a good reading, however many files leave; noticing a change
+of disk, and so **telling an unmounted disk from an emptied folder**; listing a file just once if it's
+renamed during a reading; and the times that a reading starts and ends.
 
 **Ignored files.** Elsewhere in this section, a stage's files are those that it counts.
-- A listed file is ignored just when its name matches and it isn't taken for one that was already
-  counted there. With no pattern, none is. Whether a name matches a pattern, and giving the patterns
-  to each stage, are only tested.
-- An ignored file isn't in the backlog, so it has no wait, and isn't stuck, timed or a departure. No
-  matching name is counted at the start or as an arrival. A file stays ignored while it keeps its name
-  and inode. Keeping it out of the rates, graph, journeys and Find is only tested.
+- A file whose name matches is ignored, unless it's taken for a counted file that was renamed. No other
+  file is ignored, so with no pattern, none is.
+- An ignored file isn't in the backlog, so it has no wait, and isn't stuck, timed or a departure. It
+  stays ignored while it keeps its name and inode.
+- No matching name is counted at the start or as an arrival.
+
+Only tested: whether a name matches; **telling a new checksum with a deleted batch's inode from that
+batch renamed**; and keeping ignored files out of the rates, graph, journeys and Find.
 
 **Waits**
-- A new file's wait starts at the reading that finds it, and runs to the last good one. So it's
-  never overstated, unless the file was taken for another, as under "Renamed files".
-- A file counts as seen to arrive, or to leave, just when the reading before was a good one, of the
-  same disk, within two intervals and ten seconds. Otherwise its wait is worded with `≥` or "at
-  least". Noticing a change of disk, and rounding a time down for the screen, are only tested.
-- A stage learns from each file that was seen both to arrive and to leave, and from no other. Its
-  typical wait is the median of the last 200 of those.
-- Such a timed wait is off by at most half the time between the two readings around its arrival, plus
-  half of that around its departure. That's about one interval when the scans keep their pace, and
-  supposes that the file wasn't taken for another.
-- A file that's taken for a renamed one keeps that one's start, and whether it was seen to arrive.
-  It has the same inode and a stem in common, and the old name no longer has that inode. If each
-  name has an unfamiliar ending of its own, it has the same modification time too. Finding every
-  rename, and working out the stems and endings, are only tested.
+- A new file's wait runs from the reading that finds it to the last good one, so it's never overstated.
+- A file counts as seen to arrive, or to leave, just when the reading before was good, of the same
+  disk, and within two intervals and ten seconds. Otherwise its wait is worded with `≥` or "at least".
+- A stage times each file that was seen both to arrive and to leave, and no other. Its typical wait is
+  the median of the last 200 of those.
+- A timed wait is off by at most half the time between the two readings around its arrival, plus half
+  of that around its departure. That's about one interval when the scans keep their pace.
+- A renamed file keeps its wait and any `≥`, if the rename is recognized.
+- A file is only taken for a renamed one if they have the same inode and a stem in common, and the old
+  name no longer has that inode. If each name has an unfamiliar ending of its own, they have the same
+  modification time too.
+
+Only tested: recognizing renames, working out stems and endings, and rounding a time down.
 
 **Stuck files**
-- A wait is stuck exactly when it's over the limit or unusual, and the verdict says which. An
-  unusual one is over three times as long as three in four of at least ten timed waits.
-- The total of stuck files, each column's count and reasons, and the words for a file's reason are
-  those of the verdicts. Putting them on the screen is only tested.
+- A file is stuck exactly when its wait is over the limit or unusual, and the reason says which. An
+  unusual wait is over three times as long as three in four of at least ten timed waits.
+- The total of stuck files, and each column's count and reasons, agree with the files' own reasons.
 - Jumping to the next stuck file opens one if there is one, and passes over none. If there's none, it
-  does nothing. That `n` does this, and the order of the rows, are only tested.
+  does nothing. The order of the rows is only tested.
 
-**Journeys.** Among the earlier files that an arrival is compared with, none is taken for the source
-of two. The arrival is free of doubt just when its source is the only one of its exact name, or each
-of the others is such a match for another arrival. Finding those earlier files, keeping the journeys,
-ending and wording a doubt, and marking a step that was out of sight are only tested.
+**Journeys. That a journey is right isn't proved.** Just one part is, in which the files that arrive
+in a scan are compared with some earlier files of the same stem:
+- No earlier file is chosen as the source of two of those arrivals.
+- An arrival has no doubt in just two cases. Either its source is the only earlier file with exactly
+  its name, or every earlier file but its source is matched like that to another arrival.
+
+Only tested: finding the earlier files to compare, choosing the source, showing a doubt on the earlier
+file's own journey, keeping the journeys, wording and ending a doubt, and marking a step that was out
+of sight.
 
 **Find**
-- The rows that it searches are one for each stage that holds a remembered journey's file, or else one
-  for the journey's last step, and no others. A text keeps just those with a step whose name matches.
-  Whether a name matches, the order of the rows, and searching again after each key and scan are only
-  tested.
-- Each stage's totals are those of its rows. A row has its stage's own verdict, and one that has left
-  is never stuck. The time since a file left during a gap is worded with `≥`. Putting those on the
-  screen, the waits, the `?` and unread marks, and the warnings are only tested.
-- After a scan, the selection is on the same journey if that's still listed. Selecting the next stuck
-  row finds one if there is one, and passes over none. If there's none, it does nothing.
+- Each remembered journey has a row for each stage that holds its file, or else one for its last step.
+  There are no other rows. Your text keeps just those whose journey has a step with a matching name.
+- Each stage's totals are those of its rows. A row is stuck just when its file is stuck in its stage,
+  and for the same reason, so one that has left never is.
+- The time since a file left during a gap is worded with `≥`.
+- After a scan, the selection is on the same journey if that's still listed.
+- Selecting the next stuck row finds one if there is one, and passes over none. If there's none, it
+  does nothing.
 
-These are about calls that return: indexes, arithmetic, and that every file has a journey are checked
-at run time.
+Only tested: whether a name matches, searching again after each key and scan, the order of the rows,
+their waits, the `?` and unread marks, and the warnings.
 
 ## What's only tested
 Besides what's named above: rates and graphs, a hung or unmounted disk, a machine that sleeps, the
