@@ -71,3 +71,72 @@ README.md or NOTES.md gives each of these. I saw each happen, and each could mis
    went no further. Neither has a `?`.
 7. **A link to a subfolder counts as a file, and gets stuck.** With `tmp/main spool spool/done --limit
    1s`, where done is a link to a folder, spool lists "done" as over limit.
+
+## 2027-01-07, a second review, at 2418bb3
+Two more bugs: a listing that hangs is never retried, and a journey can join files with no stem in
+common. I found no crash or slowness. The code hasn't changed, so the bugs above are still open.
+
+**Tried,** with the built program, where the first review didn't look:
+- A disk that hangs or is slow, by holding up the program's opens, listings, lookups and closes.
+- Folders with modes 000, 444 and 111, and a closed parent, without root's right to override them.
+- Links that are made late or pointed elsewhere, `..` in a path, and a working folder that's removed.
+- Ctrl-Z, `bg`, `fg`, Ctrl-C, a closed terminal, no terminal, pastes, wide letters, small windows, and
+  scrolling through a journey of seven stages.
+- 300 files with known moves, scanned every 2s and every 100ms, and beside 200,000 others. Each had
+  one row in Find. Keys held down for 15 seconds among 200,000 files caused no lag.
+- In real time: an 11-minute pause, `--every 11m`, the demo for 15 minutes, and a name that was reused
+  for 14 minutes after a doubt, which did end.
+
+I didn't try a real unmount or a real network disk.
+
+### Bugs
+For both, run `tmp/main inbox done` on empty folders, and wait three seconds after each step.
+
+**1. If one listing of a folder never answers, that folder is never read again.**
+
+    touch inbox/a.csv
+    strace -f -p PID -P "$PWD/inbox" -e trace=getdents64 -e inject=getdents64:delay_enter=600s
+
+- Right: strace shows another listing about 30 seconds later. README.md says "A disk that gives no
+  answer for 30 seconds is asked again."
+- Seen: no other listing in 100 seconds. inbox says "CAN'T READ, no answer yet" for as long as that one
+  call is held. A held open or close of the folder does the same.
+
+I also held just one listing, by a seccomp filter that let every other call through, and then made
+inbox/b.csv. Five minutes later inbox hadn't been listed again, and still showed "was 1", though the
+folder was healthy. So nothing new there is counted or called stuck. When I held one lookup in the same
+way, inbox was back within 40 seconds, with both files. Other folders and the keys go on in each case.
+
+**2. A batch that's still waiting can be shown as delivered, under an unrelated name, with no doubt.**
+
+    touch inbox/orders.eu.csv inbox/orders.eu.zip
+    mv inbox/orders.eu.zip done/; touch done/orders.us.zip
+
+Here orders.us.zip stands for a file that got through inbox between two scans. Find `eu.csv`, and open
+its journey.
+- Right: one row, and "done: not seen here yet". By README.md, orders.us.zip has the stems orders and
+  orders.us, and orders.eu.csv has only orders.eu. Its limits on journeys are for "files with one
+  stem", so unlike gap 3 above, none covers this. If orders.us.zip comes a scan later, they stay apart.
+- Seen: two rows, orders.eu.csv and orders.us.zip, with no `?`. The journey goes from "1 inbox:
+  orders.eu.csv" to "2 done: orders.us.zip", with no doubt.
+
+Doubts name unrelated files too. If orders.csv, orders.eu.csv and orders.us.csv all reach done as .zip
+files in one scan, orders.eu.zip "may come from orders.csv or orders.eu.csv or orders.us.csv".
+
+### Gaps, for the owner to decide
+I saw each happen. Each follows from a rule in README.md or NOTES.md, but could mislead an operator.
+1. **`--limit done=none` doesn't keep an archive quiet,** though NOTES.md offers it for that. done held
+   100 old files, and an index.txt that was replaced by a rename every four seconds. Within a minute,
+   all 100 were STUCK as unusual. No option turns "unusual" off, so such a file has to be ignored.
+2. **A delivery that overwrites the last one looks both lost and stuck.** With `--limit 15s`, I twice
+   made inbox/export.csv and ran `cp inbox/export.csv done/; rm inbox/export.csv`. The second run showed
+   "done: not seen here yet", with no `?`. Its three-second-old copy had waited 22s, over limit.
+3. **A journey doesn't say that a later folder couldn't be read.** a.csv passed through done while done
+   showed CAN'T READ. Afterwards Find said that it left inbox, with no `?` or warning, and its journey
+   said "done: not seen here yet", just as for a file that was lost.
+4. **A slow folder in the middle splits journeys.** With each reading of work taking about three
+   seconds, I moved 30 files through inbox, work and done. Four got a second row in Find, which said
+   that they left work and went no further, with no `?`. No folder looked unreadable.
+5. **"Any one extension may be changed, added or dropped" says too much.** a.docx.asc to a.pdf.asc,
+   c.sql.age to c.csv.age, and b.docx.pdf to b.pdf each lost its journey, and showed as left in inbox,
+   with no `?`. They have the same shape as orders.eu.csv and orders.us.csv, which must stay apart.
