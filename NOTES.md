@@ -35,6 +35,7 @@
 14. An ignored file is never counted as work, timed or called stuck.
 15. A file whose name matches no `--ignore` pattern is never ignored.
 16. Without `--ignore`, nothing is ignored, and no page speaks of ignored files.
+17. A step or a doubt only links files with a stem in common. A journey's earlier names count.
 
 ## Other rules
 - Hidden files are those whose names begin with a dot. An open stage says how many of those and of
@@ -62,6 +63,8 @@
   last 200, the bar for "unusual" stays high until they've aged out. The operator's limit doesn't
   move.
 - A journey only goes forward. A file that's sent back to an earlier stage starts a new one.
+- A doubt first names the files with the arrival's longer stem, so orders.eu.csv comes before
+  orders.csv for orders.eu.zip. Within a stem, those that have left come first.
 - A file whose next step was in doubt is named as a possible source until ten minutes after it left.
   If it was only in doubt because of earlier files, that ends when their ten minutes do.
 - Namesakes that are in one folder together aren't going through alone, so their doubt is a new one.

@@ -102,6 +102,9 @@ ending may or may not be an extension, so a.docx has the stems a and a.docx, and
 orders and orders.eu. Any one extension may be changed, added or dropped. An extension is up to ten
 letters, or up to four letters and digits, so 1234, sha256 and in_progress are part of the name.
 
+A step or a doubt only links files with a stem in common, whatever else arrives in that scan. The
+names that a file had before count too, so orders.eu.zip may become orders.eu.csv and then orders.zip.
+
 If a file could be one of several, an exact name is preferred, and so is a file that has left over
 one that's still there. If that doesn't settle it, a new journey starts. Either way the journey
 names the other files that it may come from, unless just one had exactly its name. A name that

@@ -45,7 +45,16 @@ test "nor does a doubt name a file with no stem in common" {
   expect rig.journey("sales.csv")
     .contains("It may have become sales.zip or sales.eu.zip or sales.us.zip.")
   for part in ["eu", "us"] {
-    expect rig.journey("{part}.zip").contains("It may come from sales.csv or sales.{part}.csv.")
+    expect rig.journey("{part}.zip").contains("It may come from sales.{part}.csv or sales.csv.")
     expect rig.journey("{part}.csv").contains("It may have become sales.{part}.zip.")
   }
+}
+
+test "a journey's earlier names count, and its later ones don't" {
+  var rig = Rig.new(["||", "a.eu.zip||", "|a.eu.csv|", "||a.zip"])
+  expect rig.found("a.eu.zip") == ["a.zip 3 outbox"]
+
+  // The step from b.eu.csv is in doubt, so it may be yet to come, but not as b.us.zip.
+  rig.scan(["b.eu.csv b.eu.xml||", "b.eu.xml|b.eu.zip|", "b.eu.xml|b.eu.zip b.us.zip|"])
+  expect rig.found("b.us") == ["b.us.zip 2 convert"]
 }

@@ -36,8 +36,8 @@ fn Step.suspected_since(self, now: Duration) -> Duration? {
   }
 }
 
-// `stems` has those of every name that its file has had.
-pub data Journey { steps: List<Step>, stems: List<Text> = [], maybe_to: Doubt? = none }
+// `stems` has those of every name that its file has had, each with the earliest stage where it did.
+pub data Journey { steps: List<Step>, stems: List<(Text, Size)> = [], maybe_to: Doubt? = none }
 
 pub fn Journey.last_step(self) -> read Step { @steps[@steps.size - 1] }
 
@@ -79,10 +79,13 @@ pub fn Journeys.begin(edit self, stage: Size, name: Str, now: Duration, maybe_fr
 // Lets the journey be found by the name that its file now has.
 fn Journeys.place(edit self, id: JourneyId, stage: Size, name: Str) {
   @by_place[(stage, copy name)] = id
-  for stem in [names.stem(name), names.long_stem(name)] {
-    if @by_id[id].stems.any(known => known == stem) { continue }
-    @by_id[id].stems.push(stem)
-    @by_stem.get_or_insert(stem, []).push(id)
+  for stem in names.stems(name) {
+    if edit @by_id[id].stems.first_where(((known, _)) => known == stem) is some(had) {
+      had.1 = min(had.1, stage)
+    } else {
+      @by_id[id].stems.push((stem, stage))
+      @by_stem.get_or_insert(stem, []).push(id)
+    }
   }
 }
 
@@ -116,38 +119,46 @@ pub fn Journeys.arrive(edit self, stage: Size, arrived: [Text], now: Duration) {
 
     // If no earlier file is plain orders, then orders.eu.zip and orders.us.zip have nothing in
     // common.
-    namesakes = @with_stems([stem])
-    if @open_before(stage, namesakes).is_empty()
-        and @unsettled_before(stage, namesakes, now).is_empty() {
+    plain = @leads_before(stage, [stem])
+    if @open_among(plain).is_empty() and @unsettled_among(plain, now).is_empty() {
       for long_stem, part in by_long_stem {
-        @pair_among(@with_stems([long_stem]), stage, part, now)
+        @pair_among(@leads_before(stage, [long_stem]), stage, part, now)
       }
     } else {
-      @pair_among(@with_stems([stem] + by_long_stem.keys()), stage, group, now)
+      @pair_among(@leads_before(stage, [stem] + by_long_stem.keys()), stage, group, now)
     }
   }
 }
 
-fn Journeys.with_stems(self, stems: [Text]) -> List<JourneyId> {
-  var ids = Set<JourneyId>()
+// A step whose file had this stem, under its name there or an earlier one.
+data Lead { id: JourneyId, order: Size, stem: Text }
+
+fn Journeys.step_of(self, lead: Lead) -> read Step { @by_id[lead.id].steps[lead.order] }
+
+// Each step in an earlier stage that has any of the stems, with the first that it has.
+fn Journeys.leads_before(self, stage: Size, stems: [Text]) -> List<Lead> {
+  var leads = List<Lead>(), seen = Set<(JourneyId, Size)>()
   for stem in stems {
-    if @by_stem.get(stem) is some(found) { ids.extend(found) }
+    ids = @by_stem.get(stem) else continue
+    for id in ids {
+      journey = @by_id[id]
+      for order, step in journey.steps {
+        has_stem = journey.stems.any(((had, since)) => had == stem and since <= step.stage)
+        if step.stage >= stage or not has_stem or seen.has((id, order)) { continue }
+        seen.add((id, order))
+        leads.push(Lead { id, order, stem })
+      }
+    }
   }
 
-  ids.keys()
+  leads
 }
 
-fn Journeys.pair_among(
-  edit self,
-  namesakes: [JourneyId],
-  stage: Size,
-  arrived: [Text],
-  now: Duration,
-) {
-  open = @open_before(stage, namesakes)
-  unsettled = @unsettled_before(stage, namesakes, now)
+fn Journeys.pair_among(edit self, leads: [Lead], stage: Size, arrived: [Text], now: Duration) {
+  open = @open_among(leads)
+  unsettled = @unsettled_among(leads, now)
   (current, leftovers) = @split_leftovers(open)
-  old_doubt = (unsettled + leftovers).filter_map(step => step.suspected_since(now)).max()
+  old_doubt = (unsettled + leftovers).filter_map(lead => @step_of(lead).suspected_since(now)).max()
   suspicion: Suspicion = if old_doubt is some(since) and @is_clear(arrived, current) {
     :inherited(since)
   } else {
@@ -157,109 +168,106 @@ fn Journeys.pair_among(
   // Once a doubt is over, what's left of it doesn't get in the way of a run that's alone.
   is_over = suspicion is :inherited(since)
     and now - since > min_memory
-    and leftovers.all(step => step.departure is not none)
-  ids = if is_over and not @is_clear(arrived, open) { current } else { open }
+    and leftovers.all(lead => @step_of(lead).departure is not none)
+  offered = if is_over and not @is_clear(arrived, open) { current } else { open }
 
-  candidates = @candidates(ids)
+  candidates = @candidates(offered)
   paired = pairing.pair_up(arrived, candidates)
-  earlier = candidates.map(candidate => copy candidate.name) + unsettled.map(step => copy step.name)
-  doubts = pairing.doubts(arrived, earlier, paired.sources)
-  if doubts.any(doubt => doubt is not none) { @suspect(current, suspicion) }
+  doubts = pairing.doubts(arrived, candidates + @candidates(unsettled), paired.sources)
 
-  var unpaired = List<Text>()
+  var unpaired = List<Text>(), doubted = List<Text>()
   for at, name in arrived {
+    if doubts[at] is not none { doubted.push(name) }
     if paired.sources[at] is some(source) {
-      @by_id[ids[source]].steps.push(Step { stage, name, found_at: now, maybe_from: doubts[at] })
-      @place(ids[source], stage, name)
+      id = offered[source].id
+      @by_id[id].steps.push(Step { stage, name, found_at: now, maybe_from: doubts[at] })
+      @place(id, stage, name)
     } else {
       @begin(stage, name, now, doubts[at])
       unpaired.push(name)
     }
   }
 
+  in_doubt = pairing.by_stem(doubted)
+  @suspect(current.filter(lead => in_doubt.has(lead.stem)), suspicion)
+
   // A departed file's trail ends at the doubt. If it stayed open, no later file of that name could
   // be followed.
-  maybe_to = pairing.doubt_about(unpaired)
+  successors = pairing.by_stem(unpaired)
   for at in paired.doubtful {
-    if candidates[at].has_left { @by_id[ids[at]].maybe_to = maybe_to }
+    Lead { id, stem, .. } = offered[at]
+    if candidates[at].has_left { @by_id[id].maybe_to = pairing.doubt_about(successors[stem]) }
   }
 }
 
-fn Journeys.candidates(self, ids: [JourneyId]) -> List<Candidate> {
-  ids.map(id => {
-    last = @by_id[id].last_step()
-    Candidate { name: last.name, has_left: last.departure is not none }
+fn Journeys.candidates(self, leads: [Lead]) -> List<Candidate> {
+  leads.map(lead => {
+    step = @step_of(lead)
+    Candidate { name: step.name, stem: lead.stem, has_left: step.departure is not none }
   })
 }
 
-// True if no arrival would be in doubt, were these the only journeys.
-fn Journeys.is_clear(self, arrived: [Text], ids: [JourneyId]) -> Bool {
-  candidates = @candidates(ids)
+// True if no arrival would be in doubt, were these the only leads.
+fn Journeys.is_clear(self, arrived: [Text], leads: [Lead]) -> Bool {
+  candidates = @candidates(leads)
   sources = pairing.pair_up(arrived, candidates).sources
-  doubts = pairing.doubts(arrived, candidates.map(candidate => copy candidate.name), sources)
-  doubts.all(doubt => doubt is none)
+  pairing.doubts(arrived, candidates, sources).all(doubt => doubt is none)
 }
 
-// Returns the journeys that are going through now, and the last steps of the leftovers. Those have
-// been in doubt before, and never shared a folder with the fresh files that have come since.
-fn Journeys.split_leftovers(self, open: [JourneyId]) -> (List<JourneyId>, List<Step>) {
+// Returns the files that are going through now, and the leftovers. Those have been in doubt before,
+// and never shared a folder with the fresh files that have come since.
+fn Journeys.split_leftovers(self, open: [Lead]) -> (List<Lead>, List<Lead>) {
   var fresh_since = Map<Size, Duration>()  // by stage
-  for id in open {
-    step = @by_id[id].last_step()
+  for lead in open {
+    step = @step_of(lead)
     if step.suspicion is not none { continue }
     edit earliest = fresh_since.get_or_insert(step.stage, step.found_at)
     earliest = min(earliest, step.found_at)
   }
 
-  var current = List<JourneyId>(), leftovers = List<Step>()
-  for id in open {
-    step = @by_id[id].last_step()
+  var current = List<Lead>(), leftovers = List<Lead>()
+  for lead in open {
+    step = @step_of(lead)
     has_shared = fresh_since.get(step.stage) is some(came)
       and not (step.departure is some(departure) and departure.noticed <= came)
     if step.suspicion is none or fresh_since.is_empty() or has_shared {
-      current.push(id)
+      current.push(lead)
     } else {
-      leftovers.push(step)
+      leftovers.push(lead)
     }
   }
 
   (current, leftovers)
 }
 
-fn Journeys.suspect(edit self, ids: [JourneyId], suspicion: Suspicion) {
-  for id in ids {
-    edit steps = @by_id[id].steps
-    edit last = steps[steps.size - 1]
-    if last.suspicion != :first_hand { last.suspicion = suspicion }
+fn Journeys.suspect(edit self, leads: [Lead], suspicion: Suspicion) {
+  for lead in leads {
+    edit step = @by_id[lead.id].steps[lead.order]
+    if step.suspicion != :first_hand { step.suspicion = suspicion }
   }
 }
 
-// Those of the journeys that a file could continue in this stage. Files that have left come first,
-// since they're the likelier, and a doubt only names a few.
-fn Journeys.open_before(self, stage: Size, ids: [JourneyId]) -> List<JourneyId> {
-  var open = ids.filter(id => @by_id[id].maybe_to is none and @by_id[id].last_step().stage < stage)
-  open.sort_by(id => @by_id[id].last_step().departure is none)
+fn Journeys.next_step(self, lead: Lead) -> read Step? { @by_id[lead.id].steps.get(lead.order + 1) }
+
+// Those of the leads that an arrival could continue. Files that have left come first, since they're
+// the likelier, and a doubt only names a few.
+fn Journeys.open_among(self, leads: [Lead]) -> List<Lead> {
+  var open = leads.filter(lead => @next_step(lead) is none and @by_id[lead.id].maybe_to is none)
+  open.sort_by(lead => @step_of(lead).departure is none)
   open
 }
 
-// The files in earlier stages whose next step was in doubt, and so may be yet to come.
-fn Journeys.unsettled_before(self, stage: Size, ids: [JourneyId], now: Duration) -> List<Step> {
-  var unsettled = List<Step>()
-  for id in ids {
-    journey = @by_id[id]
-    for at, step in journey.steps {
-      is_in_doubt = if journey.steps.get(at + 1) is some(next) {
-        next.maybe_from is not none
-      } else {
-        journey.maybe_to is not none
-      }
-
-      is_recent = step.suspected_since(now) is some(since) and now - since <= min_memory
-      if step.stage < stage and is_in_doubt and is_recent { unsettled.push(step) }
+// The files whose next step was in doubt, and so may be yet to come.
+fn Journeys.unsettled_among(self, leads: [Lead], now: Duration) -> List<Lead> {
+  leads.filter(lead => {
+    is_in_doubt = if @next_step(lead) is some(next) {
+      next.maybe_from is not none
+    } else {
+      @by_id[lead.id].maybe_to is not none
     }
-  }
 
-  unsettled
+    is_in_doubt and @step_of(lead).suspected_since(now) is some(since) and now - since <= min_memory
+  })
 }
 
 pub fn Journeys.has_forgotten_any(self) -> Bool { @by_id.size < @started }
@@ -272,7 +280,7 @@ pub fn Journeys.forget_old(edit self, now: Duration, keep: Size = min_remembered
   var stems = Set<Text>()
   for (at, id) in ended[..ended.size - keep] {
     if now - at <= min_memory { break }
-    stems.extend(@by_id[id].stems)
+    for (stem, _) in @by_id[id].stems { stems.add(stem) }
     @by_id.swap_remove(id)
   }
 

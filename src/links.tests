@@ -2,7 +2,6 @@
 // worker's logs do. Then it checks what the journeys may and must say about them.
 import random
 import ./journeys { Journey, JourneyId, Step }
-import ./pairing { Doubt }
 import ./pipeline { Pipeline }
 import ./readings { FileFacts }
 import ./samples { file_numbered, listing_of }

@@ -27,6 +27,12 @@ pub fn stem(name: Str) -> Str {
 // orders.eu.zip. `stem` takes it for the first, and this for the second.
 pub fn long_stem(name: Str) -> Str { without_endings(name, known_endings) }
 
+// The name's one or two stems, with the longer first.
+pub fn stems(name: Str) -> List<Text> {
+  (long, short) = (long_stem(name), stem(name))
+  if long == short { [short] } else { [long, short] }
+}
+
 // Two files may be the same item if this is true.
 pub fn share_a_stem(one: Str, other: Str) -> Bool {
   [stem(one), long_stem(one)].any(own => own == stem(other) or own == long_stem(other))

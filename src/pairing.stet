@@ -1,8 +1,9 @@
 // Decides which earlier file each new arrival is, among files that share a stem.
+import ./names
 
-// A file from an earlier stage. One that hasn't left may still be the source, since a worker often
-// writes its output before it removes its input.
-pub data Candidate { name: Text, has_left: Bool }
+// A file from an earlier stage, which only an arrival with this `stem` could be. One that hasn't
+// left may still be the source, since a worker often writes its output before it removes its input.
+pub data Candidate { name: Text, stem: Text, has_left: Bool }
 
 // `sources` has the likeliest candidate for each arrival, if one is. An arrival without one may be
 // any of the `doubtful` candidates.
@@ -27,15 +28,28 @@ pub fn pair_up(arrivals: [Text], candidates: [Candidate]) -> Pairing {
     }
   }
 
+  // A source has the arrival's name, or one of its stems.
+  claim every at, source in result.sources {
+    if source is some(taken) {
+      candidates[taken].name == arrivals[at]
+        or names.stems(arrivals[at]).has(candidates[taken].stem)
+    }
+  }
+
   var sources: List<Size?> = List.filled(arrivals.size, none)
   var departed = positions_where(candidates, has_left: true)
   var present = positions_where(candidates, has_left: false)
+  pair_same_names(arrivals, candidates, edit departed, edit sources, _ => true)
 
   // While a file that left is unaccounted for, it's as likely a source as one that's still there.
-  pair_same_names(arrivals, candidates, edit departed, edit sources)
-  if departed.is_empty() {
-    pair_same_names(arrivals, candidates, edit present, edit sources)
-  }
+  missing = Set.of(departed.map(at => copy candidates[at].stem))
+  pair_same_names(
+    arrivals,
+    candidates,
+    edit present,
+    edit sources,
+    name => not has_stem_in(name, missing),
+  )
 
   var unpaired = Map<Text, Size>()
   for at, name in arrivals {
@@ -43,14 +57,39 @@ pub fn pair_up(arrivals: [Text], candidates: [Candidate]) -> Pairing {
   }
 
   if unpaired.is_empty() { return Pairing { sources, doubtful: [] } }
-  possible =
-    departed + present.filter(at => departed.is_empty() or unpaired.has(candidates[at].name))
-  if unpaired.size == 1 and possible is [only] {
-    sources[unpaired.value_at(0)] = only
-    return Pairing { sources, doubtful: [] }
+  wanted_by = by_stem(unpaired.keys())
+  unexplained = by_stem(unpaired.keys().filter(name => not has_stem_in(name, missing)))
+  possible = departed.filter(at => wanted_by.has(candidates[at].stem)) + present.filter(
+    at => unexplained.has(candidates[at].stem) or unpaired.has(candidates[at].name)
+  )
+
+  // An arrival and a candidate are paired if neither has another choice.
+  choices = possible.group_by(at => copy candidates[at].stem)
+  var doubtful = List<Size>()
+  for at in possible {
+    if wanted_by.get(candidates[at].stem) is some([name])
+        and names.stems(name).sum(stem => choices.get(stem)?.size else 0) == 1 {
+      sources[unpaired[name]] = at
+    } else {
+      doubtful.push(at)
+    }
   }
 
-  Pairing { sources, doubtful: possible }
+  Pairing { sources, doubtful }
+}
+
+fn has_stem_in(name: Str, stems: Set<Text>) -> Bool {
+  names.stems(name).any(stem => stems.has(stem))
+}
+
+// Lists each name under each of its stems.
+pub fn by_stem(files: [Text]) -> Map<Text, List<Text>> {
+  var groups = Map<Text, List<Text>>()
+  for name in files {
+    for stem in names.stems(name) { groups.get_or_insert(stem, []).push(name) }
+  }
+
+  groups
 }
 
 fn positions_where(candidates: [Candidate], has_left: Bool) -> List<Size> {
@@ -68,12 +107,13 @@ spec fn is_namesake(at: Size, name: Str, candidates: [Candidate], free: [Size]) 
   free.has(at) and at < candidates.size and candidates[at].name == name
 }
 
-// Pairs each arrival with the free candidate of exactly its name, if there's just one.
+// Pairs each eligible arrival with the free candidate of exactly its name, if there's just one.
 fn pair_same_names(
   arrivals: [Text],
   candidates: [Candidate],
   edit free: List<Size>,
   edit sources: List<Size?>,
+  is_eligible: fn(Str) -> Bool,
 ) {
   require sources.size == arrivals.size
   claim sources.size == arrivals.size
@@ -102,7 +142,7 @@ fn pair_same_names(
           and taken.has(only))
     }
 
-    if sources[at] is none and by_name.get(name) is some([only]) {
+    if sources[at] is none and by_name.get(name) is some([only]) and is_eligible(name) {
       sources[at] = only
       taken.add(only)
     }
@@ -112,48 +152,42 @@ fn pair_same_names(
 }
 
 // A pairing goes by what's likeliest. This returns the other files that each arrival may be, if
-// there are any. `earlier` has the candidates' names, and then those of any more that it could be.
-pub fn doubts(arrivals: [Text], earlier: [Text], sources: [Size?]) -> List<Doubt?> {
+// there are any. `earlier` has the candidates, and then any more files that it could be.
+pub fn doubts(arrivals: [Text], earlier: [Candidate], sources: [Size?]) -> List<Doubt?> {
   require sources.size == arrivals.size
   claim result.size == arrivals.size
 
   // However the sources were chosen, an arrival is free of doubt just when it has an exact match,
-  // or every earlier file but its source is the exact match of an arrival.
+  // or every earlier file with one of its stems is its source or the exact match of an arrival.
   claim every at in 0..arrivals.size {
     (result[at] is none)
-      == ((sources[at] is some(from) and is_exact_match(from, arrivals, earlier, sources))
+      == ((sources[at] is some(from) and is_exact_match(from, arrivals, names_of(earlier), sources))
         or every other in 0..earlier.size {
-          sources[at] == other or is_exact_match(other, arrivals, earlier, sources)
+          not names.stems(arrivals[at]).has(earlier[other].stem)
+            or sources[at] == other
+            or is_exact_match(other, arrivals, names_of(earlier), sources)
         })
   }
 
-  matched = exact_matches(arrivals, earlier, sources)
-  var rivals = List<Size>()
-  for at in 0..earlier.size {
-    invariant every rival in rivals { rival < at and not matched.has(rival) }
-    invariant every other in 0..at { matched.has(other) or rivals.has(other) }
-
-    if not matched.has(at) { rivals.push(at) }
+  matched = exact_matches(arrivals, names_of(earlier), sources)
+  var rivals = Map<Text, Rivals>()  // by stem
+  for at, file in earlier {
+    if matched.has(at) { continue }
+    edit group = rivals.get_or_insert(file.stem, Rivals {})
+    group.all.push(at)
+    group.by_name.get_or_insert(file.name, []).push(at)
   }
 
-  by_name = rivals.group_by(at => copy earlier[at])
   var found = List<Doubt?>()
   for at, source in sources {
-    invariant found.size == at
-
-    // An arrival is free of doubt if it has an exact match, or no rival but its own source.
-    invariant every done in 0..at {
-      (found[done] is none)
-        == ((sources[done] is some(from) and matched.has(from))
-          or every rival in rivals { sources[done] == rival })
-    }
-
     is_matched = source is some(from) and matched.has(from)
-    found.push(if is_matched { none } else { doubt_among(rivals, source, by_name) })
+    found.push(if is_matched { none } else { doubt_of(arrivals[at], source, rivals) })
   }
 
   found
 }
+
+fn names_of(files: [Candidate]) -> List<Text> { files.map(file => copy file.name) }
 
 fn exact_matches(arrivals: [Text], earlier: [Text], sources: [Size?]) -> Set<Size> {
   require sources.size == arrivals.size
@@ -184,16 +218,24 @@ fn exact_matches(arrivals: [Text], earlier: [Text], sources: [Size?]) -> Set<Siz
   matched
 }
 
-// The source, if there is one, is among the rivals, which `by_name` has in groups. Thousands of
-// files may share a stem, so this only looks at the first few.
-fn doubt_among(rivals: [Size], source: Size?, by_name: Map<Text, List<Size>>) -> Doubt? {
-  claim (result is none) == every rival in rivals { source == rival }
+// The earlier files of one stem that aren't an exact match, in order.
+data Rivals { all: List<Size> = [], by_name: Map<Text, List<Size>> = Map() }
 
-  if rivals.all(at => source == at) { return none }
-  Doubt {
-    names: first_names(by_name, source),
-    count: if source is none { rivals.size } else { rivals.size - 1 },
+fn doubt_of(arrival: Str, source: Size?, rivals: Map<Text, Rivals>) -> Doubt? {
+  var doubt: Doubt? = none
+  for stem in names.stems(arrival) {
+    if rivals.get(stem) is some(group) { doubt = joined(doubt, doubt_among(group, source)) }
   }
+
+  doubt
+}
+
+// Thousands of files may share a stem, so this only looks at the first few.
+fn doubt_among(rivals: Rivals, source: Size?) -> Doubt? {
+  claim (result is none) == every rival in rivals.all { source == rival }
+
+  if rivals.all.all(at => source == at) { return none }
+  Doubt { names: first_names(rivals.by_name, source), count: count_others(rivals.all, source) }
 }
 
 // Leaves out the source, which may put its name later in the order, or drop it.
@@ -202,11 +244,34 @@ fn first_names(by_name: Map<Text, List<Size>>, source: Size?) -> List<(Text, Int
   for name, files in by_name {
     if named.size > max_names_in_doubt { break }
     first = files.first_where(at => source != at) else continue
-    has_source = source is some(own) and files.get(files.partition_point(at => at < own)) == own
-    named.push((first, name, if has_source { files.size - 1 } else { files.size }))
+    named.push((first, name, count_others(files, source)))
   }
 
   named.sorted().first_items(max_names_in_doubt).map(((_, name, count)) => (copy name, count))
+}
+
+// The files are in order.
+fn count_others(files: [Size], source: Size?) -> Size {
+  has_source = source is some(own) and files.get(files.partition_point(at => at < own)) == own
+  if has_source { files.size - 1 } else { files.size }
+}
+
+// One doubt for the files of two, which have no file in common.
+fn joined(first: Doubt?, second: Doubt?) -> Doubt? {
+  claim (result is none) == (first is none and second is none)
+
+  var both = copy first else return second
+  more = second else return both
+  for (name, count) in more.names {
+    if edit both.names.first_where(((known, _)) => known == name) is some(entry) {
+      entry.1 += count
+    } else if both.names.size < max_names_in_doubt {
+      both.names.push((name, count))
+    }
+  }
+
+  both.count += more.count
+  both
 }
 
 // The files' names must differ, as those in one folder do.

@@ -1,5 +1,5 @@
-fn gone(name: Str) -> Candidate { Candidate { name, has_left: true } }
-fn still(name: Str) -> Candidate { Candidate { name, has_left: false } }
+fn gone(name: Str) -> Candidate { Candidate { name, stem: names.stem(name), has_left: true } }
+fn still(name: Str) -> Candidate { Candidate { ..gone(name), has_left: false } }
 fn clear(take sources: List<Size?>) -> Pairing { Pairing { sources, doubtful: [] } }
 
 test "a lone candidate is the source, whether or not it has left" {
@@ -35,6 +35,13 @@ test "so is one source with several possible successors" {
     == Pairing { sources: [none, none], doubtful: [0] }
 }
 
+test "a file with none of an arrival's stems is neither its source nor in its way" {
+  arrivals: List<Text> = ["a.eu.zip", "a.us.zip"]
+  expect pair_up(arrivals, [gone("a.eu.csv")]) == clear([0, none])
+  expect pair_up(arrivals, [gone("a.eu.csv"), still("a.us.csv")]) == clear([0, 1])
+  expect pair_up(arrivals, [gone("a.eu.csv"), still("a.us.zip")]) == clear([0, 1])
+}
+
 type Extension = csv | xml | json
 
 // A guess would depend on which file happened to be listed first.
@@ -43,7 +50,8 @@ test "no file is paired twice, and the order of the files doesn't matter" (
   earlier: List<(Extension, Bool)>,
 ) {
   arrivals: List<Text> = new.map(extension => "a.{extension}")
-  candidates = earlier.map(((extension, has_left)) => Candidate { name: "a.{extension}", has_left })
+  candidates =
+    earlier.map(((extension, has_left)) => Candidate { ..gone("a.{extension}"), has_left })
   sources = pair_up(arrivals, candidates).sources
   taken = sources.filter_map(source => source)
   expect Set.of(taken).size == taken.size
