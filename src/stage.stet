@@ -85,6 +85,8 @@ pub type Stage {
   claim if @read_at is none { @files.size == 0 }
   // An ignored file is never counted, so it has no wait, and a name has to match to be ignored.
   claim every name, _ in @ignored { not @files.has(name) and pattern.any_matches(@ignore, name) }
+  // No file is in the backlog under a matching name, however it came by it.
+  claim every name, _ in @files { not pattern.any_matches(@ignore, name) }
   // Every wait runs up to the last good reading, and no further.
   claim every _, stay in @files { @read_at == stay.last_seen }
   // A file only counts as seen to arrive if a reading lacked it shortly before.
