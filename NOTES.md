@@ -1,12 +1,7 @@
 # Notes
 
 ## Open questions about the spec
-- Should a counted file be ignored once it's renamed to a matching name in its folder, as from a.csv
-  to a.csv.done with `--ignore '*.done'`? It isn't today: it didn't turn up under that name, and rule
-  7 gives it one wait. So it's still listed, and can get stuck.
-- Rules 7 and 14 pull apart if such a file was also written to between the two scans, since a new
-  checksum that gets a deleted batch's inode looks the same. Today it's the same file if it only gained
-  an ending and hasn't shrunk. Otherwise it has left, and the new name is ignored. Is that the right line?
+None.
 
 ## Rules that must always hold
 1. The monitor never moves, alters or locks my files.
@@ -21,8 +16,8 @@
    departures.
 6. A journey isn't a guess. If a name could belong to several files, I'm told so. README.md gives
    the limits.
-7. A file that only changes its extension within a folder is one file with one wait. README.md gives
-   the limits.
+7. A file that only changes its extension within a folder is one file with one wait, unless either
+   name matches `--ignore`. README.md gives the limits.
 8. A file that really leaves is counted once, and a new file never inherits the wait of one that was
    seen to leave.
 9. Files merely leaving never make a folder unreadable.
@@ -32,7 +27,7 @@
 12. Find is never surer than the other pages about a wait, a stuck file, a doubt or an unreadable
     folder.
 13. Searching changes nothing that's counted, learned or remembered.
-14. An ignored file is never counted as work, timed or called stuck.
+14. No file is in a backlog, or called stuck, under a name that matches `--ignore`.
 15. A file whose name matches no `--ignore` pattern is never ignored.
 16. Without `--ignore`, nothing is ignored, and no page speaks of ignored files.
 17. A step or a doubt only links files with a stem in common. A journey's earlier names count.

@@ -41,14 +41,16 @@ pattern in quotes, so that your shell doesn't expand it. It has to match the who
 in either case, `*` stands for any run of characters or none, and all else stands for itself. It
 can't be empty or have a `/`.
 
-A file that turns up in a folder under a matching name, at the start or later, is in no figure, graph,
-list, journey or doubt, and Find doesn't search it. An open stage says how many it ignored at its last
-good reading. Hidden files and subfolders keep their own line, even if they match.
+A file is ignored whenever its name matches. Under that name it's in no figure, graph, list, journey
+or doubt, and Find doesn't search it. An open stage says how many it ignored at its last good reading.
+Hidden files and subfolders keep their own line, even if they match.
 
-- **A counted file that's renamed to a matching name in its folder stays counted,** and can get
-  stuck, within the limits under "Renamed files".
+- A counted file that's renamed to a matching name, as from a.csv to a.csv.done, leaves then. It's
+  counted and timed like any departure, and its journey can go on.
 - An ignored file that's renamed to a name that doesn't match, as from a.csv.part to a.csv, arrives
-  then.
+  then, with a new wait and a new journey, even if it was counted before.
+- **Don't ignore a name that marks work in progress,** such as `*.working`. A batch would leave as
+  soon as a worker claimed it, so it would never be called stuck if that worker hung.
 
 ## Finding a batch
 Press `/` on any page, and type part of a name, such as 0412. A to Z match in either case, `*` stands
@@ -144,13 +146,11 @@ invoice.bigco.zip do, the modification time has to be unchanged too. The rule ha
   modification time, since that's how a file looks when a network disk has renumbered it.
 - These count as a departure and an arrival, so the wait starts again:
   - A rename that changes the inode, or leaves no stem in common, as from a.csv to a.csv.1234.
+  - A rename to a name that matches `--ignore`, and back again after a scan.
   - A file that's both written to and renamed between two scans, if another file had its new name or
     has taken its old one. That looks just like a new file with a reused inode.
   - A file that's both written to and renamed from one unfamiliar ending to another, as from a.new to
     a.cur, between two scans.
-- A file that's both written to and renamed to a name that matches `--ignore`, between two scans, is
-  only the same file if it hasn't shrunk and the new name begins with the old. Otherwise it looks like
-  a checksum with a deleted batch's inode, so it has left and the new name is ignored.
 - A rename may be missed if files of that stem come, go or are renamed more than once while the
   folder is being read. A reading of 5,000 files takes about 30 ms.
 
@@ -183,14 +183,13 @@ of disk, and so **telling an unmounted disk from an emptied folder**; listing a 
 renamed during a reading; and the times that a reading starts and ends.
 
 **Ignored files.** Elsewhere in this section, a stage's files are those that it counts.
-- A file whose name matches is ignored, unless it's taken for a counted file that was renamed. No other
-  file is ignored, so with no pattern, none is.
-- An ignored file isn't in the backlog, so it has no wait, and isn't stuck, timed or a departure. It
-  stays ignored while it keeps its name and inode.
-- No matching name is counted at the start or as an arrival.
+- A file is ignored just when its name matches, so with no pattern, none is.
+- No file is in a backlog under a matching name, so none has a wait or is stuck under one. A counted
+  file that's renamed to one counts as leaving.
+- No matching name is counted at the start, as an arrival or as a departure.
 
-Only tested: whether a name matches; **telling a new checksum with a deleted batch's inode from that
-batch renamed**; and keeping ignored files out of the rates, graph, journeys and Find.
+Only tested: whether a name matches, and keeping ignored files out of the rates, graph, journeys and
+Find.
 
 **Waits**
 - A new file's wait runs from the reading that finds it to the last good one, so it's never overstated.

@@ -72,7 +72,7 @@ pub type Stage {
   pub readonly norm: Norm = Norm.new(),
   pub readonly history: History,
   pub readonly files: Map<Text, Stay> = Map(),
-  pub readonly ignored: Map<Text, FileFacts> = Map(),  // the last good reading's other files
+  pub readonly ignored: Set<Text> = Set(),  // the last good reading's other files
   pub readonly skipped: Size = 0,
   pub readonly read_at: Duration? = none,  // when the last good reading started
   pub readonly problem: Text? = none,      // why the latest reading failed
@@ -83,8 +83,8 @@ pub type Stage {
   // The counts add up.
   claim @files.size == @found_at_start + @arrivals - @departures
   claim if @read_at is none { @files.size == 0 }
-  // An ignored file is never counted, so it has no wait, and a name has to match to be ignored.
-  claim every name, _ in @ignored { not @files.has(name) and pattern.any_matches(@ignore, name) }
+  // A name has to match to be ignored.
+  claim every name in @ignored { pattern.any_matches(@ignore, name) }
   // No file is in the backlog under a matching name, however it came by it.
   claim every name, _ in @files { not pattern.any_matches(@ignore, name) }
   // Every wait runs up to the last good reading, and no further.
@@ -131,22 +131,6 @@ pub fn Stage.observe(edit self, reading: Reading) -> Changes {
   }
 
   claim if reading is :listed(listing) { accounts_for(self, listing) }
-
-  // A file that turns up under a matching name is ignored, and one that was counted never is.
-  claim if reading is :listed(listing) {
-    every name, _ in listing.files {
-      @ignored.has(name)
-        == (pattern.any_matches(@ignore, name)
-          and earlier_stay(name, old @files, listing, result.renamed) is none)
-    }
-  }
-
-  // While it keeps its name and inode, an ignored file never turns into work.
-  claim if reading is :listed(listing) {
-    every name, facts in old @ignored {
-      if listing.files.get(name)?.inode == facts.inode { @ignored.has(name) }
-    }
-  }
 
   // No matching name is counted at the start or as an arrival.
   claim every name in result.arrived { not pattern.any_matches(@ignore, name) }
@@ -222,7 +206,7 @@ fn Stage.apply(edit self, listing: Listing) -> Changes {
   }
 
   // A renamed file is set aside first, since others may have had its new name or taken its old one.
-  renamed = find_renames(@files, listing, @ignore, @ignored)
+  renamed = find_renames(@files, listing, @ignore)
   set_aside = remove_renamed(edit @files, renamed)
   left = remove_missing(edit @files, listing, renamed, is_watched)
   put_back(edit @files, set_aside)
@@ -251,16 +235,12 @@ fn Stage.apply(edit self, listing: Listing) -> Changes {
   Changes { arrived, left, renamed }
 }
 
-// Each listed file is either counted or ignored, and only one whose name matches is ignored.
+// Each listed file is ignored if its name matches, and counted if it doesn't. There are no others.
 pub spec fn accounts_for(stage: Stage, listing: Listing) -> Bool {
   every name: Text {
-    if stage.ignored.has(name) {
-      listing.files.has(name)
-        and not stage.files.has(name)
-        and pattern.any_matches(stage.ignore, name)
-    } else {
-      stage.files.has(name) == listing.files.has(name)
-    }
+    is_match = pattern.any_matches(stage.ignore, name)
+    stage.ignored.has(name) == (listing.files.has(name) and is_match)
+      and stage.files.has(name) == (listing.files.has(name) and not is_match)
   }
 }
 
@@ -300,17 +280,14 @@ spec fn may_be_renamed(from: Str, to: Str, files: Map<Text, Stay>, listing: List
 }
 
 // Workers often mark a file by its extension, as in a.csv.working, and that's still one wait.
-// Returns each such file's old name under its new one.
+// Returns each such file's old name under its new one. One whose new name is ignored has left.
 fn find_renames(
   files: Map<Text, Stay>,
   listing: Listing,
   ignore: [WholePattern],
-  ignored: Map<Text, FileFacts>,
 ) -> Map<Text, Text> {
   claim every to, from in result { may_be_renamed(from, to, files, listing) }
-  claim every to, _ in result {
-    files.has(to) or ignored.get(to)?.inode != listing.files.get(to)?.inode
-  }
+  claim every to, _ in result { not pattern.any_matches(ignore, to) }
 
   var vacated = Map<Identity, List<Text>>()  // Only hard links share an identity.
   for name, stay in files {
@@ -321,44 +298,26 @@ fn find_renames(
     }
   }
 
-  // A hard link doesn't take a file's place if it's already ignored, or would be and another can.
-  var new_names = listing.files.filter_map((to, facts) => {
-    is_known = (files.get(to)?.facts.inode else ignored.get(to)?.inode) == facts.inode
-    if not is_known and vacated.has(readings.identity(to, facts.inode)) { copy to } else { none }
-  })
-
-  new_names.sort_by(to => pattern.any_matches(ignore, to))
-
   var renamed = Map<Text, Text>()
-  for to in new_names {
+  for to, facts in listing.files {
     invariant are_vacated(vacated, files, listing)
     invariant every name, from in renamed { may_be_renamed(from, name, files, listing) }
 
-    facts = listing.files[to]
+    if files.get(to)?.facts.inode == facts.inode or pattern.any_matches(ignore, to) { continue }
     edit old_names = vacated.get(readings.identity(to, facts.inode)) else continue
     at = old_names.find_where(name => {
       names.share_a_stem(name, to)
         and (files[name].facts.modified == facts.modified or not names.have_rival_endings(name, to))
-        and (not pattern.any_matches(ignore, to)
-          or is_plainly_renamed(name, files[name].facts, to, facts))
     }) else continue
 
     from = old_names.remove(at)
 
     // Where names are used over and over, a new file often gets the inode of one that has left.
-    is_name_reused = files.has(to) or ignored.has(to) or listing.files.has(from)
+    is_name_reused = files.has(to) or listing.files.has(from)
     if not is_name_reused or files[from].facts.modified == facts.modified { renamed[to] = from }
   }
 
   renamed
-}
-
-// A checksum or a marker may get the inode of a batch that was just deleted, and would then be
-// stuck for good. So it takes more than an inode and a stem to carry a wait over to a name that
-// matches.
-fn is_plainly_renamed(from: Str, before: FileFacts, to: Str, after: FileFacts) -> Bool {
-  (after.size, after.modified) == (before.size, before.modified)
-    or (after.size >= before.size and to.starts_with(from))
 }
 
 spec fn are_vacated(
@@ -468,7 +427,7 @@ fn add_listed(
   listing: Listing,
   arrival: Arrival,
   ignore: [WholePattern],
-) -> (List<Text>, Map<Text, FileFacts>) {
+) -> (List<Text>, Set<Text>) {
   claim files.size == (old files).size + result.0.size
   claim every name in result.0 { not pattern.any_matches(ignore, name) }
   claim every name: Text {
@@ -494,13 +453,13 @@ fn add_listed(
       }
   }
 
-  var arrived = List<Text>(), ignored = Map<Text, FileFacts>()
+  var arrived = List<Text>(), ignored = Set<Text>()
   for name, facts in listing.files {
     if edit files.get(name) is some(stay) {
       stay.facts = facts
       stay.last_seen = listing.started
     } else if pattern.any_matches(ignore, name) {
-      ignored[name] = facts
+      ignored.add(name)
     } else {
       files[name] = Stay { facts, arrival, first_seen: listing.ended, last_seen: listing.started }
       arrived.push(name)

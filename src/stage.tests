@@ -152,7 +152,7 @@ test "ignored files are left out of the counts, the rates, the graph and the typ
   )
   without = stage_after([listed(0s, "a"), listed(2s, "a b"), listed(4s, ""), listed(6s, "c")])
   expect stage.ignored.keys() == ["c.md5"]
-  expect Stage { ..stage, ignore: [], ignored: Map() } == without
+  expect Stage { ..stage, ignore: [], ignored: Set() } == without
 }
 
 test "a file is only ignored if a pattern matches its whole name" {
@@ -166,7 +166,7 @@ fn holding(at: Duration, take files: List<(Text, FileFacts)>) -> Reading {
   listing_of(at, Map.of_pairs(files))
 }
 
-test "a counted file that's renamed to a matching name keeps its wait, and leaves once" {
+test "a counted file that's renamed to a matching name leaves then, and only then" {
   (name, facts) = each(
     ("a.csv.working", file_numbered(1)),
     ("a.working", file_numbered(1)),
@@ -177,11 +177,11 @@ test "a counted file that's renamed to a matching name keeps its wait, and leave
     stage_after([listed(0s, ""), holding(2s, [("a.csv", file_numbered(1))])], ignore: "*.working")
   _ = stage.observe(holding(4s, [(name, facts)]))
   _ = stage.observe(holding(6s, [(name, written_later(1))]))
-  expect stage.counts() == (0, 1, 0) and stage.files[name].wait() == 4s and stage.ignored.is_empty()
+  expect stage.counts() == (0, 1, 1) and stage.norm.recent == [2s] and stage.ignored.has(name)
 
   // Another file turns up under that name.
   _ = stage.observe(holding(8s, [(name, file_numbered(2))]))
-  expect stage.counts() == (0, 1, 1) and stage.norm.recent == [6s] and stage.ignored.has(name)
+  expect stage.counts() == (0, 1, 1) and stage.norm.recent == [2s] and stage.ignored.has(name)
 }
 
 test "an ignored file that's renamed to a name that doesn't match arrives then" {

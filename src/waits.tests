@@ -42,12 +42,6 @@ fn Ledger.wait_of(self, name: Str, file: File, look: Look) -> Wait? {
     is_name_reused = old_name != name and (was_held or look.files.has(old_name))
     has_other_day = [".mon", ".tue"].all(day => name.contains(day) != old_name.contains(day))
     is_unchanged = wait.file.facts.modified == file.facts.modified
-    if old_name != name and @matches(name) {
-      growth = file.facts.size - wait.file.facts.size
-      is_untouched = is_unchanged and growth == 0
-      if not is_untouched and (growth < 0 or name != "{old_name}.working") { continue }
-    }
-
     if is_unchanged or not (is_name_reused or has_other_day) { return wait }
   }
 
@@ -59,11 +53,12 @@ fn Ledger.take_in(edit self, look: Look, real: World) {
   watched = if not @has_failed and unseen is some(time) and time <= 14s { unseen } else { none }
   var waits = Map<Text, Wait>(), stayed = Set<Int>()
   for name, file in look.files {
+    if @matches(name) { continue }
     if @wait_of(name, file, look) is some(wait) {
       stayed.add(wait.file.number)
       is_mistaken = wait.is_mistaken or wait.file.number != file.number
       waits[name] = Wait { ..wait, file, is_mistaken }
-    } else if not @matches(name) {
+    } else {
       is_mistaken = @waits.any((_, wait) => wait.file.number == file.number)
 
       // A file that was ignored arrives when it's renamed.
@@ -78,10 +73,16 @@ fn Ledger.take_in(edit self, look: Look, real: World) {
     if stayed.has(wait.file.number) { continue }
     @counts.2 += 1
     (some(before), some(after)) = (wait.unseen, watched) else continue
-    has_gone = not look.files.any((_, file) => file.number == wait.file.number)
-    is_known = has_gone and not wait.is_mistaken
+
+    // A file that's still there has only gone if it's now ignored.
+    went = match look.files.keys()
+        .first_where(name => look.files[name].number == wait.file.number) {
+      some(name) => if @matches(name) { look.files[name].renamed_at } else { none }
+      none => real.went[wait.file.number]
+    }
+
     @lessons.push(Lesson {
-      real: if is_known { real.went[wait.file.number] - wait.came } else { none },
+      real: if wait.is_mistaken { none } else { went.map(time => time - wait.came) },
       margin: (before + after) / 2,
     })
   }
@@ -105,7 +106,7 @@ fn compare_stages(rounds: [Round], ignored_endings: List<Text> = []) {
       expect (stage.found_at_start, stage.arrivals, stage.departures) == ledger.counts
       last = ledger.last else continue
       expect stage.ignored.keys().sorted()
-        == last.files.keys().filter(name => not ledger.waits.has(name)).sorted()
+        == last.files.keys().filter(name => ledger.matches(name)).sorted()
       for name, stay in stage.files {
         edit wait = ledger.waits[name]
         expect stay.wait() == max(last.started - wait.since, 0s)
