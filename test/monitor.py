@@ -6,7 +6,7 @@ TOKEN = re.compile(r"\x1b\[([^@-~]*)([@-~])|([^\x1b])")
 
 
 class Monitor:
-    def __init__(self, *arguments, columns=100, rows=30):
+    def __init__(self, *arguments, columns=100, rows=30, prepare=lambda: None):
         self.cells = [[" "] * columns for _ in range(rows)]
         self.row = self.column = 0
         self.pending = ""
@@ -15,6 +15,7 @@ class Monitor:
         if self.pid == 0:
             fcntl.ioctl(0, termios.TIOCSWINSZ, struct.pack("HHHH", rows, columns, 0, 0))
             program = os.environ["PROGRAM"]
+            prepare()
             os.execve(program, [program, *arguments], {"TERM": "xterm-256color", "LANG": "C.UTF-8"})
 
     def screen(self):
