@@ -1,15 +1,21 @@
 #!/usr/bin/env python3
-"""One listing of a real folder never answers. The folder is read again after 30 seconds."""
-import os, re, time
+"""Whichever call on a real folder never answers, the folder is read again after 30 seconds."""
+import multiprocessing, os, re, time
 from pathlib import Path
 from hung_call import HungCall, skip_unless_supported
 
+# A reading of one file makes fewer calls than this, so as many in a row include each of them.
+calls_tried = 20
 
-def check(is_chosen):
+
+def check(number):
+    """Holds up the call of this number, and returns its kind."""
+    os.mkdir(f"{number}")
+    os.chdir(f"{number}")
     for folder in "inbox", "done":
         os.mkdir(folder)
     Path("inbox/a.csv").touch()
-    hang = HungCall(is_chosen, "inbox", "done")
+    hang = HungCall(number, "inbox", "done")
     monitor = hang.monitor
     monitor.wait_for("│backlog 1││backlog 0│")
     assert hang.has_hung.wait(20), "no call was held up"
@@ -20,11 +26,20 @@ def check(is_chosen):
     monitor.press("1")
     monitor.wait_for("1 waiting: 1 at the start")
 
-    time_left = hang.hung_at + 45 - time.monotonic()
-    monitor.wait_for("2 waiting: 1 at the start, 1 arrived, 0 departed", "b.csv ≥", seconds=time_left)
+    try:
+        time_left = hang.hung_at + 45 - time.monotonic()
+        monitor.wait_for("2 waiting: 1 at the start, 1 arrived, 0 departed", "b.csv ≥", seconds=time_left)
+    except AssertionError:
+        print(f"It didn't get over call {number}, to {hang.kind}:\n{monitor.screen()}")
+        return None
     assert re.search(r"a\.csv ≥([345]\ds|1m)", monitor.screen()), monitor.screen()
     monitor.quit()
+    return hang.kind
 
 
-skip_unless_supported()
-check(lambda calls: calls.count("list") == 9)
+if __name__ == "__main__":
+    skip_unless_supported()
+    with multiprocessing.Pool(calls_tried, maxtasksperchild=1) as pool:
+        kinds = pool.map(check, range(calls_tried, 2 * calls_tried), chunksize=1)
+    assert None not in kinds, f"{kinds.count(None)} of {calls_tried} hangs weren't given up"
+    assert set(kinds) == {"open", "list", "look up", "close"}, kinds

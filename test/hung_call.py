@@ -46,27 +46,27 @@ def is_on_inbox(thread, descriptor, path_address):
 
 
 class HungCall:
-    """Runs a monitor, and holds up the first call on inbox for which is_chosen(calls so far) is true."""
+    """Runs a monitor, and holds up its call on inbox of this number, counting from 0."""
 
-    def __init__(self, is_chosen, *arguments):
+    def __init__(self, number, *arguments):
         ours, its = socket.socketpair()
         self.monitor = Monitor(*arguments, prepare=lambda: socket.send_fds(its, [b"."], [install_filter()]))
         self.listener = socket.recv_fds(ours, 1, 1)[1][0]
-        self.calls, self.has_hung = [], threading.Event()
-        threading.Thread(target=self.answer_calls, args=[is_chosen], daemon=True).start()
+        self.has_hung = threading.Event()
+        threading.Thread(target=self.answer_calls, args=[number], daemon=True).start()
 
-    def answer_calls(self, is_chosen):
+    def answer_calls(self, calls_to_go):
         while True:
             notice = bytearray(80)
             try:
                 fcntl.ioctl(self.listener, RECEIVE, notice)
-                key, thread, number, descriptor, path_address = struct.unpack_from("=QI4xi12xi4xQ", notice)
+                key, thread, call, descriptor, path_address = struct.unpack_from("=QI4xi12xi4xQ", notice)
                 if not self.has_hung.is_set() and is_on_inbox(thread, descriptor, path_address):
-                    self.calls.append(CALLS[number])
-                    if is_chosen(self.calls):
-                        self.hung_at = time.monotonic()
+                    if calls_to_go == 0:
+                        self.kind, self.hung_at = CALLS[call], time.monotonic()
                         self.has_hung.set()
                         continue
+                    calls_to_go -= 1
                 fcntl.ioctl(self.listener, SEND, struct.pack("QqiI", key, 0, 0, CONTINUE))
             except FileNotFoundError:  # The call was interrupted, or the monitor has ended.
                 time.sleep(0.01)
