@@ -31,6 +31,7 @@ None.
 15. A file whose name matches no `--ignore` pattern is never ignored.
 16. Without `--ignore`, nothing is ignored, and no page speaks of ignored files.
 17. A step or a doubt only links files with a stem in common. A journey's earlier names count.
+18. One call that never answers doesn't stop a healthy folder from being read again.
 
 ## Other rules
 - Hidden files are those whose names begin with a dot. An open stage says how many of those and of

@@ -30,8 +30,10 @@ that you name or number.
 - **Waits** are what the monitor has seen, and never come from a file's timestamps. `≥5m` means that
   it didn't see the file arrive. The typical wait is the median for files seen both to come and go.
   A file that comes and goes between two scans isn't seen at all.
-- **CAN'T READ** keeps a stage's last known files on the screen, and puts `?` in its graph. A disk
-  that gives no answer for 30 seconds is asked again.
+- **CAN'T READ** keeps a stage's last known files on the screen, and puts `?` in its graph. If any
+  part of a reading gives no answer for 30 seconds, it's given up and the folder is asked again. Each
+  file's lookup has its own 30 seconds, so a large folder's may take longer in all. But a listing of
+  the names counts as one answer, so **a folder that takes over 30 seconds to list can't be read.**
 
 Subfolders and hidden files aren't counted. NOTES.md has the finer rules.
 
@@ -248,11 +250,13 @@ command line, the demo, and all that's drawn.
 - Another model's worker renames files in the middle of each call on the disk, and a third mounts
   and unmounts the disk, over a mount point that may hold a file. A fourth switches among three
   disks, and checks when each is believed.
-- On a simulated disk that hangs, at any of a reading's calls, the folder keeps its files, and the
-  other folders, the keys and quitting go on.
+- On a simulated disk that hangs, the folder keeps its files, and the other folders, the keys and
+  quitting go on.
 - Find's rows are compared with the stages' and the journeys' own pages in the first model, and its
   matching with a search that tries every way. A run with a search ends with the same figures as one
   without.
-- Six scripts run the built program on real folders. One renames 1,000 of 5,000 files as it scans,
+- Seven scripts run the built program on real folders. One renames 1,000 of 5,000 files as it scans,
   and one has 50,000 files, which take about 200 MB. Two type into Find with 50,000 files, and check
   that no key is lost and that the scans go on. One ignores a checksum beside each of 25,000 batches.
+  One holds up each of a reading's system calls in turn, with or without a failure just before, and
+  checks that the folder is read again within 45 seconds. It only runs on x86-64 Linux.

@@ -7,13 +7,10 @@ import unix { Metadata }
 import ./names
 import ./readings { FileFacts, Listing, Reading }
 import ./stopwatch { Stopwatch }
+import ./watchdog { Progress, Pulse }
 
 // A busy folder may never hold still, so one reading lists it at most this often.
 const max_looks = 3
-
-// Each call on the disk gets as long as a listing does. A reading has no limit, since a folder may
-// be large.
-const time_to_answer = 30s
 
 // The disk that a folder was found on, and the files that it held there.
 data Sighting { device: Int, files: Map<Text, FileFacts> }
@@ -67,9 +64,12 @@ pub fn Folder.read(edit self, stopwatch: Stopwatch) -> Reading {
   started = stopwatch.elapsed()
 
   // On a network disk that has hung, an ordinary call would freeze the screen too.
-  (device_before, entries, device_after) = cores.without_blocking(() => {
-    (device_of(path), entries_in(path), device_of(path))
-  }) catch e {
+  (device_before, entries, device_after) = with Progress = Pulse.new() {
+    tasks.cancel_when(
+      () => cores.without_blocking(() => (device_of(path), entries_in(path), device_of(path))),
+      watchdog.wait_for_silence,
+    )
+  } catch e {
     return :unreadable(match e {
       io.Error(error) => explain(error)
       ListedButMissing(_) => "can't look up files"
@@ -154,9 +154,7 @@ spec fn is_file_with(name: Str, stat: Metadata, facts: FileFacts) -> Bool {
 }
 
 // Returns the disk that the folder is on, or none if it's missing.
-fn device_of(path: Path) -> Int? {
-  tasks.limit_waits(time_to_answer, () => io.stat(path))?.device
-}
+fn device_of(path: Path) -> Int? { watchdog.answered(io.stat(path))?.device }
 
 // A damaged disk may go on listing names, and say of each that it's missing.
 type ListedButMissing {}
@@ -185,7 +183,7 @@ fn entries_in(path: Path) -> Map<Text, Metadata> {
     any name: Text { was_always_listed(name) and not was_never_missed(name) }
   }
 
-  var listed = io.list_names(path)
+  var listed = watchdog.answered(io.list_names(path))
   var entries = look_up(path, listed)
   var never_found = listed.filter(name => not entries.has(name))
   for _ in 1..max_looks {
@@ -206,7 +204,7 @@ fn entries_in(path: Path) -> Map<Text, Metadata> {
       if was_always_listed(name) and entries.is_empty() { never_found.has(name) }
     }
 
-    latest = io.list_names(path)
+    latest = watchdog.answered(io.list_names(path))
     if latest == listed and latest.all(name => entries.has(name)) { break }
 
     still_listed = Set.of(latest)
@@ -240,7 +238,7 @@ fn look_up(path: Path, listed: [Text]) -> Map<Text, Metadata> {
     }
   }
 
-  folder = tasks.limit_waits(time_to_answer, () => io.Folder.open_to_read(path))
+  folder = watchdog.answered(io.Folder.open_to_read(path))
   var entries = Map<Text, Metadata>()
   for at, name in listed {
     invariant were_looked_up(entries)
@@ -248,7 +246,7 @@ fn look_up(path: Path, listed: [Text]) -> Map<Text, Metadata> {
       if was_never_missed(done) { entries.has(done) }
     }
 
-    found = tasks.limit_waits(time_to_answer, () => file_details.metadata_in(folder, name))
+    found = watchdog.answered(file_details.metadata_in(folder, name))
     if found is some(stat) { entries[name] = stat }
   }
 

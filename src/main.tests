@@ -107,8 +107,8 @@ test "a lookup that never answers is given up, and the folder is read again" wit
   })
 }
 
-// Each kind of call that a reading makes besides a listing, which has a time limit of its own. One
-// hangs when the file of its name does.
+// The kinds of call that can hang for good on the simulated disk. Each does when the file of its
+// name does. test/hangs.py tries them all on a real one, with listings and closings too.
 type Call = open | look_up_open_folder | look_up_folder | look_up_file
 type HangingCalls {}
 

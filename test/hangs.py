@@ -1,6 +1,6 @@
 #!/usr/bin/env python3
 """Whichever call on a real folder never answers, the folder is read again after 30 seconds."""
-import multiprocessing, os, re, time
+import itertools, multiprocessing, os, re, time
 from pathlib import Path
 from hung_call import HungCall, skip_unless_supported
 
@@ -8,16 +8,17 @@ from hung_call import HungCall, skip_unless_supported
 calls_tried = 20
 
 
-def check(number):
-    """Holds up the call of this number, and returns its kind."""
-    os.mkdir(f"{number}")
-    os.chdir(f"{number}")
+def check(number, after_failure):
+    """Holds up the call of this number, and returns its kind, or None if that's never given up."""
+    case = f"call {number}{' after a failure' if after_failure else ''}"
+    os.mkdir(case)
+    os.chdir(case)
     for folder in "inbox", "done":
         os.mkdir(folder)
     Path("inbox/a.csv").touch()
-    hang = HungCall(number, "inbox", "done")
+    hang = HungCall(number, after_failure, "inbox", "done")
     monitor = hang.monitor
-    monitor.wait_for("│backlog 1││backlog 0│")
+    monitor.wait_for("│backlog ")
     assert hang.has_hung.wait(20), "no call was held up"
 
     Path("inbox/b.csv").touch()
@@ -30,7 +31,7 @@ def check(number):
         time_left = hang.hung_at + 45 - time.monotonic()
         monitor.wait_for("2 waiting: 1 at the start, 1 arrived, 0 departed", "b.csv ≥", seconds=time_left)
     except AssertionError:
-        print(f"It didn't get over call {number}, to {hang.kind}:\n{monitor.screen()}")
+        print(f"It didn't get over {case}, to {hang.kind}:\n{monitor.screen()}")
         return None
     assert re.search(r"a\.csv ≥([345]\ds|1m)", monitor.screen()), monitor.screen()
     monitor.quit()
@@ -39,7 +40,8 @@ def check(number):
 
 if __name__ == "__main__":
     skip_unless_supported()
-    with multiprocessing.Pool(calls_tried, maxtasksperchild=1) as pool:
-        kinds = pool.map(check, range(calls_tried, 2 * calls_tried), chunksize=1)
-    assert None not in kinds, f"{kinds.count(None)} of {calls_tried} hangs weren't given up"
+    cases = list(itertools.product(range(calls_tried, 2 * calls_tried), [False, True]))
+    with multiprocessing.Pool(len(cases), maxtasksperchild=1) as pool:
+        kinds = pool.starmap(check, cases, chunksize=1)
+    assert None not in kinds, f"{kinds.count(None)} of {len(cases)} hangs weren't given up"
     assert set(kinds) == {"open", "list", "look up", "close"}, kinds

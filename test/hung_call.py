@@ -2,7 +2,7 @@
 
 It filters the monitor's own system calls by seccomp, which a simulated disk can't stand in for.
 """
-import array, ctypes, fcntl, os, platform, socket, struct, threading, time
+import array, ctypes, errno, fcntl, os, platform, socket, struct, threading, time
 from pathlib import Path
 from monitor import Monitor
 
@@ -46,27 +46,33 @@ def is_on_inbox(thread, descriptor, path_address):
 
 
 class HungCall:
-    """Runs a monitor, and holds up its call on inbox of this number, counting from 0."""
+    """Runs a monitor, and holds up its call on inbox of this number, counting from 0.
 
-    def __init__(self, number, *arguments):
+    With `after_failure`, the call before that one fails.
+    """
+
+    def __init__(self, number, after_failure, *arguments):
         ours, its = socket.socketpair()
         self.monitor = Monitor(*arguments, prepare=lambda: socket.send_fds(its, [b"."], [install_filter()]))
         self.listener = socket.recv_fds(ours, 1, 1)[1][0]
         self.has_hung = threading.Event()
-        threading.Thread(target=self.answer_calls, args=[number], daemon=True).start()
+        threading.Thread(target=self.answer_calls, args=[number, after_failure], daemon=True).start()
 
-    def answer_calls(self, calls_to_go):
+    def answer_calls(self, calls_to_go, after_failure):
         while True:
             notice = bytearray(80)
             try:
                 fcntl.ioctl(self.listener, RECEIVE, notice)
                 key, thread, call, descriptor, path_address = struct.unpack_from("=QI4xi12xi4xQ", notice)
+                error, flags = 0, CONTINUE
                 if not self.has_hung.is_set() and is_on_inbox(thread, descriptor, path_address):
                     if calls_to_go == 0:
                         self.kind, self.hung_at = CALLS[call], time.monotonic()
                         self.has_hung.set()
                         continue
                     calls_to_go -= 1
-                fcntl.ioctl(self.listener, SEND, struct.pack("QqiI", key, 0, 0, CONTINUE))
+                    if calls_to_go == 0 and after_failure:
+                        error, flags = -errno.EIO, 0
+                fcntl.ioctl(self.listener, SEND, struct.pack("QqiI", key, 0, error, flags))
             except FileNotFoundError:  # The call was interrupted, or the monitor has ended.
                 time.sleep(0.01)
