@@ -2,7 +2,7 @@
 import ./rigs { Rig, down, escape }
 
 fn inbox_and_done(scans: [Str]) -> Rig {
-  var rig = Rig.of([("inbox", none), ("done", none)], size: (120, 24))
+  var rig = Rig.of([("inbox", none), ("done", none)], size: (120, 30))
   rig.scan(["|"])
   rig.scan(scans)
   rig
@@ -57,4 +57,54 @@ test "a journey's earlier names count, and its later ones don't" {
   // The step from b.eu.csv is in doubt, so it may be yet to come, but not as b.us.zip.
   rig.scan(["b.eu.csv b.eu.xml||", "b.eu.xml|b.eu.zip|", "b.eu.xml|b.eu.zip b.us.zip|"])
   expect rig.found("b.us") == ["b.us.zip 2 convert"]
+}
+
+test "a batch that may have got through says so, whether it's deleted before its output or after" {
+  between = each("|", "b1.csv b1.xml|b1.json")
+  var rig = inbox_and_done(["b1.csv b1.xml|", between, "|b1.json"])
+  expect rig.found("b1") == ["? b1.csv 1 inbox", "? b1.xml 1 inbox", "? b1.json 2 done"]
+  for name in ["b1.csv", "b1.xml"] {
+    expect rig.journey(name).contains("It may have become b1.json.")
+  }
+}
+
+test "it says nothing while it's still there, and is followed if it turns up later" {
+  var rig = inbox_and_done(["b1.csv b1.xml|", "b1.csv b1.xml|b1.json"])
+  expect rig.found("b1") == ["b1.csv 1 inbox", "b1.xml 1 inbox", "? b1.json 2 done"]
+
+  rig.scan(["|b1.json", "|b1.csv b1.json", "|b1.json"])
+  expect rig.found("b1") == ["? b1.xml 1 inbox", "? b1.json 2 done", "b1.csv 2 done"]
+  expect rig.journey("b1.csv").contains("1 inbox: b1.csv")
+}
+
+test "a batch that's alone has no doubt, though it's deleted after its output is written" {
+  var rig = inbox_and_done(["c.csv|", "c.csv|c.json", "|c.json"])
+  expect rig.found("c.") == ["c.json 2 done"]
+}
+
+test "the less likely of two sources says what it may have become too, with each later output" {
+  var rig = inbox_and_done(["a.csv a.xml|", "a.xml|a.json", "|a.json"])
+  expect rig.found("a.xml") == ["? a.xml 1 inbox"]
+  expect rig.journey("a.xml").contains("It may have become a.json.")
+
+  rig.scan(["a.txt|a.json", "|a.json a.pdf"])
+  expect rig.journey("a.xml").contains("It may have become a.json or a.pdf.")
+}
+
+test "a run that's taken for a lost one doesn't look lost itself, and the doubt still ends" {
+  run: List<Text> = ["export.csv|", "export.csv|export.csv", "|export.csv"]
+  var rig = inbox_and_done(["export.csv|", "|"] + run)
+  expect rig.found("export") == ["? export.csv 1 inbox", "? export.csv 2 done"]
+  second = rig.journey("export")
+  expect second.contains("It may have become export.csv.")
+    and not second.contains("not seen here yet")
+
+  for minute in 1..12 {
+    for at, scan in ["|"] + run { rig.scan_at(1m * minute + 4s + 2s * at, scan) }
+  }
+
+  rig.scan_at(12m + 4s, "|")
+  before = rig.found("export")
+  for at, scan in run { rig.scan_at(12m + 6s + 2s * at, scan) }
+  expect rig.found("export").sorted() == (before + ["export.csv 2 done"]).sorted()
 }
