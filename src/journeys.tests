@@ -1,4 +1,5 @@
 // Compares the journeys with a world that knows where each file really went.
+import ./journey_page
 import ./pipeline { Pipeline }
 import ./stage { Stage }
 import ./world { File, Round, World }
@@ -13,7 +14,7 @@ fn Doubt.may_include(self, name: Str) -> Bool {
 
 fn compare_journeys(rounds: [Round]) {
   var real = World.new(is_orderly: true), known = Pipeline.new(List.filled(3, Stage.new(2s)))
-  var sightings = Map<Int, Sighting>()
+  var sightings = Map<Int, Sighting>(), got_through = List<Sighting>()
   for round in [Round { actions: [], troubles: [], is_slow: false }] + rounds {
     scan = real.play(round)
 
@@ -41,6 +42,7 @@ fn compare_journeys(rounds: [Round]) {
           continue
         }
 
+        got_through.push(from)
         is_followed = from.journey == id and at > 0 and steps[at - 1].stage == from.stage
         expect is_followed or (doubt is some(told) and told.may_include(from.name))
 
@@ -48,6 +50,15 @@ fn compare_journeys(rounds: [Round]) {
         has_namesake =
           sightings.any((item, other) => item != file.item and other.file.stem == file.stem)
         if not has_namesake { expect is_followed and doubt is none }
+      }
+    }
+
+    // A file that really got through never looks simply lost.
+    for source in got_through {
+      journey = known.journeys.by_id[source.journey]
+      last = journey.last_step()
+      if last.stage == source.stage and last.departure is not none {
+        expect journey.maybe_to is not none and journey_page.shows_doubt(journey, known.stages)
       }
     }
   }

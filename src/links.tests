@@ -2,6 +2,7 @@
 // worker's logs do. Then it checks what the journeys may and must say about them.
 import random
 import ./journeys { Journey, JourneyId, Step }
+import ./pairing { Doubt }
 import ./pipeline { Pipeline }
 import ./readings { FileFacts }
 import ./samples { file_numbered, listing_of }
@@ -118,6 +119,55 @@ test "a step or a doubt only links files with a stem in common" (seed: u64) {
     for id, journey in watch.known.journeys.by_id {
       doubt = journey.maybe_to else continue
       expect doubt.names.all(((name, _)) => watch.is_alike(name, id, journey.last_step().stage))
+    }
+  }
+}
+
+// A doubt only gives the first few of its files' names.
+fn may_include(doubt: Doubt, name: Str) -> Bool {
+  doubt.names.any(((other, _)) => other == name)
+    or doubt.count > doubt.names.sum(((_, count)) => count)
+}
+
+// An arrival may come from `count` of these files, which its doubt doesn't tell apart.
+data Suspects { arrival: Text, files: List<(JourneyId, Step)>, count: Int }
+
+test "a file that an arrival may come from says so once it has left, until it has a next step" (
+  seed: u64,
+) {
+  var watch = Watch { dice: random.new(seed) }, suspects = List<Suspects>()
+  for _ in 0..20 {
+    for arrival in watch.scan() {
+      doubt = arrival.step.maybe_from else continue
+      files = watch.alike_files(arrival)
+      suspects.push(Suspects { arrival: arrival.step.name, files, count: doubt.count })
+      for (name, count) in doubt.names {
+        named = files.filter(((_, step)) => step.name == name)
+        suspects.push(Suspects { arrival: arrival.step.name, files: named, count })
+      }
+    }
+
+    trails = watch.known.journeys.by_id
+    for group in suspects {
+      expect group.count <= group.files.count(((id, step)) => {
+        last = trails[id].last_step()
+        last.stage > step.stage
+          or last.departure is none
+          or (trails[id].maybe_to is some(doubt) and may_include(doubt, group.arrival))
+      })
+    }
+
+    // No other file does.
+    for id, journey in trails {
+      doubt = journey.maybe_to else continue
+      last = journey.last_step()
+      expect last.departure is not none
+      for (name, _) in doubt.names {
+        expect suspects.any(group => {
+          group.arrival == name
+            and group.files.any(((other, step)) => (other, step.stage) == (id, last.stage))
+        })
+      }
     }
   }
 }
