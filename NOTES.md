@@ -32,6 +32,7 @@ None.
 16. Without `--ignore`, nothing is ignored, and no page speaks of ignored files.
 17. A step or a doubt only links files with a stem in common. A journey's earlier names count.
 18. One call that never answers doesn't stop a healthy folder from being read again.
+19. A file that may have got through under a doubt never looks simply lost.
 
 ## Other rules
 - Hidden files are those whose names begin with a dot. An open stage says how many of those and of
@@ -61,6 +62,10 @@ None.
 - A journey only goes forward. A file that's sent back to an earlier stage starts a new one.
 - A doubt first names the files with the arrival's longer stem, so orders.eu.csv comes before
   orders.csv for orders.eu.zip. Within a stem, those that have left come first.
+- "It may have become" gives every arrival that may come from the file, with the earliest first. It
+  stays after the doubt has ended for later runs.
+- If a file had already left when an arrival with no source named it, it takes no next step. Should it
+  turn up, that's a new journey, which says that it may come from it.
 - A file whose next step was in doubt is named as a possible source until ten minutes after it left.
   If it was only in doubt because of earlier files, that ends when their ten minutes do.
 - Namesakes that are in one folder together aren't going through alone, so their doubt is a new one.

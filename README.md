@@ -114,6 +114,10 @@ one that's still there. If that doesn't settle it, a new journey starts. Either 
 names the other files that it may come from, unless just one had exactly its name. A name that
 several of them have is given once, as in "export.csv (3 files)".
 
+Once a file that an arrival may come from has left, and while it has no next step, its own journey
+says what it may have become, and its row in Find has a `?`. So it doesn't look lost, whether the
+worker deletes it before writing its output or after.
+
 A doubt doesn't keep itself alive. Once the files that were first in doubt have been gone for over
 ten minutes, a run that goes through alone shows none.
 

@@ -34,7 +34,7 @@ fn story(app: App, journey: Journey, now: Duration) {
       visit(heading, stages[at], step, now)
     } else if at < journey.last_step().stage {
       ui.label("○ {heading}: not seen here", style: styles.muted)
-    } else if journey.maybe_to is some(doubt) {
+    } else if journey.maybe_to() is some(doubt) {
       ui.text("? Ambiguous name. It may have become {listed(doubt)}.", style: styles.doubt)
       break
     } else {
@@ -70,7 +70,7 @@ pub fn shows_doubt(journey: Journey, stages: [Stage]) -> Bool {
     }
   }
 
-  journey.maybe_to is not none
+  journey.maybe_to() is not none
 }
 
 // The time out of sight between two steps, if that's too long to be sure of the link.

@@ -16,12 +16,14 @@ pub type JourneyId = distinct Int
 pub type Suspicion = first_hand | inherited(since: Duration)
 
 // A file in a stage. While it's still there, the Stage has its wait. `maybe_from` has the files
-// that it may have come from, other than the journey's step before.
+// that it may have come from, other than the journey's step before. `maybe_to` has the arrivals
+// that said so of it, while it had no next step.
 pub data Step {
   stage: Size,
   name: Text,
   found_at: Duration,
   maybe_from: Doubt? = none,
+  maybe_to: Doubt? = none,
   suspicion: Suspicion? = none,
   departure: Departure? = none,
 }
@@ -37,9 +39,16 @@ fn Step.suspected_since(self, now: Duration) -> Duration? {
 }
 
 // `stems` has those of every name that its file has had, each with the earliest stage where it did.
-pub data Journey { steps: List<Step>, stems: List<(Text, Size)> = [], maybe_to: Doubt? = none }
+// A closed journey takes no more steps.
+pub data Journey { steps: List<Step>, stems: List<(Text, Size)> = [], is_closed: Bool = false }
 
 pub fn Journey.last_step(self) -> read Step { @steps[@steps.size - 1] }
+
+// What its file may have become, if that has left its last step.
+pub fn Journey.maybe_to(self) -> read Doubt? {
+  last = @last_step()
+  if last.departure is none { none } else { last.maybe_to }
+}
 
 // When the file was last noticed to leave, if it's now in no folder.
 fn Journey.ended_at(self) -> Duration? {
@@ -175,7 +184,7 @@ fn Journeys.pair_among(edit self, leads: [Lead], stage: Size, arrived: [Text], n
   paired = pairing.pair_up(arrived, candidates)
   doubts = pairing.doubts(arrived, candidates + @candidates(unsettled), paired.sources)
 
-  var unpaired = List<Text>(), doubted = List<Text>()
+  var doubted = List<Text>()
   for at, name in arrived {
     if doubts[at] is not none { doubted.push(name) }
     if paired.sources[at] is some(source) {
@@ -184,19 +193,22 @@ fn Journeys.pair_among(edit self, leads: [Lead], stage: Size, arrived: [Text], n
       @place(id, stage, name)
     } else {
       @begin(stage, name, now, doubts[at])
-      unpaired.push(name)
     }
   }
 
   in_doubt = pairing.by_stem(doubted)
   @suspect(current.filter(lead => in_doubt.has(lead.stem)), suspicion)
+  for lead in offered + unsettled {
+    if in_doubt.get(lead.stem) is some(outputs) and @next_step(lead) is none {
+      edit step = @by_id[lead.id].steps[lead.order]
+      step.maybe_to = pairing.joined(step.maybe_to, pairing.doubt_about(outputs))
+    }
+  }
 
   // A departed file's trail ends at the doubt. If it stayed open, no later file of that name could
   // be followed.
-  successors = pairing.by_stem(unpaired)
   for at in paired.doubtful {
-    Lead { id, stem, .. } = offered[at]
-    if candidates[at].has_left { @by_id[id].maybe_to = pairing.doubt_about(successors[stem]) }
+    if candidates[at].has_left { @by_id[offered[at].id].is_closed = true }
   }
 }
 
@@ -252,7 +264,7 @@ fn Journeys.next_step(self, lead: Lead) -> read Step? { @by_id[lead.id].steps.ge
 // Those of the leads that an arrival could continue. Files that have left come first, since they're
 // the likelier, and a doubt only names a few.
 fn Journeys.open_among(self, leads: [Lead]) -> List<Lead> {
-  var open = leads.filter(lead => @next_step(lead) is none and @by_id[lead.id].maybe_to is none)
+  var open = leads.filter(lead => @next_step(lead) is none and not @by_id[lead.id].is_closed)
   open.sort_by(lead => @step_of(lead).departure is none)
   open
 }
@@ -263,7 +275,7 @@ fn Journeys.unsettled_among(self, leads: [Lead], now: Duration) -> List<Lead> {
     is_in_doubt = if @next_step(lead) is some(next) {
       next.maybe_from is not none
     } else {
-      @by_id[lead.id].maybe_to is not none
+      @by_id[lead.id].is_closed
     }
 
     is_in_doubt and @step_of(lead).suspected_since(now) is some(since) and now - since <= min_memory

@@ -58,7 +58,7 @@ fn compare_journeys(rounds: [Round]) {
       journey = known.journeys.by_id[source.journey]
       last = journey.last_step()
       if last.stage == source.stage and last.departure is not none {
-        expect journey.maybe_to is not none and journey_page.shows_doubt(journey, known.stages)
+        expect journey.maybe_to() is not none and journey_page.shows_doubt(journey, known.stages)
       }
     }
   }

@@ -117,7 +117,7 @@ test "a step or a doubt only links files with a stem in common" (seed: u64) {
     }
 
     for id, journey in watch.known.journeys.by_id {
-      doubt = journey.maybe_to else continue
+      doubt = journey.maybe_to() else continue
       expect doubt.names.all(((name, _)) => watch.is_alike(name, id, journey.last_step().stage))
     }
   }
@@ -153,13 +153,13 @@ test "a file that an arrival may come from says so once it has left, until it ha
         last = trails[id].last_step()
         last.stage > step.stage
           or last.departure is none
-          or (trails[id].maybe_to is some(doubt) and may_include(doubt, group.arrival))
+          or (trails[id].maybe_to() is some(doubt) and may_include(doubt, group.arrival))
       })
     }
 
     // No other file does.
     for id, journey in trails {
-      doubt = journey.maybe_to else continue
+      doubt = journey.maybe_to() else continue
       last = journey.last_step()
       expect last.departure is not none
       for (name, _) in doubt.names {

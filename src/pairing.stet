@@ -257,7 +257,7 @@ fn count_others(files: [Size], source: Size?) -> Size {
 }
 
 // One doubt for the files of two, which have no file in common.
-fn joined(first: Doubt?, second: Doubt?) -> Doubt? {
+pub fn joined(first: Doubt?, second: Doubt?) -> Doubt? {
   claim (result is none) == (first is none and second is none)
 
   var both = copy first else return second

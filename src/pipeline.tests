@@ -62,7 +62,7 @@ test "an ambiguous name is reported on both sides, and doesn't spoil the next fi
   play(edit pipeline, ["|a.json|"])
   expect pipeline.route(1, "a.json") == "1:a.json"
   expect pipeline.doubt(1, "a.json") == Doubt { names: [("a.csv", 1), ("a.xml", 1)], count: 2 }
-  expect pipeline.journeys.get(source)?.maybe_to == Doubt { names: [("a.json", 1)], count: 1 }
+  expect pipeline.journeys.get(source)?.maybe_to() == Doubt { names: [("a.json", 1)], count: 1 }
 
   play(edit pipeline, ["a.csv||", "|a.json|"])
   expect pipeline.route(1, "a.json") == "0:a.csv 1:a.json"
