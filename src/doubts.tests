@@ -108,3 +108,44 @@ test "a run that's taken for a lost one doesn't look lost itself, and the doubt 
   for at, scan in run { rig.scan_at(12m + 6s + 2s * at, scan) }
   expect rig.found("export").sorted() == (before + ["export.csv 2 done"]).sorted()
 }
+
+test "a batch whose log gets there first says where it may come from" {
+  between = each("b1.csv|b1.log", "|b1.log")
+  var rig = inbox_and_done(["b1.csv|", "b1.csv|b1.log", between, "|b1.csv b1.log"])
+  expect rig.found("b1") == ["b1.log 2 done", "? b1.csv 2 done"]
+  expect rig.journey("b1", row: 1).contains("It may come from b1.csv.")
+}
+
+test "it names that file even if it's taken for another, or there are many that it could be" {
+  (others, words) = each(
+    ("b1.xml", "may instead come from another file: b1.csv."),
+    ("b1.dat b1.edi b1.txt b1.xml", "It may come from b1.csv or b1.dat or b1.edi or 2 more."),
+  )
+  var rig =
+    inbox_and_done(["b1.csv|", "b1.csv|b1.log", "b1.csv {others}|b1.log", "{others}|b1.csv"])
+  expect rig.found("b1.csv").has("? b1.csv 2 done")
+  expect rig.press("2\r").contains(words)
+}
+
+test "that holds while the file is there, and for ten minutes after it left" {
+  (time, mark) = each((10m, "? "), (10m + 1s, ""))
+  var rig = inbox_and_done(["b1.csv|", "b1.csv|b1.log"])
+  rig.scan_at(1h, "|")
+  rig.scan_at(1h + time, "|b1.csv")
+  expect rig.found("b1")[0] == "{mark}b1.csv 2 done"
+}
+
+test "runs that go back to their first name on the way have no doubt" {
+  var rig = Rig.new(["||"])
+  for _ in 0..3 { rig.scan(["c.csv||", "|c.json|", "||c.csv", "||"]) }
+  expect rig.found("c.") == List.filled(3, "c.csv 3 outbox")
+}
+
+test "nor does such a doubt keep itself alive" {
+  var rig = inbox_and_done(["a.csv|", "|a.log"])
+  for minute in 1..=12 {
+    rig.scan_at(1m * minute, "a.xml|")
+    rig.scan_at(1m * minute + 2s, "|a.csv")
+    expect rig.found("a.xml")[0] == if minute <= 10 { "? a.csv 2 done" } else { "a.csv 2 done" }
+  }
+}
