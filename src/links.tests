@@ -171,3 +171,44 @@ test "a file that an arrival may come from says so once it has left, until it ha
     }
   }
 }
+
+// The steps whose next step has another name.
+fn Watch.name_changes(self) -> Set<(JourneyId, Size)> {
+  var found = Set<(JourneyId, Size)>()
+  for id, journey in @known.journeys.by_id {
+    for order in 1..journey.steps.size {
+      (step, next) = (journey.steps[order - 1], journey.steps[order])
+      if next.name != step.name { found.add((id, step.stage)) }
+    }
+  }
+
+  found
+}
+
+test "an arrival goes back to a file of its name, or names any that went on under another" (
+  seed: u64,
+) {
+  var watch = Watch { dice: random.new(seed) }
+  for _ in 0..20 {
+    before = watch.name_changes()
+    arrivals = watch.scan()
+    went_on = before.intersection(watch.name_changes())
+    for arrival in arrivals {
+      Arrival { id, order, step } = arrival
+      if watch.known.journeys.by_id[id].steps[..order].any(earlier => earlier.name == step.name) {
+        continue
+      }
+
+      namesakes = watch.alike_files(arrival).count(((other, earlier)) => {
+        left = earlier.departure?.noticed else step.found_at
+        earlier.name == step.name
+          and went_on.has((other, earlier.stage))
+          and step.found_at - left <= 10m
+      })
+
+      expect namesakes == 0
+        or (step.maybe_from is some(doubt)
+          and doubt.names.any(((name, count)) => name == step.name and count >= namesakes))
+    }
+  }
+}
