@@ -60,8 +60,9 @@ None.
   last 200, the bar for "unusual" stays high until they've aged out. The operator's limit doesn't
   move.
 - A journey only goes forward. A file that's sent back to an earlier stage starts a new one.
-- A doubt first names the files with the arrival's longer stem, so orders.eu.csv comes before
-  orders.csv for orders.eu.zip. Within a stem, those that have left come first.
+- A doubt first names any file of the arrival's own name that went on under another. Then come those
+  with the arrival's longer stem, so for orders.eu.zip, orders.eu.csv is before orders.csv. Within a
+  stem, those that have left come first.
 - "It may have become" gives every arrival that may come from the file, with the earliest first. It
   stays after the doubt has ended for later runs.
 - If a file had already left when an arrival with no source named it, it takes no next step. Should it

@@ -118,6 +118,11 @@ Once a file that an arrival may come from has left, and while it has no next ste
 says what it may have become, and its row in Find has a `?`. So it doesn't look lost, whether the
 worker deletes it before writing its output or after.
 
+A file's next step may really be its log, as when b1.log reaches done before b1.csv does. So an
+arrival with exactly the name of an earlier file whose next step has another name says that it may come
+from that file, unless its journey already goes back to that name. This holds while the earlier file is
+there, and for ten minutes after it left. The step to the log stays, and shows no doubt.
+
 A doubt doesn't keep itself alive. Once the files that were first in doubt have been gone for over
 ten minutes, a run that goes through alone shows none.
 

@@ -28,10 +28,12 @@ pub data Step {
   departure: Departure? = none,
 }
 
+fn Step.present_until(self, now: Duration) -> Duration { @departure?.noticed else now }
+
 // A doubt about where a file went lasts for `min_memory` from this time. An inherited one keeps the
 // time that it came with, or a name that's used often would never get out of doubt.
 fn Step.suspected_since(self, now: Duration) -> Duration? {
-  left = @departure?.noticed else now
+  left = @present_until(now)
   match try @suspicion {
     :first_hand => left
     :inherited(since) => min(since, left)
@@ -167,28 +169,27 @@ fn Journeys.pair_among(edit self, leads: [Lead], stage: Size, arrived: [Text], n
   open = @open_among(leads)
   unsettled = @unsettled_among(leads, now)
   (current, leftovers) = @split_leftovers(open)
-  old_doubt = (unsettled + leftovers).filter_map(lead => @step_of(lead).suspected_since(now)).max()
-  suspicion: Suspicion = if old_doubt is some(since) and @is_clear(arrived, current) {
-    :inherited(since)
-  } else {
-    :first_hand
-  }
+  old_doubts = (unsettled + leftovers).filter_map(lead => @step_of(lead).suspected_since(now))
 
   // Once a doubt is over, what's left of it doesn't get in the way of a run that's alone.
-  is_over = suspicion is :inherited(since)
+  is_over = old_doubts.max() is some(since)
     and now - since > min_memory
     and leftovers.all(lead => @step_of(lead).departure is not none)
+    and @is_clear(arrived, current)
   offered = if is_over and not @is_clear(arrived, open) { current } else { open }
 
   candidates = @candidates(offered)
   paired = pairing.pair_up(arrived, candidates)
-  doubts = pairing.doubts(arrived, candidates + @candidates(unsettled), paired.sources)
+  sources = paired.sources.map(source => source.map(at => offered[at].id))
+  rivals = offered + unsettled
+  namesakes = @passed_over(leads, arrived, sources, now)
+  var doubts = pairing.doubts(arrived, @candidates(rivals), paired.sources)
+  @add_namesakes(edit doubts, arrived, rivals, namesakes)
 
   var doubted = List<Text>()
   for at, name in arrived {
     if doubts[at] is not none { doubted.push(name) }
-    if paired.sources[at] is some(source) {
-      id = offered[source].id
+    if sources[at] is some(id) {
       @by_id[id].steps.push(Step { stage, name, found_at: now, maybe_from: doubts[at] })
       @place(id, stage, name)
     } else {
@@ -196,19 +197,77 @@ fn Journeys.pair_among(edit self, leads: [Lead], stage: Size, arrived: [Text], n
     }
   }
 
+  if doubted.is_empty() { return }
   in_doubt = pairing.by_stem(doubted)
-  @suspect(current.filter(lead => in_doubt.has(lead.stem)), suspicion)
-  for lead in offered + unsettled {
-    if in_doubt.get(lead.stem) is some(outputs) and @next_step(lead) is none {
-      edit step = @by_id[lead.id].steps[lead.order]
-      step.maybe_to = pairing.joined(step.maybe_to, pairing.doubt_about(outputs))
-    }
+  @note_outputs(rivals, in_doubt)
+
+  // A namesake that was passed over puts a run in doubt just as an old doubt does.
+  latest = (old_doubts + namesakes.map(lead => @step_of(lead).present_until(now))).max()
+  suspicion: Suspicion = if latest is some(since) and @is_clear(arrived, current) {
+    :inherited(since)
+  } else {
+    :first_hand
   }
+
+  @suspect(current.filter(lead => in_doubt.has(lead.stem)), suspicion)
 
   // A departed file's trail ends at the doubt. If it stayed open, no later file of that name could
   // be followed.
   for at in paired.doubtful {
     if candidates[at].has_left { @by_id[offered[at].id].is_closed = true }
+  }
+}
+
+// The files that went on under another name, where an arrival has exactly theirs and its journey
+// doesn't go back to that name. The step that each took may only have been to its log.
+fn Journeys.passed_over(
+  self,
+  leads: [Lead],
+  arrived: [Text],
+  sources: [JourneyId?],
+  now: Duration,
+) -> List<Lead> {
+  var untraced = Set<Text>()
+  for at, name in arrived {
+    is_traced = sources[at] is some(id) and @by_id[id].steps.any(step => step.name == name)
+    if not is_traced { untraced.add(name) }
+  }
+
+  leads.filter(lead => {
+    step = @step_of(lead)
+    untraced.has(step.name)
+      and @next_step(lead) is some(next)
+      and next.name != step.name
+      and now - step.present_until(now) <= min_memory
+  })
+}
+
+// The doubts already count the rivals, which some of the namesakes may be.
+fn Journeys.add_namesakes(
+  self,
+  edit doubts: List<Doubt?>,
+  arrived: [Text],
+  rivals: [Lead],
+  namesakes: [Lead],
+) {
+  if namesakes.is_empty() { return }
+  counted = rivals.group_by(lead => copy @step_of(lead).name)
+  wanted = namesakes.group_by(lead => copy @step_of(lead).name)
+  for at, name in arrived {
+    own = wanted.get(name) else continue
+    known = counted.get(name) else []
+    added = Set.of(own).difference(Set.of(known))
+    doubts[at] = pairing.led_by(doubts[at], name, known.size, added.size)
+  }
+}
+
+// `in_doubt` has the arrivals that are in doubt, by stem.
+fn Journeys.note_outputs(edit self, rivals: [Lead], in_doubt: Map<Text, List<Text>>) {
+  for lead in rivals {
+    if in_doubt.get(lead.stem) is some(outputs) and @next_step(lead) is none {
+      edit step = @by_id[lead.id].steps[lead.order]
+      step.maybe_to = pairing.joined(step.maybe_to, pairing.doubt_about(outputs))
+    }
   }
 }
 

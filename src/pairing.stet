@@ -274,6 +274,17 @@ pub fn joined(first: Doubt?, second: Doubt?) -> Doubt? {
   both
 }
 
+// Puts a name first in a doubt that counts `known` files with it, and adds so many more.
+pub fn led_by(doubt: Doubt?, name: Str, known: Size, added: Size) -> Doubt {
+  var named: List<(Text, Int)> = [(name, known + added)]
+  if doubt is some(before) {
+    named.append(before.names.filter(((other, _)) => other != name))
+  }
+
+  named.truncate(max_names_in_doubt)
+  Doubt { names: named, count: (doubt?.count else 0) + added }
+}
+
 // The files' names must differ, as those in one folder do.
 pub fn doubt_about(files: [Text]) -> Doubt? {
   if files.is_empty() { return none }
