@@ -53,6 +53,8 @@ pub fn pair_up(arrivals: [Text], candidates: [Candidate]) -> Pairing {
 
   var unpaired = Map<Text, Size>()
   for at, name in arrivals {
+    invariant every known, position in unpaired { arrivals.get(position) == known }
+
     if sources[at] is none { unpaired[name] = at }
   }
 
@@ -66,7 +68,21 @@ pub fn pair_up(arrivals: [Text], candidates: [Candidate]) -> Pairing {
   // An arrival and a candidate are paired if neither has another choice.
   choices = possible.group_by(at => copy candidates[at].stem)
   var doubtful = List<Size>()
+  spec by_name = sources
+  prove every at in possible {
+    at < candidates.size and every source in by_name { source != at }
+  }
+
   for at in possible {
+    invariant sources.size == arrivals.size
+    invariant every done, source in sources {
+      source == by_name[done]
+        or (source is some(only)
+          and possible.has(only)
+          and wanted_by.get(candidates[only].stem) is some([name])
+          and name == arrivals[done])
+    }
+
     if wanted_by.get(candidates[at].stem) is some([name])
         and names.stems(name).sum(stem => choices.get(stem)?.size else 0) == 1 {
       sources[unpaired[name]] = at
@@ -84,6 +100,10 @@ fn has_stem_in(name: Str, stems: Set<Text>) -> Bool {
 
 // Lists each name under each of its stems.
 pub fn by_stem(files: [Text]) -> Map<Text, List<Text>> {
+  claim every stem, group in result {
+    every name in group { names.stems(name).has(stem) }
+  }
+
   var groups = Map<Text, List<Text>>()
   for name in files {
     for stem in names.stems(name) { groups.get_or_insert(stem, []).push(name) }
@@ -172,6 +192,17 @@ pub fn doubts(arrivals: [Text], earlier: [Candidate], sources: [Size?]) -> List<
   matched = exact_matches(arrivals, names_of(earlier), sources)
   var rivals = Map<Text, Rivals>()  // by stem
   for at, file in earlier {
+    invariant every stem, group in rivals {
+      every rival in group.all {
+        rival < at and not matched.has(rival) and earlier[rival].stem == stem
+      }
+    }
+
+    invariant every other in 0..at {
+      matched.has(other)
+        or (rivals.get(earlier[other].stem) is some(group) and group.all.has(other))
+    }
+
     if matched.has(at) { continue }
     edit group = rivals.get_or_insert(file.stem, Rivals {})
     group.all.push(at)
@@ -180,6 +211,13 @@ pub fn doubts(arrivals: [Text], earlier: [Candidate], sources: [Size?]) -> List<
 
   var found = List<Doubt?>()
   for at, source in sources {
+    invariant found.size == at
+    invariant every done in 0..at {
+      (found[done] is none)
+        == ((sources[done] is some(from) and matched.has(from))
+          or has_no_rival(arrivals[done], sources[done], rivals))
+    }
+
     is_matched = source is some(from) and matched.has(from)
     found.push(if is_matched { none } else { doubt_of(arrivals[at], source, rivals) })
   }
@@ -221,7 +259,17 @@ fn exact_matches(arrivals: [Text], earlier: [Text], sources: [Size?]) -> Set<Siz
 // The earlier files of one stem that aren't an exact match, in order.
 data Rivals { all: List<Size> = [], by_name: Map<Text, List<Size>> = Map() }
 
+spec fn has_no_rival(arrival: Str, source: Size?, rivals: Map<Text, Rivals>) -> Bool {
+  every stem in names.stems(arrival) {
+    if rivals.get(stem) is some(group) {
+      every rival in group.all { source == rival }
+    }
+  }
+}
+
 fn doubt_of(arrival: Str, source: Size?, rivals: Map<Text, Rivals>) -> Doubt? {
+  claim (result is none) == has_no_rival(arrival, source, rivals)
+
   var doubt: Doubt? = none
   for stem in names.stems(arrival) {
     if rivals.get(stem) is some(group) { doubt = joined(doubt, doubt_among(group, source)) }

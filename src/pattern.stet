@@ -18,7 +18,7 @@ pub fn Pattern.is_in(self, name: Folded) -> Bool { has_in_order(name.lowercase, 
 
 // An `--ignore`, which has to match a whole name. Its pieces include the empty ones, so the first
 // begins the name and the last ends it.
-pub type WholePattern { pieces: List<Text> }
+pub type WholePattern { pieces: List<Text> } where not pieces.is_empty()
 
 pub WholePattern is Shown, FromText {
   misfit = "must be a name or a pattern like '*.md5', with no /"
