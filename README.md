@@ -264,8 +264,9 @@ command line, the demo, and all that's drawn.
 - Find's rows are compared with the stages' and the journeys' own pages in the first model, and its
   matching with a search that tries every way. A run with a search ends with the same figures as one
   without.
-- Seven scripts run the built program on real folders. One renames 1,000 of 5,000 files as it scans,
+- Eight scripts run the built program on real folders. One renames 1,000 of 5,000 files as it scans,
   and one has 50,000 files, which take about 200 MB. Two type into Find with 50,000 files, and check
   that no key is lost and that the scans go on. One ignores a checksum beside each of 25,000 batches.
+  One puts 30,000 files with alike names in doubt at once, and reads their journeys.
   One holds up each of a reading's system calls in turn, with or without a failure just before, and
   checks that the folder is read again within 45 seconds. It only runs on x86-64 Linux.
