@@ -16,14 +16,12 @@ pub type JourneyId = distinct Int
 pub type Suspicion = first_hand | inherited(since: Duration)
 
 // A file in a stage. While it's still there, the Stage has its wait. `maybe_from` has the files
-// that it may have come from, other than the journey's step before. `maybe_to` has the arrivals
-// that said so of it, while it had no next step.
+// that it may have come from, other than the journey's step before.
 pub data Step {
   stage: Size,
   name: Text,
   found_at: Duration,
   maybe_from: Doubt? = none,
-  maybe_to: Doubt? = none,
   suspicion: Suspicion? = none,
   departure: Departure? = none,
 }
@@ -41,15 +39,18 @@ fn Step.suspected_since(self, now: Duration) -> Duration? {
 }
 
 // `stems` has those of every name that its file has had, each with the earliest stage where it did.
-// A closed journey takes no more steps.
-pub data Journey { steps: List<Step>, stems: List<(Text, Size)> = [], is_closed: Bool = false }
+pub data Journey {
+  steps: List<Step>,
+  stems: List<(Text, Size)> = [],
+  outputs: Doubt? = none,   // the arrivals that may come from its last step
+  is_closed: Bool = false,  // It takes no more steps.
+}
 
 pub fn Journey.last_step(self) -> read Step { @steps[@steps.size - 1] }
 
 // What its file may have become, if that has left its last step.
 pub fn Journey.maybe_to(self) -> read Doubt? {
-  last = @last_step()
-  if last.departure is none { none } else { last.maybe_to }
+  if @last_step().departure is none { none } else { @outputs }
 }
 
 // When the file was last noticed to leave, if it's now in no folder.
@@ -191,6 +192,7 @@ fn Journeys.pair_among(edit self, leads: [Lead], stage: Size, arrived: [Text], n
     if doubts[at] is not none { doubted.push(name) }
     if sources[at] is some(id) {
       @by_id[id].steps.push(Step { stage, name, found_at: now, maybe_from: doubts[at] })
+      @by_id[id].outputs = none
       @place(id, stage, name)
     } else {
       @begin(stage, name, now, doubts[at])
@@ -265,8 +267,8 @@ fn Journeys.add_namesakes(
 fn Journeys.note_outputs(edit self, rivals: [Lead], in_doubt: Map<Text, List<Text>>) {
   for lead in rivals {
     if in_doubt.get(lead.stem) is some(outputs) and @next_step(lead) is none {
-      edit step = @by_id[lead.id].steps[lead.order]
-      step.maybe_to = pairing.joined(step.maybe_to, pairing.doubt_about(outputs))
+      edit journey = @by_id[lead.id]
+      journey.outputs = pairing.joined(journey.outputs, pairing.doubt_about(outputs))
     }
   }
 }
