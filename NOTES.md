@@ -10,8 +10,9 @@ None.
 3. A folder that can't be read never looks emptied: its files stay, and none counts as having left.
    Nor do an unmounted disk's files, within the limits that README.md gives.
 4. A wait is never overstated. If the monitor didn't see a file arrive, it says "at least", and
-   doesn't learn the stage's typical wait from that file. The one exception is a file that's deleted
-   and remade between two readings with the same inode and stem, as README.md says.
+   doesn't learn the stage's typical wait from that file. The exception is a new file that's taken for
+   an old one, as when it's written over it, or remade between two readings with the same inode and
+   stem. README.md gives the limits.
 5. The counts add up: a stage's backlog is what was there at the start, plus arrivals, less
    departures.
 6. A journey isn't a guess. If a name could belong to several files, I'm told so. README.md gives
@@ -19,7 +20,7 @@ None.
 7. A file that only changes its extension within a folder is one file with one wait, unless either
    name matches `--ignore`. README.md gives the limits.
 8. A file that really leaves is counted once, and a new file never inherits the wait of one that was
-   seen to leave.
+   seen to leave. The exception in rule 4 isn't seen to leave, or counted.
 9. Files merely leaving never make a folder unreadable.
 10. A step across more than ten unseen minutes is never shown as sure.
 11. Find lists every remembered file that matches, once, and nothing else, and its totals are those
@@ -32,12 +33,12 @@ None.
 16. Without `--ignore`, nothing is ignored, and no page speaks of ignored files.
 17. A step or a doubt only links files with a stem in common. A journey's earlier names count.
 18. One call that never answers doesn't stop a healthy folder from being read again.
-19. A file that may have got through under a doubt never looks simply lost.
+19. A file that may have got through under a doubt never looks simply lost. README.md lists the ways
+    that one can with no doubt.
 
 ## Other rules
 - Hidden files are those whose names begin with a dot. An open stage says how many of those and of
   subfolders it leaves out.
-- The last folder is a queue like any other. For an archive, use `--limit done=none`.
 - More than two intervals and ten seconds between readings is a gap, as after Ctrl-Z or when the
   machine has slept. A folder with no reading for that long shows as unreadable, so a very slow one
   needs a longer `--every`.
@@ -63,10 +64,10 @@ None.
 - A doubt first names any file of the arrival's own name that went on under another. Then come those
   with the arrival's longer stem, so for orders.eu.zip, orders.eu.csv is before orders.csv. Within a
   stem, those that have left come first.
-- "It may have become" gives every arrival that may come from the file, with the earliest first. It
-  stays after the doubt has ended for later runs.
+- "It may have become" counts every arrival that may come from the file, and gives the first three
+  names. It stays after the doubt has ended for later runs.
 - If a file had already left when an arrival with no source named it, it takes no next step. Should it
-  turn up, that's a new journey, which says that it may come from it.
+  turn up while the doubt lasts, that's another journey, which says that it may come from it.
 - A file whose next step was in doubt is named as a possible source until ten minutes after it left.
   If it was only in doubt because of earlier files, that ends when their ten minutes do.
 - Namesakes that are in one folder together aren't going through alone, so their doubt is a new one.

@@ -35,7 +35,11 @@ that you name or number.
   file's lookup has its own 30 seconds, so a large folder's may take longer in all. But a listing of
   the names counts as one answer, so **a folder that takes over 30 seconds to list can't be read.**
 
-Subfolders and hidden files aren't counted. NOTES.md has the finer rules.
+Subfolders and hidden files aren't counted, but a link to a subfolder is, and can get stuck.
+
+The last folder is a queue like any other. `--limit done=none` lifts its limit, but no option turns
+*unusual* off. So once ten files have come and gone in an archive, as when an index keeps being
+replaced, **all its old files can be called stuck.** Ignore such a file. NOTES.md has the finer rules.
 
 ## Ignoring files
 `--ignore '*.md5'` leaves out files that aren't work, in every stage. It can be repeated. Put the
@@ -103,7 +107,8 @@ and as last known ones. The rule has these limits:
 A journey follows a name without its extensions, so a.csv may become a.json and then a.json.gz,
 while orders.eu.csv and orders.us.csv stay apart. That part of a name is its *stem*. An unfamiliar
 ending may or may not be an extension, so a.docx has the stems a and a.docx, and orders.eu.zip has
-orders and orders.eu. Any one extension may be changed, added or dropped. An extension is up to ten
+orders and orders.eu. A name's last extension may be changed, added or dropped. One further in may not
+be followed, as from a.docx.asc to a.pdf.asc, or b.docx.pdf to b.pdf. An extension is up to ten
 letters, or up to four letters and digits, so 1234, sha256 and in_progress are part of the name.
 
 A step or a doubt only links files with a stem in common, whatever else arrives in that scan. The
@@ -121,7 +126,7 @@ worker deletes it before writing its output or after.
 A file's next step may really be its log, as when b1.log reaches done before b1.csv does. So an
 arrival with exactly the name of an earlier file whose next step has another name says that it may come
 from that file, unless its journey already goes back to that name. This holds while the earlier file is
-there, and for ten minutes after it left. The step to the log stays, and shows no doubt.
+there, and for ten minutes after it left. The step to the log stays as it was.
 
 A doubt doesn't keep itself alive. Once the files that were first in doubt have been gone for over
 ten minutes, a run that goes through alone shows none.
@@ -131,12 +136,23 @@ the same. But the next step says "? Out of sight for 11m, so this may be another
 
 Names are all that it goes by, so among files with one stem, a step can be wrong and show no doubt if:
 - The file wasn't seen in an earlier stage, or was ignored there, or was seen in a later one first,
-  and a namesake was seen.
+  and a namesake was seen. So **a stuck invoice.acme.zip looks delivered** if invoice.bigco.zip gets
+  through its folder between two scans.
 - Its extension changed to give it exactly the name of another file in an earlier stage.
 - It, or a file that it was in doubt with, turns up more than ten minutes after it left.
 - An earlier run is still with a worker when a doubt ends. A worker that's always one run behind
   looks just like one that has lost a file.
 - It met one of the limits on renamed files.
+
+**A file that got through can look lost,** with no doubt and "not seen here yet", if:
+- Its new name has no stem in common with the old.
+- It was replaced in its folder by another file, as by gzip, and that one went on.
+- It was written over a file in the next folder, so nothing new arrived there.
+- It passed through a folder while that couldn't be read. The journey doesn't say so afterwards.
+- It was there when the next folder was first read, as when that folder is made late.
+- It was seen in a later folder first, as it may be if one in the middle is slow to read. It then has
+  two journeys.
+- It's the true source of one of the wrong steps above.
 
 **Memory.** Every journey is remembered for at least ten minutes after its file has gone, and one
 through three stages takes about 3.5 kB. So in a fast pipeline, memory grows for ten minutes, to
@@ -153,6 +169,7 @@ invoice.bigco.zip do, the modification time has to be unchanged too. The rule ha
 - A file that's deleted and remade between two scans, with the same inode and a name that meets the
   rule, goes on waiting. **That can show a false "stuck".** Once a scan has found it gone, a new file
   always starts from zero.
+- So does a file that's written over in place, as by `cp`, so **a new delivery can look stuck.**
 - On a disk that keeps no status-change time, so does a copy with the same name, size and
   modification time, since that's how a file looks when a network disk has renumbered it.
 - These count as a departure and an arrival, so the wait starts again:
@@ -227,12 +244,15 @@ Only tested: recognizing renames, working out stems and endings, and rounding a 
 **Journeys. That a journey is right isn't proved.** Just one part is, in which the files that arrive
 in a scan are compared with some earlier files of the same stem:
 - No earlier file is chosen as the source of two of those arrivals.
-- An arrival has no doubt in just two cases. Either its source is the only earlier file with exactly
-  its name, or every earlier file but its source is matched like that to another arrival.
+- A source has the arrival's name, or was found by one of the arrival's stems.
+- That comparison leaves an arrival with no doubt in just two cases. Either its source is the only
+  earlier file with exactly its name, or every other one that was found by one of its stems is matched
+  like that to another arrival.
 
-Only tested: finding the earlier files to compare, choosing the source, showing a doubt on the earlier
-file's own journey, keeping the journeys, wording and ending a doubt, and marking a step that was out
-of sight.
+Only tested: finding the earlier files by their stems, and so **that a journey only links files with a
+stem in common**; choosing the source; adding a namesake that went on under another name; showing a
+doubt on the earlier file's own journey; keeping the journeys; wording and ending a doubt; and marking
+a step that was out of sight.
 
 **Find**
 - Each remembered journey has a row for each stage that holds its file, or else one for its last step.
@@ -253,9 +273,12 @@ command line, the demo, and all that's drawn.
 - A model of three folders knows what really happens to each file. It draws renames, moves, reused
   inodes, pauses, and failed, slow and late readings together, and checks the waits, counts and
   timed waits. Within the limits under "Journeys", it also checks that each step is the true one, or
-  has a doubt that allows for the true one.
+  has a doubt that allows for the true one, and that no file that got through looks simply lost.
 - That model also renames files to and from ignored names. And with ignored files that keep matching,
   each figure, journey and doubt is compared with those of a monitor that never saw them.
+- Files with alike names, and with one stem or two, come, go and are renamed at random. Each step and
+  doubt has a stem in common, each file in a doubt says so once it has left, and no arrival passes over
+  a file of its own name that went on under another.
 - Another model's worker renames files in the middle of each call on the disk, and a third mounts
   and unmounts the disk, over a mount point that may hold a file. A fourth switches among three
   disks, and checks when each is believed.
