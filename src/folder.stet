@@ -242,6 +242,8 @@ fn look_up(path: Path, listed: [Text]) -> Map<Text, Metadata> {
   var entries = Map<Text, Metadata>()
   for at, name in listed {
     invariant were_looked_up(entries)
+
+    // Each name so far has been found, unless a lookup missed it.
     invariant every done in listed[..at] {
       if was_never_missed(done) { entries.has(done) }
     }

@@ -74,7 +74,6 @@ pub fn pair_up(arrivals: [Text], candidates: [Candidate]) -> Pairing {
   }
 
   for at in possible {
-    invariant sources.size == arrivals.size
     invariant every done, source in sources {
       source == by_name[done]
         or (source is some(only)

@@ -455,6 +455,14 @@ fn add_listed(
 
   var arrived = List<Text>(), ignored = Set<Text>()
   for name, facts in listing.files {
+    // Each new name so far is ignored if it matches, and counted if it doesn't.
+    invariant every other: Text {
+      is_done = listing.files.has(other) and not _rest.has(other)
+      is_match = pattern.any_matches(ignore, other)
+      ignored.has(other) == (is_done and is_match and not (old files).has(other))
+        and files.has(other) == ((old files).has(other) or (is_done and not is_match))
+    }
+
     if edit files.get(name) is some(stay) {
       stay.facts = facts
       stay.last_seen = listing.started
