@@ -211,7 +211,15 @@ fn entries_in(path: Path) -> Map<Text, Metadata> {
     gone = listed.filter(name => not still_listed.has(name))
     unknown = latest.filter(name => not entries.has(name))
     unsettled = Set.of((gone + unknown).map(name => copy names.family(name)))
-    merge(edit entries, look_up(path, latest.filter(name => unsettled.has(names.family(name)))))
+    later = look_up(path, latest.filter(name => unsettled.has(names.family(name))))
+
+    // The merge can only drop a name of a family that was looked up again.
+    prove every name, _ in later { unsettled.has(names.family(name)) }
+    prove every name: Text {
+      if was_always_there(name) and unsettled.has(names.family(name)) { later.has(name) }
+    }
+
+    merge(edit entries, later)
     prove every name, _ in entries { was_found(name) }
     never_found.retain(name => still_listed.has(name) and not entries.has(name))
     listed = latest

@@ -455,12 +455,33 @@ fn add_listed(
 
   var arrived = List<Text>(), ignored = Set<Text>()
   for name, facts in listing.files {
-    // Each new name so far is ignored if it matches, and counted if it doesn't.
+    // Each new name so far is ignored if it matches.
     invariant every other: Text {
       is_done = listing.files.has(other) and not _rest.has(other)
-      is_match = pattern.any_matches(ignore, other)
-      ignored.has(other) == (is_done and is_match and not (old files).has(other))
-        and files.has(other) == ((old files).has(other) or (is_done and not is_match))
+      ignored.has(other)
+        == (is_done and not (old files).has(other) and pattern.any_matches(ignore, other))
+    }
+
+    // Every other name so far has been brought up to date.
+    invariant every other: Text {
+      before = (old files).get(other)
+      files.get(other)
+        == if listing.files.get(other) is some(seen)
+            and not _rest.has(other)
+            and not ignored.has(other) {
+              if before is some(stay) {
+                some(Stay { ..stay, facts: seen, last_seen: listing.started })
+              } else {
+                some(Stay {
+                  facts: seen,
+                  arrival,
+                  first_seen: listing.ended,
+                  last_seen: listing.started,
+                })
+              }
+            } else {
+              before
+            }
     }
 
     if edit files.get(name) is some(stay) {
