@@ -1,6 +1,6 @@
 #!/usr/bin/env python3
 """A large backlog whose names are all alike is packed at once, and then moves on under its own names."""
-import itertools, os, string, sys, time
+import itertools, os, string, sys
 from pathlib import Path
 from monitor import Monitor
 
@@ -18,29 +18,21 @@ for folder in "in", "out":
 for name in shared + own + logged:
     Path(f"in/{name}").touch()
 
-
-def timed(what, keys, *texts):
-    began = time.monotonic()
-    monitor.press(keys)
-    monitor.wait_for(*texts, seconds=60)
-    print(f"{what}: {time.monotonic() - began:.2f}s")
-
-
 monitor = Monitor("--every", "500ms", "in", "out")
 total = len(shared + own + logged)
-timed("first scan", "", f"│backlog {total:,}││backlog 0│")
+monitor.timed("first scan", "", f"│backlog {total:,}││backlog 0│")
 for name in [f"x.{region}.zip" for region in regions] + [name.removesuffix(".csv") + ".txt" for name in logged]:
     Path(f"out/{name}").touch()
-timed("packed", "", f"│backlog {total:,}││backlog {total:,}│")
+monitor.timed("packed", "", f"│backlog {total:,}││backlog {total:,}│")
 
 for name in shared + own:
     os.remove(f"in/{name}")
 for name in logged:
     os.rename(f"in/{name}", f"out/{name}")
-timed("moved", "", f"│backlog 0││backlog {total + len(logged):,}│")
+monitor.timed("moved", "", f"│backlog 0││backlog {total + len(logged):,}│")
 
 last = regions[-1]
-timed("its output", f"/x.{last}.zip\r\r", f"It may come from x.{last}.csv or x.aaaaa or x.aaaab or")
-timed("its input", f"\x1b\x1b/x.{last}.csv\r\r", f"It may have become x.{last}.zip.")
-timed("after its log", "\x1b\x1b/y.aaaaa.csv\r", " 2 rows.", "? y.aaaaa.csv 2 out")
+monitor.timed("its output", f"/x.{last}.zip\r\r", f"It may come from x.{last}.csv or x.aaaaa or x.aaaab or")
+monitor.timed("its input", f"\x1b\x1b/x.{last}.csv\r\r", f"It may have become x.{last}.zip.")
+monitor.timed("after its log", "\x1b\x1b/y.aaaaa.csv\r", " 2 rows.", "? y.aaaaa.csv 2 out")
 monitor.quit()

@@ -1,6 +1,6 @@
 #!/usr/bin/env python3
 """A large backlog has a checksum beside each batch, and a README. Only the batches are counted."""
-import os, sys, time
+import os, sys
 from pathlib import Path
 from monitor import Monitor
 
@@ -13,26 +13,18 @@ for stem in stems:
     Path(f"inbox/{stem}.csv").touch()
     Path(f"inbox/{stem}.md5").touch()
 
-
-def timed(what, keys, *texts):
-    began = time.monotonic()
-    monitor.press(keys)
-    monitor.wait_for(*texts, seconds=60)
-    print(f"{what}: {time.monotonic() - began:.2f}s")
-
-
 ignore = ["--ignore", "readme.txt", "--ignore", "*.md5"]
 monitor = Monitor("--every", "500ms", "--limit", "1s", *ignore, "inbox", "done", columns=80, rows=24)
-timed("first scan", "", f"│backlog {count:,}││backlog 0│")
-timed("all stuck", "", f"spoolmon {count:,} stuck")
-timed("open", "1", f"{count:,} waiting", f"Ignored files, not counted: {count + 1:,}.")
+monitor.timed("first scan", "", f"│backlog {count:,}││backlog 0│")
+monitor.timed("all stuck", "", f"spoolmon {count:,} stuck")
+monitor.timed("open", "1", f"{count:,} waiting", f"Ignored files, not counted: {count + 1:,}.")
 
 for stem in stems:
     os.rename(f"inbox/{stem}.csv", f"done/{stem}.json")
     os.remove(f"inbox/{stem}.md5")
-timed("all moved", "", f"0 arrived, {count:,} departed", "Ignored files, not counted: 1.")
-timed("find", "/", f" {count:,} rows.", f"done {count:,} there", "Ignored files aren't searched.")
-timed("no checksum", "md5", "Name: md5 │", "No matching file seen.")
-timed("journey", "\x7f" * 3 + "b0000001\r\r", "1 inbox: b0000001.csv", "2 done: b0000001.json")
+monitor.timed("all moved", "", f"0 arrived, {count:,} departed", "Ignored files, not counted: 1.")
+monitor.timed("find", "/", f" {count:,} rows.", f"done {count:,} there", "Ignored files aren't searched.")
+monitor.timed("no checksum", "md5", "Name: md5 │", "No matching file seen.")
+monitor.timed("journey", "\x7f" * 3 + "b0000001\r\r", "1 inbox: b0000001.csv", "2 done: b0000001.json")
 assert "Ambiguous" not in monitor.screen(), monitor.screen()
 monitor.quit()

@@ -4,6 +4,8 @@ import codecs, fcntl, os, pty, re, select, struct, termios, time
 # A cursor move or another control sequence, or else one character.
 TOKEN = re.compile(r"\x1b\[([^@-~]*)([@-~])|([^\x1b])")
 
+REPEATS_PER_SECOND = 30  # of a key that's held down
+
 
 class Monitor:
     def __init__(self, *arguments, columns=100, rows=30, prepare=lambda: None):
@@ -30,6 +32,30 @@ class Monitor:
         while not all(text in self.screen() for text in texts):
             is_running = self.read()
             assert is_running and time.monotonic() < deadline, f"no {texts} in\n{self.screen()}"
+
+    def timed(self, what, keys, *texts):
+        """Presses the keys, and prints how long the texts take to show."""
+        began = time.monotonic()
+        self.press(keys)
+        self.wait_for(*texts, seconds=60)
+        print(f"{what}: {time.monotonic() - began:.2f}s")
+
+    def hold_key(self, what, key, texts, seconds):
+        """Repeats the key until each text has shown in turn, and prints how long that takes.
+
+        Every folder has to stay readable meanwhile. Returns the number of presses.
+        """
+        began, presses = time.monotonic(), 0
+        for text in texts:
+            while text not in self.screen():
+                held = time.monotonic() - began
+                assert held < seconds and "CAN'T READ" not in self.screen(), f"no {text} in\n{self.screen()}"
+                due = int(held * REPEATS_PER_SECOND) + 1
+                self.press(key * (due - presses))
+                presses = due
+                self.read()
+        print(f"{what}: {time.monotonic() - began:.2f}s")
+        return presses
 
     def quit(self):
         self.press("q")

@@ -1,6 +1,6 @@
 #!/usr/bin/env python3
 """A folder of 50,000 long names is still scanned while a key that matches them all is held down."""
-import os, random, sys, time
+import os, random, sys
 from pathlib import Path
 from monitor import Monitor
 
@@ -20,18 +20,15 @@ for name in names:
 monitor.press("/")
 monitor.wait_for(f" {count:,} rows.", f"work {count:,} there", seconds=60)
 
-began, stars = time.monotonic(), 0
-for added in range(1, 4):
-    Path(f"work/new{added}.csv").touch()
-    while f"work {count + added:,} there" not in monitor.screen():
-        held = time.monotonic() - began
-        assert held < 40 and "CAN'T READ" not in monitor.screen(), monitor.screen()
-        due = int(held * 30) + 1
-        monitor.press("*" * (due - stars))
-        stars = due
-        monitor.read()
-print(f"three scans while typing: {time.monotonic() - began:.2f}s")
 
+def new_totals():
+    """Makes each new file once a scan has found the one before."""
+    for added in range(1, 4):
+        Path(f"work/new{added}.csv").touch()
+        yield f"work {count + added:,} there"
+
+
+stars = monitor.hold_key("three scans while typing", "*", new_totals(), seconds=40)
 monitor.press("\x7f" * (stars - 1) + "new\r")
 monitor.wait_for("Name: *new │", " 3 rows.", seconds=60)
 monitor.quit()
