@@ -1,6 +1,4 @@
-import ./report { Report }
 import ./rigs { Rig, down, escape, left, right }
-import ./samples { file_numbered, listing_of }
 import ./world { World }
 
 const backspace = "\x7f"
@@ -164,14 +162,9 @@ test "of a journey's rows, it keeps to its own, and then takes the next along or
 
 test "it stays with a file that's renamed, unless that no longer matches" {
   (text, name) = each(("", "b.working"), ("csv", "d.csv"))
-  var rig = Rig.new([])
-  for at, held in [["a.csv", "b.csv", "c.csv"], ["b.working", "c.csv", "d.csv"]] {
-    files = Map.of(held, file => (copy file, file_numbered(file[0])))
-    rig.known.observe(2s * at, [listing_of(2s * at, files), none, none])
-    rig.app.update(Frozen.of(Report.new(rig.known)))
-    if at == 0 { _ = rig.press("/{text}\r{down}") }
-  }
-
+  var rig = Rig.new(["a.csv#1 b.csv#2 c.csv#3|-|-"])
+  _ = rig.press("/{text}\r{down}")
+  rig.scan(["b.working#2 c.csv#3 d.csv#4|-|-"])
   expect rig.selects("") == name
 }
 
@@ -276,8 +269,7 @@ test "no row is surer than its journey's page or its stage's, and searching chan
   _ = rig.press("/\r")
   for round in world.busy_rounds(seed)[..scans] {
     scan = real.play(round)
-    rig.known.observe(real.now, scan.readings)
-    rig.app.update(Frozen.of(Report.new(rig.known)))
+    rig.observe(real.now, scan.readings)
   }
 
   rows = rows_of(rig.press(home))

@@ -2,8 +2,7 @@
 import ./pipeline { Pipeline }
 import ./readings { FileFacts, Listing, Reading }
 import ./rigs { Rig, escape }
-import ./report { Report }
-import ./samples { file_numbered, listed, listing_of, patterns }
+import ./samples { file_numbered, holding, listed, patterns }
 import ./stage { Stage }
 import ./world { World }
 
@@ -70,22 +69,12 @@ test "Find says what it leaves out even before a scan, or if no file has matched
   expect rig.press("/").contains("Ignored files aren't searched.")
 }
 
-// Scans so many times, with this one file in inbox.
-fn Rig.scan_holding(edit self, times: Int, name: Str, facts: FileFacts, done: Str = "") {
-  for _ in 0..times {
-    now = 2s * @known.scans
-    @known.observe(now, [listing_of(now, Map.of_pairs([(copy name, facts)])), listed(now, done)])
-  }
-
-  @app.update(Frozen.of(Report.new(@known)))
-}
-
 test "a batch that's renamed to a matching name leaves then, and arrives afresh if it's renamed back" {
   var rig = inbox_and_done(ignore: "*.done")
   rig.scan(["|"])
-  rig.scan_holding(5, "b1.csv", file_numbered(1))
-  rig.scan_holding(1, "b1.csv.done", file_numbered(1))
-  rig.scan_holding(61, "b1.csv.done", file_numbered(1), done: "b1.json")
+  rig.scan(List.filled(5, "b1.csv#1|"))
+  rig.scan(["b1.csv.done#1|"])
+  rig.scan(List.filled(61, "b1.csv.done#1|b1.json"))
   page = rig.press("1")
   expect page.contains("0 waiting: 0 at the start, 1 arrived, 1 departed.")
   expect page.contains("Ignored files, not counted: 1.")
@@ -94,7 +83,7 @@ test "a batch that's renamed to a matching name leaves then, and arrives afresh 
   journey = rig.press("2\r")
   expect journey.contains("● 1 inbox: b1.csv │") and not journey.contains("│ ? ")
 
-  rig.scan_holding(1, "b1.csv", file_numbered(1), done: "b1.json")
+  rig.scan(["b1.csv#1|b1.json"])
   again = rig.press("1")
   expect again.contains("2 arrived, 1 departed.") and again.contains("b1.csv 0s")
 }
@@ -102,7 +91,7 @@ test "a batch that's renamed to a matching name leaves then, and arrives afresh 
 test "without --ignore, those renames leave it one file with one wait" {
   var rig = inbox_and_done(ignore: "")
   rig.scan(["|"])
-  for name in ["b1.csv", "b1.csv.done", "b1.csv"] { rig.scan_holding(5, name, file_numbered(1)) }
+  for scan in ["b1.csv#1|", "b1.csv.done#1|", "b1.csv#1|"] { rig.scan(List.filled(5, scan)) }
   page = rig.press("1")
   expect page.contains("1 arrived, 0 departed.") and page.contains("b1.csv 28s")
 }
@@ -110,8 +99,13 @@ test "without --ignore, those renames leave it one file with one wait" {
 test "a larger checksum that gets a deleted batch's inode doesn't get stuck" {
   var rig = inbox_and_done(ignore: "*.md5")
   rig.scan(["|"])
-  rig.scan_holding(1, "c.csv", FileFacts { ..file_numbered(1), size: 20 })
-  rig.scan_holding(61, "c.csv.md5", FileFacts { ..file_numbered(2), size: 33, inode: 1 })
+  batch: (Text, FileFacts) = ("c.csv", FileFacts { ..file_numbered(1), size: 20 })
+  checksum: (Text, FileFacts) = ("c.csv.md5", FileFacts { ..file_numbered(2), size: 33, inode: 1 })
+  for file in [batch] + List.filled(61, checksum) {
+    now = 2s * rig.known.scans
+    rig.observe(now, [holding(now, [file]), listed(now, "")])
+  }
+
   expect rig.press("1").contains("0 waiting: 0 at the start, 1 arrived, 1 departed.")
   expect rig.app.report.stuck_count() == 0
 }

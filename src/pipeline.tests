@@ -2,7 +2,7 @@ import ./journeys { Journey }
 import ./names
 import ./pairing { Doubt }
 import ./readings { FileFacts }
-import ./samples { file_numbered, listed, listing_of, play, play_at }
+import ./samples { file_numbered, holding, play, play_at }
 import ./stuck { Verdict }
 
 fn after_scans(scans: [Str]) -> Pipeline {
@@ -195,21 +195,12 @@ test "a doubt names the files that have left first, and counts the rest" {
     == Doubt { names: [("a.aa", 1), ("a.ab", 1), ("a.ac", 1)], count: 4 }
 }
 
-// Scans a first stage that holds these files, each with its inode, and two empty stages.
-fn Pipeline.play_files(edit self, held: [(Str, Int)]) {
-  now = 2s * @scans
-  files = Map.of(held, ((name, inode)) => (copy name, file_numbered(inode)))
-  @observe(now, [listing_of(now, files), listed(now, ""), listed(now, "")])
-}
-
 fn Pipeline.verdict(self, name: Str) -> Verdict { @stages[0].judge(@stages[0].files[name]) }
 
 fn Pipeline.counts(self) -> (Int, Int) { (@stages[0].arrivals, @stages[0].departures) }
 
 test "a file whose extension changes where it is goes on waiting" {
-  var pipeline = after_scans(["||"])
-  pipeline.play_files([("a.csv.part", 1)])
-  pipeline.play_files([("a.csv", 1)])
+  var pipeline = after_scans(["||", "a.csv.part#1||", "a.csv#1||"])
   expect pipeline.stages[0].files["a.csv"].wait() == 2s
   expect pipeline.counts() == (1, 0)
   play(edit pipeline, ["|a.json|"])
@@ -225,9 +216,7 @@ test "a file is followed whatever stands before the extension that changes" {
   )
   expect after_scans(["{from}||", "|{to}|"]).route(1, to) == "0:{from} 1:{to}"
 
-  var pipeline = after_scans(["||"])
-  pipeline.play_files([(from, 1)])
-  pipeline.play_files([(to, 1)])
+  var pipeline = after_scans(["||", "{from}#1||", "{to}#1||"])
   expect pipeline.counts() == (1, 0) and pipeline.stages[0].files[to].wait() == 2s
 }
 
@@ -247,9 +236,7 @@ test "whichever extension is changed, added or dropped, a file keeps its wait an
   (first, renamed, output) =
     (name_of(middle, before), name_of(middle, after), name_of(middle, next))
 
-  var pipeline = after_scans(["||"])
-  pipeline.play_files([(first, 1)])
-  pipeline.play_files([(renamed, 1)])
+  var pipeline = after_scans(["||", "{first}#1||", "{renamed}#1||"])
   expect pipeline.counts() == (1, 0) and pipeline.stages[0].files[renamed].wait() == 2s
 
   play(edit pipeline, ["|{output}|"])
@@ -276,10 +263,9 @@ test "names that each have an unfamiliar ending of their own are one file only w
   if is_packed.1 { second.push(:gz) }
   (from, to) = (name_of(first, none), name_of(second, none))
 
-  var pipeline = after_scans(["||"])
-  pipeline.play_files([(from, 1)])
+  var pipeline = after_scans(["||", "{from}#1||"])
   facts = FileFacts { ..file_numbered(if is_written { 2 } else { 1 }), inode: 1 }
-  pipeline.observe(4s, [listing_of(4s, Map.of_pairs([(to, facts)])), none, none])
+  pipeline.observe(4s, [holding(4s, [(to, facts)]), none, none])
 
   may_differ = has_unfamiliar_extra(first, second) and has_unfamiliar_extra(second, first)
   is_one_file = names.share_a_stem(from, to) and not (is_written and may_differ)
@@ -296,50 +282,40 @@ test "files that differ before their format stay apart, even if they move on tog
   expect pipeline.route(1, us) == "0:orders.us.csv 1:{us}" and pipeline.doubt(1, us) is none
 
   // Nor does one take over the other's wait with its inode.
-  var reused = after_scans(["||"])
-  reused.play_files([("orders.eu.csv", 1)])
-  reused.play_files([(us, 1)])
+  var reused = after_scans(["||", "orders.eu.csv#1||", "{us}#1||"])
   expect reused.counts() == (2, 1)
 }
 
 test "another file with the same stem, or the same inode, isn't a rename" {
-  var pipeline = after_scans(["||"])
-  pipeline.play_files([("a.csv", 1)])
-  pipeline.play_files([("a.xml", 2)])
+  var pipeline = after_scans(["||", "a.csv#1||", "a.xml#2||"])
   expect pipeline.counts() == (2, 1) and pipeline.stages[0].files["a.xml"].wait() == 0s
-  pipeline.play_files([("b.xml", 2)])
+  play(edit pipeline, ["b.xml#2||"])
   expect pipeline.counts() == (3, 2)
 }
 
 test "a renamed file goes on waiting when a new one takes its old name" {
-  var pipeline = after_scans(["||"])
-  pipeline.play_files([("a.csv", 1)])
+  var pipeline = after_scans(["||", "a.csv#1||"])
   journey = pipeline.journeys.id_at(0, "a.csv")
-  pipeline.play_files([("a.csv", 2), ("a.csv.working", 1)])
+  play(edit pipeline, ["a.csv#2 a.csv.working#1||"])
   files = pipeline.stages[0].files
   expect files["a.csv.working"].wait() == 2s and files["a.csv"].wait() == 0s
   expect pipeline.counts() == (2, 0) and pipeline.journeys.id_at(0, "a.csv.working") == journey
 }
 
 test "a renamed file goes on waiting when it takes the name of one that has left" {
-  var pipeline = after_scans(["||"])
-  pipeline.play_files([("a.csv.working", 1)])
-  pipeline.play_files([("a.csv", 2), ("a.csv.working", 1)])
+  var pipeline = after_scans(["||", "a.csv.working#1||", "a.csv#2 a.csv.working#1||"])
   journey = pipeline.journeys.id_at(0, "a.csv")
-  pipeline.play_files([("a.csv.working", 2)])
+  play(edit pipeline, ["a.csv.working#2||"])
   expect pipeline.stages[0].files["a.csv.working"].wait() == 2s
   expect pipeline.counts() == (2, 1) and pipeline.journeys.id_at(0, "a.csv.working") == journey
   expect pipeline.stages[0].norm.recent == [4s]
 }
 
 test "a new file that gets a departed one's inode doesn't get its wait, if a name is reused" {
-  var pipeline = after_scans(["||"])
-  pipeline.play_files([("a.csv", 2), ("a.csv.working", 1)])
-  files: Map<Text, FileFacts> = Map.of_pairs([
-    ("a.csv", FileFacts { ..file_numbered(3), inode: 1 }),
-    ("a.csv.working", file_numbered(2)),
-  ])
-  pipeline.observe(4s, [listing_of(4s, files), none, none])
+  var pipeline = after_scans(["||", "a.csv#2 a.csv.working#1||"])
+  reused = FileFacts { ..file_numbered(3), inode: 1 }
+  reading = holding(4s, [("a.csv", reused), ("a.csv.working", file_numbered(2))])
+  pipeline.observe(4s, [reading, none, none])
   stage = pipeline.stages[0]
   expect stage.files["a.csv"].wait() == 0s and stage.files["a.csv.working"].wait() == 2s
   expect pipeline.counts() == (3, 1)
@@ -347,13 +323,13 @@ test "a new file that gets a departed one's inode doesn't get its wait, if a nam
 
 test "a new file doesn't get the wait of one that was seen to leave, even with its inode" {
   var pipeline = after_scans(["||"])
-  for _ in 0..10 { pipeline.play_files([("a.csv", 1)]) }
+  for _ in 0..10 { play(edit pipeline, ["a.csv#1||"]) }
   for _ in 0..each(1, 5) {
-    pipeline.play_files([])
+    play(edit pipeline, ["||"])
     expect pipeline.stages[0].files.is_empty() and pipeline.counts() == (1, 1)
   }
 
-  pipeline.play_files([("a.csv.working", 1)])
+  play(edit pipeline, ["a.csv.working#1||"])
   expect pipeline.counts() == (2, 1) and pipeline.stages[0].files["a.csv.working"].wait() == 0s
   expect pipeline.stages[0].norm.recent == [20s]
 }
@@ -361,19 +337,21 @@ test "a new file doesn't get the wait of one that was seen to leave, even with i
 test "a file that's renamed while its folder can't be read is stuck throughout" {
   var pipeline = Pipeline.new(List.filled(3, Stage.new(2s, limit: 3s)))
   play(edit pipeline, ["||"])
-  for _ in 0..3 { pipeline.play_files([("a.csv", 1)]) }
+  for _ in 0..3 { play(edit pipeline, ["a.csv#1||"]) }
   expect pipeline.verdict("a.csv") == :over_limit
   play(edit pipeline, ["?||", "?||"])
   expect pipeline.verdict("a.csv") == :over_limit
-  pipeline.play_files([("a.csv.working", 1)])
+  play(edit pipeline, ["a.csv.working#1||"])
   expect pipeline.verdict("a.csv.working") == :over_limit and pipeline.counts() == (1, 0)
 }
 
 test "hard links are files of their own, and each may be renamed" {
-  var pipeline = after_scans(["||"])
-  pipeline.play_files([("a.csv", 1)])
-  pipeline.play_files([("a.csv", 1), ("a.xml", 1), ("b.csv", 1)])
-  pipeline.play_files([("a.csv.working", 1), ("a.xml.working", 1), ("b.csv.working", 1)])
+  var pipeline = after_scans([
+    "||",
+    "a.csv#1||",
+    "a.csv#1 a.xml#1 b.csv#1||",
+    "a.csv.working#1 a.xml.working#1 b.csv.working#1||",
+  ])
   expect pipeline.counts() == (3, 0)
   expect pipeline.stages[0].files.map((_, stay) => stay.wait()) == [4s, 2s, 2s]
 }

@@ -2,8 +2,9 @@
 import extra/term_ui as ui
 import ./app { App }
 import ./pipeline { Pipeline }
+import ./readings { Reading }
 import ./report { Report }
-import ./samples { patterns, play, play_at }
+import ./samples { patterns, readings_of }
 import ./stage { Stage }
 import ./view
 
@@ -23,15 +24,15 @@ pub fn Rig.new(scans: [Str], size: (Int, Int) = (80, 24)) -> Rig {
   rig
 }
 
+// The scans are written as for `samples.readings_of`.
 pub fn Rig.scan(edit self, scans: [Str]) {
-  for each_scan in scans {
-    play(edit @known, [each_scan])
-    @app.update(Frozen.of(Report.new(@known)))
-  }
+  for each_scan in scans { @scan_at(2s * @known.scans, each_scan) }
 }
 
-pub fn Rig.scan_at(edit self, now: Duration, scan: Str) {
-  play_at(edit @known, now, scan)
+pub fn Rig.scan_at(edit self, now: Duration, scan: Str) { @observe(now, readings_of(now, scan)) }
+
+pub fn Rig.observe(edit self, now: Duration, scan: [Reading?]) {
+  @known.observe(now, scan)
   @app.update(Frozen.of(Report.new(@known)))
 }
 

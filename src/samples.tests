@@ -13,9 +13,17 @@ pub fn listing_of(at: Duration, take files: Map<Text, FileFacts>) -> Reading {
   :listed(Listing { files, started: at, ended: at })
 }
 
-// `names` has spaces between the names. Each name always stands for the same file.
+pub fn holding(at: Duration, take files: List<(Text, FileFacts)>) -> Reading {
+  listing_of(at, Map.of_pairs(files))
+}
+
+// `names` has spaces between the names. Each always stands for the same file, unless it's given a
+// number: "a.csv#1" and then "a.csv.working#1" is a rename.
 pub fn listed(at: Duration, names: Str) -> Reading {
-  listing_of(at, Map.of(names.words().list(), name => (copy name, file_numbered(hash(name)))))
+  holding(at, names.words().map(word => {
+    (name, some(digits)) = word.cut('#') else return (copy word, file_numbered(hash(word)))
+    (copy name, file_numbered(digits.to_int() else panic("{word} has no number")))
+  }))
 }
 
 fn hash(name: Str) -> Int {
@@ -30,13 +38,20 @@ pub fn patterns(typed: Str) -> List<WholePattern> {
 
 pub fn denied() -> Reading { :unreadable("permission denied") }
 
-// Plays scans that are 2s apart. Each is written as "a b | c | ?", where ? can't be read.
+// A scan is written as "a b | c#1 | ? | -", where ? can't be read, and - hasn't answered yet.
+pub fn readings_of(now: Duration, scan: Str) -> List<Reading?> {
+  scan.split('|').map(names => match names.trim() {
+    "-" => none
+    "?" => some(denied())
+    else => some(listed(now, names))
+  })
+}
+
+// Plays scans that are 2s apart.
 pub fn play(edit known: Pipeline, scans: [Str]) {
   for scan in scans { play_at(edit known, 2s * known.scans, scan) }
 }
 
 pub fn play_at(edit known: Pipeline, now: Duration, scan: Str) {
-  known.observe(now, scan.split('|').map(names => {
-    if names.trim() == "?" { some(denied()) } else { some(listed(now, names)) }
-  }))
+  known.observe(now, readings_of(now, scan))
 }

@@ -1,4 +1,4 @@
-import ./samples { denied, file_numbered, listed, listing_of, patterns }
+import ./samples { denied, file_numbered, holding, listed, patterns }
 
 fn stage_after(seen: [Reading], ignore: Str = "") -> Stage {
   var stage = Stage.new(2s, ignore: patterns(ignore))
@@ -46,19 +46,13 @@ test "the time that a slow reading takes isn't added to a wait" {
 }
 
 test "a new file under an old name starts a new wait" {
-  stage = stage_after([
-    listing_of(0s, Map.of_pairs([("daily.csv", file_numbered(1))])),
-    listing_of(2s, Map.of_pairs([("daily.csv", file_numbered(2))])),
-  ])
+  stage = stage_after([listed(0s, "daily.csv#1"), listed(2s, "daily.csv#2")])
   expect stage.counts() == (1, 1, 1) and stage.files["daily.csv"].wait() == 0s
 }
 
 test "so does one of another size with the same time, as files from one archive may have" {
   later = FileFacts { ..file_numbered(1), inode: 2, size: 900 }
-  stage = stage_after([
-    listing_of(0s, Map.of_pairs([("daily.csv", file_numbered(1))])),
-    listing_of(2s, Map.of_pairs([("daily.csv", later)])),
-  ])
+  stage = stage_after([listed(0s, "daily.csv#1"), holding(2s, [("daily.csv", later)])])
   expect stage.counts() == (1, 1, 1) and stage.files["daily.csv"].wait() == 0s
 }
 
@@ -67,10 +61,7 @@ test "a file that's written to, or only renumbered, goes on waiting" {
     FileFacts { ..file_numbered(99), size: 900, inode: 1 },
     FileFacts { ..file_numbered(1), inode: 7 },
   )
-  stage = stage_after([
-    listing_of(0s, Map.of_pairs([("a", file_numbered(1))])),
-    listing_of(2s, Map.of_pairs([("a", later)])),
-  ])
+  stage = stage_after([listed(0s, "a#1"), holding(2s, [("a", later)])])
   expect stage.counts() == (1, 0, 0) and stage.files["a"].wait() == 2s
 }
 
@@ -81,27 +72,20 @@ test "a new file with a deleted one's inode isn't stuck, if their unfamiliar end
   (deleted, made) = each(("invoice.acme.zip", "invoice.bigco.zip"), ("report.mon", "report.tue"))
   var stage = Stage.new(2s, limit: 3s)
   _ = stage.observe(listed(0s, ""))
-  for at in [2s, 4s, 6s] {
-    _ = stage.observe(listing_of(at, Map.of_pairs([(deleted, file_numbered(1))])))
-  }
+  for at in [2s, 4s, 6s] { _ = stage.observe(listed(at, "{deleted}#1")) }
 
   expect stage.judge(stage.files[deleted]) == :over_limit
-  _ = stage.observe(listing_of(8s, Map.of_pairs([(made, written_later(1))])))
+  _ = stage.observe(holding(8s, [(made, written_later(1))]))
   expect stage.counts() == (0, 2, 1) and stage.judge(stage.files[made]) == :fine
 }
 
 test "such a rename keeps the wait if the file isn't written to, and any other even if it is" {
-  before: List<(Text, FileFacts)> = [
-    ("a.new", file_numbered(1)),
-    ("b.csv.part", file_numbered(2)),
-    ("c.log", file_numbered(3)),
-  ]
   after: List<(Text, FileFacts)> = [
     ("a.cur", file_numbered(1)),
     ("b.csv", written_later(2)),
     ("c.log.claimed", written_later(3)),
   ]
-  stage = stage_after([listing_of(0s, Map.of_pairs(before)), listing_of(2s, Map.of_pairs(after))])
+  stage = stage_after([listed(0s, "a.new#1 b.csv.part#2 c.log#3"), holding(2s, after)])
   expect stage.counts() == (3, 0, 0) and stage.files.all((_, stay) => stay.wait() == 2s)
 }
 
@@ -162,10 +146,6 @@ test "a file is only ignored if a pattern matches its whole name" {
   expect stage_after([listed(0s, "a?.csv a1.csv")], ignore: "a?.csv").files.keys() == ["a1.csv"]
 }
 
-fn holding(at: Duration, take files: List<(Text, FileFacts)>) -> Reading {
-  listing_of(at, Map.of_pairs(files))
-}
-
 test "a counted file that's renamed to a matching name leaves then, and only then" {
   (name, facts) = each(
     ("a.csv.working", file_numbered(1)),
@@ -173,23 +153,18 @@ test "a counted file that's renamed to a matching name leaves then, and only the
     ("a.csv.working", written_later(1)),
     ("a.csv.working", FileFacts { ..written_later(1), size: 900 }),
   )
-  var stage =
-    stage_after([listed(0s, ""), holding(2s, [("a.csv", file_numbered(1))])], ignore: "*.working")
+  var stage = stage_after([listed(0s, ""), listed(2s, "a.csv#1")], ignore: "*.working")
   _ = stage.observe(holding(4s, [(name, facts)]))
   _ = stage.observe(holding(6s, [(name, written_later(1))]))
   expect stage.counts() == (0, 1, 1) and stage.norm.recent == [2s] and stage.ignored.has(name)
 
   // Another file turns up under that name.
-  _ = stage.observe(holding(8s, [(name, file_numbered(2))]))
+  _ = stage.observe(listed(8s, "{name}#2"))
   expect stage.counts() == (0, 1, 1) and stage.norm.recent == [2s] and stage.ignored.has(name)
 }
 
 test "an ignored file that's renamed to a name that doesn't match arrives then" {
-  file = file_numbered(1)
-  stage = stage_after(
-    [holding(0s, [("a.csv.part", file)]), holding(2s, [("a.csv", file)])],
-    ignore: "*.part",
-  )
+  stage = stage_after([listed(0s, "a.csv.part#1"), listed(2s, "a.csv#1")], ignore: "*.part")
   expect stage.counts() == (0, 1, 0) and stage.ignored.is_empty()
   expect stage.files["a.csv"].arrival == :watched(0s) and stage.files["a.csv"].wait() == 0s
 }
@@ -201,17 +176,14 @@ test "a checksum that gets a deleted batch's inode is ignored" {
     ("a.csv.md5", FileFacts { ..written_later(1), size: 32 }),
     ("a.csv.md5", FileFacts { ..file_numbered(1), size: 32 }),
   )
-  stage = stage_after(
-    [holding(0s, [("a.csv", file_numbered(1))]), holding(2s, [checksum])],
-    ignore: "*.md5",
-  )
+  stage = stage_after([listed(0s, "a.csv#1"), holding(2s, [checksum])], ignore: "*.md5")
   expect stage.counts() == (1, 0, 1) and stage.ignored.size == 1
 }
 
 test "so is a larger file that gets it, and replaces an ignored one" {
   stage = stage_after(
     [
-      holding(0s, [("a.csv", file_numbered(1)), ("a.csv.log", file_numbered(2))]),
+      listed(0s, "a.csv#1 a.csv.log#2"),
       holding(2s, [("a.csv.log", FileFacts { ..written_later(1), size: 900 })]),
     ],
     ignore: "*.log",
@@ -220,15 +192,12 @@ test "so is a larger file that gets it, and replaces an ignored one" {
 }
 
 test "an ignored hard link doesn't take over its file's wait" {
-  file = file_numbered(1)
-  var stage = stage_after(
-    [holding(0s, [("a.csv", file)]), holding(2s, [("a.csv.bak", file), ("a.csv.working", file)])],
-    ignore: "*.bak",
-  )
+  var stage =
+    stage_after([listed(0s, "a.csv#1"), listed(2s, "a.csv.bak#1 a.csv.working#1")], ignore: "*.bak")
   expect stage.counts() == (1, 0, 0) and stage.files["a.csv.working"].wait() == 2s
 
   if each(false, true) { _ = stage.observe(denied()) }
-  _ = stage.observe(holding(4s, [("a.csv.bak", file)]))
+  _ = stage.observe(listed(4s, "a.csv.bak#1"))
   expect stage.counts() == (1, 0, 1) and stage.ignored.keys() == ["a.csv.bak"]
 }
 
@@ -246,8 +215,8 @@ test "no wait is overstated, and a watched one is nearly exact" (events: List<Ev
       :pause => now += 60s
       :failed_scan => { _ = stage.observe(denied()) }
       :scan => {
-        files = Map.of_pairs(born.map((name, at) => (copy name, file_numbered(at.seconds()))))
-        _ = stage.observe(listing_of(now, files))
+        files = born.map((name, at) => (copy name, file_numbered(at.seconds())))
+        _ = stage.observe(holding(now, files))
         expect stage.files.keys().sorted() == born.keys().sorted()
         for name, stay in stage.files {
           expect stay.wait() <= now - born[name]

@@ -1,5 +1,5 @@
-import ./report { Order, Report }
 import ./readings { FileFacts }
+import ./report { Order }
 import ./rigs { Rig, down, escape, left, right }
 import ./samples { file_numbered, listing_of }
 
@@ -80,8 +80,7 @@ test "files are sorted by wait, name or size, either way round" {
     )
   })
 
-  rig.known.observe(4s, [listing_of(4s, files), none, none])
-  rig.app.update(Frozen.of(Report.new(rig.known)))
+  rig.observe(4s, [listing_of(4s, files), none, none])
 
   expect rig.press("1").contains("wait ▼") and rig.listed() == "c a b"
   expect rig.press("r").contains("wait ▲") and rig.listed() == "b a c"
@@ -102,14 +101,9 @@ test "the selection stays on its file as others come and go" {
 }
 
 test "it stays on a file that a worker claims" {
-  var rig = Rig.new([])
-  for at, held in [[("a", 1), ("b", 2), ("c", 3)], [("b.working", 2), ("c", 3), ("d", 4)]] {
-    files = Map.of(held, ((name, inode)) => (copy name, file_numbered(inode)))
-    rig.known.observe(2s * at, [listing_of(2s * at, files), none, none])
-    rig.app.update(Frozen.of(Report.new(rig.known)))
-    if at == 0 { _ = rig.press("1{down}") }
-  }
-
+  var rig = Rig.new(["a#1 b#2 c#3|-|-"])
+  _ = rig.press("1{down}")
+  rig.scan(["b.working#2 c#3 d#4|-|-"])
   expect rig.app.selected_file() == "b.working"
 }
 
