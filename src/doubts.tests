@@ -1,31 +1,5 @@
 // What Find and the journeys' pages show of files whose names are alike.
-import ./rigs { Rig, down, escape }
-
-fn inbox_and_done(scans: [Str]) -> Rig {
-  var rig = Rig.of([("inbox", none), ("done", none)], size: (120, 30))
-  rig.scan(["|"])
-  rig.scan(scans)
-  rig
-}
-
-// The rows that Find lists for the text, each with its mark, its name and its stage.
-fn Rig.found(edit self, text: Str) -> List<Text> {
-  screen = @press("/{text}\r")
-  _ = @press(escape)
-  table_rows = screen.cut_text("name stage wait state │\n").1 else return []
-  table_rows.lines().filter_map(line => {
-    words = line.words().list()
-    number = try words.find_where(word => word.to_int() is not none)
-    words[1..number + 2].join(" ")
-  })
-}
-
-// The page of the journey in that row of Find's.
-fn Rig.journey(edit self, text: Str, row: Size = 0) -> Text {
-  page = @press("/{text}\r{down.repeat(row)}\r")
-  for _ in 0..2 { _ = @press(escape) }
-  page
-}
+import ./rigs { Rig, inbox_and_done }
 
 test "a waiting batch doesn't look delivered under a name with no stem in common" {
   var rig =

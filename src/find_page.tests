@@ -1,4 +1,4 @@
-import ./rigs { Rig, down, escape, left, right }
+import ./rigs { Rig, down, escape, left, right, rows_of }
 import ./world { World }
 
 const backspace = "\x7f"
@@ -7,15 +7,6 @@ const home = "\x1b[H"
 const end = "\x1b[F"
 const page_up = "\x1b[5~"
 const page_down = "\x1b[6~"
-
-// The table's rows, as they're drawn.
-fn rows_of(screen: Str) -> List<Text> {
-  (_, some(table)) = screen.cut_text("name stage wait state │\n") else return []
-  table.lines()
-    .filter(line => line.starts_with("│"))
-    .map(line => copy line.trim_prefix("│").trim_suffix("│").trim())
-    .filter(line => not line.is_empty())
-}
 
 fn names_of(screen: Str) -> Text { rows_of(screen).map(row => copy row.cut(' ').0).join(" ") }
 

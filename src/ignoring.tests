@@ -6,12 +6,11 @@ import ./samples { file_numbered, holding, listed, patterns }
 import ./stage { Stage }
 import ./world { World }
 
-fn inbox_and_done(ignore: Str = "readme.txt *.md5") -> Rig {
-  Rig.of([("inbox", 1m), ("done", 1m)], ignore: ignore)
-}
+const two_stages: [(Str, Duration?); 2] = [("inbox", 1m), ("done", 1m)]
+const readme_and_checksums = "readme.txt *.md5"
 
 test "a README that never moves isn't waiting or stuck, and doesn't depart" {
-  var rig = inbox_and_done()
+  var rig = Rig.of(two_stages, ignore: readme_and_checksums)
   rig.scan(List.filled(61, "README.txt a.csv|"))
   overview = rig.press("")
   expect overview.contains("│backlog 1││backlog 0│") and overview.starts_with("spoolmon 1 stuck")
@@ -27,7 +26,7 @@ test "a README that never moves isn't waiting or stuck, and doesn't depart" {
 }
 
 test "an open stage gives its own ignored files, as of its last good reading" {
-  var rig = inbox_and_done()
+  var rig = Rig.of(two_stages, ignore: readme_and_checksums)
   rig.scan(["a.md5|?", "a.md5 b.md5 c.md5|?", "?|?"])
   page = rig.press("1")
   expect page.contains("CAN'T READ") and page.contains("Ignored files, not counted: 3.")
@@ -37,7 +36,7 @@ test "an open stage gives its own ignored files, as of its last good reading" {
 const batch_with_checksum = ["|", "b1.csv b1.md5|", "b1.csv b1.md5|", "b1.csv b1.md5|", "|b1.json"]
 
 test "a checksum isn't an arrival, isn't found, and puts no journey in doubt" {
-  var rig = inbox_and_done()
+  var rig = Rig.of(two_stages, ignore: readme_and_checksums)
   rig.scan(batch_with_checksum)
   expect rig.press("1").contains("0 at the start, 1 arrived, 1 departed.")
   expect rig.known.stages[0].norm.recent == [6s]
@@ -54,7 +53,7 @@ test "a checksum isn't an arrival, isn't found, and puts no journey in doubt" {
 }
 
 test "without --ignore it's counted and brings a doubt, and no page speaks of ignored files" {
-  var rig = inbox_and_done(ignore: "")
+  var rig = Rig.of(two_stages)
   rig.scan(batch_with_checksum)
   expect rig.press("1").contains("0 at the start, 2 arrived, 2 departed.")
   expect rig.press("2\r").contains("? Ambiguous name. It may come from b1.csv or b1.md5.")
@@ -64,13 +63,13 @@ test "without --ignore it's counted and brings a doubt, and no page speaks of ig
 }
 
 test "Find says what it leaves out even before a scan, or if no file has matched" {
-  var rig = inbox_and_done()
+  var rig = Rig.of(two_stages, ignore: readme_and_checksums)
   if each(false, true) { rig.scan(["a.csv|"]) }
   expect rig.press("/").contains("Ignored files aren't searched.")
 }
 
 test "a batch that's renamed to a matching name leaves then, and arrives afresh if it's renamed back" {
-  var rig = inbox_and_done(ignore: "*.done")
+  var rig = Rig.of(two_stages, ignore: "*.done")
   rig.scan(["|"])
   rig.scan(List.filled(5, "b1.csv#1|"))
   rig.scan(["b1.csv.done#1|"])
@@ -89,7 +88,7 @@ test "a batch that's renamed to a matching name leaves then, and arrives afresh 
 }
 
 test "without --ignore, those renames leave it one file with one wait" {
-  var rig = inbox_and_done(ignore: "")
+  var rig = Rig.of(two_stages)
   rig.scan(["|"])
   for scan in ["b1.csv#1|", "b1.csv.done#1|", "b1.csv#1|"] { rig.scan(List.filled(5, scan)) }
   page = rig.press("1")
@@ -97,7 +96,7 @@ test "without --ignore, those renames leave it one file with one wait" {
 }
 
 test "a larger checksum that gets a deleted batch's inode doesn't get stuck" {
-  var rig = inbox_and_done(ignore: "*.md5")
+  var rig = Rig.of(two_stages, ignore: "*.md5")
   rig.scan(["|"])
   batch: (Text, FileFacts) = ("c.csv", FileFacts { ..file_numbered(1), size: 20 })
   checksum: (Text, FileFacts) = ("c.csv.md5", FileFacts { ..file_numbered(2), size: 33, inode: 1 })

@@ -1,16 +1,12 @@
 // Compares the journeys with a world that knows where each file really went.
 import ./journey_page
 import ./pipeline { Pipeline }
+import ./routes { may_include }
 import ./stage { Stage }
 import ./world { File, Round, World }
 
 // Where the monitor last saw a piece of work, and the journey that it's on there.
 data Sighting { stage: Size, name: Text, file: File, journey: JourneyId }
-
-// A doubt only gives the first few of its files' names.
-fn Doubt.may_include(self, name: Str) -> Bool {
-  @names.any(((other, _)) => other == name) or @count > @names.sum(((_, count)) => count)
-}
 
 fn compare_journeys(rounds: [Round]) {
   var real = World.new(is_orderly: true), known = Pipeline.new(List.filled(3, Stage.new(2s)))
@@ -44,7 +40,7 @@ fn compare_journeys(rounds: [Round]) {
 
         got_through.push(from)
         is_followed = from.journey == id and at > 0 and steps[at - 1].stage == from.stage
-        expect is_followed or (doubt is some(told) and told.may_include(from.name))
+        expect is_followed or (doubt is some(told) and may_include(told, from.name))
 
         // Doubting everything won't do.
         has_namesake =

@@ -2,9 +2,9 @@
 // worker's logs do. Then it checks what the journeys may and must say about them.
 import random
 import ./journeys { Journey, JourneyId, Step }
-import ./pairing { Doubt }
 import ./pipeline { Pipeline }
 import ./readings { FileFacts }
+import ./routes { may_include }
 import ./samples { file_numbered, listing_of }
 import ./stage { Stage }
 
@@ -121,12 +121,6 @@ test "a step or a doubt only links files with a stem in common" (seed: u64) {
       expect doubt.names.all(((name, _)) => watch.is_alike(name, id, journey.last_step().stage))
     }
   }
-}
-
-// A doubt only gives the first few of its files' names.
-fn may_include(doubt: Doubt, name: Str) -> Bool {
-  doubt.names.any(((other, _)) => other == name)
-    or doubt.count > doubt.names.sum(((_, count)) => count)
 }
 
 // An arrival may come from `count` of these files, which its doubt doesn't tell apart.

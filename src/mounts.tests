@@ -41,7 +41,8 @@ SwitchingLookups is FileInfo {
   forward forget_causes, are_new_files_private
 }
 
-type Rig {
+// The folder `in`, and a stage that watches it.
+type Mount {
   stopwatch: Stopwatch,
   is_mounted: Bool,
   folder: Folder = Folder.new("in"),
@@ -49,32 +50,32 @@ type Rig {
   departed: List<Text> = [],
 }
 
-fn Rig.new(is_mounted: Bool) -> Rig {
+fn Mount.new(is_mounted: Bool) -> Mount {
   for path in ["disk", "/tmp/bare"] { Fs.folders[path] = true }
   for name in ["a", "b"] { Fs.files["disk/{name}"] = [] }
-  var rig = Rig { stopwatch: Stopwatch.start(), is_mounted: not is_mounted }
-  rig.switch()
-  rig
+  var mount = Mount { stopwatch: Stopwatch.start(), is_mounted: not is_mounted }
+  mount.switch()
+  mount
 }
 
-fn Rig.prepare_switch(edit self) {
+fn Mount.prepare_switch(edit self) {
   @is_mounted = not @is_mounted
   target: Path = if @is_mounted { "disk" } else { "/tmp/bare" }
   file_details.make_symlink(target, "next")
 }
 
-fn Rig.switch(edit self) {
+fn Mount.switch(edit self) {
   @prepare_switch()
   switch_disks()
 }
 
-fn Rig.scan(edit self) {
+fn Mount.scan(edit self) {
   changes = @stage.observe(@folder.read(@stopwatch))
   for departure in changes.left { @departed.push(departure.name) }
   _ = tasks.sleep(2s)
 }
 
-fn Rig.switch_during_scan(edit self, turn: Int) {
+fn Mount.switch_during_scan(edit self, turn: Int) {
   @prepare_switch()
   with Turns = Countdown { left: turn }, FileInfo = SwitchingLookups {} {
     @scan()
@@ -83,35 +84,35 @@ fn Rig.switch_during_scan(edit self, turn: Int) {
 }
 
 test "the files on a disk that's mounted late weren't seen to arrive" {
-  var rig = Rig.new(is_mounted: false)
-  rig.scan()
-  rig.switch()
-  rig.scan()
-  expect rig.stage.files.map((_, stay) => stay.arrival) == [:after_gap, :after_gap]
+  var mount = Mount.new(is_mounted: false)
+  mount.scan()
+  mount.switch()
+  mount.scan()
+  expect mount.stage.files.map((_, stay) => stay.arrival) == [:after_gap, :after_gap]
 }
 
 test "a disk that's unmounted in the middle of a reading isn't emptied" {
-  var rig = Rig.new(is_mounted: true)
-  rig.scan()
-  rig.switch_during_scan(turn: 1)
-  rig.scan()
-  expect rig.stage.files.size == 2 and rig.stage.problem == "its disk has gone"
+  var mount = Mount.new(is_mounted: true)
+  mount.scan()
+  mount.switch_during_scan(turn: 1)
+  mount.scan()
+  expect mount.stage.files.size == 2 and mount.stage.problem == "its disk has gone"
 }
 
-fn Rig.stuck(self) -> Int { @stage.files.count((_, stay) => @stage.judge(stay).is_stuck) }
+fn Mount.stuck(self) -> Int { @stage.files.count((_, stay) => @stage.judge(stay).is_stuck) }
 
-fn Rig.counts(self) -> (Int, Int) { (@stage.arrivals, @stage.departures) }
+fn Mount.counts(self) -> (Int, Int) { (@stage.arrivals, @stage.departures) }
 
 test "a disk isn't emptied by being unmounted, even if its mount point holds a file" {
-  var rig = Rig.new(is_mounted: true)
+  var mount = Mount.new(is_mounted: true)
   for path in ["disk/c", "/tmp/bare/NOT_MOUNTED"] { Fs.files[path] = [] }
-  for _ in 0..3 { rig.scan() }
-  starts = rig.stage.files.map((name, stay) => (copy name, stay.first_seen))
+  for _ in 0..3 { mount.scan() }
+  starts = mount.stage.files.map((name, stay) => (copy name, stay.first_seen))
 
-  rig.switch()
+  mount.switch()
   for _ in 0..10 {
-    rig.scan()
-    expect rig.stage.problem is not none and rig.stuck() == 3 and rig.counts() == (0, 0)
+    mount.scan()
+    expect mount.stage.problem is not none and mount.stuck() == 3 and mount.counts() == (0, 0)
   }
 
   // It may come back under another number.
@@ -120,45 +121,45 @@ test "a disk isn't emptied by being unmounted, even if its mount point holds a f
   if is_renumbered { Fs.mount("disk") }
   expect (io.stat("disk")?.device != number) == is_renumbered
 
-  rig.switch()
-  rig.scan()
-  expect rig.stage.problem is none and rig.stuck() == 3 and rig.counts() == (0, 0)
-  expect rig.stage.files.map((name, stay) => (copy name, stay.first_seen)) == starts
+  mount.switch()
+  mount.scan()
+  expect mount.stage.problem is none and mount.stuck() == 3 and mount.counts() == (0, 0)
+  expect mount.stage.files.map((name, stay) => (copy name, stay.first_seen)) == starts
 }
 
 test "a disk that's mounted over a file is believed once something moves there" {
-  var rig = Rig.new(is_mounted: false)
+  var mount = Mount.new(is_mounted: false)
   Fs.files["/tmp/bare/NOT_MOUNTED"] = []
-  rig.scan()
-  rig.switch()
+  mount.scan()
+  mount.switch()
   for _ in 0..2 {
-    rig.scan()
-    expect rig.stage.problem == "on another disk" and rig.stage.files.keys() == ["NOT_MOUNTED"]
+    mount.scan()
+    expect mount.stage.problem == "on another disk" and mount.stage.files.keys() == ["NOT_MOUNTED"]
   }
 
   Fs.files["disk/c"] = []
-  rig.scan()
-  expect rig.stage.problem is none and rig.counts() == (3, 1)
-  expect rig.stage.files.map((_, stay) => stay.arrival) == [:after_gap, :after_gap, :after_gap]
+  mount.scan()
+  expect mount.stage.problem is none and mount.counts() == (3, 1)
+  expect mount.stage.files.map((_, stay) => stay.arrival) == [:after_gap, :after_gap, :after_gap]
 }
 
 test "ignored files still tell a folder's disk from its mount point" {
-  var rig = Rig.new(is_mounted: true)
+  var mount = Mount.new(is_mounted: true)
   ignore = each("a NOT_MOUNTED", "a b")
-  rig.stage = Stage.new(2s, ignore: patterns(ignore))
+  mount.stage = Stage.new(2s, ignore: patterns(ignore))
   Fs.files["/tmp/bare/NOT_MOUNTED"] = []
-  rig.scan()
-  before = (rig.stage.files.keys(), rig.stage.ignored.keys())
+  mount.scan()
+  before = (mount.stage.files.keys(), mount.stage.ignored.keys())
 
-  rig.switch()
-  for _ in 0..3 { rig.scan() }
-  expect rig.stage.problem == "on another disk" and rig.counts() == (0, 0)
-  expect (rig.stage.files.keys(), rig.stage.ignored.keys()) == before
+  mount.switch()
+  for _ in 0..3 { mount.scan() }
+  expect mount.stage.problem == "on another disk" and mount.counts() == (0, 0)
+  expect (mount.stage.files.keys(), mount.stage.ignored.keys()) == before
 
   Fs.mount("disk")  // It comes back under another number.
-  rig.switch()
-  rig.scan()
-  expect rig.stage.problem is none and rig.counts() == (0, 0)
+  mount.switch()
+  mount.scan()
+  expect mount.stage.problem is none and mount.counts() == (0, 0)
 }
 
 type Turn = Int where 0 <= it < 6
@@ -170,17 +171,17 @@ test "whenever its disk comes or goes, a folder shows no arrival or departure th
   has_marker: Bool,
   events: List<Event>,
 ) {
-  var rig = Rig.new(is_mounted), removed = 0
+  var mount = Mount.new(is_mounted), removed = 0
   if has_marker { Fs.files["/tmp/bare/NOT_MOUNTED"] = [] }
   var came: Map<Text, Duration> = Map.of_pairs([("a", -1h), ("b", -1h)])
   for event in events {
     match event {
-      :scan => rig.scan()
-      :switch => rig.switch()
-      :switch_during_scan(turn) => rig.switch_during_scan(turn)
+      :scan => mount.scan()
+      :switch => mount.switch()
+      :switch_during_scan(turn) => mount.switch_during_scan(turn)
       :add(name) => if not came.has("{name}") {
         Fs.files["disk/{name}"] = []
-        came["{name}"] = rig.stopwatch.elapsed()
+        came["{name}"] = mount.stopwatch.elapsed()
       }
       :remove(name) => if came.swap_remove("{name}") is not none {
         io.remove("disk/{name}", durable: false)
@@ -188,8 +189,8 @@ test "whenever its disk comes or goes, a folder shows no arrival or departure th
       }
     }
 
-    expect rig.stage.departures - rig.departed.count(name => name == "NOT_MOUNTED") <= removed
-    for name, stay in rig.stage.files {
+    expect mount.stage.departures - mount.departed.count(name => name == "NOT_MOUNTED") <= removed
+    for name, stay in mount.stage.files {
       if stay.arrival is :watched(absent_at) and came.get(name) is some(at) {
         expect at >= absent_at
       }
@@ -197,15 +198,15 @@ test "whenever its disk comes or goes, a folder shows no arrival or departure th
   }
 
   // Refusing every reading won't do. Once the disk is back, the folder is watched as before.
-  if not rig.is_mounted { rig.switch() }
-  if rig.stage.files.has("NOT_MOUNTED") { rig.scan() }  // so that d is seen to come
+  if not mount.is_mounted { mount.switch() }
+  if mount.stage.files.has("NOT_MOUNTED") { mount.scan() }  // so that d is seen to come
   for name in ["d", "e"] {
     Fs.files["disk/{name}"] = []
-    rig.scan()
+    mount.scan()
   }
 
-  expect rig.stage.files.keys().sorted() == came.keys().sorted() + ["d", "e"]
-  expect rig.stage.files["e"].arrival is :watched(_)
+  expect mount.stage.files.keys().sorted() == came.keys().sorted() + ["d", "e"]
+  expect mount.stage.files["e"].arrival is :watched(_)
 }
 
 table Volume | path: Str {
@@ -218,10 +219,10 @@ table Volume | path: Str {
 type Change = mount(Volume) | add_or_remove(Name) | replace(Name) | write(Name) | clutter | nothing
 
 test "a folder on another disk is believed just when README.md says" (changes: List<Change>) {
-  var rig = Rig.new(is_mounted: true)
+  var mount = Mount.new(is_mounted: true)
   for path in ["/tmp/bare/NOT_MOUNTED", "spare/c"] { Fs.files[path] = [] }
   Fs.mount("spare")
-  rig.scan()
+  mount.scan()
 
   var mounted = Volume.own, believed = Volume.own, has_moved = false
   for at, change in changes {
@@ -245,13 +246,13 @@ test "a folder on another disk is believed just when README.md says" (changes: L
       :nothing => {}
     }
 
-    known = rig.stage.files.keys().sorted()
+    known = mount.stage.files.keys().sorted()
     held = io.list_names("in").filter(name => name[0].is_letter())
     has_evidence = known.is_empty() or held.any(name => known.has(name)) or has_moved
     if not held.is_empty() and has_evidence { believed = mounted }
 
-    rig.scan()
-    expect (rig.stage.problem is none) == (believed == mounted)
-    expect rig.stage.files.keys().sorted() == if believed == mounted { held } else { known }
+    mount.scan()
+    expect (mount.stage.problem is none) == (believed == mounted)
+    expect mount.stage.files.keys().sorted() == if believed == mounted { held } else { known }
   }
 }

@@ -1,90 +1,72 @@
-import ./journeys { Journey }
 import ./names
 import ./pairing { Doubt }
 import ./readings { FileFacts }
+import ./routes { after_scans, doubt_of, journey_of, route_of }
 import ./samples { file_numbered, holding, play, play_at }
 import ./stuck { Verdict }
 
-fn after_scans(scans: [Str]) -> Pipeline {
-  var pipeline = Pipeline.new(List.filled(3, Stage.new(2s)))
-  play(edit pipeline, scans)
-  pipeline
-}
-
-fn Pipeline.journey(self, stage: Size, name: Str) -> Journey {
-  id = @journeys.id_at(stage, name) else panic("{name} isn't there")
-  @journeys.get(id) else panic("{name} has no journey")
-}
-
-fn Pipeline.route(self, stage: Size, name: Str) -> Text {
-  @journey(stage, name).steps.map(step => "{step.stage}:{step.name}").join(" ")
-}
-
-fn Pipeline.doubt(self, stage: Size, name: Str) -> Doubt? {
-  @journey(stage, name).last_step().maybe_from
-}
-
 test "a file is followed through changes of extension" {
   pipeline = after_scans(["||", "a.csv b.csv||", "b.csv|a.json|", "b.csv||a.json.gz"])
-  expect pipeline.route(2, "a.json.gz") == "0:a.csv 1:a.json 2:a.json.gz"
-  expect pipeline.route(0, "b.csv") == "0:b.csv"
+  expect route_of(pipeline, 2, "a.json.gz") == "0:a.csv 1:a.json 2:a.json.gz"
+  expect route_of(pipeline, 0, "b.csv") == "0:b.csv"
 }
 
 test "it may skip a stage, or spend a while in no folder" {
-  expect after_scans(["a.csv||", "||", "||", "||a.pdf"]).route(2, "a.pdf") == "0:a.csv 2:a.pdf"
+  expect route_of(after_scans(["a.csv||", "||", "||", "||a.pdf"]), 2, "a.pdf") == "0:a.csv 2:a.pdf"
 }
 
 test "it may arrive before the original is removed" {
   var pipeline = after_scans(["a.csv||", "a.csv|a.json|"])
-  expect pipeline.route(0, "a.csv") == "0:a.csv 1:a.json"
+  expect route_of(pipeline, 0, "a.csv") == "0:a.csv 1:a.json"
   play(edit pipeline, ["|a.json|"])
-  expect pipeline.journey(1, "a.json").steps.map(step => step.departure is none) == [false, true]
+  expect journey_of(pipeline, 1, "a.json").steps.map(step => step.departure is none)
+    == [false, true]
 }
 
 test "it's followed out of a folder that can't be read, which still lists it" {
   pipeline = after_scans(["a.csv||", "?|a.json|"])
-  expect pipeline.route(1, "a.json") == "0:a.csv 1:a.json"
+  expect route_of(pipeline, 1, "a.json") == "0:a.csv 1:a.json"
   expect pipeline.stages[0].files.has("a.csv")
 }
 
 test "namesakes that are there at the start aren't joined" {
-  expect after_scans(["a.csv|a.csv|"]).route(1, "a.csv") == "1:a.csv"
+  expect route_of(after_scans(["a.csv|a.csv|"]), 1, "a.csv") == "1:a.csv"
 }
 
 test "a name that's used again starts a new journey" {
   pipeline = after_scans(["a.csv||", "|a.csv|", "||a.csv", "a.csv||", "|a.csv|"])
-  expect pipeline.route(1, "a.csv") == "0:a.csv 1:a.csv"
+  expect route_of(pipeline, 1, "a.csv") == "0:a.csv 1:a.csv"
 }
 
 test "an ambiguous name is reported on both sides, and doesn't spoil the next file" {
   var pipeline = after_scans(["a.csv a.xml||"])
   source = pipeline.journeys.id_at(0, "a.xml") else panic("it's there")
   play(edit pipeline, ["|a.json|"])
-  expect pipeline.route(1, "a.json") == "1:a.json"
-  expect pipeline.doubt(1, "a.json") == Doubt { names: [("a.csv", 1), ("a.xml", 1)], count: 2 }
+  expect route_of(pipeline, 1, "a.json") == "1:a.json"
+  expect doubt_of(pipeline, 1, "a.json") == Doubt { names: [("a.csv", 1), ("a.xml", 1)], count: 2 }
   expect pipeline.journeys.get(source)?.maybe_to() == Doubt { names: [("a.json", 1)], count: 1 }
 
   play(edit pipeline, ["a.csv||", "|a.json|"])
-  expect pipeline.route(1, "a.json") == "0:a.csv 1:a.json"
+  expect route_of(pipeline, 1, "a.json") == "0:a.csv 1:a.json"
 }
 
 test "a file that's followed by the likelier of two sources says so" {
   pipeline = after_scans(["a.csv a.xml||", "a.xml|a.json|"])
-  expect pipeline.route(1, "a.json") == "0:a.csv 1:a.json"
-  expect pipeline.doubt(1, "a.json") == Doubt { names: [("a.xml", 1)], count: 1 }
+  expect route_of(pipeline, 1, "a.json") == "0:a.csv 1:a.json"
+  expect doubt_of(pipeline, 1, "a.json") == Doubt { names: [("a.xml", 1)], count: 1 }
 }
 
 test "so does the next, since the first may have been taken for it" {
   pipeline = after_scans(["a.csv a.xml||", "a.xml|a.json|", "|a.json a.pdf|"])
-  expect pipeline.route(1, "a.pdf") == "0:a.xml 1:a.pdf"
-  expect pipeline.doubt(1, "a.pdf") == Doubt { names: [("a.csv", 1)], count: 1 }
+  expect route_of(pipeline, 1, "a.pdf") == "0:a.xml 1:a.pdf"
+  expect doubt_of(pipeline, 1, "a.pdf") == Doubt { names: [("a.csv", 1)], count: 1 }
 }
 
 test "files whose trails ended in doubt may turn up for ten minutes" {
   var pipeline = after_scans(["a.csv a.xml||", "|a.json|"] + List.filled(299, "||"))
   play(edit pipeline, ["|a.pdf|", "|a.pdf a.txt|"])
-  expect pipeline.doubt(1, "a.pdf") == Doubt { names: [("a.csv", 1), ("a.xml", 1)], count: 2 }
-  expect pipeline.doubt(1, "a.txt") is none
+  expect doubt_of(pipeline, 1, "a.pdf") == Doubt { names: [("a.csv", 1), ("a.xml", 1)], count: 2 }
+  expect doubt_of(pipeline, 1, "a.txt") is none
 }
 
 test "one lost file doesn't put every later run in doubt" {
@@ -93,7 +75,7 @@ test "one lost file doesn't put every later run in doubt" {
     play(edit pipeline, ["export.csv||"])
     own = pipeline.journeys.id_at(0, "export.csv")
     play(edit pipeline, ["|export.json|"])
-    expect (pipeline.doubt(1, "export.json") is none) == (minute >= 12)
+    expect (doubt_of(pipeline, 1, "export.json") is none) == (minute >= 12)
     expect (pipeline.journeys.id_at(1, "export.json") == own) == (minute > 1)
     play(edit pipeline, List.filled(28, "||"))
   }
@@ -133,7 +115,7 @@ test "however runs go through, they're in doubt for ten minutes after a loss, an
     own = pipeline.journeys.id_at(0, "n.csv")
     for at in 1..scans.size { play_at(edit pipeline, began + 2s * at, scans[at]) }
 
-    steps = pipeline.journey(2, output).steps
+    steps = journey_of(pipeline, 2, output).steps
     is_in_doubt = steps.any(step => step.maybe_from is not none)
     ended = began + 2s * scans.size
     if run == 1 {
@@ -155,7 +137,7 @@ test "a doubt ends even if each run has a second output" {
   for minute in 1..=14 {
     play_at(edit pipeline, 1m * minute, "a.csv||")
     play_at(edit pipeline, 1m * minute + 2s, "|a.csv a.ok|")
-    expect (pipeline.doubt(1, "a.csv") is none) == (minute >= 12)
+    expect (doubt_of(pipeline, 1, "a.csv") is none) == (minute >= 12)
   }
 }
 
@@ -164,12 +146,12 @@ test "runs that share a folder stay in doubt, however long that goes on" {
   for minute in 1..=30 {
     play_at(edit pipeline, 1m * minute, "a.csv a.xml||")
     play_at(edit pipeline, 1m * minute + 2s, "{["a.csv", "a.xml"][minute % 2]}|a.json|")
-    expect pipeline.doubt(1, "a.json") is not none
+    expect doubt_of(pipeline, 1, "a.json") is not none
   }
 
   // The last of them may still turn up, so the next isn't sure, though it's alone.
   for at, scan in ["||", "a.txt||", "a.txt|a.json|"] { play_at(edit pipeline, 31m + 2s * at, scan) }
-  expect pipeline.doubt(1, "a.json") is not none
+  expect doubt_of(pipeline, 1, "a.json") is not none
 }
 
 test "a file whose doubt is over is still the source, if it has the exact name or no rival" {
@@ -177,21 +159,21 @@ test "a file whose doubt is over is still the source, if it has the exact name o
   (waiting, output) = each(("a.txt", "a.xml"), ("", "a.pdf"))
   play_at(edit pipeline, 11m, "{waiting}||")
   play_at(edit pipeline, 11m + 2s, "{waiting}|{output}|")
-  expect pipeline.route(1, output) == "0:a.xml 1:{output}"
+  expect route_of(pipeline, 1, output) == "0:a.xml 1:{output}"
 }
 
 test "an exact name leaves no doubt, unless two files have it" {
-  expect after_scans(["a.csv a.xml||", "a.xml|a.csv|"]).doubt(1, "a.csv") is none
-  expect after_scans(["a.csv|a.csv|", "a.csv||a.csv"]).doubt(2, "a.csv")
+  expect doubt_of(after_scans(["a.csv a.xml||", "a.xml|a.csv|"]), 1, "a.csv") is none
+  expect doubt_of(after_scans(["a.csv|a.csv|", "a.csv||a.csv"]), 2, "a.csv")
     == Doubt { names: [("a.csv", 1)], count: 1 }
 }
 
 test "a doubt names the files that have left first, and counts the rest" {
   pipeline = after_scans(["a.aa a.ab a.ac a.ad a.ae a.af||", "a.aa a.ab a.ac a.ad|a.json|"])
-  expect pipeline.doubt(1, "a.json")
+  expect doubt_of(pipeline, 1, "a.json")
     == Doubt { names: [("a.ae", 1), ("a.af", 1), ("a.aa", 1)], count: 6 }
   followed = after_scans(["a.aa a.ab a.ac a.ad a.ae||", "a.aa a.ab a.ac a.ad|a.json|"])
-  expect followed.doubt(1, "a.json")
+  expect doubt_of(followed, 1, "a.json")
     == Doubt { names: [("a.aa", 1), ("a.ab", 1), ("a.ac", 1)], count: 4 }
 }
 
@@ -204,7 +186,7 @@ test "a file whose extension changes where it is goes on waiting" {
   expect pipeline.stages[0].files["a.csv"].wait() == 2s
   expect pipeline.counts() == (1, 0)
   play(edit pipeline, ["|a.json|"])
-  expect pipeline.route(1, "a.json") == "0:a.csv 1:a.json"
+  expect route_of(pipeline, 1, "a.json") == "0:a.csv 1:a.json"
 }
 
 test "a file is followed whatever stands before the extension that changes" {
@@ -214,7 +196,7 @@ test "a file is followed whatever stands before the extension that changes" {
     ("a.csv.gz", "a.csv.gz.claimed"),
     ("a.docx", "a.docx.pdf"),
   )
-  expect after_scans(["{from}||", "|{to}|"]).route(1, to) == "0:{from} 1:{to}"
+  expect route_of(after_scans(["{from}||", "|{to}|"]), 1, to) == "0:{from} 1:{to}"
 
   var pipeline = after_scans(["||", "{from}#1||", "{to}#1||"])
   expect pipeline.counts() == (1, 0) and pipeline.stages[0].files[to].wait() == 2s
@@ -240,7 +222,8 @@ test "whichever extension is changed, added or dropped, a file keeps its wait an
   expect pipeline.counts() == (1, 0) and pipeline.stages[0].files[renamed].wait() == 2s
 
   play(edit pipeline, ["|{output}|"])
-  expect pipeline.route(1, output) == "0:{renamed} 1:{output}" and pipeline.doubt(1, output) is none
+  expect route_of(pipeline, 1, output) == "0:{renamed} 1:{output}"
+    and doubt_of(pipeline, 1, output) is none
 }
 
 fn has_unfamiliar_extra(endings: [Ending], others: [Ending]) -> Bool {
@@ -278,8 +261,8 @@ test "files that differ before their format stay apart, even if they move on tog
 ) {
   (eu, us) = ("orders.eu.{ending}", "orders.us.{ending}")
   pipeline = after_scans(["orders.eu.csv orders.us.csv||", "|{eu} {us}|"])
-  expect pipeline.route(1, eu) == "0:orders.eu.csv 1:{eu}" and pipeline.doubt(1, eu) is none
-  expect pipeline.route(1, us) == "0:orders.us.csv 1:{us}" and pipeline.doubt(1, us) is none
+  expect route_of(pipeline, 1, eu) == "0:orders.eu.csv 1:{eu}" and doubt_of(pipeline, 1, eu) is none
+  expect route_of(pipeline, 1, us) == "0:orders.us.csv 1:{us}" and doubt_of(pipeline, 1, us) is none
 
   // Nor does one take over the other's wait with its inode.
   var reused = after_scans(["||", "orders.eu.csv#1||", "{us}#1||"])
@@ -366,7 +349,7 @@ test "only old journeys of files that have gone are forgotten" {
   expect ids.map(id => pipeline.journeys.get(id) is not none) == [false, true, true]
 
   play(edit pipeline, ["c|a b|"])
-  expect pipeline.route(1, "a") == "1:a" and pipeline.route(1, "b") == "0:b 1:b"
+  expect route_of(pipeline, 1, "a") == "1:a" and route_of(pipeline, 1, "b") == "0:b 1:b"
 }
 
 table Name | file: Str {
@@ -391,7 +374,7 @@ test "every file has a journey that includes it, keeps one stem and goes forward
     pipeline.journeys.forget_old(24h, keep: 2)
     for at, stage in pipeline.stages {
       for name, _ in stage.files {
-        steps = pipeline.journey(at, name).steps
+        steps = journey_of(pipeline, at, name).steps
         expect steps.any(step => step.stage == at and step.name == name and step.departure is none)
         for order, step in steps {
           expect names.stem(step.name) == names.stem(name)

@@ -78,7 +78,7 @@ BusyLookups is FileInfo {
 
 // The folder `work`, and a monitor on it. Files are numbered from 0, and a file's size is its
 // number, so that it can be recognized under any name.
-type Rig {
+type WorkFolder {
   stopwatch: Stopwatch,
   folder: Folder = Folder.new("work"),
   known: Pipeline = Pipeline.new([Stage.new(2s)]),
@@ -86,13 +86,13 @@ type Rig {
   present: Map<Text, Int> = Map(),
 }
 
-fn Rig.new() -> Rig {
+fn WorkFolder.new() -> WorkFolder {
   for path in ["work", "elsewhere"] { Fs.folders[path] = true }
-  Rig { stopwatch: Stopwatch.start() }
+  WorkFolder { stopwatch: Stopwatch.start() }
 }
 
 // These three change the model at once, and return the move that does the same on the disk.
-fn Rig.add(edit self, name: Str) -> Move {
+fn WorkFolder.add(edit self, name: Str) -> Move {
   from: Path = "elsewhere/{@made}"
   io.save(from, List.filled(@made, u8(0)), durable: false)
   time = FileTime.from_seconds(@made)
@@ -103,18 +103,18 @@ fn Rig.add(edit self, name: Str) -> Move {
   Move { from, to: "work/{name}" }
 }
 
-fn Rig.remove(edit self, name: Str) -> Move {
+fn WorkFolder.remove(edit self, name: Str) -> Move {
   number = @present.swap_remove(name) else panic("{name} isn't there")
   Move { from: "work/{name}", to: "elsewhere/{number}" }
 }
 
-fn Rig.rename(edit self, from: Str, to: Str) -> Move {
+fn WorkFolder.rename(edit self, from: Str, to: Str) -> Move {
   @present[to] = @present.swap_remove(from) else panic("{from} isn't there")
   Move { from: "work/{from}", to: "work/{to}" }
 }
 
 // Any turns that the reading leaves are taken straight after it.
-fn Rig.scan(edit self, take turns: List<Move?>, disk: BusyDisk) {
+fn WorkFolder.scan(edit self, take turns: List<Move?>, disk: BusyDisk) {
   with Worker = Plan { turns }, Fs = disk, FileInfo = BusyLookups {} {
     reading = @folder.read(@stopwatch)
     @known.observe(@stopwatch.elapsed(), [reading])
@@ -128,7 +128,7 @@ fn Rig.scan(edit self, take turns: List<Move?>, disk: BusyDisk) {
 data Wait { first_seen: Duration, arrival: Arrival, journey: JourneyId? }
 
 // What the monitor shows, by each file's number.
-fn Rig.waits(self) -> Map<Int, Wait> {
+fn WorkFolder.waits(self) -> Map<Int, Wait> {
   var waits = Map<Int, Wait>()
   for name, stay in @known.stages[0].files {
     if waits.has(stay.facts.size) { panic("{name} is counted twice") }
@@ -140,47 +140,47 @@ fn Rig.waits(self) -> Map<Int, Wait> {
 }
 
 test "a file that's claimed at any point of the first reading was there at the start" {
-  var rig = Rig.new()
-  for name in ["a.csv", "b.csv", "c.csv"] { rig.add(name).make() }
+  var work = WorkFolder.new()
+  for name in ["a.csv", "b.csv", "c.csv"] { work.add(name).make() }
   disk = BusyDisk { lists_old_names: each(false, true), lists_new_names: each(false, true) }
   delay = each(0..8)
   var turns: List<Move?> = List.filled(delay, none)
-  turns.push(rig.rename("b.csv", "b.csv.working"))
-  rig.scan(turns, disk)
-  expect rig.waits().size == 3
+  turns.push(work.rename("b.csv", "b.csv.working"))
+  work.scan(turns, disk)
+  expect work.waits().size == 3
 
   // This shows that the worker has a turn at each lookup: b.csv's is the fourth call.
-  if delay == 3 { expect rig.known.stages[0].files.has("b.csv.working") }
+  if delay == 3 { expect work.known.stages[0].files.has("b.csv.working") }
 
-  rig.scan([], disk)
-  stage = rig.known.stages[0]
+  work.scan([], disk)
+  stage = work.known.stages[0]
   expect (stage.found_at_start, stage.arrivals, stage.departures) == (3, 0, 0)
   expect stage.files["b.csv.working"].arrival == :at_start
 }
 
 test "files that share a stem may be claimed during the same reading" {
-  var rig = Rig.new(), turns = List<Move?>()
+  var work = WorkFolder.new(), turns = List<Move?>()
   for name in ["x.aa", "x.ab"] {
-    rig.add(name).make()
+    work.add(name).make()
     turns.grow_by(each(0..7), none)
-    turns.push(rig.rename(name, "{name}.working"))
+    turns.push(work.rename(name, "{name}.working"))
   }
 
   disk = BusyDisk { lists_old_names: each(false, true), lists_new_names: each(false, true) }
-  rig.scan(turns, disk)
-  expect rig.waits().size == 2
+  work.scan(turns, disk)
+  expect work.waits().size == 2
 }
 
 test "a copy that replaces a file starts a new wait, even with the same size and time" {
-  var rig = Rig.new()
+  var work = WorkFolder.new()
   disk = BusyDisk { lists_old_names: true, lists_new_names: true }
-  rig.add("a.csv").make()
-  rig.scan([], disk)
+  work.add("a.csv").make()
+  work.scan([], disk)
 
   file_details.copy_with_times("work/a.csv", "elsewhere/copy", durable: false)
   Move { from: "elsewhere/copy", to: "work/a.csv" }.make()
-  rig.scan([], disk)
-  stage = rig.known.stages[0]
+  work.scan([], disk)
+  stage = work.known.stages[0]
   expect (stage.arrivals, stage.departures) == (1, 1) and stage.files["a.csv"].wait() == 0s
 }
 
@@ -201,7 +201,7 @@ type Action = add(Ending) | remove(Slot) | rename(Slot, Ending)
 data Round { before: List<(Stem, Action)>, during: List<(Delay, Stem, Action)>, disk: BusyDisk }
 
 // A slot chooses among the stem's files. A rename replaces any file that's in its way.
-fn Rig.act(edit self, stem: Stem, action: Action) -> Move? {
+fn WorkFolder.act(edit self, stem: Stem, action: Action) -> Move? {
   held = Ending.all.map(ending => "{stem}.{ending.text}").filter(name => @present.has(name))
   match action {
     :add(ending) => @add("{stem}.{ending.text}")
@@ -211,8 +211,8 @@ fn Rig.act(edit self, stem: Stem, action: Action) -> Move? {
 }
 
 test "whenever a file is renamed, it's one file with one wait" (rounds: List<Round>) {
-  var rig = Rig.new(), seen = Map<Int, Wait>()
-  for name in ["a.csv", "b.csv", "b.json", "c.csv"] { rig.add(name).make() }
+  var work = WorkFolder.new(), seen = Map<Int, Wait>()
+  for name in ["a.csv", "b.csv", "b.json", "c.csv"] { work.add(name).make() }
   quiet = Round {
     before: [],
     during: [],
@@ -221,24 +221,24 @@ test "whenever a file is renamed, it's one file with one wait" (rounds: List<Rou
 
   for round in rounds + [quiet] {
     for (stem, action) in round.before {
-      if rig.act(stem, action) is some(move) { move.make() }
+      if work.act(stem, action) is some(move) { move.make() }
     }
 
     // A stem changes once at most during a reading, which is the limit that README.md gives.
-    (at_start, made_before) = (Set.of(rig.present.values()), rig.made)
+    (at_start, made_before) = (Set.of(work.present.values()), work.made)
     var turns = List<Move?>(), changed = Set<Stem>()
     for (delay, stem, action) in round.during {
       if changed.has(stem) { continue }
       changed.add(stem)
       turns.grow_by(delay, none)
-      turns.push(rig.act(stem, action))
+      turns.push(work.act(stem, action))
     }
 
-    rig.scan(turns, round.disk)
+    work.scan(turns, round.disk)
 
     // A file that was there all through the reading is shown, and one that had left isn't.
-    shown = rig.waits()
-    expect rig.present.all((_, number) => shown.has(number) or not at_start.has(number))
+    shown = work.waits()
+    expect work.present.all((_, number) => shown.has(number) or not at_start.has(number))
     expect shown.all((number, _) => at_start.has(number) or number >= made_before)
 
     // Each keeps what it had when it was first shown, and no other file has had that.
@@ -246,11 +246,11 @@ test "whenever a file is renamed, it's one file with one wait" (rounds: List<Rou
     expect Set.of(seen.filter_map((_, wait) => wait.journey)).size == seen.size
 
     // Each is counted once as it comes, and once as it goes.
-    stage = rig.known.stages[0]
+    stage = work.known.stages[0]
     gone = seen.filter_map((number, wait) => if shown.has(number) { none } else { wait.arrival })
     expect stage.found_at_start + stage.arrivals == seen.size and stage.departures == gone.size
     expect stage.norm.recent.size == min(gone.count(arrival => arrival is :watched(_)), 200)
   }
 
-  expect rig.known.stages[0].files.keys().sorted() == rig.present.keys().sorted()
+  expect work.known.stages[0].files.keys().sorted() == work.present.keys().sorted()
 }

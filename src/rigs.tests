@@ -24,6 +24,14 @@ pub fn Rig.new(scans: [Str], size: (Int, Int) = (80, 24)) -> Rig {
   rig
 }
 
+// Two stages, which were empty at the first scan, on a screen that's wide enough for any doubt.
+pub fn inbox_and_done(scans: [Str]) -> Rig {
+  var rig = Rig.of([("inbox", none), ("done", none)], size: (120, 30))
+  rig.scan(["|"])
+  rig.scan(scans)
+  rig
+}
+
 // The scans are written as for `samples.readings_of`.
 pub fn Rig.scan(edit self, scans: [Str]) {
   for each_scan in scans { @scan_at(2s * @known.scans, each_scan) }
@@ -46,6 +54,30 @@ pub fn Rig.press(edit self, keys: Str) -> Text {
   @app = app
   @highlighted = ui.highlighted_text(frame)
   frame.text().lines().map(line => line.words().list().join(" ")).join("\n")
+}
+
+// The rows of Find's table, as they're drawn.
+pub fn rows_of(screen: Str) -> List<Text> {
+  (_, some(table)) = screen.cut_text("name stage wait state │\n") else return []
+  table.lines()
+    .filter(line => line.starts_with("│"))
+    .map(line => copy line.trim_prefix("│").trim_suffix("│").trim())
+    .filter(line => not line.is_empty())
+}
+
+// The rows that Find lists for the text, each with just its mark, its name and its stage.
+pub fn Rig.found(edit self, text: Str) -> List<Text> {
+  screen = @press("/{text}\r")
+  _ = @press(escape)
+  rows_of(screen)
+    .map(row => row.words().list()[..if row.starts_with("? ") { 4 } else { 3 }].join(" "))
+}
+
+// The page of the journey in that row of Find's.
+pub fn Rig.journey(edit self, text: Str, row: Size = 0) -> Text {
+  page = @press("/{text}\r{down.repeat(row)}\r")
+  for _ in 0..2 { _ = @press(escape) }
+  page
 }
 
 pub const left = "\x1b[D"
