@@ -1,256 +1,194 @@
-// Workers change a folder at any moment, even while it's being read. These tests compare the
-// monitor with a model that knows which file is which.
-import file_details
-import io
-import system { At, FakeDisk, FileTime, FolderEntry }
-import tasks
-import unix { FakeProcess, Process }
-import ./folder { Folder }
-import ./journeys { JourneyId }
+// A file that's renamed within its folder is one file, and no other is taken for it. These renames
+// come between two readings, and renames_while_reading.tests has those that come during one.
+import ./names
 import ./pipeline { Pipeline }
-import ./stage { Arrival, Stage }
-import ./stopwatch { Stopwatch }
+import ./readings { FileFacts }
+import ./routes { after_scans, doubt_of, route_of }
+import ./samples { counts, file_numbered, holding, listed, play, stage_after, written_later }
+import ./stage { Stage }
+import ./stuck { Verdict }
 
-with Fs, Disk, FileInfo, FileControl = FakeDisk.new(), Process = FakeProcess.new()
+fn Pipeline.verdict(self, name: Str) -> Verdict { @stages[0].judge(@stages[0].files[name]) }
 
-type Move { from: Path, to: Path }
-
-fn Move.make(self) {
-  if Fs.rename(:path(@from), :path(@to)) is not :done { panic("can't move {@from}") }
+test "a file whose extension changes where it is goes on waiting" {
+  var pipeline = after_scans(["||", "a.csv.part#1||", "a.csv#1||"])
+  expect pipeline.stages[0].files["a.csv"].wait() == 2s
+  expect counts(pipeline.stages[0]) == (0, 1, 0)
+  play(edit pipeline, ["|a.json|"])
+  expect route_of(pipeline, 1, "a.json") == "0:a.csv 1:a.json"
 }
 
-// What a worker does during each of the monitor's next calls on the disk, if anything.
-type Plan { turns: List<Move?> }
+test "a file is followed whatever stands before the extension that changes" {
+  (from, to) = each(
+    ("orders.eu.csv", "orders.eu.zip"),
+    ("orders.eu.tmp", "orders.eu.csv"),
+    ("a.csv.gz", "a.csv.gz.claimed"),
+    ("a.docx", "a.docx.pdf"),
+  )
+  expect route_of(after_scans(["{from}||", "|{to}|"]), 1, to) == "0:{from} 1:{to}"
 
-shared port Worker = Plan { has_turn, take_turn }
-
-fn Plan.has_turn(self) -> Bool { not @turns.is_empty() }
-
-fn Plan.take_turn(edit self) -> Move? {
-  if @has_turn() { @turns.remove(0) } else { none }
+  var pipeline = after_scans(["||", "{from}#1||", "{to}#1||"])
+  expect counts(pipeline.stages[0]) == (0, 1, 0) and pipeline.stages[0].files[to].wait() == 2s
 }
 
-fn let_worker_act() {
-  if Worker.take_turn() is some(move) { move.make() }
+// Formats and marks that the monitor knows, and words that it doesn't.
+type Ending = csv | pdf | gz | tmp | working | log | claimed | eu | mp4
+
+fn name_of(middle: [Ending], last: Ending?) -> Text {
+  "n" + middle.map(part => ".{part}").join("") + (last.map(part => ".{part}") else "")
 }
 
-// A real disk gives out a folder's names a few at a time, so a list may or may not have a name that
-// goes or comes meanwhile. Each name is looked up later still.
-type BusyDisk { lists_old_names: Bool, lists_new_names: Bool }
+test "whichever extension is changed, added or dropped, a file keeps its wait and its journey" (
+  middle: List<Ending>,
+  before: Ending?,
+  after: Ending?,
+  next: Ending?,
+) {
+  (first, renamed, output) =
+    (name_of(middle, before), name_of(middle, after), name_of(middle, next))
 
-BusyDisk is Fs {
-  fn list(self, at: At) -> Fs.list {
-    :ok(before) = Fs.list(at) else panic("the folder is there")
-    let_worker_act()
-    :ok(after) = Fs.list(at) else panic("the folder is there")
-    kept = before.filter(name => after.has(name) or @lists_old_names)
-    added = after.filter(name => not before.has(name) and @lists_new_names)
-    :ok((kept + added).sorted())
+  var pipeline = after_scans(["||", "{first}#1||", "{renamed}#1||"])
+  expect counts(pipeline.stages[0]) == (0, 1, 0) and pipeline.stages[0].files[renamed].wait() == 2s
+
+  play(edit pipeline, ["|{output}|"])
+  expect route_of(pipeline, 1, output) == "0:{renamed} 1:{output}"
+    and doubt_of(pipeline, 1, output) is none
+}
+
+fn has_unfamiliar_extra(endings: [Ending], others: [Ending]) -> Bool {
+  [Ending.log, :claimed, :eu, :mp4].any(word => {
+    endings.count(ending => ending == word) > others.count(ending => ending == word)
+  })
+}
+
+test "names that each have an unfamiliar ending of their own are one file only with one time" (
+  middle: List<Ending>,
+  is_packed: (Bool, Bool),
+  before: Ending?,
+  after: Ending?,
+  is_written: Bool,
+) {
+  var first = copy middle, second = copy middle
+  if before is some(ending) { first.push(ending) }
+  if after is some(ending) { second.push(ending) }
+  if is_packed.0 { first.push(:gz) }
+  if is_packed.1 { second.push(:gz) }
+  (from, to) = (name_of(first, none), name_of(second, none))
+
+  var pipeline = after_scans(["||", "{from}#1||"])
+  facts = FileFacts { ..file_numbered(if is_written { 2 } else { 1 }), inode: 1 }
+  pipeline.observe(4s, [holding(4s, [(to, facts)]), none, none])
+
+  may_differ = has_unfamiliar_extra(first, second) and has_unfamiliar_extra(second, first)
+  is_one_file = names.share_a_stem(from, to) and not (is_written and may_differ)
+  expect counts(pipeline.stages[0]) == if is_one_file { (0, 1, 0) } else { (0, 2, 1) }
+  expect pipeline.stages[0].files[to].wait() == if is_one_file { 2s } else { 0s }
+}
+
+test "files that differ before their format stay apart, even if they move on together" (
+  ending: Ending,
+) {
+  (eu, us) = ("orders.eu.{ending}", "orders.us.{ending}")
+  pipeline = after_scans(["orders.eu.csv orders.us.csv||", "|{eu} {us}|"])
+  expect route_of(pipeline, 1, eu) == "0:orders.eu.csv 1:{eu}" and doubt_of(pipeline, 1, eu) is none
+  expect route_of(pipeline, 1, us) == "0:orders.us.csv 1:{us}" and doubt_of(pipeline, 1, us) is none
+
+  // Nor does one take over the other's wait with its inode.
+  var reused = after_scans(["||", "orders.eu.csv#1||", "{us}#1||"])
+  expect counts(reused.stages[0]) == (0, 2, 1)
+}
+
+test "another file with the same stem, or the same inode, isn't a rename" {
+  var pipeline = after_scans(["||", "a.csv#1||", "a.xml#2||"])
+  expect counts(pipeline.stages[0]) == (0, 2, 1) and pipeline.stages[0].files["a.xml"].wait() == 0s
+  play(edit pipeline, ["b.xml#2||"])
+  expect counts(pipeline.stages[0]) == (0, 3, 2)
+}
+
+test "a renamed file goes on waiting when a new one takes its old name" {
+  var pipeline = after_scans(["||", "a.csv#1||"])
+  journey = pipeline.journeys.id_at(0, "a.csv")
+  play(edit pipeline, ["a.csv#2 a.csv.working#1||"])
+  files = pipeline.stages[0].files
+  expect files["a.csv.working"].wait() == 2s and files["a.csv"].wait() == 0s
+  expect counts(pipeline.stages[0]) == (0, 2, 0)
+    and pipeline.journeys.id_at(0, "a.csv.working") == journey
+}
+
+test "a renamed file goes on waiting when it takes the name of one that has left" {
+  var pipeline = after_scans(["||", "a.csv.working#1||", "a.csv#2 a.csv.working#1||"])
+  journey = pipeline.journeys.id_at(0, "a.csv")
+  play(edit pipeline, ["a.csv.working#2||"])
+  expect pipeline.stages[0].files["a.csv.working"].wait() == 2s
+  expect counts(pipeline.stages[0]) == (0, 2, 1)
+    and pipeline.journeys.id_at(0, "a.csv.working") == journey
+  expect pipeline.stages[0].norm.recent == [4s]
+}
+
+test "a new file that gets a departed one's inode doesn't get its wait, if a name is reused" {
+  var pipeline = after_scans(["||", "a.csv#2 a.csv.working#1||"])
+  reused = FileFacts { ..file_numbered(3), inode: 1 }
+  reading = holding(4s, [("a.csv", reused), ("a.csv.working", file_numbered(2))])
+  pipeline.observe(4s, [reading, none, none])
+  stage = pipeline.stages[0]
+  expect stage.files["a.csv"].wait() == 0s and stage.files["a.csv.working"].wait() == 2s
+  expect counts(stage) == (0, 3, 1)
+}
+
+test "a new file doesn't get the wait of one that was seen to leave, even with its inode" {
+  var pipeline = after_scans(["||"])
+  for _ in 0..10 { play(edit pipeline, ["a.csv#1||"]) }
+  for _ in 0..each(1, 5) {
+    play(edit pipeline, ["||"])
+    expect pipeline.stages[0].files.is_empty() and counts(pipeline.stages[0]) == (0, 1, 1)
   }
 
-  fn stat_path(self, at: At) -> Fs.stat_path {
-    let_worker_act()
-    Fs.stat_path(at)
-  }
-
-  fn list_with_stat(self, at: At) -> Fs.list_with_stat {
-    :ok(names) = @list(at) else panic("the folder is there")
-    :ok(names.filter_map(name => {
-      if @stat_path(:path("work/{name}")) is :ok(stat) { FolderEntry { name, stat } } else { none }
-    }))
-  }
-
-  forward begin, read, write, prefetch, mkdir, mkdir_above, rename, remove
+  play(edit pipeline, ["a.csv.working#1||"])
+  expect counts(pipeline.stages[0]) == (0, 2, 1)
+    and pipeline.stages[0].files["a.csv.working"].wait() == 0s
+  expect pipeline.stages[0].norm.recent == [20s]
 }
 
-type BusyLookups {}
-
-BusyLookups is FileInfo {
-  fn stat(self, at: At, follow: Bool) -> FileInfo.stat {
-    let_worker_act()
-    FileInfo.stat(at, follow)
-  }
-
-  forward stat_of, id_of, open_parent, read_folder, read_names, read_link_in, disk_space
-  forward get_attribute, read_attributes, check_access, has_writer_in, real_path_of, take_cause
-  forward forget_causes, are_new_files_private
+test "a file that's renamed while its folder can't be read is stuck throughout" {
+  var pipeline = Pipeline.new(List.filled(3, Stage.new(2s, limit: 3s)))
+  play(edit pipeline, ["||"])
+  for _ in 0..3 { play(edit pipeline, ["a.csv#1||"]) }
+  expect pipeline.verdict("a.csv") == :over_limit
+  play(edit pipeline, ["?||", "?||"])
+  expect pipeline.verdict("a.csv") == :over_limit
+  play(edit pipeline, ["a.csv.working#1||"])
+  expect pipeline.verdict("a.csv.working") == :over_limit
+    and counts(pipeline.stages[0]) == (0, 1, 0)
 }
 
-// The folder `work`, and a monitor on it. Files are numbered from 0, and a file's size is its
-// number, so that it can be recognized under any name.
-type WorkFolder {
-  stopwatch: Stopwatch,
-  folder: Folder = Folder.new("work"),
-  known: Pipeline = Pipeline.new([Stage.new(2s)]),
-  made: Int = 0,
-  present: Map<Text, Int> = Map(),
+test "hard links are files of their own, and each may be renamed" {
+  var pipeline = after_scans([
+    "||",
+    "a.csv#1||",
+    "a.csv#1 a.xml#1 b.csv#1||",
+    "a.csv.working#1 a.xml.working#1 b.csv.working#1||",
+  ])
+  expect counts(pipeline.stages[0]) == (0, 3, 0)
+  expect pipeline.stages[0].files.map((_, stay) => stay.wait()) == [4s, 2s, 2s]
 }
 
-fn WorkFolder.new() -> WorkFolder {
-  for path in ["work", "elsewhere"] { Fs.folders[path] = true }
-  WorkFolder { stopwatch: Stopwatch.start() }
+test "a new file with a deleted one's inode isn't stuck, if their unfamiliar endings differ" {
+  (deleted, made) = each(("invoice.acme.zip", "invoice.bigco.zip"), ("report.mon", "report.tue"))
+  var stage = Stage.new(2s, limit: 3s)
+  _ = stage.observe(listed(0s, ""))
+  for at in [2s, 4s, 6s] { _ = stage.observe(listed(at, "{deleted}#1")) }
+
+  expect stage.judge(stage.files[deleted]) == :over_limit
+  _ = stage.observe(holding(8s, [(made, written_later(1))]))
+  expect counts(stage) == (0, 2, 1) and stage.judge(stage.files[made]) == :fine
 }
 
-// These three change the model at once, and return the move that does the same on the disk.
-fn WorkFolder.add(edit self, name: Str) -> Move {
-  from: Path = "elsewhere/{@made}"
-  io.save(from, List.filled(@made, u8(0)), durable: false)
-  time = FileTime.from_seconds(@made)
-  file_details.set_times(from, modified: time, accessed: time)
-  file_details.make_hard_link(from, "elsewhere/{@made}.kept")  // so that its inode is never reused
-  @present[name] = @made
-  @made += 1
-  Move { from, to: "work/{name}" }
-}
-
-fn WorkFolder.remove(edit self, name: Str) -> Move {
-  number = @present.swap_remove(name) else panic("{name} isn't there")
-  Move { from: "work/{name}", to: "elsewhere/{number}" }
-}
-
-fn WorkFolder.rename(edit self, from: Str, to: Str) -> Move {
-  @present[to] = @present.swap_remove(from) else panic("{from} isn't there")
-  Move { from: "work/{from}", to: "work/{to}" }
-}
-
-// Any turns that the reading leaves are taken straight after it.
-fn WorkFolder.scan(edit self, take turns: List<Move?>, disk: BusyDisk) {
-  with Worker = Plan { turns }, Fs = disk, FileInfo = BusyLookups {} {
-    reading = @folder.read(@stopwatch)
-    @known.observe(@stopwatch.elapsed(), [reading])
-    while Worker.has_turn() { let_worker_act() }
-  }
-
-  _ = tasks.sleep(2s)
-}
-
-// All that a file has to keep for as long as it's in the folder.
-data Wait { first_seen: Duration, arrival: Arrival, journey: JourneyId? }
-
-// What the monitor shows, by each file's number.
-fn WorkFolder.waits(self) -> Map<Int, Wait> {
-  var waits = Map<Int, Wait>()
-  for name, stay in @known.stages[0].files {
-    if waits.has(stay.facts.size) { panic("{name} is counted twice") }
-    journey = @known.journeys.id_at(0, name)
-    waits[stay.facts.size] = Wait { first_seen: stay.first_seen, arrival: stay.arrival, journey }
-  }
-
-  waits
-}
-
-test "a file that's claimed at any point of the first reading was there at the start" {
-  var work = WorkFolder.new()
-  for name in ["a.csv", "b.csv", "c.csv"] { work.add(name).make() }
-  disk = BusyDisk { lists_old_names: each(false, true), lists_new_names: each(false, true) }
-  delay = each(0..8)
-  var turns: List<Move?> = List.filled(delay, none)
-  turns.push(work.rename("b.csv", "b.csv.working"))
-  work.scan(turns, disk)
-  expect work.waits().size == 3
-
-  // This shows that the worker has a turn at each lookup: b.csv's is the fourth call.
-  if delay == 3 { expect work.known.stages[0].files.has("b.csv.working") }
-
-  work.scan([], disk)
-  stage = work.known.stages[0]
-  expect (stage.found_at_start, stage.arrivals, stage.departures) == (3, 0, 0)
-  expect stage.files["b.csv.working"].arrival == :at_start
-}
-
-test "files that share a stem may be claimed during the same reading" {
-  var work = WorkFolder.new(), turns = List<Move?>()
-  for name in ["x.aa", "x.ab"] {
-    work.add(name).make()
-    turns.grow_by(each(0..7), none)
-    turns.push(work.rename(name, "{name}.working"))
-  }
-
-  disk = BusyDisk { lists_old_names: each(false, true), lists_new_names: each(false, true) }
-  work.scan(turns, disk)
-  expect work.waits().size == 2
-}
-
-test "a copy that replaces a file starts a new wait, even with the same size and time" {
-  var work = WorkFolder.new()
-  disk = BusyDisk { lists_old_names: true, lists_new_names: true }
-  work.add("a.csv").make()
-  work.scan([], disk)
-
-  file_details.copy_with_times("work/a.csv", "elsewhere/copy", durable: false)
-  Move { from: "elsewhere/copy", to: "work/a.csv" }.make()
-  work.scan([], disk)
-  stage = work.known.stages[0]
-  expect (stage.arrivals, stage.departures) == (1, 1) and stage.files["a.csv"].wait() == 0s
-}
-
-// There are few names, so that files often take one that another has had.
-type Stem = a | b | c
-
-table Ending | text: Str {
-  csv        | "csv"
-  working    | "csv.working"
-  json       | "json"
-}
-
-type Slot = Int where 0 <= it < 3
-type Delay = Int where 0 <= it < 7
-type Action = add(Ending) | remove(Slot) | rename(Slot, Ending)
-
-// What happens before a reading, and then during it, each after a delay of so many calls.
-data Round { before: List<(Stem, Action)>, during: List<(Delay, Stem, Action)>, disk: BusyDisk }
-
-// A slot chooses among the stem's files. A rename replaces any file that's in its way.
-fn WorkFolder.act(edit self, stem: Stem, action: Action) -> Move? {
-  held = Ending.all.map(ending => "{stem}.{ending.text}").filter(name => @present.has(name))
-  match action {
-    :add(ending) => @add("{stem}.{ending.text}")
-    :remove(slot) => @remove(try held.get(slot))
-    :rename(slot, ending) => @rename(try held.get(slot), "{stem}.{ending.text}")
-  }
-}
-
-test "whenever a file is renamed, it's one file with one wait" (rounds: List<Round>) {
-  var work = WorkFolder.new(), seen = Map<Int, Wait>()
-  for name in ["a.csv", "b.csv", "b.json", "c.csv"] { work.add(name).make() }
-  quiet = Round {
-    before: [],
-    during: [],
-    disk: BusyDisk { lists_old_names: true, lists_new_names: true },
-  }
-
-  for round in rounds + [quiet] {
-    for (stem, action) in round.before {
-      if work.act(stem, action) is some(move) { move.make() }
-    }
-
-    // A stem changes once at most during a reading, which is the limit that README.md gives.
-    (at_start, made_before) = (Set.of(work.present.values()), work.made)
-    var turns = List<Move?>(), changed = Set<Stem>()
-    for (delay, stem, action) in round.during {
-      if changed.has(stem) { continue }
-      changed.add(stem)
-      turns.grow_by(delay, none)
-      turns.push(work.act(stem, action))
-    }
-
-    work.scan(turns, round.disk)
-
-    // A file that was there all through the reading is shown, and one that had left isn't.
-    shown = work.waits()
-    expect work.present.all((_, number) => shown.has(number) or not at_start.has(number))
-    expect shown.all((number, _) => at_start.has(number) or number >= made_before)
-
-    // Each keeps what it had when it was first shown, and no other file has had that.
-    for number, wait in shown { expect seen.get_or_insert(number, wait) == wait }
-    expect Set.of(seen.filter_map((_, wait) => wait.journey)).size == seen.size
-
-    // Each is counted once as it comes, and once as it goes.
-    stage = work.known.stages[0]
-    gone = seen.filter_map((number, wait) => if shown.has(number) { none } else { wait.arrival })
-    expect stage.found_at_start + stage.arrivals == seen.size and stage.departures == gone.size
-    expect stage.norm.recent.size == min(gone.count(arrival => arrival is :watched(_)), 200)
-  }
-
-  expect work.known.stages[0].files.keys().sorted() == work.present.keys().sorted()
+test "such a rename keeps the wait if the file isn't written to, and any other even if it is" {
+  after: List<(Text, FileFacts)> = [
+    ("a.cur", file_numbered(1)),
+    ("b.csv", written_later(2)),
+    ("c.log.claimed", written_later(3)),
+  ]
+  stage = stage_after([listed(0s, "a.new#1 b.csv.part#2 c.log#3"), holding(2s, after)])
+  expect counts(stage) == (3, 0, 0) and stage.files.all((_, stay) => stay.wait() == 2s)
 }

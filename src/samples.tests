@@ -1,13 +1,17 @@
-// Readings for tests to feed to the monitor.
+// Readings for tests to feed to a stage or a pipeline.
 import system { FileTime }
 import ./pattern { WholePattern }
 import ./pipeline { Pipeline }
 import ./readings { FileFacts, Listing, Reading }
+import ./stage { Stage }
 
 pub fn file_numbered(number: Int) -> FileFacts {
   made = FileTime.from_seconds(number)
   FileFacts { size: 100, inode: number, modified: made, changed: made }
 }
+
+// The file with this inode, or another that has been given it, as written to later.
+pub fn written_later(inode: Int) -> FileFacts { FileFacts { ..file_numbered(inode + 100), inode } }
 
 pub fn listing_of(at: Duration, take files: Map<Text, FileFacts>) -> Reading {
   :listed(Listing { files, started: at, ended: at })
@@ -54,4 +58,15 @@ pub fn play(edit known: Pipeline, scans: [Str]) {
 
 pub fn play_at(edit known: Pipeline, now: Duration, scan: Str) {
   known.observe(now, readings_of(now, scan))
+}
+
+pub fn stage_after(seen: [Reading], ignore: Str = "") -> Stage {
+  var stage = Stage.new(2s, ignore: patterns(ignore))
+  for reading in seen { _ = stage.observe(reading) }
+  stage
+}
+
+// The files that were there at the start, the arrivals and the departures.
+pub fn counts(stage: Stage) -> (Int, Int, Int) {
+  (stage.found_at_start, stage.arrivals, stage.departures)
 }

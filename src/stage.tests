@@ -1,29 +1,21 @@
-import ./samples { denied, file_numbered, holding, listed, patterns }
-
-fn stage_after(seen: [Reading], ignore: Str = "") -> Stage {
-  var stage = Stage.new(2s, ignore: patterns(ignore))
-  for reading in seen { _ = stage.observe(reading) }
-  stage
-}
-
-fn Stage.counts(self) -> (Int, Int, Int) { (@found_at_start, @arrivals, @departures) }
+import ./samples { counts, denied, file_numbered, holding, listed, stage_after, written_later }
 
 test "files that are there at the start aren't arrivals, and wait from when they're seen" {
   stage = stage_after([listed(0s, "a b"), listed(2s, "a c"), listed(4s, "a c")])
-  expect stage.counts() == (2, 1, 1)
+  expect counts(stage) == (2, 1, 1)
   expect stage.files["a"].arrival == :at_start and stage.files["a"].wait() == 4s
   expect stage.files["c"].arrival == :watched(0s) and stage.files["c"].wait() == 2s
 }
 
 test "a folder that's first read late starts then" {
   stage = stage_after([denied(), listed(60s, "a")])
-  expect stage.counts() == (1, 0, 0)
+  expect counts(stage) == (1, 0, 0)
   expect stage.files["a"].arrival == :at_start and stage.files["a"].wait() == 0s
 }
 
 test "an unreadable folder keeps its files, and what changed meanwhile is marked" {
   var stage = stage_after([listed(0s, "a b"), listed(2s, "a b"), denied()])
-  expect stage.counts() == (2, 0, 0) and stage.files["a"].wait() == 2s
+  expect counts(stage) == (2, 0, 0) and stage.files["a"].wait() == 2s
 
   changes = stage.observe(listed(6s, "a c"))
   expect stage.problem is none and stage.files["a"].wait() == 6s
@@ -47,13 +39,13 @@ test "the time that a slow reading takes isn't added to a wait" {
 
 test "a new file under an old name starts a new wait" {
   stage = stage_after([listed(0s, "daily.csv#1"), listed(2s, "daily.csv#2")])
-  expect stage.counts() == (1, 1, 1) and stage.files["daily.csv"].wait() == 0s
+  expect counts(stage) == (1, 1, 1) and stage.files["daily.csv"].wait() == 0s
 }
 
 test "so does one of another size with the same time, as files from one archive may have" {
   later = FileFacts { ..file_numbered(1), inode: 2, size: 900 }
   stage = stage_after([listed(0s, "daily.csv#1"), holding(2s, [("daily.csv", later)])])
-  expect stage.counts() == (1, 1, 1) and stage.files["daily.csv"].wait() == 0s
+  expect counts(stage) == (1, 1, 1) and stage.files["daily.csv"].wait() == 0s
 }
 
 test "a file that's written to, or only renumbered, goes on waiting" {
@@ -62,31 +54,7 @@ test "a file that's written to, or only renumbered, goes on waiting" {
     FileFacts { ..file_numbered(1), inode: 7 },
   )
   stage = stage_after([listed(0s, "a#1"), holding(2s, [("a", later)])])
-  expect stage.counts() == (1, 0, 0) and stage.files["a"].wait() == 2s
-}
-
-// The file with this inode, or another that has been given it, as written to later.
-fn written_later(inode: Int) -> FileFacts { FileFacts { ..file_numbered(inode + 100), inode } }
-
-test "a new file with a deleted one's inode isn't stuck, if their unfamiliar endings differ" {
-  (deleted, made) = each(("invoice.acme.zip", "invoice.bigco.zip"), ("report.mon", "report.tue"))
-  var stage = Stage.new(2s, limit: 3s)
-  _ = stage.observe(listed(0s, ""))
-  for at in [2s, 4s, 6s] { _ = stage.observe(listed(at, "{deleted}#1")) }
-
-  expect stage.judge(stage.files[deleted]) == :over_limit
-  _ = stage.observe(holding(8s, [(made, written_later(1))]))
-  expect stage.counts() == (0, 2, 1) and stage.judge(stage.files[made]) == :fine
-}
-
-test "such a rename keeps the wait if the file isn't written to, and any other even if it is" {
-  after: List<(Text, FileFacts)> = [
-    ("a.cur", file_numbered(1)),
-    ("b.csv", written_later(2)),
-    ("c.log.claimed", written_later(3)),
-  ]
-  stage = stage_after([listed(0s, "a.new#1 b.csv.part#2 c.log#3"), holding(2s, after)])
-  expect stage.counts() == (3, 0, 0) and stage.files.all((_, stay) => stay.wait() == 2s)
+  expect counts(stage) == (1, 0, 0) and stage.files["a"].wait() == 2s
 }
 
 test "only a file that was seen to arrive and to leave teaches the typical wait" {
@@ -156,16 +124,16 @@ test "a counted file that's renamed to a matching name leaves then, and only the
   var stage = stage_after([listed(0s, ""), listed(2s, "a.csv#1")], ignore: "*.working")
   _ = stage.observe(holding(4s, [(name, facts)]))
   _ = stage.observe(holding(6s, [(name, written_later(1))]))
-  expect stage.counts() == (0, 1, 1) and stage.norm.recent == [2s] and stage.ignored.has(name)
+  expect counts(stage) == (0, 1, 1) and stage.norm.recent == [2s] and stage.ignored.has(name)
 
   // Another file turns up under that name.
   _ = stage.observe(listed(8s, "{name}#2"))
-  expect stage.counts() == (0, 1, 1) and stage.norm.recent == [2s] and stage.ignored.has(name)
+  expect counts(stage) == (0, 1, 1) and stage.norm.recent == [2s] and stage.ignored.has(name)
 }
 
 test "an ignored file that's renamed to a name that doesn't match arrives then" {
   stage = stage_after([listed(0s, "a.csv.part#1"), listed(2s, "a.csv#1")], ignore: "*.part")
-  expect stage.counts() == (0, 1, 0) and stage.ignored.is_empty()
+  expect counts(stage) == (0, 1, 0) and stage.ignored.is_empty()
   expect stage.files["a.csv"].arrival == :watched(0s) and stage.files["a.csv"].wait() == 0s
 }
 
@@ -177,7 +145,7 @@ test "a checksum that gets a deleted batch's inode is ignored" {
     ("a.csv.md5", FileFacts { ..file_numbered(1), size: 32 }),
   )
   stage = stage_after([listed(0s, "a.csv#1"), holding(2s, [checksum])], ignore: "*.md5")
-  expect stage.counts() == (1, 0, 1) and stage.ignored.size == 1
+  expect counts(stage) == (1, 0, 1) and stage.ignored.size == 1
 }
 
 test "so is a larger file that gets it, and replaces an ignored one" {
@@ -188,17 +156,17 @@ test "so is a larger file that gets it, and replaces an ignored one" {
     ],
     ignore: "*.log",
   )
-  expect stage.counts() == (1, 0, 1) and stage.ignored.size == 1
+  expect counts(stage) == (1, 0, 1) and stage.ignored.size == 1
 }
 
 test "an ignored hard link doesn't take over its file's wait" {
   var stage =
     stage_after([listed(0s, "a.csv#1"), listed(2s, "a.csv.bak#1 a.csv.working#1")], ignore: "*.bak")
-  expect stage.counts() == (1, 0, 0) and stage.files["a.csv.working"].wait() == 2s
+  expect counts(stage) == (1, 0, 0) and stage.files["a.csv.working"].wait() == 2s
 
   if each(false, true) { _ = stage.observe(denied()) }
   _ = stage.observe(listed(4s, "a.csv.bak#1"))
-  expect stage.counts() == (1, 0, 1) and stage.ignored.keys() == ["a.csv.bak"]
+  expect counts(stage) == (1, 0, 1) and stage.ignored.keys() == ["a.csv.bak"]
 }
 
 type Slot = Int where 0 <= it < 3
