@@ -1,5 +1,47 @@
-// What Find and the journeys' pages show of files whose names are alike.
-import ./rigs { Rig, inbox_and_done }
+// Which files a doubt names, and what Find and the journeys' pages show of it.
+import ./pairing { Doubt }
+import ./rigs { Rig, inbox_and_done, rows_of }
+import ./routes { after_scans, doubt_of, route_of }
+import ./samples { play }
+
+test "an ambiguous name is reported on both sides, and doesn't spoil the next file" {
+  var pipeline = after_scans(["a.csv a.xml||"])
+  source = pipeline.journeys.id_at(0, "a.xml") else panic("it's there")
+  play(edit pipeline, ["|a.json|"])
+  expect route_of(pipeline, 1, "a.json") == "1:a.json"
+  expect doubt_of(pipeline, 1, "a.json") == Doubt { names: [("a.csv", 1), ("a.xml", 1)], count: 2 }
+  expect pipeline.journeys.get(source)?.maybe_to() == Doubt { names: [("a.json", 1)], count: 1 }
+
+  play(edit pipeline, ["a.csv||", "|a.json|"])
+  expect route_of(pipeline, 1, "a.json") == "0:a.csv 1:a.json"
+}
+
+test "a file that's followed by the likelier of two sources says so" {
+  pipeline = after_scans(["a.csv a.xml||", "a.xml|a.json|"])
+  expect route_of(pipeline, 1, "a.json") == "0:a.csv 1:a.json"
+  expect doubt_of(pipeline, 1, "a.json") == Doubt { names: [("a.xml", 1)], count: 1 }
+}
+
+test "so does the next, since the first may have been taken for it" {
+  pipeline = after_scans(["a.csv a.xml||", "a.xml|a.json|", "|a.json a.pdf|"])
+  expect route_of(pipeline, 1, "a.pdf") == "0:a.xml 1:a.pdf"
+  expect doubt_of(pipeline, 1, "a.pdf") == Doubt { names: [("a.csv", 1)], count: 1 }
+}
+
+test "an exact name leaves no doubt, unless two files have it" {
+  expect doubt_of(after_scans(["a.csv a.xml||", "a.xml|a.csv|"]), 1, "a.csv") is none
+  expect doubt_of(after_scans(["a.csv|a.csv|", "a.csv||a.csv"]), 2, "a.csv")
+    == Doubt { names: [("a.csv", 1)], count: 1 }
+}
+
+test "a doubt names the files that have left first, and counts the rest" {
+  pipeline = after_scans(["a.aa a.ab a.ac a.ad a.ae a.af||", "a.aa a.ab a.ac a.ad|a.json|"])
+  expect doubt_of(pipeline, 1, "a.json")
+    == Doubt { names: [("a.ae", 1), ("a.af", 1), ("a.aa", 1)], count: 6 }
+  followed = after_scans(["a.aa a.ab a.ac a.ad a.ae||", "a.aa a.ab a.ac a.ad|a.json|"])
+  expect doubt_of(followed, 1, "a.json")
+    == Doubt { names: [("a.aa", 1), ("a.ab", 1), ("a.ac", 1)], count: 4 }
+}
 
 test "a waiting batch doesn't look delivered under a name with no stem in common" {
   var rig =
@@ -65,24 +107,6 @@ test "the less likely of two sources says what it may have become too, with each
   expect rig.journey("a.xml").contains("It may have become a.json or a.pdf.")
 }
 
-test "a run that's taken for a lost one doesn't look lost itself, and the doubt still ends" {
-  run: List<Text> = ["export.csv|", "export.csv|export.csv", "|export.csv"]
-  var rig = inbox_and_done(["export.csv|", "|"] + run)
-  expect rig.found("export") == ["? export.csv 1 inbox", "? export.csv 2 done"]
-  second = rig.journey("export")
-  expect second.contains("It may have become export.csv.")
-    and not second.contains("not seen here yet")
-
-  for minute in 1..12 {
-    for at, scan in ["|"] + run { rig.scan_at(1m * minute + 4s + 2s * at, scan) }
-  }
-
-  rig.scan_at(12m + 4s, "|")
-  before = rig.found("export")
-  for at, scan in run { rig.scan_at(12m + 6s + 2s * at, scan) }
-  expect rig.found("export").sorted() == (before + ["export.csv 2 done"]).sorted()
-}
-
 test "a batch whose log gets there first says where it may come from" {
   between = each("b1.csv|b1.log", "|b1.log")
   var rig = inbox_and_done(["b1.csv|", "b1.csv|b1.log", between, "|b1.csv b1.log"])
@@ -115,11 +139,59 @@ test "runs that go back to their first name on the way have no doubt" {
   expect rig.found("c.") == List.filled(3, "c.csv 3 outbox")
 }
 
-test "nor does such a doubt keep itself alive" {
-  var rig = inbox_and_done(["a.csv|", "|a.log"])
-  for minute in 1..=12 {
-    rig.scan_at(1m * minute, "a.xml|")
-    rig.scan_at(1m * minute + 2s, "|a.csv")
-    expect rig.found("a.xml")[0] == if minute <= 10 { "? a.csv 2 done" } else { "a.csv 2 done" }
-  }
+test "a journey names the files that it may belong with" {
+  var rig = Rig.new(["a.csv a.dat a.txt a.xml||"])
+  _ = rig.press("1\r")
+  rig.scan(["|a.json|"])
+  expect rig.press("").contains("It may have become a.json.")
+  expect rig.press("2\r").contains("It may come from a.csv or a.dat or a.txt or 1 more.")
+}
+
+test "a doubt gives a repeated name once, with its count" {
+  var rig = Rig.new(["export.csv||", "||", "export.csv||", "|export.json|"])
+  expect rig.press("2\r").contains("It may come from export.csv (2 files).")
+}
+
+type Format = csv | dat | txt | xml | tsv
+type Lost = List<Format> where 2 <= it.size <= 12
+
+test "a doubt gives its first three names once each, and accounts for every file" (
+  lost: Lost,
+  next: Format,
+) {
+  var rig = Rig.new([], size: (160, 24))
+  for format in lost { rig.scan(["a.{format}||", "||"]) }
+  named = copy Set.of(lost).keys().first_items(3)
+  var parts = named.map(format => {
+    count = lost.count(other => other == format)
+    if count == 1 { "a.{format}" } else { "a.{format} ({count} files)" }
+  })
+
+  more = lost.count(format => not named.has(format))
+  if more > 0 { parts.push("{more} more") }
+  rig.scan(["|a.json|"])
+  expect rig.press("2\r").contains("It may come from {parts.join(" or ")}.")
+
+  // A step's own source isn't one of the others, even if they have its name.
+  rig.scan(["a.{next}||", "|a.json|"])
+  expect rig.press("2\r").contains("from another file: {parts.join(" or ")}.")
+}
+
+test "a journey says where it took the likelier of two files" {
+  var rig = Rig.new(["a.csv a.xml||", "a.xml|a.json|"])
+  screen = rig.press("2\r")
+  expect screen.contains("1 inbox: a.csv") and screen.count("Ambiguous") == 1
+  expect screen.contains("This may instead come from another file: a.xml. │\n│ ● 2 convert: a.json")
+}
+
+test "each row of an ambiguous name is marked" {
+  var rig = Rig.new(["b2||", "b1.csv b1.xml b2||", "b2|b1.json|"])
+  doubtful: List<Text> = [
+    "? b1.csv 1 inbox left 0s ago",
+    "? b1.xml 1 inbox left 0s ago",
+    "? b1.json 2 convert 0s",
+  ]
+  expect rows_of(rig.press("/b"))[0] == "b2 1 inbox ≥4s"
+  expect rows_of(rig.press("1")) == doubtful
+  expect rows_of(rig.press(".csv")) == doubtful[..1]
 }

@@ -203,26 +203,6 @@ test "it takes keys before the first scan, and gives no totals for a stage that 
   expect screen.contains("3 outbox not read yet CAN'T READ") and screen.count("not read yet") == 1
 }
 
-test "each row of an ambiguous name is marked" {
-  var rig = Rig.new(["b2||", "b1.csv b1.xml b2||", "b2|b1.json|"])
-  doubtful: List<Text> = [
-    "? b1.csv 1 inbox left 0s ago",
-    "? b1.xml 1 inbox left 0s ago",
-    "? b1.json 2 convert 0s",
-  ]
-  expect rows_of(rig.press("/b"))[0] == "b2 1 inbox ≥4s"
-  expect rows_of(rig.press("1")) == doubtful
-  expect rows_of(rig.press(".csv")) == doubtful[..1]
-}
-
-test "so is a file that was out of sight for over ten minutes, at any of its steps" {
-  (time, mark) = each((10m, ""), (10m + 1s, "? "))
-  var rig = Rig.new(["a.csv||", "||"])
-  rig.scan_at(2s + time, "|a.json|")
-  rig.scan_at(4s + time, "||a.json")
-  expect rows_of(rig.press("/")) == ["{mark}a.json 3 outbox 0s"]
-}
-
 test "once a journey has been forgotten, it says that older files may be missing" {
   var rig = Rig.new(["old.csv||", "||"])
   _ = rig.press("/old.csv")

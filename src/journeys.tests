@@ -1,9 +1,44 @@
-// Compares the journeys with a world that knows where each file really went.
+// How a file is followed from stage to stage: first by example, and then compared with a world that
+// knows where each file really went.
 import ./journey_page
 import ./pipeline { Pipeline }
-import ./routes { may_include }
+import ./routes { after_scans, journey_of, may_include, route_of }
+import ./samples { play }
 import ./stage { Stage }
 import ./world { File, Round, World }
+
+test "a file is followed through changes of extension" {
+  pipeline = after_scans(["||", "a.csv b.csv||", "b.csv|a.json|", "b.csv||a.json.gz"])
+  expect route_of(pipeline, 2, "a.json.gz") == "0:a.csv 1:a.json 2:a.json.gz"
+  expect route_of(pipeline, 0, "b.csv") == "0:b.csv"
+}
+
+test "it may skip a stage, or spend a while in no folder" {
+  expect route_of(after_scans(["a.csv||", "||", "||", "||a.pdf"]), 2, "a.pdf") == "0:a.csv 2:a.pdf"
+}
+
+test "it may arrive before the original is removed" {
+  var pipeline = after_scans(["a.csv||", "a.csv|a.json|"])
+  expect route_of(pipeline, 0, "a.csv") == "0:a.csv 1:a.json"
+  play(edit pipeline, ["|a.json|"])
+  expect journey_of(pipeline, 1, "a.json").steps.map(step => step.departure is none)
+    == [false, true]
+}
+
+test "it's followed out of a folder that can't be read, which still lists it" {
+  pipeline = after_scans(["a.csv||", "?|a.json|"])
+  expect route_of(pipeline, 1, "a.json") == "0:a.csv 1:a.json"
+  expect pipeline.stages[0].files.has("a.csv")
+}
+
+test "namesakes that are there at the start aren't joined" {
+  expect route_of(after_scans(["a.csv|a.csv|"]), 1, "a.csv") == "1:a.csv"
+}
+
+test "a name that's used again starts a new journey" {
+  pipeline = after_scans(["a.csv||", "|a.csv|", "||a.csv", "a.csv||", "|a.csv|"])
+  expect route_of(pipeline, 1, "a.csv") == "0:a.csv 1:a.csv"
+}
 
 // Where the monitor last saw a piece of work, and the journey that it's on there.
 data Sighting { stage: Size, name: Text, file: File, journey: JourneyId }

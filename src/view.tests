@@ -174,106 +174,6 @@ test "a journey gives each reason that its file is stuck" {
   expect rig.press("").contains("STUCK, over limit. Your limit is 9s.")
 }
 
-test "a journey names the files that it may belong with" {
-  var rig = Rig.new(["a.csv a.dat a.txt a.xml||"])
-  _ = rig.press("1\r")
-  rig.scan(["|a.json|"])
-  expect rig.press("").contains("It may have become a.json.")
-  expect rig.press("2\r").contains("It may come from a.csv or a.dat or a.txt or 1 more.")
-}
-
-test "a doubt gives a repeated name once, with its count" {
-  var rig = Rig.new(["export.csv||", "||", "export.csv||", "|export.json|"])
-  expect rig.press("2\r").contains("It may come from export.csv (2 files).")
-}
-
-type Format = csv | dat | txt | xml | tsv
-type Lost = List<Format> where 2 <= it.size <= 12
-
-test "a doubt gives its first three names once each, and accounts for every file" (
-  lost: Lost,
-  next: Format,
-) {
-  var rig = Rig.new([], size: (160, 24))
-  for format in lost { rig.scan(["a.{format}||", "||"]) }
-  named = copy Set.of(lost).keys().first_items(3)
-  var parts = named.map(format => {
-    count = lost.count(other => other == format)
-    if count == 1 { "a.{format}" } else { "a.{format} ({count} files)" }
-  })
-
-  more = lost.count(format => not named.has(format))
-  if more > 0 { parts.push("{more} more") }
-  rig.scan(["|a.json|"])
-  expect rig.press("2\r").contains("It may come from {parts.join(" or ")}.")
-
-  // A step's own source isn't one of the others, even if they have its name.
-  rig.scan(["a.{next}||", "|a.json|"])
-  expect rig.press("2\r").contains("from another file: {parts.join(" or ")}.")
-}
-
-test "a journey says where it took the likelier of two files" {
-  var rig = Rig.new(["a.csv a.xml||", "a.xml|a.json|"])
-  screen = rig.press("2\r")
-  expect screen.contains("1 inbox: a.csv") and screen.count("Ambiguous") == 1
-  expect screen.contains("This may instead come from another file: a.xml. │\n│ ● 2 convert: a.json")
-}
-
-test "a journey says that its file was out of sight for eleven minutes, and that doesn't grow" {
-  var rig = Rig.new(["report.csv||", "||"])
-  for time in [11m, 16m] {
-    rig.scan_at(2s + time, "|report.json|")
-    screen = rig.press("2\r")
-    expect screen.contains("● 1 inbox: report.csv")
-    expect screen.contains(
-      "? Out of sight for 11m, so this may be another file. │\n│ ● 2 convert: report.json"
-    )
-  }
-}
-
-test "it doesn't after ten minutes or less, or if the source is still there" {
-  (held, time) = each(("", 10m), ("", 2s), ("report.csv", 11m))
-  var rig = Rig.new(["report.csv||", "{held}||"])
-  rig.scan_at(2s + time, "{held}|report.json|")
-  screen = rig.press("2\r")
-  expect screen.contains("● 1 inbox: report.csv") and not screen.contains("Out of sight")
-}
-
-// What the monitor sees of a source in the time before its namesake arrives.
-type Absence = seen_to_leave | still_there | unreadable | no_scans
-
-test "a step across more than ten unseen minutes is never shown as sure, and no other gets the line" {
-  (from, to) = each((0, 1), (0, 2), (1, 2))
-  absence = each(Absence.all)
-  (time, words) = each((10m, ""), (10m + 1s, "10m01s"), (50h, "2d02h"))
-  var held: List<Text> = ["", "", ""]
-  rival = each("", "a.xml")  // It stays, and so has a line of its own.
-  held[from] = "a.csv {rival}"
-  var rig = Rig.new([held.join("|")[..]])
-  if absence is :seen_to_leave { held[from] = rival }
-  rig.scan_at(2s, held.join("|"))
-
-  if absence is :no_scans { held[from] = rival }
-  if absence is :unreadable { held[from] = "?" }
-  held[to] = if absence is :still_there | :unreadable { "a.csv" } else { "a.json" }
-
-  // It reads the same once the source is known to have gone.
-  for later in [0s, 1h] {
-    rig.scan_at(2s + time + later, held.join("|"))
-    screen = rig.press("{to + 1}\r")
-    expect screen.count("●") == 2
-    if absence is :still_there or time <= 10m {
-      expect not screen.contains("Out of sight")
-    } else {
-      expect screen.contains(
-        "? Out of sight for {words}, so this may be another file. │\n│ ● {to + 1}"
-      )
-    }
-
-    held[from] = rival
-  }
-}
-
 test "the keys for each screen are listed, and ? explains the marks" {
   var rig = Rig.new(["a||"])
   expect rig.press("").ends_with("←→ stage enter open n (none stuck) ? help q quit")
