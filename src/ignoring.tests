@@ -1,10 +1,71 @@
-// What the pages show of a pipeline that has files to ignore.
+// What `--ignore` does to a stage, and what the pages then show.
 import ./pipeline { Pipeline }
 import ./readings { FileFacts, Listing, Reading }
 import ./rigs { Rig, escape }
-import ./samples { file_numbered, holding, listed, patterns }
+import ./samples {
+  counts, denied, file_numbered, holding, listed, patterns, stage_after, written_later,
+}
 import ./stage { Stage }
 import ./world { World }
+
+test "a file is only ignored if a pattern matches its whole name" {
+  held = "A.MD5 readme.txt old-readme.txt readme_txt c.md5.csv md5"
+  stage = stage_after([listed(0s, held)], ignore: "readme.txt *.md5")
+  expect stage.ignored.keys() == ["A.MD5", "readme.txt"] and stage.files.size == 4
+  expect stage_after([listed(0s, "a?.csv a1.csv")], ignore: "a?.csv").files.keys() == ["a1.csv"]
+}
+
+// It may be the same file renamed, or a checksum or a log that was given a deleted file's inode.
+test "a counted file leaves once a matching name has its inode, whatever that file's size and time" {
+  (unchanged, written) = (file_numbered(1), written_later(1))
+  (ignore, name, facts) = each(
+    ("*.working", "a.csv.working", unchanged),
+    ("*.working", "a.working", unchanged),
+    ("*.working", "a.csv.working", written),
+    ("*.working", "a.csv.working", FileFacts { ..written, size: 900 }),
+    ("*.md5", "a.md5", written),
+    ("*.md5", "a.md5", FileFacts { ..written, size: 900 }),
+    ("*.md5", "a.csv.md5", FileFacts { ..written, size: 32 }),
+    ("*.md5", "a.csv.md5", FileFacts { ..unchanged, size: 32 }),
+    ("*.log", "a.csv.log", FileFacts { ..written, size: 900 }),
+  )
+  held = each("a.csv#1", "a.csv#1 {name}#2")  // It may replace another ignored file.
+  was_at_start = each(false, true)
+  before: List<Reading> = if was_at_start {
+    [listed(0s, held)]
+  } else {
+    [listed(0s, ""), listed(2s, held)]
+  }
+
+  var stage = stage_after(before, ignore)
+
+  // Nothing more is counted as it's written to, or when another file turns up under that name.
+  for at, later in [facts, written, file_numbered(2)] {
+    _ = stage.observe(holding(2s * (before.size + at), [(name, later)]))
+    expect stage.ignored.keys() == [name]
+    if was_at_start {
+      expect counts(stage) == (1, 0, 1)
+    } else {
+      expect counts(stage) == (0, 1, 1) and stage.norm.recent == [2s]
+    }
+  }
+}
+
+test "an ignored file that's renamed to a name that doesn't match arrives then" {
+  stage = stage_after([listed(0s, "a.csv.part#1"), listed(2s, "a.csv#1")], ignore: "*.part")
+  expect counts(stage) == (0, 1, 0) and stage.ignored.is_empty()
+  expect stage.files["a.csv"].arrival == :watched(0s) and stage.files["a.csv"].wait() == 0s
+}
+
+test "an ignored hard link doesn't take over its file's wait" {
+  var stage =
+    stage_after([listed(0s, "a.csv#1"), listed(2s, "a.csv.bak#1 a.csv.working#1")], ignore: "*.bak")
+  expect counts(stage) == (1, 0, 0) and stage.files["a.csv.working"].wait() == 2s
+
+  if each(false, true) { _ = stage.observe(denied()) }
+  _ = stage.observe(listed(4s, "a.csv.bak#1"))
+  expect counts(stage) == (1, 0, 1) and stage.ignored.keys() == ["a.csv.bak"]
+}
 
 const two_stages: [(Str, Duration?); 2] = [("inbox", 1m), ("done", 1m)]
 const readme_and_checksums = "readme.txt *.md5"

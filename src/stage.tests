@@ -1,4 +1,4 @@
-import ./samples { counts, denied, file_numbered, holding, listed, stage_after, written_later }
+import ./samples { counts, denied, file_numbered, holding, listed, stage_after }
 
 test "files that are there at the start aren't arrivals, and wait from when they're seen" {
   stage = stage_after([listed(0s, "a b"), listed(2s, "a c"), listed(4s, "a c")])
@@ -97,6 +97,7 @@ test "the files found at the start, or after a gap, don't raise the rates" {
   expect stage.history.backlogs(30s, 10) == [3, none, none, 3]
 }
 
+// This one needs access to a Stage's fields. ignoring.tests has the rest.
 test "ignored files are left out of the counts, the rates, the graph and the typical wait" {
   stage = stage_after(
     [listed(0s, "a a.md5"), listed(2s, "a b b.md5"), listed(4s, "b.md5"), listed(6s, "c c.md5")],
@@ -105,68 +106,6 @@ test "ignored files are left out of the counts, the rates, the graph and the typ
   without = stage_after([listed(0s, "a"), listed(2s, "a b"), listed(4s, ""), listed(6s, "c")])
   expect stage.ignored.keys() == ["c.md5"]
   expect Stage { ..stage, ignore: [], ignored: Set() } == without
-}
-
-test "a file is only ignored if a pattern matches its whole name" {
-  held = "A.MD5 readme.txt old-readme.txt readme_txt c.md5.csv md5"
-  stage = stage_after([listed(0s, held)], ignore: "readme.txt *.md5")
-  expect stage.ignored.keys() == ["A.MD5", "readme.txt"] and stage.files.size == 4
-  expect stage_after([listed(0s, "a?.csv a1.csv")], ignore: "a?.csv").files.keys() == ["a1.csv"]
-}
-
-test "a counted file that's renamed to a matching name leaves then, and only then" {
-  (name, facts) = each(
-    ("a.csv.working", file_numbered(1)),
-    ("a.working", file_numbered(1)),
-    ("a.csv.working", written_later(1)),
-    ("a.csv.working", FileFacts { ..written_later(1), size: 900 }),
-  )
-  var stage = stage_after([listed(0s, ""), listed(2s, "a.csv#1")], ignore: "*.working")
-  _ = stage.observe(holding(4s, [(name, facts)]))
-  _ = stage.observe(holding(6s, [(name, written_later(1))]))
-  expect counts(stage) == (0, 1, 1) and stage.norm.recent == [2s] and stage.ignored.has(name)
-
-  // Another file turns up under that name.
-  _ = stage.observe(listed(8s, "{name}#2"))
-  expect counts(stage) == (0, 1, 1) and stage.norm.recent == [2s] and stage.ignored.has(name)
-}
-
-test "an ignored file that's renamed to a name that doesn't match arrives then" {
-  stage = stage_after([listed(0s, "a.csv.part#1"), listed(2s, "a.csv#1")], ignore: "*.part")
-  expect counts(stage) == (0, 1, 0) and stage.ignored.is_empty()
-  expect stage.files["a.csv"].arrival == :watched(0s) and stage.files["a.csv"].wait() == 0s
-}
-
-test "a checksum that gets a deleted batch's inode is ignored" {
-  checksum = each(
-    ("a.md5", written_later(1)),
-    ("a.md5", FileFacts { ..written_later(1), size: 900 }),
-    ("a.csv.md5", FileFacts { ..written_later(1), size: 32 }),
-    ("a.csv.md5", FileFacts { ..file_numbered(1), size: 32 }),
-  )
-  stage = stage_after([listed(0s, "a.csv#1"), holding(2s, [checksum])], ignore: "*.md5")
-  expect counts(stage) == (1, 0, 1) and stage.ignored.size == 1
-}
-
-test "so is a larger file that gets it, and replaces an ignored one" {
-  stage = stage_after(
-    [
-      listed(0s, "a.csv#1 a.csv.log#2"),
-      holding(2s, [("a.csv.log", FileFacts { ..written_later(1), size: 900 })]),
-    ],
-    ignore: "*.log",
-  )
-  expect counts(stage) == (1, 0, 1) and stage.ignored.size == 1
-}
-
-test "an ignored hard link doesn't take over its file's wait" {
-  var stage =
-    stage_after([listed(0s, "a.csv#1"), listed(2s, "a.csv.bak#1 a.csv.working#1")], ignore: "*.bak")
-  expect counts(stage) == (1, 0, 0) and stage.files["a.csv.working"].wait() == 2s
-
-  if each(false, true) { _ = stage.observe(denied()) }
-  _ = stage.observe(listed(4s, "a.csv.bak#1"))
-  expect counts(stage) == (1, 0, 1) and stage.ignored.keys() == ["a.csv.bak"]
 }
 
 type Slot = Int where 0 <= it < 3
