@@ -22,7 +22,7 @@ test "a file that's followed by the likelier of two sources says so" {
   expect doubt_of(pipeline, 1, "a.json") == Doubt { names: [("a.xml", 1)], count: 1 }
 }
 
-test "so does the next, since the first may have been taken for it" {
+test "the arrival after a doubtful step names that step's source, which may have been its own" {
   pipeline = after_scans(["a.csv a.xml||", "a.xml|a.json|", "|a.json a.pdf|"])
   expect route_of(pipeline, 1, "a.pdf") == "0:a.xml 1:a.pdf"
   expect doubt_of(pipeline, 1, "a.pdf") == Doubt { names: [("a.csv", 1)], count: 1 }
@@ -54,7 +54,7 @@ test "a waiting batch doesn't look delivered under a name with no stem in common
   expect rig.journey("us.zip").contains("1 inbox: not seen here")
 }
 
-test "nor does a doubt name a file with no stem in common" {
+test "a doubt doesn't name a file with no stem in common" {
   var rig =
     inbox_and_done(["sales.csv sales.eu.csv sales.us.csv|", "|sales.zip sales.eu.zip sales.us.zip"])
   expect rig.journey("sales.zip").contains("It may come from sales.csv.")
@@ -66,7 +66,7 @@ test "nor does a doubt name a file with no stem in common" {
   }
 }
 
-test "a journey's earlier names count, and its later ones don't" {
+test "a link goes by the stems of a journey's earlier names, and not of its later ones" {
   var rig = Rig.new(["||", "a.eu.zip||", "|a.eu.csv|", "||a.zip"])
   expect rig.found("a.eu.zip") == ["a.zip 3 outbox"]
 
@@ -84,7 +84,7 @@ test "a batch that may have got through says so, whether it's deleted before its
   }
 }
 
-test "it says nothing while it's still there, and is followed if it turns up later" {
+test "a batch that may have got through has no doubt while it's there, and is followed later" {
   var rig = inbox_and_done(["b1.csv b1.xml|", "b1.csv b1.xml|b1.json"])
   expect rig.found("b1") == ["b1.csv 1 inbox", "b1.xml 1 inbox", "? b1.json 2 done"]
 
@@ -114,7 +114,7 @@ test "a batch whose log gets there first says where it may come from" {
   expect rig.journey("b1", row: 1).contains("It may come from b1.csv.")
 }
 
-test "it names that file even if it's taken for another, or there are many that it could be" {
+test "an arrival names the namesake that went on as a log, whatever else it could be" {
   (others, words) = each(
     ("b1.xml", "may instead come from another file: b1.csv."),
     ("b1.dat b1.edi b1.txt b1.xml", "It may come from b1.csv or b1.dat or b1.edi or 2 more."),
@@ -125,7 +125,7 @@ test "it names that file even if it's taken for another, or there are many that 
   expect rig.press("2\r").contains(words)
 }
 
-test "that holds while the file is there, and for ten minutes after it left" {
+test "a namesake that went on as a log is named while it's there, and for ten minutes after" {
   (time, mark) = each((10m, "? "), (10m + 1s, ""))
   var rig = inbox_and_done(["b1.csv|", "b1.csv|b1.log"])
   rig.scan_at(1h, "|")
@@ -184,7 +184,7 @@ test "a journey says where it took the likelier of two files" {
   expect screen.contains("This may instead come from another file: a.xml. │\n│ ● 2 convert: a.json")
 }
 
-test "each row of an ambiguous name is marked" {
+test "Find marks each row of an ambiguous name" {
   var rig = Rig.new(["b2||", "b1.csv b1.xml b2||", "b2|b1.json|"])
   doubtful: List<Text> = [
     "? b1.csv 1 inbox left 0s ago",

@@ -4,7 +4,7 @@ import ./rigs { inbox_and_done }
 import ./routes { after_scans, doubt_of, journey_of, route_of }
 import ./samples { play, play_at }
 
-test "files whose trails ended in doubt may turn up for ten minutes" {
+test "files whose journeys ended in doubt may turn up for ten minutes" {
   var pipeline = after_scans(["a.csv a.xml||", "|a.json|"] + List.filled(299, "||"))
   play(edit pipeline, ["|a.pdf|", "|a.pdf a.txt|"])
   expect doubt_of(pipeline, 1, "a.pdf") == Doubt { names: [("a.csv", 1), ("a.xml", 1)], count: 2 }
@@ -122,7 +122,7 @@ test "a run that's taken for a lost one doesn't look lost itself, and the doubt 
   expect rig.found("export").sorted() == (before + ["export.csv 2 done"]).sorted()
 }
 
-test "nor does such a doubt keep itself alive" {
+test "a doubt about a namesake that went on as a log doesn't keep itself alive" {
   var rig = inbox_and_done(["a.csv|", "|a.log"])
   for minute in 1..=12 {
     rig.scan_at(1m * minute, "a.xml|")

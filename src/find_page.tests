@@ -138,7 +138,7 @@ test "the selection stays with a file that leaves and turns up again, even behin
   expect rig.selects(close) == "k1.json" and names_of(rig.press("")) == "k2.csv k3.csv k1.json"
 }
 
-test "of a journey's rows, it keeps to its own, and then takes the next along or the furthest" {
+test "the selection keeps its row of a journey, or else takes the next along or the furthest" {
   var rig = Rig.new(["a.csv||z", "a.csv|a.json|z", "a.csv|a.json|a.gz z"])
   expect rig.selects("/\r{down}") == "a.json"
   for (scan, name) in [
@@ -151,7 +151,7 @@ test "of a journey's rows, it keeps to its own, and then takes the next along or
   }
 }
 
-test "it stays with a file that's renamed, unless that no longer matches" {
+test "the selection stays with a file that's renamed, unless that no longer matches" {
   (text, name) = each(("", "b.working"), ("csv", "d.csv"))
   var rig = Rig.new(["a.csv#1 b.csv#2 c.csv#3|-|-"])
   _ = rig.press("/{text}\r{down}")
@@ -161,7 +161,7 @@ test "it stays with a file that's renamed, unless that no longer matches" {
 
 fn numbered_files(count: Size) -> Text { List.filled_by(count, at => "f{at}.csv").join(" ") }
 
-test "it keeps its place in the list if its journey is forgotten" {
+test "the selection keeps its place in the list if its journey is forgotten" {
   (later, name) = each(("k3 k4", "k3"), ("", "k1"))
   var rig = Rig.new(["k1 k2|{later}|", "k1|{later}|"])
   expect rig.selects("/k\r{down}") == "k2"
@@ -186,7 +186,7 @@ test "an unreadable folder's files keep their rows and waits, and it's named eve
   expect screen.contains("2 work 0 there, 0 stuck, 0 left CAN'T READ: permission denied")
 }
 
-test "a folder that has stopped answering is unread too" {
+test "the rows of a folder that has stopped answering are marked as unread" {
   var rig = Rig.new(["a||"])
   _ = rig.press("/")
   rig.known.observe(15s, [none, none, none])  // Time passes, and the screen gets no report.
@@ -194,7 +194,7 @@ test "a folder that has stopped answering is unread too" {
   expect rows_of(screen) == ["a 1 inbox ≥0s unread"] and screen.count("no answer yet") == 3
 }
 
-test "it takes keys before the first scan, and gives no totals for a stage that hasn't been read" {
+test "Find takes keys before the first scan, and gives no totals for a stage that's not yet read" {
   var rig = Rig.new([])
   expect rig.press("/q").count("not read yet") == 3
   rig.scan(["qq1 q2||?"])
@@ -203,7 +203,7 @@ test "it takes keys before the first scan, and gives no totals for a stage that 
   expect screen.contains("3 outbox not read yet CAN'T READ") and screen.count("not read yet") == 1
 }
 
-test "once a journey has been forgotten, it says that older files may be missing" {
+test "once a journey has been forgotten, Find says that older files may be missing" {
   var rig = Rig.new(["old.csv||", "||"])
   _ = rig.press("/old.csv")
   rig.scan(["{numbered_files(10_000)}||", "||"])

@@ -82,7 +82,7 @@ test "a folder whose names are listed, though none can be looked up, isn't empty
   expect folder.summary() == "can't look up files"
 }
 
-test "nor has a file left if it's still listed, just because something else can be looked up" {
+test "a file that's still listed hasn't left, just because only something else can be looked up" {
   Fs.files["in/{each(".keep", "old/c.csv", "c.csv")}"] = []
   listed = io.list_names("in") + ["d.csv", "e.csv"]
   for _ in 0..3 { Fs.list.answer_next(:ok(listed)) }
@@ -97,7 +97,7 @@ test "a folder whose last file leaves before it's looked up is empty" {
   expect folder.summary() == ", 0 skipped"
 }
 
-test "so is one where each look lists another file that leaves, but not the same one" {
+test "a folder is empty if each look lists another file that leaves, but not if it's the same one" {
   io.make_folders("in")
   var folder = Folder.new("in")
   for number in 1..=3 { Fs.list.answer_next(:ok(["k{number}.csv"])) }

@@ -51,22 +51,22 @@ test "hits go by stage, then longest wait, then latest to leave, and ties by nam
 // Works the hits out the other way round, from what each stage lists.
 fn expected_hits(report: Report, at: Size, text: Str) -> List<Hit> {
   stage = report.pipeline.stages[at]
-  trails = report.pipeline.journeys
+  journeys = report.pipeline.journeys
   var there = List<Hit>(), gone = List<Hit>()
   for position in report.files_in_order(at, :wait, is_reversed: false) {
     (name, stay) = (stage.files.key_at(position), stage.files.value_at(position))
-    journey = trails.id_at(at, name) else panic("{name} has no journey")
+    journey = journeys.id_at(at, name) else panic("{name} has no journey")
     verdict = stage.judge(stay)
-    order = trails.by_id[journey].steps.find_where(step => step.stage == at and step.name == name)
+    order = journeys.by_id[journey].steps.find_where(step => step.stage == at and step.name == name)
       else panic("{name} has no step")
     there.push(Hit { journey, order, stage: at, has_left: false, since: stay.first_seen, verdict })
   }
 
-  for journey, trail in trails.by_id {
-    if trail.steps.any(step => step.departure is none or step.stage > at) { continue }
-    order = trail.steps.find_where(step => step.stage == at) else continue
-    since = trail.steps[order].departure?.noticed else continue
-    gone.push(Hit { journey, order, stage: at, has_left: true, since, verdict: :fine })
+  for id, journey in journeys.by_id {
+    if journey.steps.any(step => step.departure is none or step.stage > at) { continue }
+    order = journey.steps.find_where(step => step.stage == at) else continue
+    since = journey.steps[order].departure?.noticed else continue
+    gone.push(Hit { journey: id, order, stage: at, has_left: true, since, verdict: :fine })
   }
 
   gone.sort_with((a, b) => {
@@ -75,7 +75,7 @@ fn expected_hits(report: Report, at: Size, text: Str) -> List<Hit> {
   })
 
   (there + gone).filter(
-    hit => trails.by_id[hit.journey].steps.any(step => step.name.contains(text))
+    hit => journeys.by_id[hit.journey].steps.any(step => step.name.contains(text))
   )
 }
 
@@ -105,4 +105,8 @@ test "the hits and totals are those of the stages' own lists, and of journeys th
   compare_hits(rounds)
 }
 
-test "that holds in a busy pipeline too" (seed: u64) { compare_hits(world.busy_rounds(seed)) }
+test "in a busy pipeline, the hits and totals are those of the stages and the ended journeys" (
+  seed: u64,
+) {
+  compare_hits(world.busy_rounds(seed))
+}

@@ -113,7 +113,7 @@ test "a checksum isn't an arrival, isn't found, and puts no journey in doubt" {
   expect missed.contains("Ignored files aren't searched.")
 }
 
-test "without --ignore it's counted and brings a doubt, and no page speaks of ignored files" {
+test "without --ignore a checksum is counted and brings a doubt, and no page speaks of ignoring" {
   var rig = Rig.of(two_stages)
   rig.scan(batch_with_checksum)
   expect rig.press("1").contains("0 at the start, 2 arrived, 2 departed.")
@@ -148,7 +148,7 @@ test "a batch that's renamed to a matching name leaves then, and arrives afresh 
   expect again.contains("2 arrived, 1 departed.") and again.contains("b1.csv 0s")
 }
 
-test "without --ignore, those renames leave it one file with one wait" {
+test "without --ignore, a batch that's renamed to .done and back is one file with one wait" {
   var rig = Rig.of(two_stages)
   rig.scan(["|"])
   for scan in ["b1.csv#1|", "b1.csv.done#1|", "b1.csv#1|"] { rig.scan(List.filled(5, scan)) }

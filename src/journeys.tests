@@ -13,11 +13,11 @@ test "a file is followed through changes of extension" {
   expect route_of(pipeline, 0, "b.csv") == "0:b.csv"
 }
 
-test "it may skip a stage, or spend a while in no folder" {
+test "a file may skip a stage, or spend a while in no folder" {
   expect route_of(after_scans(["a.csv||", "||", "||", "||a.pdf"]), 2, "a.pdf") == "0:a.csv 2:a.pdf"
 }
 
-test "it may arrive before the original is removed" {
+test "a file may arrive before its original is removed" {
   var pipeline = after_scans(["a.csv||", "a.csv|a.json|"])
   expect route_of(pipeline, 0, "a.csv") == "0:a.csv 1:a.json"
   play(edit pipeline, ["|a.json|"])
@@ -25,7 +25,7 @@ test "it may arrive before the original is removed" {
     == [false, true]
 }
 
-test "it's followed out of a folder that can't be read, which still lists it" {
+test "a file is followed out of a folder that can't be read, which still lists it" {
   pipeline = after_scans(["a.csv||", "?|a.json|"])
   expect route_of(pipeline, 1, "a.json") == "0:a.csv 1:a.json"
   expect pipeline.stages[0].files.has("a.csv")
@@ -99,4 +99,8 @@ test "a journey is where its file really went, or says that it may not be" (roun
   compare_journeys(rounds)
 }
 
-test "that holds in a busy pipeline too" (seed: u64) { compare_journeys(world.busy_rounds(seed)) }
+test "in a busy pipeline, a journey is where its file really went, or says that it may not be" (
+  seed: u64,
+) {
+  compare_journeys(world.busy_rounds(seed))
+}

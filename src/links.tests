@@ -141,18 +141,18 @@ test "a file that an arrival may come from says so once it has left, until it ha
       }
     }
 
-    trails = watch.known.journeys.by_id
+    by_id = watch.known.journeys.by_id
     for group in suspects {
       expect group.count <= group.files.count(((id, step)) => {
-        last = trails[id].last_step()
+        last = by_id[id].last_step()
         last.stage > step.stage
           or last.departure is none
-          or (trails[id].maybe_to() is some(doubt) and may_include(doubt, group.arrival))
+          or (by_id[id].maybe_to() is some(doubt) and may_include(doubt, group.arrival))
       })
     }
 
     // No other file does.
-    for id, journey in trails {
+    for id, journey in by_id {
       doubt = journey.maybe_to() else continue
       last = journey.last_step()
       expect last.departure is not none

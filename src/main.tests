@@ -17,7 +17,7 @@ fn shows(monitor: HostProcess, text: Str, within: Duration = 3s) -> Bool {
   becomes_true(within, () => screen(monitor).contains(text))
 }
 
-test "it follows real folders, and leaves them as they are" with scenarios {
+test "the monitor follows real folders, and leaves them as they are" with scenarios {
   scenarios.run(main, autostart: false, () => {
     write_file("in/a.csv", "first")
     write_file("out/.keep", "")
@@ -312,7 +312,7 @@ test "a mistake on the command line is refused" with scenarios {
   })
 }
 
-test "it says so if there's no terminal" with scenarios {
+test "the monitor says so if there's no terminal" with scenarios {
   scenarios.run(main, autostart: false, () => {
     result = run_command("in")
     expect result.exit_code == 1 and result.stderr.contains("can't use the terminal")

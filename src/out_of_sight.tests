@@ -13,7 +13,7 @@ test "a journey says that its file was out of sight for eleven minutes, and that
   }
 }
 
-test "it doesn't after ten minutes or less, or if the source is still there" {
+test "a file isn't called out of sight after ten minutes or less, or if its source is still there" {
   (held, time) = each(("", 10m), ("", 2s), ("report.csv", 11m))
   var rig = Rig.new(["report.csv||", "{held}||"])
   rig.scan_at(2s + time, "{held}|report.json|")
@@ -56,7 +56,7 @@ test "a step across more than ten unseen minutes is never shown as sure, and no 
   }
 }
 
-test "so is a file that was out of sight for over ten minutes, at any of its steps" {
+test "Find marks a file that was out of sight for over ten minutes, at any of its steps" {
   (time, mark) = each((10m, ""), (10m + 1s, "? "))
   var rig = Rig.new(["a.csv||", "||"])
   rig.scan_at(2s + time, "|a.json|")

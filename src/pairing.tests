@@ -30,7 +30,7 @@ test "several possible sources are left in doubt" {
   expect pair_up(["a.json"], candidates) == Pairing { sources: [none], doubtful: [0, 1] }
 }
 
-test "so is one source with several possible successors" {
+test "one source with several possible successors is left in doubt" {
   expect pair_up(["a.json", "a.log"], [gone("a.csv")])
     == Pairing { sources: [none, none], doubtful: [0] }
 }

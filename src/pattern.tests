@@ -13,7 +13,7 @@ test "a star stands for any run of characters, or none" {
   expect found_by(each("north*q", "north*h")) == ""
 }
 
-test "all else stands for itself" {
+test "every character but a star stands for itself" {
   expect found_by(each("q.-", "q?", "q[12]", "q1 ", `\q`)) == ""
   expect Pattern.new(`[é]? \`).is_in(Folded.new(`caf[é]? \.csv`))
   expect not Pattern.new("é").is_in(Folded.new("CAFÉ.csv"))
@@ -45,7 +45,10 @@ fn begins_with(name: [Symbol], text: [Symbol]) -> Bool {
 
 fn spelled(symbols: [Symbol]) -> Text { symbols.map(symbol => "{symbol.char}").join("") }
 
-test "it agrees with a search that tries every way to match" (text: Typed, name: Name) {
+test "finding a text in a name agrees with a search that tries every way to match" (
+  text: Typed,
+  name: Name,
+) {
   expect Pattern.new(spelled(text)).is_in(Folded.new(spelled(name)))
     == begins_with(name, [Symbol.star] + text)
 }
@@ -62,11 +65,11 @@ test "a whole pattern has to match from one end of a name to the other" {
   expect is_matched("a?.csv", "a?.csv") and not is_matched("a1.csv", "a?.csv")
 }
 
-test "its pieces can't overlap" {
+test "a whole pattern's pieces can't overlap" {
   expect is_matched("abba", "ab*ba") and not is_matched("aba", each("ab*ba", "a*ba*a", "a*ab*a"))
 }
 
-test "it can't be empty or have a slash" {
+test "a whole pattern can't be empty or have a slash" {
   expect WholePattern.read(each("", "/", "inbox/*.md5", "old/")) is none
 }
 
@@ -80,7 +83,10 @@ fn is_all_of(name: [Symbol], text: [Symbol]) -> Bool {
   name.first()?.folded == first.folded and is_all_of(name[1..], text[1..])
 }
 
-test "it agrees with trying every way to match a whole name" (text: Typed, drawn: Name) {
+test "a whole pattern agrees with trying every way to match a whole name" (
+  text: Typed,
+  drawn: Name,
+) {
   // Few drawn names match, so the others are made from the pattern.
   filled = text.flat_map(symbol => if symbol is :star { copy drawn[..] } else { [symbol] })
   for name in [drawn, filled, filled + drawn, drawn + filled] {

@@ -183,7 +183,7 @@ test "a new file with a deleted one's inode isn't stuck, if their unfamiliar end
   expect counts(stage) == (0, 2, 1) and stage.judge(stage.files[made]) == :fine
 }
 
-test "such a rename keeps the wait if the file isn't written to, and any other even if it is" {
+test "a rename keeps the wait if the file isn't written to, or if its endings aren't rivals" {
   after: List<(Text, FileFacts)> = [
     ("a.cur", file_numbered(1)),
     ("b.csv", written_later(2)),

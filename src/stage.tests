@@ -23,7 +23,7 @@ test "an unreadable folder keeps its files, and what changed meanwhile is marked
   expect changes.left.map(departure => (departure.name, departure.is_watched)) == [("b", false)]
 }
 
-test "a pause in the scans is a gap too" {
+test "a pause in the scans is a gap" {
   expect stage_after([listed(0s, ""), listed(14s, "a")]).files["a"].arrival == :watched(0s)
   expect stage_after([listed(0s, ""), listed(15s, "a")]).files["a"].arrival == :after_gap
 }
@@ -42,7 +42,7 @@ test "a new file under an old name starts a new wait" {
   expect counts(stage) == (1, 1, 1) and stage.files["daily.csv"].wait() == 0s
 }
 
-test "so does one of another size with the same time, as files from one archive may have" {
+test "a new file of another size starts a new wait, even with the old one's name and time" {
   later = FileFacts { ..file_numbered(1), inode: 2, size: 900 }
   stage = stage_after([listed(0s, "daily.csv#1"), holding(2s, [("daily.csv", later)])])
   expect counts(stage) == (1, 1, 1) and stage.files["daily.csv"].wait() == 0s

@@ -100,7 +100,7 @@ test "the selection stays on its file as others come and go" {
   expect rig.app.selected_file() is none
 }
 
-test "it stays on a file that a worker claims" {
+test "the selection stays on a file that a worker claims" {
   var rig = Rig.new(["a#1 b#2 c#3|-|-"])
   _ = rig.press("1{down}")
   rig.scan(["b.working#2 c#3 d#4|-|-"])

@@ -139,11 +139,13 @@ test "each stage's files, waits, counts and norm agree with what really happened
   compare_stages(rounds)
 }
 
-test "that holds in a busy pipeline too" (seed: u64) { compare_stages(world.busy_rounds(seed)) }
+test "in a busy pipeline, each stage agrees with what really happened" (seed: u64) {
+  compare_stages(world.busy_rounds(seed))
+}
 
 type IgnoredEnding = csv | txt | mon | working
 
-test "and if files are renamed to and from names that are ignored" (
+test "each stage agrees with what really happened if files are renamed to and from ignored names" (
   seed: u64,
   first: IgnoredEnding,
   second: IgnoredEnding,
