@@ -107,6 +107,29 @@ test "the less likely of two sources says what it may have become too, with each
   expect rig.journey("a.xml").contains("It may have become a.json or a.pdf.")
 }
 
+test "files that had left when an arrival named them take no next step, even to their own name" {
+  var rig = inbox_and_done(["b1.csv b1.xml|", "|", "|b1.json", "|b1.json b1.csv"])
+  expect rig.found("b1")
+    == ["? b1.csv 1 inbox", "? b1.xml 1 inbox", "? b1.json 2 done", "? b1.csv 2 done"]
+  for row in [0, 1] {
+    expect rig.journey("b1", row).contains("It may have become b1.json or b1.csv.")
+  }
+
+  for row in [2, 3] {
+    page = rig.journey("b1", row)
+    expect page.contains("It may come from b1.csv or b1.xml.")
+    expect page.contains("inbox: not seen here")
+  }
+}
+
+test "a file that may have become one of many arrivals names the first three, and counts the rest" {
+  var rig = inbox_and_done(["c.csv|", "|", "|c.dat c.json c.pdf c.txt c.xml"])
+  rows = rig.found("c.")
+  expect rows.size == 6 and rows.all(row => row.starts_with("? "))
+  expect rig.journey("c.csv").contains("It may have become c.dat or c.json or c.pdf or 2 more.")
+  expect rig.journey("c.pdf").contains("It may come from c.csv.")
+}
+
 test "a batch whose log gets there first says where it may come from" {
   between = each("b1.csv|b1.log", "|b1.log")
   var rig = inbox_and_done(["b1.csv|", "b1.csv|b1.log", between, "|b1.csv b1.log"])

@@ -83,6 +83,16 @@ test "a doubt ends even if each run has a second output" {
   }
 }
 
+test "a doubt about orders.eu ends on time, though orders.us is in doubt in the same scans" {
+  var pipeline = after_scans(["orders.eu.csv||", "||"])
+  for minute in 1..=14 {
+    play_at(edit pipeline, 1m * minute, "orders.eu.csv orders.us.csv orders.us.xml||")
+    play_at(edit pipeline, 1m * minute + 2s, "|orders.eu.zip orders.us.zip|")
+    expect doubt_of(pipeline, 1, "orders.us.zip") is not none
+    expect (doubt_of(pipeline, 1, "orders.eu.zip") is none) == (minute >= 12)
+  }
+}
+
 test "runs that share a folder stay in doubt, however long that goes on" {
   var pipeline = after_scans(["a.csv||"])
   for minute in 1..=30 {

@@ -2,6 +2,7 @@
 // knows where each file really went.
 import ./journey_page
 import ./pipeline { Pipeline }
+import ./rigs { Rig, escape, inbox_and_done, rows_of }
 import ./routes { after_scans, journey_of, may_include, route_of }
 import ./samples { play }
 import ./stage { Stage }
@@ -38,6 +39,34 @@ test "namesakes that are there at the start aren't joined" {
 test "a name that's used again starts a new journey" {
   pipeline = after_scans(["a.csv||", "|a.csv|", "||a.csv", "a.csv||", "|a.csv|"])
   expect route_of(pipeline, 1, "a.csv") == "0:a.csv 1:a.csv"
+}
+
+test "a file that's sent back starts a new journey, and each goes on from its own stay" {
+  var rig = inbox_and_done(["a.csv|", "|a.csv", "a.csv|"])
+  expect rig.found("a.csv") == ["a.csv 1 inbox", "a.csv 2 done"]
+  expect rig.journey("a.csv", row: 1).contains("Left 0s ago")
+  sent_back = rig.journey("a.csv")
+  expect sent_back.count("●") == 1 and sent_back.contains("done: not seen here yet")
+
+  rig.scan(["|a.csv"])
+  expect rows_of(rig.press("/a.csv\r")) == ["a.csv 2 done 0s", "a.csv 2 done left 2s ago"]
+  _ = rig.press(escape)
+  expect rig.journey("a.csv").contains("● 1 inbox: a.csv │\n│ Arrived 2s ago.")
+  expect rig.journey("a.csv", row: 1).contains("● 1 inbox: a.csv │\n│ Arrived 6s ago.")
+}
+
+test "a file that's there when its folder is first read, however late, has a journey of its own" {
+  var rig = Rig.of([("inbox", none), ("done", none)])
+  rig.scan(["|?", "d.csv|?", "|d.csv"])
+  expect rig.press("2").contains("1 waiting: 1 at the start, 0 arrived, 0 departed.")
+  expect rows_of(rig.press("/d.csv")) == ["d.csv 1 inbox left 0s ago", "d.csv 2 done ≥0s"]
+}
+
+test "a change to an unfamiliar last extension is followed, and one further in isn't" {
+  var rig = inbox_and_done(["g.docx.asc#1 h.docx#2|", "|g.pdf.asc#1 h.pdf#2"])
+  expect rig.journey("g.pdf.asc").contains("inbox: not seen here")
+  expect rig.journey("h.pdf").contains("● 1 inbox: h.docx")
+  expect rows_of(rig.press("/docx")) == ["g.docx.asc 1 inbox left 0s ago", "h.pdf 2 done 0s"]
 }
 
 // Where the monitor last saw a piece of work, and the journey that it's on there.

@@ -207,6 +207,16 @@ test "the demo jams, and n and Enter explain a stuck file" with scenarios {
   })
 }
 
+test "the demo has a limit on convert, unless there's any --limit" with scenarios {
+  (arguments, limits) = each(
+    ("--demo", "│limit none││limit none││limit 30s││limit none│"),
+    ("--demo --limit inbox=5s", "│limit 5s││limit none││limit none││limit none│"),
+  )
+  scenarios.run(main, autostart: false, () => {
+    expect shows(start_command(arguments, has_terminal: true), limits)
+  })
+}
+
 test "Find works in the demo" with scenarios {
   scenarios.run(main, autostart: false, () => {
     monitor = start_command("--demo --every 1s", has_terminal: true)

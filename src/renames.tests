@@ -3,6 +3,7 @@
 import ./names
 import ./pipeline { Pipeline }
 import ./readings { FileFacts }
+import ./rigs { Rig, rows_of }
 import ./routes { after_scans, doubt_of, route_of }
 import ./samples { counts, file_numbered, holding, listed, play, stage_after, written_later }
 import ./stage { Stage }
@@ -191,4 +192,15 @@ test "a rename keeps the wait if the file isn't written to, or if its endings ar
   ]
   stage = stage_after([listed(0s, "a.new#1 b.csv.part#2 c.log#3"), holding(2s, after)])
   expect counts(stage) == (3, 0, 0) and stage.files.all((_, stay) => stay.wait() == 2s)
+}
+
+test "a rename that leaves no stem in common is a departure and an arrival, with a new wait" {
+  var rig = Rig.of([("inbox", 3s), ("done", 3s)])
+  rig.scan(["|", "f.csv#1|", "f.csv#1|", "f.csv#1|"])
+  expect rig.press("").contains("1 over limit")
+
+  rig.scan(["f.csv.1234#1|"])
+  expect rig.press("1").contains("1 waiting: 0 at the start, 2 arrived, 1 departed.")
+  expect rig.app.report.stuck_count() == 0
+  expect rows_of(rig.press("/f.csv")) == ["f.csv.1234 1 inbox 0s", "f.csv 1 inbox left 0s ago"]
 }

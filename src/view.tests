@@ -25,6 +25,19 @@ test "a column says why its files are stuck" {
   expect screen.contains("2 stuck") and screen.contains("│1 over limit ││1 over limit ││")
 }
 
+test "a stage with no limit calls an old file unusual once ten others have come and gone" {
+  var rig = Rig.of([("inbox", 1s), ("done", none)])
+  rig.scan(["|old.csv"])
+  for number in 0..9 { rig.scan(["|old.csv e{number}.csv", "|old.csv"]) }
+  learning = rig.press("")
+  expect learning.contains("││learning 9/10 │") and not learning.contains("STUCK")
+
+  rig.scan(["|old.csv e9.csv", "|old.csv"])
+  screen = rig.press("")
+  expect screen.contains("││1 STUCK │") and screen.contains("││1 unusual │")
+  expect not screen.contains("over limit")
+}
+
 test "an unreadable folder shows what it last had" {
   var rig = Rig.new(["a b||?", "a b||?", "?||?", "?||?"])
   screen = rig.press("")
