@@ -39,10 +39,10 @@ fn Step.suspected_since(self, now: Duration) -> Duration? {
 }
 
 // `stems` has those of every name that its file has had, each with the earliest stage where it did.
-pub data Journey {
-  steps: List<Step>,
+pub type Journey {
+  pub readonly steps: List<Step>,
   stems: List<(Text, Size)> = [],
-  outputs: Doubt? = none,   // the arrivals that may come from its last step
+  maybe_to: Doubt? = none,  // the arrivals that may come from its last step
   is_closed: Bool = false,  // It takes no more steps.
 }
 
@@ -50,7 +50,7 @@ pub fn Journey.last_step(self) -> read Step { @steps[@steps.size - 1] }
 
 // What its file may have become, if that has left its last step.
 pub fn Journey.maybe_to(self) -> read Doubt? {
-  if @last_step().departure is none { none } else { @outputs }
+  if @last_step().departure is none { none } else { @maybe_to }
 }
 
 // When the file was last noticed to leave, if it's now in no folder.
@@ -126,7 +126,7 @@ pub fn Journeys.rename(edit self, stage: Size, renamed: Map<Text, Text>) {
 
 // Continues or starts a journey for each file that one scan found to be new in the stage.
 pub fn Journeys.arrive(edit self, stage: Size, arrived: [Text], now: Duration) {
-  for stem, group in arrived.group_by(name => copy names.stem(name)) {
+  for stem, group in arrived.group_by(name => copy names.short_stem(name)) {
     by_long_stem = group.group_by(name => copy names.long_stem(name))
 
     // If no earlier file is plain orders, then orders.eu.zip and orders.us.zip have nothing in
@@ -192,7 +192,7 @@ fn Journeys.pair_among(edit self, leads: [Lead], stage: Size, arrived: [Text], n
     if doubts[at] is not none { doubted.push(name) }
     if sources[at] is some(id) {
       @by_id[id].steps.push(Step { stage, name, found_at: now, maybe_from: doubts[at] })
-      @by_id[id].outputs = none
+      @by_id[id].maybe_to = none
       @place(id, stage, name)
     } else {
       @begin(stage, name, now, doubts[at])
@@ -201,7 +201,7 @@ fn Journeys.pair_among(edit self, leads: [Lead], stage: Size, arrived: [Text], n
 
   if doubted.is_empty() { return }
   in_doubt = pairing.by_stem(doubted)
-  @note_outputs(rivals, in_doubt)
+  @note_maybe_to(rivals, in_doubt)
 
   // A namesake that was passed over puts a run in doubt just as an old doubt does.
   latest = (old_doubts + namesakes.map(lead => @step_of(lead).present_until(now))).max()
@@ -213,8 +213,8 @@ fn Journeys.pair_among(edit self, leads: [Lead], stage: Size, arrived: [Text], n
 
   @suspect(current.filter(lead => in_doubt.has(lead.stem)), suspicion)
 
-  // A departed file's trail ends at the doubt. If it stayed open, no later file of that name could
-  // be followed.
+  // A departed file's journey ends at the doubt. If it stayed open, no later file of that name
+  // could be followed.
   for at in paired.doubtful {
     if candidates[at].has_left { @by_id[offered[at].id].is_closed = true }
   }
@@ -264,11 +264,11 @@ fn Journeys.add_namesakes(
 }
 
 // `in_doubt` has the arrivals that are in doubt, by stem.
-fn Journeys.note_outputs(edit self, rivals: [Lead], in_doubt: Map<Text, List<Text>>) {
+fn Journeys.note_maybe_to(edit self, rivals: [Lead], in_doubt: Map<Text, List<Text>>) {
   for lead in rivals {
-    if in_doubt.get(lead.stem) is some(outputs) and @next_step(lead) is none {
+    if in_doubt.get(lead.stem) is some(arrivals) and @next_step(lead) is none {
       edit journey = @by_id[lead.id]
-      journey.outputs = pairing.joined(journey.outputs, pairing.doubt_about(outputs))
+      journey.maybe_to = pairing.joined(journey.maybe_to, pairing.doubt_about(arrivals))
     }
   }
 }

@@ -16,7 +16,7 @@ const known_endings = wrappers + formats
 
 // Returns the name without its extensions. Other dotted parts are kept, so that orders.eu.csv and
 // orders.us.csv stay apart.
-pub fn stem(name: Str) -> Str {
+pub fn short_stem(name: Str) -> Str {
   unwrapped = without_endings(name, wrappers)
   (base, some(ending)) = unwrapped.cut_last('.') else return unwrapped
   if base.is_empty() or not is_extension(ending) { return unwrapped }
@@ -24,31 +24,31 @@ pub fn stem(name: Str) -> Str {
 }
 
 // An ending that isn't known may be an extension, as in a.log.zip, or part of the name, as in
-// orders.eu.zip. `stem` takes it for the first, and this for the second.
+// orders.eu.zip. `short_stem` takes it for the first, and this for the second.
 pub fn long_stem(name: Str) -> Str { without_endings(name, known_endings) }
 
 // The name's one or two stems, with the longer first.
 pub fn stems(name: Str) -> List<Text> {
-  (long, short) = (long_stem(name), stem(name))
+  (long, short) = (long_stem(name), short_stem(name))
   if long == short { [short] } else { [long, short] }
 }
 
 // Two files may be the same item if this is true.
 pub fn share_a_stem(one: Str, other: Str) -> Bool {
-  [stem(one), long_stem(one)].any(own => own == stem(other) or own == long_stem(other))
+  [short_stem(one), long_stem(one)].any(own => own == short_stem(other) or own == long_stem(other))
 }
 
 // True of names that only share a stem once each has lost an unfamiliar ending that the other
 // lacks, as invoice.acme.zip and invoice.bigco.zip do.
 pub fn have_rival_endings(one: Str, other: Str) -> Bool {
   (some(own), some(others)) = (unfamiliar_ending(one), unfamiliar_ending(other)) else return false
-  own != others and stem(one) == stem(other)
+  own != others and short_stem(one) == short_stem(other)
 }
 
-// The ending that the long stem keeps and the stem doesn't, if there is one.
+// The ending that the long stem keeps and the short one doesn't, if there is one.
 fn unfamiliar_ending(name: Str) -> Str? {
   long = long_stem(name)
-  if long.size > stem(name).size { long.cut_last('.').1 } else { none }
+  if long.size > short_stem(name).size { long.cut_last('.').1 } else { none }
 }
 
 // Returns the name without anything that could be an extension, so it's the same for any names that

@@ -1,24 +1,24 @@
 test "an extension may be changed, added or dropped" {
   name = each("a", "a.csv", "a.JSON", "a.mp3", "a.csv.gz", "a.tar.gz", "a.odd.GZ", "a.csv.checked")
-  expect stem(name) == "a"
+  expect short_stem(name) == "a"
 }
 
 test "numbers, ids and other dotted parts are kept" {
-  expect stem("batch.0042") == "batch.0042"
-  expect stem("batch.0042.csv") == "batch.0042"
-  expect stem("job.9f3a77c1") == "job.9f3a77c1"
-  expect stem("orders.eu.csv.gz") == "orders.eu"
-  expect stem("report.2027-01-06.pdf") == "report.2027-01-06"
+  expect short_stem("batch.0042") == "batch.0042"
+  expect short_stem("batch.0042.csv") == "batch.0042"
+  expect short_stem("job.9f3a77c1") == "job.9f3a77c1"
+  expect short_stem("orders.eu.csv.gz") == "orders.eu"
+  expect short_stem("report.2027-01-06.pdf") == "report.2027-01-06"
 }
 
 test "odd names are their own stems" {
   name = each("", ".", ".gz", "a.", "csv", "résumé.é")
-  expect stem(name) == name
+  expect short_stem(name) == name
 }
 
-test "a stem is the start of its name, and is empty only if that is" (name: Text) {
-  expect name.starts_with(stem(name))
-  expect stem(name).is_empty() == name.is_empty()
+test "a short stem is the start of its name, and is empty only if that is" (name: Text) {
+  expect name.starts_with(short_stem(name))
+  expect short_stem(name).is_empty() == name.is_empty()
 }
 
 type Part = csv | gz | bz2 | processing | eu | mp4 | v2 | a0042x

@@ -1,4 +1,7 @@
-fn gone(name: Str) -> Candidate { Candidate { name, stem: names.stem(name), has_left: true } }
+fn gone(name: Str) -> Candidate {
+  Candidate { name, stem: names.short_stem(name), has_left: true }
+}
+
 fn still(name: Str) -> Candidate { Candidate { ..gone(name), has_left: false } }
 fn clear(take sources: List<Size?>) -> Pairing { Pairing { sources, doubtful: [] } }
 

@@ -47,14 +47,14 @@ pub fn Pipeline.observe(edit self, now: Duration, scan: [Reading?]) {
   @scans += 1
 }
 
-fn follow(edit trails: Journeys, stage: Size, changes: Changes, is_first: Bool, now: Duration) {
-  for departure in changes.left { trails.leave(stage, departure) }
-  trails.rename(stage, changes.renamed)
+fn follow(edit journeys: Journeys, stage: Size, changes: Changes, is_first: Bool, now: Duration) {
+  for departure in changes.left { journeys.leave(stage, departure) }
+  journeys.rename(stage, changes.renamed)
 
   // Nobody saw the first files move, so a namesake in an earlier stage says nothing about them.
   if is_first {
-    for name in changes.arrived { trails.begin(stage, name, now) }
+    for name in changes.arrived { journeys.begin(stage, name, now) }
   } else {
-    trails.arrive(stage, changes.arrived, now)
+    journeys.arrive(stage, changes.arrived, now)
   }
 }

@@ -42,7 +42,7 @@ test "every file has a journey that includes it, keeps one stem and goes forward
         steps = journey_of(pipeline, at, name).steps
         expect steps.any(step => step.stage == at and step.name == name and step.departure is none)
         for order, step in steps {
-          expect names.stem(step.name) == names.stem(name)
+          expect names.short_stem(step.name) == names.short_stem(name)
           expect order == 0 or steps[order - 1].stage < step.stage
           expect step.departure is not none or pipeline.stages[step.stage].files.has(step.name)
         }
