@@ -1,5 +1,4 @@
 // Which files a doubt names, and what Find and the journeys' pages show of it.
-import ./pairing { Doubt }
 import ./rigs { Rig, inbox_and_done, rows_of }
 import ./routes { after_scans, doubt_of, route_of }
 import ./samples { play }

@@ -1,5 +1,5 @@
 // How long a doubt lasts, and how it ends without keeping itself alive.
-import ./pairing { Doubt }
+import ./doubts { Doubt }
 import ./rigs { inbox_and_done }
 import ./routes { after_scans, doubt_of, journey_of, route_of }
 import ./samples { play, play_at }
@@ -7,7 +7,7 @@ import ./samples { play, play_at }
 test "files whose journeys ended in doubt may turn up for ten minutes" {
   var pipeline = after_scans(["a.csv a.xml||", "|a.json|"] + List.filled(299, "||"))
   play(edit pipeline, ["|a.pdf|", "|a.pdf a.txt|"])
-  expect doubt_of(pipeline, 1, "a.pdf") == Doubt { names: [("a.csv", 1), ("a.xml", 1)], count: 2 }
+  expect doubt_of(pipeline, 1, "a.pdf") == Doubt.new([("a.csv", 1), ("a.xml", 1)], count: 2)
   expect doubt_of(pipeline, 1, "a.txt") is none
 }
 

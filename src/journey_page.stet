@@ -1,8 +1,8 @@
 // One file's journey so far, with what the monitor saw and what it missed.
 import extra/term_ui as ui
 import ./app { App }
+import ./doubts { Doubt }
 import ./journeys { Journey, JourneyId, Step }
-import ./pairing { Doubt }
 import ./stage { Departure, Stage, Stay }
 import ./styles
 import ./wording

@@ -1,7 +1,9 @@
 // Follows files from stage to stage. A journey only goes forward, and may skip stages, since a file
 // can pass through one between two scans.
+import ./doubts { Doubt }
 import ./names
-import ./pairing { Candidate, Doubt }
+import ./pairing { Candidate }
+import ./rivals
 import ./stage { Departure }
 
 // A file that's in no folder may be with a worker, and turn up later. Its journey is forgotten only
@@ -182,26 +184,29 @@ fn Journeys.pair_among(edit self, leads: [Lead], stage: Size, arrived: [Text], n
   candidates = @candidates(offered)
   paired = pairing.pair_up(arrived, candidates)
   sources = paired.sources.map(source => source.map(at => offered[at].id))
-  rivals = offered + unsettled
+  named = offered + unsettled
   namesakes = @passed_over(leads, arrived, sources, now)
-  var doubts = pairing.doubts(arrived, @candidates(rivals), paired.sources)
-  @add_namesakes(edit doubts, arrived, rivals, namesakes)
+  var maybe_from = rivals.find(arrived, @candidates(named), paired.sources)
+  @add_namesakes(edit maybe_from, arrived, named, namesakes)
 
   var doubted = List<Text>()
   for at, name in arrived {
-    if doubts[at] is not none { doubted.push(name) }
+    if maybe_from[at] is not none { doubted.push(name) }
     if sources[at] is some(id) {
-      @by_id[id].steps.push(Step { stage, name, found_at: now, maybe_from: doubts[at] })
+      @by_id[id].steps.push(Step { stage, name, found_at: now, maybe_from: maybe_from[at] })
       @by_id[id].maybe_to = none
       @place(id, stage, name)
     } else {
-      @begin(stage, name, now, doubts[at])
+      @begin(stage, name, now, maybe_from[at])
     }
   }
 
   if doubted.is_empty() { return }
-  in_doubt = pairing.by_stem(doubted)
-  @note_maybe_to(rivals, in_doubt)
+  in_doubt = Map.of_pairs(pairing.by_stem(doubted).map((stem, group) => {
+    (copy stem, Doubt.new(group.map(name => (copy name, 1)), group.size))
+  }))
+
+  @note_maybe_to(named, in_doubt)
 
   // A namesake that was passed over puts a run in doubt just as an old doubt does.
   latest = (old_doubts + namesakes.map(lead => @step_of(lead).present_until(now))).max()
@@ -247,28 +252,28 @@ fn Journeys.passed_over(
 // The doubts already count the rivals, which some of the namesakes may be.
 fn Journeys.add_namesakes(
   self,
-  edit doubts: List<Doubt?>,
+  edit maybe_from: List<Doubt?>,
   arrived: [Text],
-  rivals: [Lead],
+  named: [Lead],
   namesakes: [Lead],
 ) {
   if namesakes.is_empty() { return }
-  counted = rivals.group_by(lead => copy @step_of(lead).name)
+  counted = named.group_by(lead => copy @step_of(lead).name)
   wanted = namesakes.group_by(lead => copy @step_of(lead).name)
   for at, name in arrived {
     own = wanted.get(name) else continue
     known = counted.get(name) else []
     added = Set.of(own).difference(Set.of(known))
-    doubts[at] = pairing.led_by(doubts[at], name, known.size, added.size)
+    maybe_from[at] = doubts.led_by(maybe_from[at], name, known.size, added.size)
   }
 }
 
 // `in_doubt` has the arrivals that are in doubt, by stem.
-fn Journeys.note_maybe_to(edit self, rivals: [Lead], in_doubt: Map<Text, List<Text>>) {
-  for lead in rivals {
+fn Journeys.note_maybe_to(edit self, named: [Lead], in_doubt: Map<Text, Doubt>) {
+  for lead in named {
     if in_doubt.get(lead.stem) is some(arrivals) and @next_step(lead) is none {
       edit journey = @by_id[lead.id]
-      journey.maybe_to = pairing.joined(journey.maybe_to, pairing.doubt_about(arrivals))
+      journey.maybe_to = doubts.joined(journey.maybe_to, arrivals)
     }
   }
 }
@@ -284,7 +289,7 @@ fn Journeys.candidates(self, leads: [Lead]) -> List<Candidate> {
 fn Journeys.is_clear(self, arrived: [Text], leads: [Lead]) -> Bool {
   candidates = @candidates(leads)
   sources = pairing.pair_up(arrived, candidates).sources
-  pairing.doubts(arrived, candidates, sources).all(doubt => doubt is none)
+  rivals.find(arrived, candidates, sources).all(doubt => doubt is none)
 }
 
 // Returns the files that are going through now, and the leftovers. Those have been in doubt before,

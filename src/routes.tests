@@ -1,6 +1,6 @@
 // Lets tests read where a pipeline's files have been, with no screen.
+import ./doubts { Doubt }
 import ./journeys { Journey }
-import ./pairing { Doubt }
 import ./pipeline { Pipeline }
 import ./samples { play }
 import ./stage { Stage }
