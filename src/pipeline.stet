@@ -1,5 +1,6 @@
 // All that the monitor knows: the stages in order, and the journeys between them.
 import ./journeys { Journeys }
+import ./links
 import ./readings { Reading }
 import ./stage { Changes, Stage }
 
@@ -55,6 +56,6 @@ fn follow(edit journeys: Journeys, stage: Size, changes: Changes, is_first: Bool
   if is_first {
     for name in changes.arrived { journeys.begin(stage, name, now) }
   } else {
-    journeys.arrive(stage, changes.arrived, now)
+    links.link_arrivals(edit journeys, stage, changes.arrived, now)
   }
 }
