@@ -3,7 +3,7 @@ import extra/term_ui as ui
 import extra/tui { Run }
 import ./app { App }
 import ./hits { Hit, Totals }
-import ./journey_page
+import ./journey_doubts
 import ./pipeline { Pipeline }
 import ./search { Search }
 import ./stage { Stage }
@@ -131,7 +131,7 @@ fn hit_table(app: App, search: Search, now: Duration) -> Size {
 
 fn doubt_mark(hit: Hit, pipeline: Pipeline) -> Text {
   journey = pipeline.journeys.by_id[hit.journey]
-  if journey_page.shows_doubt(journey, pipeline.stages) { "?" } else { "" }
+  if journey_doubts.of(journey, pipeline.stages).is_empty() { "" } else { "?" }
 }
 
 fn wait(hit: Hit, pipeline: Pipeline) -> Text {

@@ -2,13 +2,11 @@
 import extra/term_ui as ui
 import ./app { App }
 import ./doubts { Doubt }
+import ./journey_doubts { JourneyDoubt }
 import ./journeys { Journey, JourneyId, Step }
 import ./stage { Departure, Stage, Stay }
 import ./styles
 import ./wording
-
-// A file that's out of sight for longer may be with a slow worker, or may have been deleted.
-const max_sure_absence = 10m
 
 pub fn show(app: App, id: JourneyId, now: Duration) {
   ui.panel("Journey", height: :fill, padding: (1, 0), () => ui.scroll("journey", () => {
@@ -21,72 +19,37 @@ pub fn show(app: App, id: JourneyId, now: Duration) {
 }
 
 fn story(app: App, journey: Journey, now: Duration) {
-  if journey.steps[0].maybe_from is some(doubt) {
-    ui.text("? Ambiguous name. It may come from {listed(doubt)}.", style: styles.doubt)
-  }
-
   stages = app.report.pipeline.stages
-  for at, title in app.titles {
-    heading = "{at + 1} {title}"
-    if journey.steps.find_where(step => step.stage == at) is some(order) {
-      step = journey.steps[order]
-      if order > 0 { doubts_between(journey.steps[order - 1], step, stages) }
-      visit(heading, stages[at], step, now)
+  shown = journey_doubts.of(journey, stages)
+  for at, stage in stages {
+    for (above, doubt) in shown {
+      if above != at { continue }
+      ui.text("? {in_words(doubt)}", style: styles.doubt)
+      if doubt is :may_have_become(_) { return }  // It stands in for the stages that are left.
+    }
+
+    heading = "{at + 1} {app.titles[at]}"
+    if journey.steps.first_where(step => step.stage == at) is some(step) {
+      visit(heading, stage, step, now)
     } else if at < journey.last_step().stage {
       ui.label("○ {heading}: not seen here", style: styles.muted)
-    } else if journey.maybe_to() is some(doubt) {
-      ui.text("? Ambiguous name. It may have become {listed(doubt)}.", style: styles.doubt)
-      break
     } else {
       ui.label("○ {heading}: not seen here yet", style: styles.muted)
     }
 
-    if at < app.titles.size - 1 { ui.label("│", style: styles.muted) }
+    if at < stages.size - 1 { ui.label("│", style: styles.muted) }
   }
 }
 
-fn doubts_between(source: Step, next: Step, stages: [Stage]) {
-  if next.maybe_from is some(doubt) {
-    ui.text(
-      "? Ambiguous name. This may instead come from another file: {listed(doubt)}.",
-      style: styles.doubt,
-    )
-  }
-
-  if long_absence(source, next, stages) is some(unseen) {
-    ui.text(
-      "? Out of sight for {wording.span(unseen)}, so this may be another file.",
-      style: styles.doubt,
-    )
+fn in_words(doubt: JourneyDoubt) -> Text {
+  match doubt {
+    :may_come_from(files) => "Ambiguous name. It may come from {listed(files)}."
+    :may_instead_come_from(files) =>
+      "Ambiguous name. This may instead come from another file: {listed(files)}."
+    :out_of_sight(unseen) => "Out of sight for {wording.span(unseen)}, so this may be another file."
+    :may_have_become(files) => "Ambiguous name. It may have become {listed(files)}."
   }
 }
-
-// True if the journey's page has a line that begins with a question mark.
-pub fn shows_doubt(journey: Journey, stages: [Stage]) -> Bool {
-  for order, step in journey.steps {
-    if step.maybe_from is not none { return true }
-    if order > 0 and long_absence(journey.steps[order - 1], step, stages) is not none {
-      return true
-    }
-  }
-
-  journey.maybe_to() is not none
-}
-
-// The time out of sight between two steps, if that's too long to be sure of the link.
-fn long_absence(source: Step, next: Step, stages: [Stage]) -> Duration? {
-  unseen =
-    stay_of(next, stages[next.stage]).first_seen - in_sight_until(source, stages[source.stage])
-  if unseen > max_sure_absence { unseen } else { none }
-}
-
-// A file that wasn't seen to leave may have gone at any time since it was last seen.
-fn in_sight_until(step: Step, stage: Stage) -> Duration {
-  if step.departure is some(departure) and departure.is_watched { return departure.noticed }
-  stay_of(step, stage).last_seen
-}
-
-fn stay_of(step: Step, stage: Stage) -> Stay { step.departure?.stay else stage.files[step.name] }
 
 fn listed(doubt: Doubt) -> Text {
   names = doubt.names.map(((name, count)) => {
@@ -103,7 +66,7 @@ fn visit(heading: Str, stage: Stage, step: Step, now: Duration) {
     style: if step.departure is none { styles.strong } else { styles.plain },
   )
   ui.column(padding: (4, 0), () => {
-    stay = stay_of(step, stage)
+    stay = step.stay(stage)
     ui.text(arrival(stay, now))
     if step.departure is some(departure) {
       ui.text(leaving(departure, now))

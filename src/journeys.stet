@@ -3,7 +3,7 @@
 // between two scans.
 import ./doubts { Doubt }
 import ./names
-import ./stage { Departure }
+import ./stage { Departure, Stage, Stay }
 
 // A file that's in no folder may be with a worker, and turn up later. Its journey is forgotten only
 // when it's both older than `min_memory` and not among the latest `min_remembered`.
@@ -26,6 +26,9 @@ pub data Step {
   suspicion: Suspicion? = none,
   departure: Departure? = none,
 }
+
+// `held_in` is the step's stage.
+pub fn Step.stay(self, held_in: Stage) -> Stay { @departure?.stay else held_in.files[@name] }
 
 // `stems` has those of every name that its file has had, each with the earliest stage where it did.
 pub type Journey {

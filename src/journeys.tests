@@ -1,6 +1,6 @@
 // How a file is followed from stage to stage: first by example, and then compared with a world that
 // knows where each file really went.
-import ./journey_page
+import ./journey_doubts
 import ./pipeline { Pipeline }
 import ./rigs { Rig, escape, inbox_and_done, rows_of }
 import ./routes { after_scans, journey_of, may_include, route_of }
@@ -118,7 +118,8 @@ fn compare_journeys(rounds: [Round]) {
       journey = known.journeys.by_id[source.journey]
       last = journey.last_step()
       if last.stage == source.stage and last.departure is not none {
-        expect journey.maybe_to() is not none and journey_page.shows_doubt(journey, known.stages)
+        expect journey.maybe_to() is not none
+        expect not journey_doubts.of(journey, known.stages).is_empty()
       }
     }
   }
