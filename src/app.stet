@@ -29,6 +29,9 @@ pub fn App.new(take titles: List<Text>, take first: Frozen<Report>) -> App {
   App { titles, report: first }
 }
 
+// What every page calls a stage, as in "1 inbox".
+pub fn App.numbered_title(self, stage: Size) -> Text { "{stage + 1} {@titles[stage]}" }
+
 pub fn App.selected_stage(self) -> read Stage { @report.pipeline.stages[@stage] }
 
 pub fn App.selected_file(self) -> Text? {

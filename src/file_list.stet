@@ -7,7 +7,7 @@ import ./styles
 import ./wording
 
 pub fn show(edit app: App, now: Duration) {
-  title = "{app.stage + 1} {app.titles[app.stage]}"
+  title = app.numbered_title(app.stage)
   ui.panel(title, height: :fill, padding: (1, 0), () => {
     summary(app.selected_stage(), now)
     ui.separator()

@@ -41,11 +41,12 @@ fn text_line(edit app: App, search: Search) {
   })
 }
 
-fn stage_name(app: App, at: Size) -> Text { "{at + 1} {app.titles[at]}" }
-
 fn stage_width(app: App) -> ui.Length {
   var widest = tui.display_width("stage")
-  for at in 0..app.titles.size { widest = max(widest, tui.display_width(stage_name(app, at))) }
+  for at in 0..app.titles.size {
+    widest = max(widest, tui.display_width(app.numbered_title(at)))
+  }
+
   :fixed(min(widest, max_stage_width))
 }
 
@@ -67,7 +68,7 @@ fn summary(app: App, search: Search, now: Duration) {
   width = stage_width(app)
   for at, totals in search.totals {
     ui.row(gap: 2, () => {
-      ui.label(stage_name(app, at), width: width)
+      ui.label(app.numbered_title(at), width: width)
       ui.styled_text(stage_line(pipeline.stages[at], totals, now), wraps: false, width: :fill)
     })
   }
@@ -121,7 +122,7 @@ fn hit_table(app: App, search: Search, now: Duration) -> Size {
       match column {
         0 => ui.label(doubt_mark(hit, pipeline), style: styles.doubt)
         1 => ui.label(hits.step_of(hit, pipeline).name, style: style)
-        2 => ui.label(stage_name(app, hit.stage), style: style)
+        2 => ui.label(app.numbered_title(hit.stage), style: style)
         3 => ui.label(wait(hit, pipeline), style: style, align: :right)
         else => ui.label(state(hit, pipeline, now), style: style)
       }

@@ -28,7 +28,7 @@ fn story(app: App, journey: Journey, now: Duration) {
       if doubt is :may_have_become(_) { return }  // It stands in for the stages that are left.
     }
 
-    heading = "{at + 1} {app.titles[at]}"
+    heading = app.numbered_title(at)
     if journey.steps.first_where(step => step.stage == at) is some(step) {
       visit(heading, stage, step, now)
     } else if at < journey.last_step().stage {

@@ -39,7 +39,7 @@ fn stage_column(app: App, at: Size, now: Duration, status_rows: Size, graph_rows
   stage = app.report.pipeline.stages[at]
   summary = app.report.summaries[at]
   is_selected = at == app.stage
-  title = "{if is_selected { "▶ " } else { "" }}{at + 1} {app.titles[at]}"
+  title = "{if is_selected { "▶ " } else { "" }}{app.numbered_title(at)}"
   border_style = if is_selected { Style { ..styles.accent, bold: true } } else { styles.muted }
   ui.panel(title, width: :fill, height: :fill, border_style: border_style, () => {
     status(stage, summary, now, status_rows)
