@@ -4,7 +4,8 @@ import ./app { App }
 import ./doubts { Doubt }
 import ./journey_doubts { JourneyDoubt }
 import ./journeys { Journey, JourneyId, Step }
-import ./stage { Departure, Stage, Stay }
+import ./stage { Stage }
+import ./stays { Departure, Stay }
 import ./styles
 import ./wording
 

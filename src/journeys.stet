@@ -3,7 +3,8 @@
 // between two scans.
 import ./doubts { Doubt }
 import ./names
-import ./stage { Departure, Stage, Stay }
+import ./stage { Stage }
+import ./stays { Departure, Stay }
 
 // A file that's in no folder may be with a worker, and turn up later. Its journey is forgotten only
 // when it's both older than `min_memory` and not among the latest `min_remembered`.

@@ -1,6 +1,5 @@
 // A file that's renamed within its folder is one file, and no other is taken for it. These renames
 // come between two readings, and renames_while_reading.tests has those that come during one.
-import ./names
 import ./pipeline { Pipeline }
 import ./readings { FileFacts }
 import ./rigs { Rig, rows_of }

@@ -8,7 +8,8 @@ import unix { FakeProcess, Process }
 import ./folder { Folder }
 import ./journeys { JourneyId }
 import ./pipeline { Pipeline }
-import ./stage { Arrival, Stage }
+import ./stage { Stage }
+import ./stays { Arrival }
 import ./stopwatch { Stopwatch }
 
 with Fs, Disk, FileInfo, FileControl = FakeDisk.new(), Process = FakeProcess.new()

@@ -1,61 +1,10 @@
 // One folder, as repeated readings have shown it: which files are there, and since when.
 import ./history { Flow, History }
-import ./names
 import ./pattern { WholePattern }
-import ./readings { FileFacts, Identity, Listing, Reading }
+import ./readings { Listing, Reading }
+import ./renames
+import ./stays { Arrival, Departure, Stay }
 import ./stuck { Norm, Verdict }
-
-// How the monitor came to know of a file.
-pub type Arrival =
-  | watched(absent_at: Duration)  // It wasn't in the reading that started then, shortly before.
-  | at_start  // It was there when the folder was first read.
-  | after_gap  // It appeared after a failed reading, a pause or a change of disk.
-
-// One file's time in one folder. It was there at `first_seen` or before, and at `last_seen` or
-// after.
-pub data Stay { facts: FileFacts, arrival: Arrival, first_seen: Duration, last_seen: Duration }
-
-// Only time that was observed counts, so a wait doesn't grow while its folder can't be read.
-pub fn Stay.wait(self) -> Duration {
-  claim result >= 0s and result >= @last_seen - @first_seen
-
-  // It's never overstated, whenever the file really came.
-  claim every came: Duration {
-    every now: Duration {
-      if came <= @first_seen and @last_seen <= now and came <= now { result <= now - came }
-    }
-  }
-
-  max(@last_seen - @first_seen, 0s)
-}
-
-// `is_watched` is false if the file left during a gap in the readings.
-pub data Departure { name: Text, stay: Stay, noticed: Duration, is_watched: Bool }
-
-// Estimates the whole wait of a file that was seen both to arrive and to leave, as halfway between
-// the least and the most that it could be. A slow disk spaces the readings further apart than was
-// asked for, so this goes by their own times.
-pub fn Departure.timed_wait(self) -> Duration? {
-  claim (result is not none) == (@is_watched and @stay.arrival is :watched(_))
-
-  // Whenever it really came and went, the error is at most half of the two times that weren't seen.
-  claim if result is some(estimate) and @stay.arrival is :watched(absent_at) {
-    every came: Duration {
-      every went: Duration {
-        if 0s <= absent_at <= came <= @stay.first_seen
-            and 0s <= @stay.last_seen <= went <= @noticed {
-          error = estimate.micros() - (went.micros() - came.micros())
-          unseen = (@stay.first_seen - absent_at).micros() + (@noticed - @stay.last_seen).micros()
-          -unseen - 2 <= 2 * error <= unseen + 2  // give or take a microsecond
-        }
-      }
-    }
-  }
-
-  if not @is_watched { return none }
-  :watched(absent_at) = @stay.arrival else return none
-  (@stay.last_seen - @stay.first_seen) / 2 + (@noticed - absent_at) / 2
-}
 
 // What one reading changed. `arrived` includes the files that the first reading finds, and
 // `renamed` has each renamed file's old name under its new one.
@@ -152,7 +101,7 @@ pub fn Stage.observe(edit self, reading: Reading) -> Changes {
   }
 
   claim if reading is :listed(listing) {
-    every to, from in result.renamed { may_be_renamed(from, to, old @files, listing) }
+    every to, from in result.renamed { renames.may_be_renamed(from, to, old @files, listing) }
   }
 
   // No file from the first reading, or from the one after a failure, passes for a timed arrival.
@@ -206,7 +155,7 @@ fn Stage.apply(edit self, listing: Listing) -> Changes {
   }
 
   // A renamed file is set aside first, since others may have had its new name or taken its old one.
-  renamed = find_renames(@files, listing, @ignore)
+  renamed = renames.find(@files, listing, @ignore)
   set_aside = remove_renamed(edit @files, renamed)
   left = remove_missing(edit @files, listing, renamed, is_watched)
   put_back(edit @files, set_aside)
@@ -266,72 +215,6 @@ spec fn earlier_stay(
 
 spec fn is_old_name(name: Str, renamed: Map<Text, Text>) -> Bool {
   any _, from in renamed { from == name }
-}
-
-// No file takes over the wait of one with another stem or inode, or of one that has kept its name.
-// If the names may be those of two items, it needs the same modification time too.
-spec fn may_be_renamed(from: Str, to: Str, files: Map<Text, Stay>, listing: Listing) -> Bool {
-  files.get(from) is some(before)
-    and listing.files.get(to) is some(facts)
-    and before.facts.inode == facts.inode
-    and names.share_a_stem(from, to)
-    and (before.facts.modified == facts.modified or not names.have_rival_endings(from, to))
-    and listing.files.get(from)?.inode != facts.inode
-}
-
-// Workers often mark a file by its extension, as in a.csv.working, and that's still one wait.
-// Returns each such file's old name under its new one. One whose new name is ignored has left.
-fn find_renames(
-  files: Map<Text, Stay>,
-  listing: Listing,
-  ignore: [WholePattern],
-) -> Map<Text, Text> {
-  claim every to, from in result { may_be_renamed(from, to, files, listing) }
-  claim every to, _ in result { not pattern.any_matches(ignore, to) }
-
-  var vacated = Map<Identity, List<Text>>()  // Only hard links share an identity.
-  for name, stay in files {
-    invariant are_vacated(vacated, files, listing)
-
-    if listing.files.get(name)?.inode != stay.facts.inode {
-      vacated.get_or_insert(readings.identity(name, stay.facts.inode), []).push(name)
-    }
-  }
-
-  var renamed = Map<Text, Text>()
-  for to, facts in listing.files {
-    invariant are_vacated(vacated, files, listing)
-    invariant every name, from in renamed { may_be_renamed(from, name, files, listing) }
-
-    if files.get(to)?.facts.inode == facts.inode or pattern.any_matches(ignore, to) { continue }
-    edit old_names = vacated.get(readings.identity(to, facts.inode)) else continue
-    at = old_names.find_where(name => {
-      names.share_a_stem(name, to)
-        and (files[name].facts.modified == facts.modified or not names.have_rival_endings(name, to))
-    }) else continue
-
-    from = old_names.remove(at)
-
-    // Where names are used over and over, a new file often gets the inode of one that has left.
-    is_name_reused = files.has(to) or listing.files.has(from)
-    if not is_name_reused or files[from].facts.modified == facts.modified { renamed[to] = from }
-  }
-
-  renamed
-}
-
-spec fn are_vacated(
-  vacated: Map<Identity, List<Text>>,
-  files: Map<Text, Stay>,
-  listing: Listing,
-) -> Bool {
-  every identity, old_names in vacated {
-    every name in old_names {
-      files.get(name) is some(stay)
-        and readings.identity(name, stay.facts.inode) == identity
-        and listing.files.get(name)?.inode != identity.inode
-    }
-  }
 }
 
 // Returns the files under their new names.

@@ -1,3 +1,4 @@
+import ./readings { FileFacts }
 import ./samples { counts, denied, file_numbered, holding, listed, stage_after }
 
 test "files that are there at the start aren't arrivals, and wait from when they're seen" {

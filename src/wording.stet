@@ -1,5 +1,6 @@
 // How times, sizes and verdicts are put to the operator.
-import ./stage { Departure, Stage, Stay }
+import ./stage { Stage }
+import ./stays { Departure, Stay }
 import ./stuck { Verdict }
 
 // Two units at most, and always rounded down, so that "at least" stays true.
