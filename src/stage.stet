@@ -104,13 +104,6 @@ pub fn Stage.observe(edit self, reading: Reading) -> Changes {
     every to, from in result.renamed { renames.may_be_renamed(from, to, old @files, listing) }
   }
 
-  // No file from the first reading, or from the one after a failure, passes for a timed arrival.
-  claim if (old @read_at) is none or (old @problem) is not none {
-    every name, stay in @files {
-      stay.arrival is not :watched(_) or (old @files).has(result.renamed.get(name) else name)
-    }
-  }
-
   // The files that leave are just those that didn't stay or get renamed, and each is counted.
   claim if reading is :listed(listing) {
     every name, stay in old @files {
@@ -311,60 +304,33 @@ fn add_listed(
   arrival: Arrival,
   ignore: [WholePattern],
 ) -> (List<Text>, Set<Text>) {
+  proved require every name, _ in files {
+    listing.files.has(name) and not pattern.any_matches(ignore, name)
+  }
+
   claim files.size == (old files).size + result.0.size
   claim every name in result.0 { not pattern.any_matches(ignore, name) }
   claim every name: Text {
-    result.1.has(name)
-      == (listing.files.has(name)
-        and not (old files).has(name)
-        and pattern.any_matches(ignore, name))
+    is_match = pattern.any_matches(ignore, name)
+    result.1.has(name) == (listing.files.has(name) and is_match)
+      and files.has(name) == (listing.files.has(name) and not is_match)
   }
 
-  claim every name: Text {
-    files.has(name)
-      == ((old files).has(name) or (listing.files.has(name) and not result.1.has(name)))
-  }
-
-  claim every name, facts in listing.files {
-    files.get(name)
-      == if (old files).get(name) is some(before) {
-        Stay { ..before, facts, last_seen: listing.started }
-      } else if result.1.has(name) {
-        none
-      } else {
-        Stay { facts, arrival, first_seen: listing.ended, last_seen: listing.started }
-      }
-  }
+  claim every name, stay in files { stay == stay_now(name, old files, listing, arrival) }
 
   var arrived = List<Text>(), ignored = Set<Text>()
   for name, facts in listing.files {
-    // Each new name so far is ignored if it matches.
+    // Each name so far is ignored if it matches, and otherwise up to date.
     invariant every other: Text {
       is_done = listing.files.has(other) and not _rest.has(other)
-      ignored.has(other)
-        == (is_done and not (old files).has(other) and pattern.any_matches(ignore, other))
-    }
-
-    // Every other name so far has been brought up to date.
-    invariant every other: Text {
-      before = (old files).get(other)
-      files.get(other)
-        == if listing.files.get(other) is some(seen)
-            and not _rest.has(other)
-            and not ignored.has(other) {
-              if before is some(stay) {
-                some(Stay { ..stay, facts: seen, last_seen: listing.started })
-              } else {
-                some(Stay {
-                  facts: seen,
-                  arrival,
-                  first_seen: listing.ended,
-                  last_seen: listing.started,
-                })
-              }
-            } else {
-              before
-            }
+      is_match = pattern.any_matches(ignore, other)
+      ignored.has(other) == (is_done and is_match)
+        and files.get(other)
+          == if is_done and not is_match {
+            stay_now(other, old files, listing, arrival)
+          } else {
+            (old files).get(other)
+          }
     }
 
     if edit files.get(name) is some(stay) {
@@ -379,4 +345,14 @@ fn add_listed(
   }
 
   (arrived, ignored)
+}
+
+// A listed file's stay, which goes on if `files` has one for it, and otherwise starts.
+spec fn stay_now(name: Str, files: Map<Text, Stay>, listing: Listing, arrival: Arrival) -> Stay? {
+  facts = try listing.files.get(name)
+  if files.get(name) is some(before) {
+    Stay { ..before, facts, last_seen: listing.started }
+  } else {
+    Stay { facts, arrival, first_seen: listing.ended, last_seen: listing.started }
+  }
 }

@@ -15,9 +15,6 @@ pub type Norm {
   claim (@typical is none) == @recent.is_empty()
   claim if @typical is some(median) { is_quantile(median, @recent, quarters: 2) }
   claim (@upper_quartile is none) == (@recent.size < min_samples)
-  claim if @upper_quartile is some(quartile) {
-    4 * @recent.count(wait => wait <= quartile) >= 3 * @recent.size
-  }
   claim if @upper_quartile is some(quartile) { is_quantile(quartile, @recent, quarters: 3) }
 
 // It's long enough to cover this many quarters of the waits, and no shorter one is.
