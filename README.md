@@ -109,7 +109,7 @@ on random cases. `stet prove --list-claims` lists the exact claims.
 | Renames | A recognized rename keeps the wait, and needs the same inode and a stem in common. | Renames are recognized. Stems and endings are worked out rightly. |
 | Stuck files | A file is stuck just when its wait is over the limit or unusual, and the reason says which. The totals agree, and `n` skips none. | The rows are in the right order. |
 | Ignoring | A file is ignored just when its name matches, and is never counted under that name. | Names are matched rightly. Ignored files stay out of the rates, graphs, journeys and Find. |
-| Journeys | When some arrivals are compared with earlier files, no file is chosen as the source of two. An arrival with other possible sources gets a doubt, unless exact names settle it. | **A journey is right,** and only links files with a stem in common. That includes finding the files to compare, choosing the source, and showing and ending doubts. |
+| Journeys | When some arrivals are compared with earlier files, no file is chosen as the source of two. An arrival that could be another of those files gets a doubt, unless exact names settle it. | **A journey is right,** and only links files with a stem in common. That includes finding the files to compare, choosing the source, keeping the journeys, and showing and ending doubts. |
 | Find | It lists the remembered journeys that match, and no others, with the right totals and stuck reasons. The selection stays with its journey, and `n` skips no stuck row. | Names are matched rightly, after each key and scan. The rows' order, waits and marks are right, and so are the warnings. |
 
 Three gaps apply to the whole table:
@@ -168,8 +168,10 @@ An unfamiliar ending may or may not be an extension, so a.docx has the stems a a
 orders.eu.zip has orders and orders.eu. A name's last extension may be changed, added or dropped. One
 further in may not be followed, as from a.docx.asc to a.pdf.asc, or b.docx.pdf to b.pdf. An extension
 is up to ten letters, or up to four letters and digits, so 1234, sha256 and in_progress are part of the
-name. The names that a file had before count too, so orders.eu.zip may become orders.eu.csv and then
-orders.zip.
+name.
+
+A step or a doubt only links files with a stem in common. The names that a file had before count too,
+so orders.eu.zip may become orders.eu.csv and then orders.zip.
 
 ### Renamed files
 **A file with the same inode and a stem in common with one in the last scan is the same file,** even
